@@ -1,0 +1,92 @@
+// Points and segments, in plain floats. Lengths are in millimeters.
+import vectors { Vec2 }
+
+pub type Point = Vec2<F64>
+
+pub fn point(x: F64, y: F64) -> Point { Point { x, y } }
+
+pub fn distance(a: Point, b: Point) -> F64 { (a - b).length() }
+
+// These turn a point about the origin, by the angle of a unit vector and by its opposite.
+pub fn turned(p: Point, direction: Point) -> Point {
+  point(p.x * direction.x - p.y * direction.y, p.x * direction.y + p.y * direction.x)
+}
+
+pub fn turned_back(p: Point, direction: Point) -> Point {
+  point(p.dot(direction), direction.cross(p))
+}
+
+// The two ends may be the same point.
+pub data Segment { from: Point, to: Point }
+
+pub fn Segment.nearest_to(self, p: Point) -> Point {
+  along = @to - @from
+  progress = (p - @from).dot(along)
+  if progress <= 0.0 { return @from }
+  if progress >= along.length_squared() { return @to }
+  @from + along * (progress / along.length_squared())
+}
+
+pub fn Segment.distance_to(self, p: Point) -> F64 { distance(p, @nearest_to(p)) }
+
+// Positive if the point is to the left, in proportion to its distance from the segment's line.
+pub fn Segment.side_of(self, p: Point) -> F64 { (@to - @from).cross(p - @from) }
+
+// Returns true if each segment has its ends on opposite sides of the other's line, by more than
+// `margin`. Segments that cross by less have an end that's within `margin` of the other segment.
+pub fn Segment.crosses(self, other: Segment, margin: F64) -> Bool {
+  @separates(other, margin) and other.separates(self, margin)
+}
+
+fn Segment.separates(self, other: Segment, margin: F64) -> Bool {
+  first = @side_of(other.from)
+  second = @side_of(other.to)
+  (first < 0.0) != (second < 0.0) and min(first.abs(), second.abs()) > margin * distance(@from, @to)
+}
+
+// Returns the distance between two segments, which may be too high by `margin` if they just cross.
+pub fn Segment.separation(self, other: Segment, margin: F64) -> F64 {
+  if @crosses(other, margin) { return 0.0 }
+  min(
+    min(@distance_to(other.from), @distance_to(other.to)),
+    min(other.distance_to(@from), other.distance_to(@to)),
+  )
+}
+
+pub type Points = List<Point> where it.size > 0
+
+// A filled polygon, or else a line through the points, which may be a single one. Everything within
+// `radius` of that belongs to the shape too.
+pub data Shape { points: Points, is_filled: Bool, radius: F64 = 0.0 }
+
+pub fn Shape.edge_count(self) -> Int {
+  if @is_filled { @points.size } else { max(@points.size - 1, 1) }
+}
+
+pub fn Shape.edge(self, index: Int) -> Segment {
+  Segment {
+    from: @points[index],
+    to: @points[if index + 1 == @points.size { 0 } else { index + 1 }],
+  }
+}
+
+// Returns true if the polygon winds around the point, so one that crosses itself has no holes by
+// accident. Rounding can only change the answer for a point that's on an edge, or very nearly.
+pub fn Shape.encloses(self, p: Point) -> Bool {
+  if not @is_filled { return false }
+  var windings = 0
+  for index in 0..@edge_count() {
+    edge = @edge(index)
+    if edge.from.y <= p.y < edge.to.y and edge.side_of(p) > 0.0 { windings += 1 }
+    if edge.to.y <= p.y < edge.from.y and edge.side_of(p) < 0.0 { windings -= 1 }
+  }
+
+  windings != 0
+}
+
+// Returns how far the shape's farthest corner is from a point.
+pub fn Shape.reach_from(self, p: Point) -> F64 {
+  var farthest = 0.0
+  for corner in @points { farthest = max(farthest, (corner - p).length_squared()) }
+  farthest.sqrt()
+}

@@ -1,0 +1,43 @@
+fn segment(x1: F64, y1: F64, x2: F64, y2: F64) -> Segment {
+  Segment { from: point(x1, y1), to: point(x2, y2) }
+}
+
+fn polygon(corners: [(F64, F64)]) -> Shape {
+  Shape { points: corners.map(((x, y)) => point(x, y)), is_filled: true }
+}
+
+test "the distance to a segment is to its side or to an end" {
+  expect segment(0, 0, 10, 0).distance_to(point(4, 3)) == 3.0
+  expect segment(0, 0, 10, 0).distance_to(point(13, 4)) == 5.0
+  expect segment(1, 1, 1, 1).distance_to(point(4, 5)) == 5.0
+}
+
+test "segments on one line don't cross" {
+  expect segment(0, 0, 0.1, 0.3).separation(segment(0.2, 0.6, 0.7, 2.1), 1e-12) > 0.3
+}
+
+// The ends are on a small grid, so that they often touch or line up.
+test "separation matches the nearest of many points" (ends: [u8; 8]) {
+  grid = ends.map(n => F64(n % 5))
+  a = segment(grid[0], grid[1], grid[2], grid[3])
+  b = segment(grid[4], grid[5], grid[6], grid[7])
+  var nearest = F64.infinity()
+  for i in 0..=600 {
+    nearest = min(nearest, b.distance_to(a.from + (a.to - a.from) * (F64(i) / 600.0)))
+  }
+
+  expect nearest - 0.005 <= a.separation(b, 1e-12) <= nearest + 1e-12
+}
+
+test "a notch is outside a polygon, and the middle of a star is inside" {
+  notched = polygon([(0, 0), (6, 0), (6, 4), (3, 1), (0, 4)])
+  expect notched.encloses(point(1, 1)) and notched.encloses(point(5, 1))
+  expect not notched.encloses(point(3, 2)) and not notched.encloses(point(-1, 1))
+  expect not Shape { ..notched, is_filled: false }.encloses(point(1, 1))
+  expect polygon([(0, 10), (6, -8), (-10, 3), (10, 3), (-6, -8)]).encloses(point(0, 0))
+}
+
+test "turning back undoes turning" {
+  expect turned(point(2, 1), point(0, 1)) == point(-1, 2)
+  expect turned_back(point(-1, 2), point(0, 1)) == point(2, 1)
+}
