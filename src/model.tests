@@ -1,0 +1,45 @@
+// A slow and plain model of the spec's geometry, which calls none of the program's code. It
+// integrates the track's heading numerically.
+
+pub data Spot { x: F64, y: F64 }
+
+pub fn apart(a: Spot, b: Spot) -> F64 { (a.x - b.x).hypot(a.y - b.y) }
+
+// A piece of track, with the curvature at each of its ends.
+pub data Rail { length: F64, from: F64, to: F64 }
+
+fn Rail.turn_at(self, along: F64) -> F64 {
+  @from * along + (@to - @from) * along * along / (2.0 * @length)
+}
+
+// The nodes and weights of five-point Gauss-Legendre quadrature.
+const quadrature: List<(F64, F64)> = [
+  (-0.906179845938664, 0.23692688505618908),
+  (-0.5384693101056831, 0.47862867049936647),
+  (0.0, 0.5688888888888889),
+  (0.5384693101056831, 0.47862867049936647),
+  (0.906179845938664, 0.23692688505618908),
+]
+
+// The track starts at the origin and heads along the x axis. It goes on straight after its end.
+pub fn centerline(rails: [Rail], distance: F64) -> Spot {
+  var spot = Spot { x: 0, y: 0 }, heading = 0.0, left = distance
+  for rail in rails {
+    length = min(left, rail.length)
+    if length <= 0.0 { break }
+    steps = 2 + (8.0 * length * max(rail.from.abs(), rail.to.abs())).to_int_clamped()
+    half = length / F64(steps) / 2.0
+    for step in 0..steps {
+      for (node, weight) in quadrature {
+        angle = heading + rail.turn_at(half * (F64(2 * step + 1) + node))
+        spot.x += half * weight * angle.cos()
+        spot.y += half * weight * angle.sin()
+      }
+    }
+
+    heading += rail.turn_at(length)
+    left -= length
+  }
+
+  Spot { x: spot.x + left * heading.cos(), y: spot.y + left * heading.sin() }
+}
