@@ -43,3 +43,33 @@ pub fn centerline(rails: [Rail], distance: F64) -> Spot {
 
   Spot { x: spot.x + left * heading.cos(), y: spot.y + left * heading.sin() }
 }
+
+pub data Pivots { rear: Spot, front: Spot }
+
+// Walks the front pivot along the track until it's `spacing` from the rear one. It can't overshoot,
+// since a step along the track adds no more than its own length to the distance between them.
+pub fn front_distance(rails: [Rail], spacing: F64, rear_distance: F64) -> F64 {
+  rear = centerline(rails, rear_distance)
+  var distance = rear_distance + spacing
+  loop {
+    missing = spacing - apart(rear, centerline(rails, distance))
+    if missing < 1e-11 { return distance }
+    distance += missing
+  }
+}
+
+pub fn pivots(rails: [Rail], spacing: F64, rear_distance: F64) -> Pivots {
+  Pivots {
+    rear: centerline(rails, rear_distance),
+    front: centerline(rails, front_distance(rails, spacing, rear_distance)),
+  }
+}
+
+// Returns where a point of the wagon's outline is on the layout.
+pub fn Pivots.place(self, spot: Spot) -> Spot {
+  angle = (@front.y - @rear.y).atan2(@front.x - @rear.x)
+  Spot {
+    x: (@rear.x + @front.x) / 2.0 + spot.x * angle.cos() - spot.y * angle.sin(),
+    y: (@rear.y + @front.y) / 2.0 + spot.x * angle.sin() + spot.y * angle.cos(),
+  }
+}

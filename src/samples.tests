@@ -1,7 +1,9 @@
 // Random scenes in the model's terms, and the same scenes in the program's.
 import random
 import ./interval { exactly }
-import ./model { Rail }
+import ./model { Rail, Spot }
+import ./plane { Point, Shape, point }
+import ./run { Run, Wagon }
 import ./track { Piece, Place, Position, Track }
 
 pub fn between(edit rng: random.Rng, low: F64, high: F64) -> F64 {
@@ -34,4 +36,16 @@ pub fn track_of(rails: [Rail]) -> Track {
   })
 
   Track.new("main", origin, pieces)
+}
+
+pub fn point_of(spot: Spot) -> Point { point(spot.x, spot.y) }
+
+pub fn rectangle(length: F64, width: F64) -> List<Spot> {
+  corners: List<(F64, F64)> = [(-0.5, -0.5), (0.5, -0.5), (0.5, 0.5), (-0.5, 0.5)]
+  corners.map(((x, y)) => Spot { x: x * length, y: y * width })
+}
+
+pub fn run_of(rails: [Rail], spacing: F64, outline: [Spot]) -> Run {
+  shape = Shape { points: outline.map(point_of), is_filled: true }
+  Run.new(track_of(rails), Wagon { name: "van", spacing: exactly(spacing), outline: shape }, false)
 }

@@ -1,0 +1,162 @@
+// One wagon's run along one track. The rear pivot is the one nearer the track's start, and its
+// distance along the centerline fixes where the wagon is. METHOD.md derives the bounds.
+import ./interval { Interval, exactly }
+import ./plane { Point, Shape, point }
+import ./track { Position, Track }
+
+// The outline's origin is midway between the pivots, which are `spacing` apart on its x axis.
+pub data Wagon { name: Text, spacing: Interval, outline: Shape }
+
+// Positions along a run are whole numbers of ticks, so that stretches can meet exactly.
+pub const ticks_per_mm = 1000
+
+pub type Run {
+  pub readonly track: Track,
+  pub readonly wagon_name: Text,
+  pub readonly is_reversed: Bool,
+  pub readonly body: Shape,  // the outline, with the rear pivot as its origin
+  pub readonly spacing: Interval,
+  end: Interval,  // the rear pivot's last distance
+  pub readonly last_tick: Int,
+}
+  claim @last_tick >= 1
+
+pub type Misfit = curve_too_tight | track_too_short
+
+pub fn Run.new(track: Track, wagon: Wagon, is_reversed: Bool) -> Run {
+  spacing = wagon.spacing
+  if least_cosine(track.sharpest, spacing.high) is none { fail Misfit.curve_too_tight }
+  end = find_end(track, spacing)
+  facing = if is_reversed { -1.0 } else { 1.0 }
+  points = wagon.outline.points.map(p => p * facing + point(spacing.middle() / 2.0, 0.0))
+  ticks = (end.middle() * F64(ticks_per_mm)).round().to_int() else panic("lengths are limited")
+  Run {
+    track,
+    wagon_name: wagon.name,
+    is_reversed,
+    body: Shape { ..wagon.outline, points },
+    spacing,
+    end,
+    last_tick: max(ticks, 1),
+  }
+}
+
+// Returns the rear pivot's distance when the front pivot is at the track's end.
+fn find_end(track: Track, spacing: Interval) -> Interval {
+  if not is_short_of_end(track, spacing, 0.0) { fail Misfit.track_too_short }
+  (low, _) = bisect(track.length.high, rear => is_short_of_end(track, spacing, rear))
+  (_, high) =
+    bisect(track.length.high, rear => { front_of(track, spacing, rear).low < track.length.high })
+
+  Interval { low, high }
+}
+
+fn is_short_of_end(track: Track, spacing: Interval, rear: F64) -> Bool {
+  front_of(track, spacing, rear).high < track.length.low
+}
+
+fn front_of(track: Track, spacing: Interval, rear: F64) -> Interval {
+  find_front(track, spacing, exactly(rear), track.place_at(exactly(rear)).position)
+}
+
+// Narrows the range from 0 to `end` to where a test stops being true.
+fn bisect(end: F64, is_before: fn(F64) -> Bool) -> (F64, F64) {
+  var low = 0.0, high = end
+  for _ in 0..60 {
+    middle = (low + high) / 2.0
+    if is_before(middle) { low = middle } else { high = middle }
+  }
+
+  (low, high)
+}
+
+// Bounds the cosine of the angle between a chord and the track at either of its ends. Returns none
+// if the chord may be as long as the tightest curve's diameter, when a pivot has no one place to
+// be.
+fn least_cosine(curvature: F64, chord: F64) -> F64? {
+  sine = exactly(curvature).times(exactly(chord / 2.0))
+  square = exactly(1.0).minus(sine.squared())
+  if square.low > 0.0 { square.sqrt().low } else { none }
+}
+
+// Returns the front pivot's distance along the track. Newton's method only proposes one, and the
+// bound comes from how far the chord to that point is from the right length.
+fn find_front(
+  track: Track,
+  spacing: Interval,
+  rear_distance: Interval,
+  rear: Position,
+) -> Interval {
+  // The track between the pivots is no shorter than a straight line, or longer than a semicircle.
+  semicircle = spacing.times(interval.pi).times(exactly(0.5))
+  possible = Interval {
+    low: rear_distance.plus(spacing).low,
+    high: rear_distance.plus(semicircle).high,
+  }
+
+  var low = possible.low, high = rear_distance.plus(semicircle).low
+  var guess = low, place = track.place_at(exactly(guess))
+  for _ in 0..60 {
+    chord = place.position.middle() - rear.middle()
+    excess = chord.length() - spacing.middle()
+    if excess.abs() <= rear.error() + place.position.error() { break }
+    if excess < 0.0 { low = guess } else { high = guess }
+    heading = place.heading.middle()
+    next = guess - excess * chord.length() / chord.dot(point(heading.cos(), heading.sin()))
+    guess = if low < next < high { next } else { (low + high) / 2.0 }
+    place = track.place_at(exactly(guess))
+  }
+
+  length = chord_length(rear, place.position)
+  slope = least_cosine(track.sharpest, max(length.high, spacing.high)) else return possible
+  found = exactly(guess).widened(length.minus(spacing).over(exactly(slope)).magnitude())
+  Interval { low: max(found.low, possible.low), high: min(found.high, possible.high) }
+}
+
+fn chord_length(a: Position, b: Position) -> Interval {
+  b.x.minus(a.x).squared().plus(b.y.minus(a.y).squared()).sqrt()
+}
+
+// Where the wagon is at one tick. Each error bounds the distance to the exact value.
+pub data Pose {
+  tick: Int,
+  rear_distance: Interval,
+  front_distance: Interval,
+  rear: Point,
+  rear_error: F64,
+  direction: Point,  // a unit vector, toward the front pivot
+  direction_error: F64,
+}
+
+pub fn Pose.to_layout(self, p: Point) -> Point { @rear + plane.turned(p, @direction) }
+pub fn Pose.to_wagon(self, p: Point) -> Point { plane.turned_back(p - @rear, @direction) }
+
+// The last tick stands for the exact end of the run, which is within half a tick of it.
+fn Run.distance_at(self, tick: Int) -> Interval {
+  if tick == @last_tick { return @end }
+  distance = exactly(F64(tick)).over(exactly(F64(ticks_per_mm)))
+  Interval { low: min(distance.low, @end.low), high: min(distance.high, @end.high) }
+}
+
+pub fn Run.pose(self, tick: Int) -> Pose {
+  claim result.tick == tick
+
+  rear_distance = @distance_at(tick)
+  rear = @track.place_at(rear_distance).position
+  front_distance = find_front(@track, @spacing, rear_distance, rear)
+  front = @track.place_at(front_distance).position
+  direction = Position {
+    x: front.x.minus(rear.x).over(@spacing),
+    y: front.y.minus(rear.y).over(@spacing),
+  }
+
+  Pose {
+    tick,
+    rear_distance,
+    front_distance,
+    rear: rear.middle(),
+    rear_error: rear.error(),
+    direction: direction.middle(),
+    direction_error: direction.error(),
+  }
+}
