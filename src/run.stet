@@ -160,3 +160,43 @@ pub fn Run.pose(self, tick: Int) -> Pose {
     direction_error: direction.error(),
   }
 }
+
+// Bounds on how the wagon moves between two poses. Rates are per millimeter of the rear pivot's
+// travel.
+pub type Motion { travel: F64, curvature: F64, turn_rate: F64, turn_acceleration: F64 }
+
+pub fn Run.motion(self, start: Pose, end: Pose) -> Motion {
+  // This takes in all the track that's under the wagon at any time, whichever pieces that is.
+  curvature =
+    min(@track.sharpest_between(start.rear_distance.low, end.front_distance.high), @track.sharpest)
+
+  cosine = least_cosine(curvature, @spacing.high) else panic("the wagon fits the tightest curve")
+  sine = curvature * @spacing.high / 2.0
+  front_speed = 1.0 / cosine
+  turn_rate = (front_speed + 1.0) * curvature / 2.0
+  front_acceleration = front_speed
+    * (@spacing.high * turn_rate.powi(2) + (front_speed.powi(2) + 1.0) * curvature * sine)
+
+  Motion {
+    travel: end.rear_distance.minus(start.rear_distance).magnitude(),
+    curvature,
+    turn_rate,
+    turn_acceleration: (front_acceleration * sine + (front_speed + 1.0) * curvature) / @spacing.low,
+  }
+}
+
+// Bounds how far a point of the wagon, `reach` from the rear pivot, strays from moving steadily in
+// a straight line between its two poses.
+pub fn Motion.body_drift(self, reach: F64) -> F64 { @drift(@curvature + reach * @swing()) }
+
+// The same for a point of the scenery as it's seen from the wagon, `reach` from the rear pivot at
+// the start.
+pub fn Motion.scenery_drift(self, reach: F64) -> F64 {
+  @drift(@curvature + 2.0 * @turn_rate + (reach + @travel) * @swing())
+}
+
+fn Motion.swing(self) -> F64 { @turn_acceleration + @turn_rate.powi(2) }
+
+// Every term of these bounds is positive, so their rounding is far less than the millionth that's
+// added here.
+fn Motion.drift(self, acceleration: F64) -> F64 { acceleration * @travel.powi(2) / 8.0 * 1.000001 }

@@ -42,3 +42,33 @@ test "a wagon that can't stand on the track is refused" {
   expect run_of([arc(100, 600)], 200, rectangle(200, 30)) fails :curve_too_tight
   expect run_of([arc(500, 200)], 200, rectangle(200, 30)) fails :track_too_short
 }
+
+test "no point strays farther than its bound between two poses" (seed: u32) {
+  var rng = random.new(seed)
+  rails = random_rails(edit rng)
+  spacing = between(edit rng, 5, 210)
+  run = run_of(rails + [Rail { length: 150, from: 0, to: 0 }], spacing, rectangle(200, 30))
+  step = 1 + rng.below(min(run.last_tick / 8, 1 << rng.between(6, 17)))
+  first = rng.below(max(run.last_tick - 8 * step, 1))
+  start = run.pose(first)
+  end = run.pose(first + 8 * step)
+  motion = run.motion(start, end)
+
+  p = point(between(edit rng, -300, 300), between(edit rng, -300, 300)) * rng.float()
+  post = start.to_layout(p)
+  for eighths in 1..8 {
+    pose = run.pose(first + eighths * step)
+    part = F64(eighths) / 8.0
+    steady_body = post * (1.0 - part) + end.to_layout(p) * part
+    steady_post = p * (1.0 - part) + end.to_wagon(post) * part
+    expect plane.distance(pose.to_layout(p), steady_body) <= motion.body_drift(p.length()) + 1e-8
+    expect plane.distance(pose.to_wagon(post), steady_post)
+      <= motion.scenery_drift(p.length()) + 1e-8
+  }
+}
+
+test "a curve under just the front pivot counts, and one that's still ahead doesn't" {
+  run = run_of([Rail { length: 500, from: 0, to: 0 }, arc(300, 500)], 200, rectangle(200, 30))
+  expect run.motion(run.pose(0), run.pose(290_000)).body_drift(200) < 1e-12
+  expect run.motion(run.pose(290_000), run.pose(310_000)).body_drift(200) > 0.1
+}
