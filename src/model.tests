@@ -73,3 +73,54 @@ pub fn Pivots.place(self, spot: Spot) -> Spot {
     y: (@rear.y + @front.y) / 2.0 + spot.x * angle.sin() + spot.y * angle.cos(),
   }
 }
+
+pub data Scenery { spots: List<Spot>, is_filled: Bool, radius: F64 }
+
+fn sides(spots: [Spot], is_closed: Bool) -> List<(Spot, Spot)> {
+  count = if is_closed or spots.size == 1 { spots.size } else { spots.size - 1 }
+  List.filled_by(count, i => (spots[i], spots[(i + 1) % spots.size]))
+}
+
+fn distance_to_side(p: Spot, a: Spot, b: Spot) -> F64 {
+  length = apart(a, b)
+  ends = min(apart(p, a), apart(p, b))
+  if length == 0.0 { return ends }
+  along = ((p.x - a.x) * (b.x - a.x) + (p.y - a.y) * (b.y - a.y)) / length
+  across = ((p.y - a.y) * (b.x - a.x) - (p.x - a.x) * (b.y - a.y)) / length
+  if 0.0 <= along <= length { across.abs() } else { ends }
+}
+
+// Solves for where the two lines meet.
+fn sides_meet(a: Spot, b: Spot, c: Spot, d: Spot) -> Bool {
+  determinant = (b.x - a.x) * (d.y - c.y) - (b.y - a.y) * (d.x - c.x)
+  first = ((c.x - a.x) * (d.y - c.y) - (c.y - a.y) * (d.x - c.x)) / determinant
+  second = ((c.x - a.x) * (b.y - a.y) - (c.y - a.y) * (b.x - a.x)) / determinant
+  0.0 <= first <= 1.0 and 0.0 <= second <= 1.0
+}
+
+// Adds up the angles of the sides as they're seen from the point.
+fn is_inside(p: Spot, polygon: [Spot]) -> Bool {
+  total = sides(polygon, true).sum(((a, b)) => {
+    cross = (a.x - p.x) * (b.y - p.y) - (a.y - p.y) * (b.x - p.x)
+    cross.atan2((a.x - p.x) * (b.x - p.x) + (a.y - p.y) * (b.y - p.y))
+  })
+
+  total.abs() > 3.0
+}
+
+// Returns the gap at one position, which is 0 in a collision.
+pub fn gap(pivots: Pivots, outline: [Spot], scenery: Scenery) -> F64 {
+  body = outline.map(spot => pivots.place(spot))
+  if is_inside(scenery.spots[0], body) { return 0.0 }
+  if scenery.is_filled and is_inside(body[0], scenery.spots) { return 0.0 }
+  var nearest = F64.infinity()
+  for (a, b) in sides(body, true) {
+    for (c, d) in sides(scenery.spots, scenery.is_filled) {
+      if sides_meet(a, b, c, d) { return 0.0 }
+      nearest = min(nearest, min(distance_to_side(a, c, d), distance_to_side(b, c, d)))
+      nearest = min(nearest, min(distance_to_side(c, a, b), distance_to_side(d, a, b)))
+    }
+  }
+
+  max(nearest - scenery.radius, 0.0)
+}

@@ -63,11 +63,12 @@ pub fn Shape.edge_count(self) -> Int {
   if @is_filled { @points.size } else { max(@points.size - 1, 1) }
 }
 
+pub fn Shape.corner_after(self, index: Int) -> Int {
+  if index + 1 == @points.size { 0 } else { index + 1 }
+}
+
 pub fn Shape.edge(self, index: Int) -> Segment {
-  Segment {
-    from: @points[index],
-    to: @points[if index + 1 == @points.size { 0 } else { index + 1 }],
-  }
+  Segment { from: @points[index], to: @points[@corner_after(index)] }
 }
 
 // Returns true if the polygon winds around the point, so one that crosses itself has no holes by

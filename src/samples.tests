@@ -1,7 +1,8 @@
 // Random scenes in the model's terms, and the same scenes in the program's.
+import math { tau }
 import random
 import ./interval { exactly }
-import ./model { Rail, Spot }
+import ./model { Rail, Scenery, Spot }
 import ./plane { Point, Shape, point }
 import ./run { Run, Wagon }
 import ./track { Piece, Place, Position, Track }
@@ -48,4 +49,54 @@ pub fn rectangle(length: F64, width: F64) -> List<Spot> {
 pub fn run_of(rails: [Rail], spacing: F64, outline: [Spot]) -> Run {
   shape = Shape { points: outline.map(point_of), is_filled: true }
   Run.new(track_of(rails), Wagon { name: "van", spacing: exactly(spacing), outline: shape }, false)
+}
+
+pub fn shape_of(scenery: Scenery) -> Shape {
+  Shape {
+    points: scenery.spots.map(point_of),
+    is_filled: scenery.is_filled,
+    radius: scenery.radius,
+  }
+}
+
+pub fn post(x: F64, y: F64, radius: F64 = 0.0) -> Scenery {
+  Scenery { spots: [Spot { x, y }], is_filled: false, radius }
+}
+
+// Returns corners around a center, which seldom make a convex polygon.
+fn random_spots(edit rng: random.Rng, count: Int, center: Spot, size: Spot) -> List<Spot> {
+  List.filled_by(count, index => {
+    angle = tau * (F64(index) + rng.float()) / F64(count)
+    scale = between(edit rng, 0.3, 1)
+    Spot { x: center.x + scale * size.x * angle.cos(), y: center.y + scale * size.y * angle.sin() }
+  })
+}
+
+pub data Scene { rails: List<Rail>, spacing: F64, outline: List<Spot>, scenery: Scenery }
+
+// Returns a wagon, and a post, a wall or a polygon that's near its track or on it.
+pub fn random_scene(edit rng: random.Rng) -> Scene {
+  rails = random_rails(edit rng)
+  spacing = between(edit rng, 10, 150)
+  outline = if rng.chance(0.5) {
+    rectangle(spacing * between(edit rng, 0.8, 1.8), between(edit rng, 5, 40))
+  } else {
+    random_spots(edit rng, rng.between(3, 7), Spot { x: 0, y: 0 }, Spot { x: spacing, y: 25 })
+  }
+
+  near = model.centerline(rails, between(edit rng, 0, rails.sum(rail => rail.length)))
+  center = Spot { x: near.x + between(edit rng, -70, 70), y: near.y + between(edit rng, -70, 70) }
+  size = if rng.chance(0.2) { between(edit rng, 40, 400) } else { between(edit rng, 0.01, 40) }
+  count = if rng.chance(0.1) { rng.between(9, 30) } else { rng.between(1, 6) }
+  spots = random_spots(edit rng, count, center, Spot { x: size, y: size })
+  is_filled = count >= 3 and rng.chance(0.5)
+  radius = if is_filled or rng.chance(0.5) { 0.0 } else { between(edit rng, 0, 4) }
+  Scene { rails, spacing, outline, scenery: Scenery { spots, is_filled, radius } }
+}
+
+pub fn Scene.run(self) -> Run { run_of(@rails, @spacing, @outline) }
+
+// Returns the model's gap. The run's last tick isn't at an exact distance, so it can't be used.
+pub fn Scene.true_gap(self, tick: F64) -> F64 {
+  model.gap(model.pivots(@rails, @spacing, tick / 1000.0), @outline, @scenery)
 }

@@ -1,0 +1,125 @@
+// Bounds the gap between a wagon and an obstacle at every position between two poses.
+//
+// Two shapes are nearest at a corner of one and an edge of the other, and can only begin or cease
+// to overlap by such a pair touching. So this follows each wagon corner past the obstacle's edges,
+// and each obstacle corner past the wagon's edges, as it's seen from the wagon.
+import ./plane { Segment, Shape }
+import ./run { Pose, Run }
+
+// At every position, the gap is from `low` to `high`. Shapes that touch or overlap have a gap of 0.
+// Each bound allows `slack` for numerical error, which a shorter stretch wouldn't reduce.
+pub data Gap { low: F64, high: F64, slack: F64 }
+
+// A corner is always within `drift` of a point that moves steadily along the chord.
+type Trail { chord: Segment, drift: F64 }
+
+type Passage {
+  body: read Shape,
+  obstacle: read Shape,
+  body_trails: List<Trail>,      // on the layout
+  obstacle_trails: List<Trail>,  // as seen from the wagon
+  error: F64,
+}
+
+pub fn gap_between(run: Run, obstacle: Shape, start: Pose, end: Pose) -> Gap {
+  motion = run.motion(start, end)
+  error = max(numerical_error(run, obstacle, start), numerical_error(run, obstacle, end))
+  slack = 4.0 * error
+  body_trails = run.body.points.map(p => Trail {
+    chord: Segment { from: start.to_layout(p), to: end.to_layout(p) },
+    drift: motion.body_drift(p.length()) + slack,
+  })
+
+  obstacle_trails = obstacle.points.map(p => Trail {
+    chord: Segment { from: start.to_wagon(p), to: end.to_wagon(p) },
+    drift: motion.scenery_drift(plane.distance(p, start.rear)) + slack,
+  })
+
+  var low = F64.infinity(), high = F64.infinity()
+  for trail in body_trails {
+    low = min(low, trail.nearest(obstacle, error))
+    high = min(high, trail.farthest(obstacle))
+  }
+
+  for trail in obstacle_trails {
+    low = min(low, trail.nearest(run.body, error))
+    high = min(high, trail.farthest(run.body))
+  }
+
+  passage = Passage { body: run.body, obstacle, body_trails, obstacle_trails, error }
+  if passage.always_overlaps() { return Gap { low: 0.0, high: 0.0, slack } }
+  Gap { low: max(low - obstacle.radius, 0.0), high: max(high - obstacle.radius, 0.0), slack }
+}
+
+// A distance takes a dozen or so roundings from the decimals in the files, each of them on numbers
+// no larger than the scene. This allows for 128.
+const rounding = 64.0 * F64.epsilon()
+
+// Bounds the error in any distance between a corner and an edge in this pose.
+fn numerical_error(run: Run, obstacle: Shape, pose: Pose) -> F64 {
+  size = run.body.reach_from(plane.point(0.0, 0.0))
+    + run.spacing.high
+    + obstacle.reach_from(pose.rear)
+    + obstacle.radius
+
+  pose.rear_error + pose.direction_error * size + rounding * (pose.rear.length() + size)
+}
+
+// The corner never comes nearer to the edge than this.
+fn Trail.nearest_to_edge(self, edge: Segment, error: F64) -> F64 {
+  @chord.separation(edge, error) - @drift
+}
+
+// The corner never comes nearer to the shape's edges than this.
+fn Trail.nearest(self, shape: Shape, error: F64) -> F64 {
+  var nearest = F64.infinity()
+  for index in 0..shape.edge_count() {
+    nearest = min(nearest, @nearest_to_edge(shape.edge(index), error))
+  }
+
+  nearest
+}
+
+// The corner is never farther from the shape's edges than this. The distance to one edge is convex,
+// so on the chord it's greatest at an end.
+fn Trail.farthest(self, shape: Shape) -> F64 {
+  var farthest = F64.infinity()
+  for index in 0..shape.edge_count() {
+    edge = shape.edge(index)
+    farthest = min(farthest, max(edge.distance_to(@chord.from), edge.distance_to(@chord.to)))
+  }
+
+  farthest + @drift
+}
+
+fn Trail.stays_inside(self, shape: Shape, error: F64) -> Bool {
+  shape.encloses(@chord.from) and @nearest(shape, error) > 0.0
+}
+
+// Looks for a corner that stays inside the other shape, or two edges that stay crossed. If no
+// corner can touch an edge, and the shapes overlap at all, then one of those is found.
+fn Passage.always_overlaps(self) -> Bool {
+  if @body_trails.any(trail => trail.stays_inside(@obstacle, @error)) { return true }
+  if @obstacle_trails.any(trail => trail.stays_inside(@body, @error)) { return true }
+  for body_edge in 0..@body.edge_count() {
+    for obstacle_edge in 0..@obstacle.edge_count() {
+      if @stay_crossed(body_edge, obstacle_edge) { return true }
+    }
+  }
+
+  false
+}
+
+fn Passage.stay_crossed(self, body_edge: Int, obstacle_edge: Int) -> Bool {
+  body_ends = [@body_trails[body_edge], @body_trails[@body.corner_after(body_edge)]]
+  fixed = @obstacle.edge(obstacle_edge)
+  moving = Segment { from: body_ends[0].chord.from, to: body_ends[1].chord.from }
+  if not moving.crosses(fixed, @error) { return false }
+
+  obstacle_ends = [
+    @obstacle_trails[obstacle_edge],
+    @obstacle_trails[@obstacle.corner_after(obstacle_edge)],
+  ]
+  body_ends.all(trail => trail.nearest_to_edge(fixed, @error) > 0.0)
+    and obstacle_ends.all(trail => trail.nearest_to_edge(@body.edge(body_edge), @error) > 0.0)
+}

@@ -1,0 +1,49 @@
+import random
+import ./model { Rail, Scenery, Spot }
+import ./samples { post, random_scene, rectangle, run_of, shape_of }
+
+// A wagon 100 by 30 starts with its middle at x = 40, and moves along the x axis.
+fn on_straight(scenery: Scenery, from_mm: Int, to_mm: Int) -> Gap {
+  run = run_of([Rail { length: 1000, from: 0, to: 0 }], 80, rectangle(100, 30))
+  gap_between(run, shape_of(scenery), run.pose(from_mm * 1000), run.pose(to_mm * 1000))
+}
+
+test "a post that's far from both poses is seen between them" {
+  expect on_straight(post(500, 14), 0, 900).low == 0.0
+  expect 2.4999 < on_straight(post(500, 18, radius: 0.5), 0, 900).low <= 2.5
+}
+
+test "a collision is proved, however the shapes overlap" {
+  wall = Scenery {
+    spots: [Spot { x: 50, y: -99 }, Spot { x: 50, y: 99 }],
+    is_filled: false,
+    radius: 0,
+  }
+
+  hill = Scenery { spots: rectangle(2000, 2000), is_filled: true, radius: 0 }
+  expect on_straight(each(wall, hill, post(50, 0), post(50, 16, radius: 2)), 0, 10).high == 0.0
+  expect on_straight(Scenery { ..hill, is_filled: false }, 0, 10).low.is_near(900.0, 1e-6)
+}
+
+test "the model's gap is within the bounds all along a stretch" (seed: u32) {
+  var rng = random.new(seed)
+  scene = random_scene(edit rng)
+  run = scene.run()
+  length = rng.below(min(run.last_tick, 1 << rng.between(4, 20)))
+  first = rng.below(run.last_tick - length)
+  gap = gap_between(run, shape_of(scene.scenery), run.pose(first), run.pose(first + length))
+  for step in 0..=12 {
+    actual = scene.true_gap(F64(first) + F64(length * step) / 12.0)
+    expect gap.low - 1e-8 <= actual <= gap.high + 1e-8
+  }
+}
+
+test "at a single pose, the bounds close in on the model's gap" (seed: u32) {
+  var rng = random.new(seed)
+  scene = random_scene(edit rng)
+  run = scene.run()
+  pose = run.pose(rng.below(run.last_tick))
+  gap = gap_between(run, shape_of(scene.scenery), pose, pose)
+  actual = scene.true_gap(F64(pose.tick))
+  expect gap.low.is_near(actual, 1e-5) and gap.high.is_near(actual, 1e-5)
+}
