@@ -1,0 +1,138 @@
+// Sweeps one wagon past one obstacle, halving each stretch of the run until it's settled.
+import ./gap { Gap, gap_between }
+import ./interval { Interval }
+import ./plane { Shape }
+import ./run { Pose, Run }
+
+// These are in order, from best to worst.
+pub table Verdict | label: Str {
+  clear           | "clear"
+  uncertain       | "uncertain"
+  too_close       | "too close"
+  collision       | "collision"
+}
+
+pub fn worst(verdicts: [Verdict]) -> Verdict {
+  claim (result == :clear) == every verdict in verdicts { verdict == :clear }
+  claim every verdict in verdicts { Int(verdict) <= Int(result) }
+  claim result == :clear or verdicts.has(result)
+
+  verdicts.max_by(verdict => Int(verdict)) else :clear
+}
+
+// The required gap is an interval, since a float can't hold most decimals.
+pub fn judge(gap: Gap, required: Interval) -> Verdict {
+  claim (result == :clear) == keeps_gap(gap, required)
+  claim if result == :collision { gap.high <= 0.0 }
+  claim if result == :too_close { gap.high < required.low }
+
+  if gap.low >= required.high and gap.low > 0.0 { return :clear }
+  if gap.high <= 0.0 { return :collision }
+  if gap.high < required.low { return :too_close }
+  :uncertain
+}
+
+// Touching is never clear, even if no gap is required.
+spec fn keeps_gap(gap: Gap, required: Interval) -> Bool {
+  gap.low >= required.high and gap.low > 0.0
+}
+
+// Bounds that are this near to each other, in millimeters, aren't worth improving.
+const precision = 0.0005
+
+// The most stretches that one sweep may divide its run into.
+pub type Limit = Int where it >= 1
+
+data Stretch { start: Pose, end: Pose, gap: Gap }
+
+fn measure(run: Run, obstacle: Shape, start: Pose, end: Pose) -> Stretch {
+  Stretch { start, end, gap: gap_between(run, obstacle, start, end) }
+}
+
+// `smallest` is a gap that the run is known to come down to.
+fn Stretch.needs_halving(self, required: Interval, smallest: F64) -> Bool {
+  if @end.tick - @start.tick < 2 { return false }
+  verdict = judge(@gap, required)
+  if verdict == :collision { return false }
+  if @gap.low <= 0.0 { return true }  // It may hide a collision.
+
+  margin = precision + 2.0 * @gap.slack
+  @gap.low < (if verdict == :uncertain { @gap.high } else { smallest }) - margin
+}
+
+// Each round halves stretches all along the run, so the limit can't be spent on just one part of
+// it.
+fn subdivide(run: Run, obstacle: Shape, required: Interval, limit: Limit) -> List<Stretch> {
+  var stretches: List<Stretch> = [measure(run, obstacle, run.pose(0), run.pose(run.last_tick))]
+  loop {
+    halved = halve_unsettled(run, obstacle, required, limit, stretches)
+    if halved.size == stretches.size { return stretches }
+    stretches = halved
+  }
+}
+
+fn halve_unsettled(
+  run: Run,
+  obstacle: Shape,
+  required: Interval,
+  limit: Limit,
+  stretches: [Stretch],
+) -> List<Stretch> {
+  smallest = closest(stretches).gap.high
+  var halved = List<Stretch>(), count = stretches.size
+  for stretch in stretches {
+    if count < limit and stretch.needs_halving(required, smallest) {
+      middle = run.pose(stretch.start.tick + (stretch.end.tick - stretch.start.tick) / 2)
+      halved.push(measure(run, obstacle, stretch.start, middle))
+      halved.push(measure(run, obstacle, middle, stretch.end))
+      count += 1
+    } else {
+      halved.push(stretch)
+    }
+  }
+
+  halved
+}
+
+fn closest(stretches: [Stretch]) -> Stretch {
+  stretches.min_by(stretch => stretch.gap.high) else panic("a run has at least one stretch")
+}
+
+// Neighboring stretches that have the same verdict, from one tick to another.
+pub data Span { from: Int, to: Int, verdict: Verdict }
+
+fn spans_of(stretches: [Stretch], required: Interval) -> List<Span> {
+  var spans = List<Span>()
+  for stretch in stretches {
+    verdict = judge(stretch.gap, required)
+    if spans.size > 0 and spans[spans.size - 1].verdict == verdict {
+      spans[spans.size - 1].to = stretch.end.tick
+    } else {
+      spans.push(Span { from: stretch.start.tick, to: stretch.end.tick, verdict })
+    }
+  }
+
+  spans
+}
+
+pub data Sweep {
+  verdict: Verdict,
+  spans: List<Span>,
+  smallest_gap: Interval,
+  closest_tick: Int,  // Here, the gap is no more than the high end of `smallest_gap`.
+  reached_limit: Bool,
+}
+
+pub fn sweep(run: Run, obstacle: Shape, required: Interval, limit: Limit) -> Sweep {
+  stretches = subdivide(run, obstacle, required, limit)
+  spans = spans_of(stretches, required)
+  nearest = closest(stretches)
+  low = stretches.map(stretch => stretch.gap.low).min() else panic("a run has at least one stretch")
+  Sweep {
+    verdict: worst(spans.map(span => span.verdict)),
+    spans,
+    smallest_gap: Interval { low, high: nearest.gap.high },
+    closest_tick: nearest.start.tick,
+    reached_limit: stretches.any(stretch => stretch.needs_halving(required, nearest.gap.high)),
+  }
+}

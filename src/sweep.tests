@@ -1,0 +1,98 @@
+import random
+import ./interval { around, exactly }
+import ./model { Rail, Scenery, Spot }
+import ./samples { Scene, between, post, random_scene, rectangle, shape_of }
+
+fn sweep_scene(scene: Scene, required: F64, limit: Limit = 200_000) -> Sweep {
+  sweep(scene.run(), shape_of(scene.scenery), exactly(required), limit)
+}
+
+// A coach 400 by 30, on pivots 280 apart.
+fn coach(rails: List<Rail>, scenery: Scenery) -> Scene {
+  Scene { rails, spacing: 280, outline: rectangle(400, 30), scenery }
+}
+
+const straight = Rail { length: 1000, from: 0, to: 0 }
+const curve = Rail { length: 1500, from: 0.002, to: 0.002 }  // Its center is at 0,500.
+
+fn wall(spots: [(F64, F64)]) -> Scenery {
+  Scenery { spots: spots.map(((x, y)) => Spot { x, y }), is_filled: false, radius: 0 }
+}
+
+fn verdicts(swept: Sweep) -> List<Verdict> { swept.spans.map(span => span.verdict) }
+
+test "the smallest gaps on an arc match the textbook's overhangs" {
+  inside = sweep_scene(coach([curve], post(460, 500)), 3)
+  expect inside.verdict == :clear and inside.smallest_gap.has(5)
+
+  outside = sweep_scene(coach([curve], post(540, 500)), 3)
+  expect outside.verdict == :clear and outside.smallest_gap.has(540.0 - 495.0.hypot(200))
+  expect inside.smallest_gap.radius() < 0.0003 and outside.smallest_gap.radius() < 0.0003
+}
+
+test "a post with no width is hit from when the front reaches it until the back leaves" {
+  swept = sweep_scene(coach([straight], post(500.0005, 0)), 3)
+  expect verdicts(swept)
+    == [:clear, :uncertain, :too_close, :collision, :too_close, :uncertain, :clear]
+  expect swept.spans[3] == Span { from: 160_001, to: 560_000, verdict: :collision }
+  expect swept.smallest_gap == exactly(0) and swept.closest_tick == 160_001
+}
+
+test "a post that a corner clips by a hundredth of a millimeter is caught" {
+  reach = 495.0.hypot(200)
+  expect sweep_scene(coach([curve], post(reach - 0.01, 500)), 0).verdict == :collision
+  expect sweep_scene(coach([curve], post(reach + 0.01, 500)), 0).verdict == :clear
+}
+
+test "a post that's only hit while the wagon straddles a joint is caught" {
+  scene = coach([straight, curve], post(1000, 22))
+  swept = sweep_scene(scene, 0)
+  hit = swept.spans.first_where(span => span.verdict == :collision) else panic("it was missed")
+  expect 720_000 < hit.from and hit.to < 1_000_000
+}
+
+test "a gap of exactly the required size is uncertain, and takes little work" {
+  swept = sweep_scene(coach([straight], wall([(0, 18), (1000, 18)])), 3)
+  expect verdicts(swept) == [:uncertain] and not swept.reached_limit
+  expect sweep_scene(coach([straight], wall([(0, 18.001), (1000, 18.001)])), 3).verdict == :clear
+  expect sweep_scene(coach([straight], wall([(0, 17.999), (1000, 17.999)])), 3).verdict
+    == :too_close
+}
+
+test "a bump is found on a wall that the wagon grazes" {
+  bumpy = wall([(-999, 15), (2000, 15), (2000, 30), (500, 30), (500, 14)])
+  expect sweep_scene(coach([straight], bumpy), 0, limit: 500).verdict == :collision
+}
+
+test "what's unsettled at the limit is uncertain" {
+  swept = sweep_scene(coach([curve], post(460, 500)), 3, limit: 4)
+  expect swept.verdict == :uncertain and swept.reached_limit and swept.smallest_gap.has(5)
+}
+
+test "every verdict and bound holds in the model, whatever the limit" (seed: u32, limit: u8?) {
+  var rng = random.new(seed)
+  scene = random_scene(edit rng)
+  required = if rng.chance(0.2) { 0.0 } else { between(edit rng, 0, 10) }
+  swept = sweep_scene(scene, required, if limit is some(few) { Int(few) + 1 } else { 200_000 })
+  last_tick = scene.run().last_tick
+  for span in swept.spans {
+    to = min(span.to, last_tick - 1)
+    steps = 2 + (to - span.from) / 4000
+    for step in 0..=steps {
+      actual = scene.true_gap(F64(span.from) + F64((to - span.from) * step) / F64(steps))
+      expect actual >= swept.smallest_gap.low - 1e-8
+      match span.verdict {
+        :clear => expect actual >= required and actual > 0.0
+        :too_close => expect actual < required
+        :collision => expect actual == 0.0
+        :uncertain => {}
+      }
+    }
+  }
+
+  expect scene.true_gap(F64(swept.closest_tick)) <= swept.smallest_gap.high + 1e-8
+  if limit is none {
+    expect swept.verdict != :uncertain and not swept.reached_limit
+    expect swept.smallest_gap.radius() < 0.002
+  }
+}
