@@ -1,0 +1,80 @@
+import math { pi }
+import ./words { Mistake }
+
+fn parse(text: Str) -> Layout {
+  var layout = Layout {}
+  layout.add_file(text)
+  layout
+}
+
+fn end_of(pieces: Str) -> Place { parse("track a from 0,0 heading 0 {pieces}").tracks[0].end }
+
+test "each kind of thing is read" {
+  layout = parse("""
+    \u{feff}gap 2.5  # in millimeters\r
+    track main from 10,20 heading 90
+      straight 100
+      arc right 200 angle 90
+    wagon van pivots 60 body 100 30
+    wagon crane pivots 70 outline -50,-15 80,0
+      -50,15
+    post signal 5,6 diameter 1.5
+    wall tunnel thickness 3 0,0 10,0
+    area platform 0,0 9,0 9,9
+    """)
+
+  expect layout.required_gap == 2.5
+  end = layout.tracks[0].end
+  expect end.position.x.has(210) and end.position.y.has(320) and end.heading.has(0)
+  expect layout.wagons[0].spacing.has(60) and layout.wagons[0].outline.points[2] == point(50, 15)
+  expect layout.wagons[1].outline.points == [point(-50, -15), point(80, 0), point(-50, 15)]
+  expect layout.obstacles.map(obstacle => obstacle.shape) == [
+    Shape { points: [point(5, 6)], is_filled: false, radius: 0.75 },
+    Shape { points: [point(0, 0), point(10, 0)], is_filled: false, radius: 1.5 },
+    Shape { points: [point(0, 0), point(9, 0), point(9, 9)], is_filled: true },
+  ]
+}
+
+test "a transition turns by its mean curvature" {
+  expect end_of("transition straight to left 400 length 100").heading.has(0.125)
+  expect end_of("transition right 200 to right 400 length 100").heading.has(-0.375)
+  expect end_of("transition left 200 to right 200 length 100").heading.has(0)
+  expect end_of("transition right 300 to straight angle 30").heading.has(-pi / 6.0)
+  expect end_of("arc left 100 angle 360").position.middle().length() < 1e-9
+}
+
+test "a mistake is refused with its line" {
+  track = "track a from 0,0 heading 0\n"
+  cases: List<(Text, Int, Text)> = [
+    ("gap 1\n\ngap 1", 3, "already given"),
+    ("gap -1", 1, "expected a gap from 0 to 1000000, but found '-1'"),
+    ("gap 1,5", 1, "found '1,5'"),
+    ("gap nan", 1, "found 'nan'"),
+    ("gap 1e7", 1, "found '1e7'"),
+    ("gap\n", 1, "the file ends"),
+    ("\nstraight 5", 2, "found 'straight'"),
+    (track, 1, "expected 'straight', 'arc' or 'transition'"),
+    (track + "straight 5\nstrait 5", 3, "found 'strait'"),
+    (track + "straight 0", 2, "expected a length from 0.001"),
+    (track + "arc 300 angle 5", 2, "expected 'left' or 'right'"),
+    (track + "arc left 300 90", 2, "expected 'length' or 'angle'"),
+    (track + "arc left 1 length 7", 2, "more than a full circle"),
+    (track + "transition left 9 to right 8 angle 5", 2, "give its length"),
+    (track + "transition straight to straight angle 5", 2, "give its length"),
+    ("wagon a pivots 5 outline 0,0 1,1\ngap 1", 2, "expected a point"),
+    ("wall a 0,0 1,1\n2, 2", 2, "found '2,'"),
+    ("wall a 0,0 1,1\n2 2", 2, "found '2'"),
+    ("wall a 0,0 1,1,1", 1, "found '1,1,1'"),
+    ("wall 0,0 1,1 2,2", 1, "expected a name"),
+    ("wall \u{1b}[2J 0,0 1,1", 1, "expected a name"),
+    ("wall a 0,0 1,1\npost a 0,0 diameter 1", 2, "the name 'a' is already used"),
+  ]
+
+  (text, line, message) = cases[each(0..cases.size)]
+  _ = parse(text) catch mistake {
+    expect mistake.line == line and mistake.message.contains(message)
+    return
+  }
+
+  panic("it was accepted")
+}
