@@ -1,5 +1,4 @@
 import math { pi }
-import ./words { Mistake }
 
 fn parse(text: Str) -> Layout {
   var layout = Layout {}

@@ -1,0 +1,44 @@
+fn survey_of(text: Str) -> Survey {
+  var layout = Layout {}
+  layout.add_file(text) catch mistake { panic("{mistake.message}") }
+  survey(layout, 1000)
+}
+
+const gap_line = "gap 3\n"
+const track_line = "track main from 0,0 heading 0 straight 500\n"
+const van_line = "wagon van pivots 60 body 100 30\n"
+const post_line = "post signal 250,20 diameter 0\n"
+
+test "a step on one side is tried on both sides of the track" {
+  stepped = "wagon stepped pivots 60 outline -50,-15 0,-22 50,-15 50,15 0,15 -50,15\n"
+  surveyed = survey_of(gap_line + track_line + van_line + stepped + post_line)
+  expect surveyed.runs.map(run => "{run.wagon_name} {run.is_reversed}")
+    == ["van false", "stepped false", "stepped true"]
+
+  finding = surveyed.findings[0]
+  expect finding.sweeps.map(swept => swept.verdict) == [:clear, :clear, :collision]
+  expect finding.closest_run() == 2 and surveyed.verdict() == :collision
+}
+
+test "an obstacle's smallest gap is the least on any track" {
+  siding = "track siding from 500,39 heading 180 straight 500\n"
+  finding = survey_of(gap_line + track_line + siding + van_line + post_line).findings[0]
+  expect finding.verdict() == :clear and finding.closest_run() == 1
+  expect finding.smallest_gap().has(4) and finding.smallest_gap().radius() < 0.001
+}
+
+test "a layout with something missing isn't called clear" {
+  expect survey_of(track_line + van_line + post_line) fails :missing("gap")
+  expect survey_of(gap_line + van_line + post_line) fails :missing("track")
+  expect survey_of(gap_line + track_line + post_line) fails :missing("wagon")
+  expect survey_of(gap_line + track_line + van_line) fails :missing("post, wall or area")
+}
+
+test "a wagon that doesn't fit a track is refused, and not skipped" {
+  long = "wagon long pivots 600 body 700 30\n"
+  expect survey_of(gap_line + track_line + van_line + long + post_line) fails :misfit(
+    "long",
+    "main",
+    :track_too_short,
+  )
+}
