@@ -91,3 +91,34 @@ pub fn Shape.reach_from(self, p: Point) -> F64 {
   for corner in @points { farthest = max(farthest, (corner - p).length_squared()) }
   farthest.sqrt()
 }
+
+// Returns a point of this shape that's in the other one, or else is nearest to it. It ignores
+// their radii, so for a post it's the center.
+pub fn Shape.point_nearest(self, other: Shape) -> Point {
+  if @points.first_where(p => other.encloses(p)) is some(p) { return p }
+  if other.points.first_where(p => @encloses(p)) is some(p) { return p }
+  var best = @points[0], least = F64.infinity()
+  for index in 0..@edge_count() {
+    edge = @edge(index)
+    for other_index in 0..other.edge_count() {
+      other_edge = other.edge(other_index)
+      if edge.crosses(other_edge, 1e-9) { return edge.crossing(other_edge) }
+      for p in [
+        edge.from,
+        edge.to,
+        edge.nearest_to(other_edge.from),
+        edge.nearest_to(other_edge.to),
+      ] {
+        apart = other_edge.distance_to(p)
+        if apart < least { (best, least) = (p, apart) }
+      }
+    }
+  }
+
+  best
+}
+
+fn Segment.crossing(self, other: Segment) -> Point {
+  start = other.side_of(@from)
+  @from + (@to - @from) * (start / (start - other.side_of(@to)))
+}

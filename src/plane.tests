@@ -41,3 +41,12 @@ test "turning back undoes turning" {
   expect turned(point(2, 1), point(0, 1)) == point(-1, 2)
   expect turned_back(point(-1, 2), point(0, 1)) == point(2, 1)
 }
+
+test "the nearest point is a corner, a point on an edge, or in the overlap" {
+  diamond = polygon([(0, -2), (2, 0), (0, 2), (-2, 0)])
+  expect diamond.point_nearest(polygon([(3, -5), (9, 0), (3, 5)])) == point(2, 0)
+  expect polygon([(3, -5), (9, 0), (3, 5)]).point_nearest(diamond) == point(3, 0)
+  expect diamond.point_nearest(polygon([(0, 1), (9, 3), (9, 4)])) == point(0, 1)
+  expect Shape { points: [point(-5, 1), point(5, 1)], is_filled: false }.point_nearest(diamond).y
+    == 1.0
+}

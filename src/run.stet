@@ -161,6 +161,12 @@ pub fn Run.pose(self, tick: Int) -> Pose {
   }
 }
 
+// Returns the wagon's outline on the layout.
+pub fn Run.body_at(self, tick: Int) -> Shape {
+  pose = @pose(tick)
+  Shape { ..@body, points: @body.points.map(p => pose.to_layout(p)) }
+}
+
 // Bounds on how the wagon moves between two poses. Rates are per millimeter of the rear pivot's
 // travel.
 pub type Motion { travel: F64, curvature: F64, turn_rate: F64, turn_acceleration: F64 }
