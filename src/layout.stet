@@ -90,7 +90,15 @@ fn read_track(edit words: Words, name: Str) -> Track {
   var pieces = List<Piece>()
   while read_piece(edit words) is some(piece) { pieces.push(piece) }
   if pieces.is_empty() { fail words.unexpected("'straight', 'arc' or 'transition'") }
-  Track.new(name, start, pieces)
+  laid = Track.new(name, start, pieces)
+  if words.accept("loop") and not laid.is_loop {
+    fail words.mistake(
+      "a loop must end within {track.joint_tolerance} mm and {track.joint_angle_tolerance} degrees "
+        + "of its start, but this track ends at {laid.end}"
+    )
+  }
+
+  laid
 }
 
 fn radians(degrees: F64) -> Interval { around(degrees).times(interval.pi).over(exactly(180.0)) }

@@ -54,6 +54,7 @@ test "a mistake is refused with its line" {
     ("\nstraight 5", 2, "found 'straight'"),
     (track, 1, "expected 'straight', 'arc' or 'transition'"),
     (track + "straight 5\nstrait 5", 3, "found 'strait'"),
+    (track + "arc left 90 angle 359.9\nloop", 3, "ends at -0.157,0.000 heading 359.900"),
     (track + "straight 0", 2, "expected a length from 0.001"),
     (track + "arc 300 angle 5", 2, "expected 'left' or 'right'"),
     (track + "arc left 300 90", 2, "expected 'length' or 'angle'"),

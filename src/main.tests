@@ -21,7 +21,7 @@ test "a collision is located, and the other obstacles are still bounded" with sc
         exit_code: 1,
         stdout: """
           Required gap: 3 mm
-          Track main: 1000.000 mm, ends at 1000.000,0.000 heading 0.000
+          Track main: 1000.000 mm, open, ends at 1000.000,0.000 heading 0.000
 
           Obstacle  Verdict      Smallest gap  Wagon  Track  Position  Near
           signal    collision               0  coach  main    160.001  500.0,14.0

@@ -7,6 +7,11 @@ pub fn point(x: F64, y: F64) -> Point { Point { x, y } }
 
 pub fn distance(a: Point, b: Point) -> F64 { (a - b).length() }
 
+pub fn coordinates(p: Point, places: Int) -> Text { "{fixed(p.x, places)},{fixed(p.y, places)}" }
+
+// Rounding first avoids "-0.0".
+pub fn fixed(x: F64, places: Int) -> Text { x.round_to(places).to_fixed(places) }
+
 // These turn a point about the origin, by the angle of a unit vector and by its opposite.
 pub fn turned(p: Point, direction: Point) -> Point {
   point(p.x * direction.x - p.y * direction.y, p.x * direction.y + p.y * direction.x)

@@ -50,3 +50,5 @@ test "the nearest point is a corner, a point on an edge, or in the overlap" {
   expect Shape { points: [point(-5, 1), point(5, 1)], is_filled: false }.point_nearest(diamond).y
     == 1.0
 }
+
+expect coordinates(point(-1e-9, 2.26), 1) == "0.0,2.3"

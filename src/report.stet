@@ -1,14 +1,15 @@
 // Writes a survey as text.
 import unicode
 import ./interval { Interval }
-import ./plane { Point }
+import ./plane { coordinates, fixed }
 import ./run { Run, ticks_per_mm }
 import ./survey { Finding, Survey }
 import ./sweep { Sweep, Verdict }
+import ./track { Track }
 
 pub fn report(survey: Survey) -> Text {
   var text = "Required gap: {survey.required_gap} mm\n"
-  for runs in survey.runs.chunks_by(run => run.track.name) { text.add(track_line(runs[0])) }
+  for runs in survey.runs.chunks_by(run => run.track.name) { text.add(track_line(runs[0].track)) }
   text.add("\n" + summary(survey))
   for finding in survey.findings {
     for index, swept in finding.sweeps {
@@ -21,11 +22,9 @@ pub fn report(survey: Survey) -> Text {
   text + "\n" + conclusion(survey)
 }
 
-fn track_line(run: Run) -> Text {
-  track = run.track
-  heading = fixed(track.end.heading.middle().to_degrees().round_to(3).floor_mod(360.0), 3)
-  "Track {track.name}: {fixed(track.length.middle(), 3)} mm, "
-    + "ends at {coordinates(track.end.position.middle(), 3)} heading {heading}\n"
+fn track_line(track: Track) -> Text {
+  ending: Text = if track.is_loop { "a loop" } else { "open, ends at {track.end}" }
+  "Track {track.name}: {fixed(track.length.middle(), 3)} mm, {ending}\n"
 }
 
 fn summary(survey: Survey) -> Text {
@@ -88,11 +87,6 @@ fn place(finding: Finding, run: Run, tick: Int) -> Text {
   coordinates(finding.obstacle.shape.point_nearest(run.body_at(tick)), 1)
 }
 
-fn coordinates(p: Point, places: Int) -> Text { "{fixed(p.x, places)},{fixed(p.y, places)}" }
-
-// Rounding first avoids "-0.0".
-fn fixed(x: F64, places: Int) -> Text { x.round_to(places).to_fixed(places) }
-
 // The bounds are rounded outward, so the printed ones still hold.
 pub fn bounds(gap: Interval) -> Text {
   if gap.high == 0.0 { return "0" }
@@ -113,4 +107,3 @@ fn rounded_up(x: F64) -> F64 {
 
 expect bounds(Interval { low: 2.9996, high: 3.0001 }) == "2.999 to 3.001"
 expect bounds(Interval { low: 0.0, high: 1e-12 }) == "0.000 to 0.001"
-expect fixed(-1e-9, 1) == "0.0"

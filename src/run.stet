@@ -41,9 +41,11 @@ pub fn Run.new(track: Track, wagon: Wagon, is_reversed: Bool) -> Run {
   }
 }
 
-// Returns the rear pivot's distance when the front pivot is at the track's end.
+// Returns the rear pivot's distance when the front pivot is at the track's end, or after a full
+// lap.
 fn find_end(track: Track, spacing: Interval) -> Interval {
   if not is_short_of_end(track, spacing, 0.0) { fail Misfit.track_too_short }
+  if track.is_loop { return track.length }
   (low, _) = bisect(track.length.high, rear => is_short_of_end(track, spacing, rear))
   (_, high) =
     bisect(track.length.high, rear => { front_of(track, spacing, rear).low < track.length.high })

@@ -42,3 +42,16 @@ test "a wagon that doesn't fit a track is refused, and not skipped" {
     :track_too_short,
   )
 }
+
+test "a loop is swept over the joint where it closes" {
+  // The wagon's middle only passes this post while its pivots are on either side of that joint.
+  rest = "gap 0 wagon coach pivots 280 body 400 30 post signal 0,34.9 diameter 0 "
+  circle = "track circle from 0,0 heading 0 arc left 500 angle "
+  expect survey_of(rest + circle + each("360", "360 loop")).verdict() == :collision
+  expect survey_of(rest + circle + "359").verdict() == :clear
+}
+
+test "a track that returns to its start at an angle isn't a loop" {
+  teardrop = "track drop from 0,0 heading 0 straight 300 arc left 300 angle 270 straight 300 "
+  expect not survey_of(gap_line + teardrop + van_line + post_line).runs[0].track.is_loop
+}

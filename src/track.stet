@@ -1,4 +1,5 @@
 // A track's centerline, whose points are worked out with a bound on their error.
+import math { tau }
 import ./interval { Interval, exactly }
 import ./plane { Point, point }
 
@@ -20,6 +21,14 @@ pub fn Position.error(self) -> F64 { exactly(@x.radius()).plus(exactly(@y.radius
 
 // The heading is in radians, counterclockwise from the x axis.
 pub data Place { position: Position, heading: Interval }
+
+// Shows a place as it's written in a layout file.
+pub Place is Shown {
+  fn text(self) -> Text {
+    degrees = @heading.middle().to_degrees().round_to(3).floor_mod(360.0)
+    "{plane.coordinates(@position.middle(), 3)} heading {plane.fixed(degrees, 3)}"
+  }
+}
 
 // A part of a piece, which turns so little that a power series converges quickly on it.
 type Cell {
@@ -85,6 +94,7 @@ pub type Track {
   pub readonly name: Text,
   pub readonly length: Interval,
   pub readonly end: Place,
+  pub readonly is_loop: Bool,
   pub readonly sharpest: F64,  // a bound on the size of the curvature
   cells: List<Cell>,
 }
@@ -101,8 +111,25 @@ pub fn Track.new(name: Str, start: Place, pieces: [Piece]) -> Track {
   for piece in pieces { builder.lay(piece) }
   length = builder.distance
   end = builder.place
+  is_loop = joins(end, start)
+
+  // A wagon that straddles a loop's last joint has its front pivot on a second lap.
+  if is_loop {
+    for piece in pieces { builder.lay(piece) }
+  }
+
   builder.lay(run_out)
-  Track { name, length, end, sharpest: builder.sharpest, cells: take builder.cells }
+  Track { name, length, end, is_loop, sharpest: builder.sharpest, cells: take builder.cells }
+}
+
+// Decimal lengths seldom close a loop exactly, so it may miss by this many millimeters and degrees.
+pub const joint_tolerance = 0.01
+pub const joint_angle_tolerance = 0.001
+
+fn joins(end: Place, start: Place) -> Bool {
+  turns = (end.heading.middle() - start.heading.middle()) / tau
+  plane.distance(end.position.middle(), start.position.middle()) <= joint_tolerance
+    and 360.0 * (turns - turns.round()).abs() <= joint_angle_tolerance
 }
 
 type Builder { cells: List<Cell> = [], distance: Interval, place: Place, sharpest: F64 = 0.0 }
