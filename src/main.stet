@@ -4,9 +4,10 @@
 import cli
 import io
 import system
+import ./drawing
 import ./layout { Layout }
 import ./report
-import ./survey { Refusal }
+import ./survey { Refusal, Survey }
 import ./sweep { Limit, Verdict }
 
 type Files = List<cli.File> where it.size > 0
@@ -16,10 +17,11 @@ type Files = List<cli.File> where it.size > 0
 // something is uncertain.
 data Options {
   files: Files,            // the gap, tracks, wagons and obstacles, divided among files as you like
+  svg: cli.File?,          // also draw the swept area and the obstacles
   limit: Limit = 200_000,  // divide a run into at most N stretches for each obstacle
 }
 
-Options is cli.Cli { files as "FILE", limit as "--limit N" }
+Options is cli.Cli { files as "FILE", svg as "--svg OUT", limit as "--limit N" }
 
 type Failure { message: Text }
 
@@ -44,6 +46,18 @@ fn explain(refusal: Refusal) -> Text {
   }
 }
 
+fn save_drawing(surveyed: Survey, out: cli.File, inputs: Files) {
+  {
+    if inputs.any(input => io.is_same_file(input.path(), out.path())) {
+      fail Failure { message: "{out.text()} is an input, so the drawing wasn't saved over it" }
+    }
+
+    io.save(out.path(), drawing.draw(surveyed).text())
+  } catch io.Error(e) {
+    fail Failure { message: e.unquoted() }
+  }
+}
+
 fn check_layout(options: Options) -> Verdict {
   layout = read_layout(options.files)
   surveyed = survey.survey(layout, options.limit) catch refusal {
@@ -54,6 +68,7 @@ fn check_layout(options: Options) -> Verdict {
     fail Failure { message: "the report is incomplete: {e.unquoted()}" }
   }
 
+  if options.svg is some(out) { save_drawing(surveyed, out, options.files) }
   surveyed.verdict()
 }
 

@@ -1,6 +1,6 @@
 // These tests run the real main on a simulated machine.
 import tasks
-import server/scenarios { CommandResult, run_command, write_file }
+import server/scenarios { CommandResult, read_file, run_command, write_file }
 
 const track = "track main from 0,0 heading 0\n  straight 1000\n"
 const stock = "gap 3\nwagon coach pivots 280 body 400 30\n"
@@ -68,6 +68,19 @@ test "bad input is refused, with no report" with scenarios {
     ).stderr.contains("diameter of the tightest curve on track tram")
     expect run_with("post a 1,1 diameter 2", "--limit 0").exit_code == 2
     expect run_command("").exit_code == 2
+  })
+}
+
+test "the drawing is saved, but never over an input" with scenarios {
+  with_tool(() => {
+    scenery = "post <signal> 500,14 diameter 1"
+    expect run_with(scenery, "--svg plan.svg") == run_with(scenery)
+    svg = read_file("plan.svg") else panic("there's no drawing")
+    expect svg.starts_with("<svg") and svg.contains("&lt;signal&gt;: collision")
+    expect svg.contains("M-60.00,15.00 340.00,15.00 340.00,-15.00 -60.00,-15.00Z")
+
+    expect run_with(scenery, "--svg ./stock").exit_code == 2
+    expect read_file("stock") == stock
   })
 }
 

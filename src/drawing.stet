@@ -1,0 +1,119 @@
+// Draws a survey as SVG. The swept area is drawn from sampled positions, so it proves nothing.
+import markup
+import ./interval { exactly }
+import ./plane { Point, Shape, coordinates, fixed, point }
+import ./report
+import ./run { Run, ticks_per_mm }
+import ./survey { Finding, Survey }
+import ./sweep { Verdict }
+
+table color(verdict: Verdict) -> Str {
+  :clear     => "#2e7d32"
+  :uncertain => "#7b1fa2"
+  :too_close => "#e67700"
+  :collision => "#d50000"
+}
+
+pub fn draw(survey: Survey) -> Html {
+  swept = survey.runs.map(run => sampled_ticks(run).map(tick => run.body_at(tick)))
+  var frame = Frame { low: swept[0][0].points[0], high: swept[0][0].points[0] }
+  for bodies in swept {
+    for body in bodies { frame.include(body) }
+  }
+
+  for finding in survey.findings { frame.include(finding.obstacle.shape) }
+
+  // Lines and letters are sized in thousandths of the picture.
+  size = frame.high - frame.low
+  unit = max(max(size.x, size.y), 1.0) / 1000.0
+  var layers = List<Html>()
+  for bodies in swept {
+    layers.push("<path d='{bodies.map(path).join("")}' fill='#c5d9ec'/>\n")
+  }
+
+  for runs in survey.runs.chunks_by(run => run.track.name) {
+    layers.push(centerline(runs[0], unit))
+  }
+
+  for finding in survey.findings { layers.push(obstacle(finding, unit)) }
+  for finding in survey.findings { layers.push(annotation(survey, finding, unit)) }
+
+  margin = point(160.0, 60.0) * unit  // room for the labels
+  (x, y) = (fixed(frame.low.x - margin.x, 2), fixed(-frame.high.y - margin.y, 2))
+  (width, height) = (fixed(size.x + 2.0 * margin.x, 2), fixed(size.y + 2.0 * margin.y, 2))
+  """
+    <svg xmlns='http://www.w3.org/2000/svg' viewBox='{x} {y} {width} {height}' font-family='sans-serif'>
+    <rect x='{x}' y='{y}' width='{width}' height='{height}' fill='white'/>
+    {layers}</svg>
+
+    """
+}
+
+type Frame { low: Point, high: Point }
+
+fn Frame.include(edit self, shape: Shape) {
+  for p in shape.points {
+    @low = @low.min(p - point(shape.radius, shape.radius))
+    @high = @high.max(p + point(shape.radius, shape.radius))
+  }
+}
+
+// Samples every 2 mm, or less often on a long run, to keep the file small.
+fn sampled_ticks(run: Run) -> List<Int> {
+  steps = min(run.last_tick.ceil_div(2 * ticks_per_mm), 5000)
+  List.filled_by(steps + 1, step => min(step * run.last_tick.ceil_div(steps), run.last_tick))
+}
+
+// In SVG the y axis points down.
+fn flipped(p: Point) -> Point { point(p.x, -p.y) }
+
+fn path(shape: Shape) -> Text {
+  corners = shape.points.map(p => coordinates(flipped(p), 2)).join(" ")
+  if shape.is_filled { "M{corners}Z" } else { "M{corners}" }
+}
+
+fn centerline(run: Run, unit: F64) -> Html {
+  step = run.track.length.middle() / 2000.0
+  points = List.filled_by(2001, i => run.track.place_at(exactly(F64(i) * step)).position.middle())
+  line = path(Shape { points, is_filled: false })
+  "<path d='{line}' fill='none' stroke='#37474f' stroke-width='{fixed(unit, 3)}'/>\n"
+}
+
+// A thin obstacle is drawn thick enough to see.
+fn obstacle(finding: Finding, unit: F64) -> Html {
+  shape = finding.obstacle.shape
+  paint = color(finding.verdict())
+  if shape.is_filled {
+    return "<path d='{path(shape)}' fill='{paint}' fill-opacity='0.5'/>\n"
+  }
+
+  if shape.points.size == 1 {
+    center = flipped(shape.points[0])
+    radius = fixed(max(shape.radius, 2.0 * unit), 3)
+    return "<circle cx='{fixed(center.x, 2)}' cy='{fixed(center.y, 2)}' r='{radius}' fill='{paint}'/>\n"
+  }
+
+  width = fixed(max(2.0 * shape.radius, unit), 3)
+  """
+    <path d='{path(shape)}' fill='none' stroke='{paint}' stroke-width='{width}' stroke-linecap='round' stroke-linejoin='round'/>
+
+    """
+}
+
+// Outlines the wagon where it comes closest, and labels the obstacle on the side away from it.
+fn annotation(survey: Survey, finding: Finding, unit: F64) -> Html {
+  index = finding.closest_run()
+  body = survey.runs[index].body_at(finding.sweeps[index].closest_tick)
+  near = finding.obstacle.shape.point_nearest(body)
+  away = (near - body.point_nearest(finding.obstacle.shape)).normalize() else point(0.0, 1.0)
+  label = flipped(near + point(away.x * 70.0, away.y * 25.0) * unit)
+  (x, paint) = (fixed(label.x, 2), color(finding.verdict()))
+  """
+    <path d='{path(body)}' fill='none' stroke='{paint}' stroke-width='{fixed(unit, 3)}'/>
+    <g font-size='{fixed(13.0 * unit, 3)}' text-anchor='middle' fill='#212121'>
+    <text x='{x}' y='{fixed(label.y - 3.0 * unit, 2)}'>{finding.obstacle.name}: {finding.verdict().label}</text>
+    <text x='{x}' y='{fixed(label.y + 12.0 * unit, 2)}'>gap {report.bounds(finding.smallest_gap())}</text>
+    </g>
+
+    """
+}
