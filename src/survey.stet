@@ -1,4 +1,5 @@
 // Sweeps every wagon, facing each way, along every track and past every obstacle.
+import cores
 import ./interval { Interval, around, exactly }
 import ./layout { Layout, Obstacle }
 import ./plane { Shape }
@@ -50,7 +51,8 @@ fn is_same_reversed(outline: Shape) -> Bool {
 }
 
 fn examine(obstacle: Obstacle, runs: [Run], required: Interval, limit: Limit) -> Finding {
-  Finding { obstacle, sweeps: runs.map(run => sweep.sweep(run, obstacle.shape, required, limit)) }
+  sweeps = cores.map(runs, run => sweep.sweep(run, obstacle.shape, required, limit))
+  Finding { obstacle, sweeps }
 }
 
 pub fn Finding.verdict(self) -> Verdict { sweep.worst(@sweeps.map(swept => swept.verdict)) }
