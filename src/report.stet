@@ -94,7 +94,7 @@ pub fn bounds(gap: Interval) -> Text {
 }
 
 fn rounded_down(x: F64) -> F64 {
-  claim if 0.0 <= x <= 1e9 { x - 0.0011 <= result <= x }
+  claim if 0.0 <= x <= 1e9 { x - 0.0011 <= result <= x } by { cases x < 0.0005 }
 
   (x * (1000.0 - 1e-12)).floor() / 1000.0
 }

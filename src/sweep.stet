@@ -45,6 +45,22 @@ pub type Limit = Int where it >= 1
 
 data Stretch { start: Pose, end: Pose, gap: Gap }
 
+// The stretches go from the start of the run to its end, and each begins where the last one ended.
+spec fn covers(stretches: [Stretch], end_tick: Int) -> Bool {
+  stretches.size > 0
+    and stretches[0].start.tick == 0
+    and stretches[stretches.size - 1].end.tick == end_tick
+    and (every i in 1..stretches.size { stretches[i - 1].end.tick == stretches[i].start.tick })
+    and every stretch in stretches { stretch.start.tick < stretch.end.tick }
+}
+
+// The stretch has the bounds for its own part of this run, and for this obstacle.
+spec fn is_measured(stretch: Stretch, run: Run, obstacle: Shape) -> Bool {
+  identical(stretch.start, run.pose(stretch.start.tick))
+    and identical(stretch.end, run.pose(stretch.end.tick))
+    and identical(stretch.gap, gap_between(run, obstacle, stretch.start, stretch.end))
+}
+
 fn measure(run: Run, obstacle: Shape, start: Pose, end: Pose) -> Stretch {
   Stretch { start, end, gap: gap_between(run, obstacle, start, end) }
 }
@@ -63,8 +79,14 @@ fn Stretch.needs_halving(self, required: Interval, smallest: F64) -> Bool {
 // Each round halves stretches all along the run, so the limit can't be spent on just one part of
 // it.
 fn subdivide(run: Run, obstacle: Shape, required: Interval, limit: Limit) -> List<Stretch> {
+  claim covers(result, run.last_tick)
+  claim every stretch in result { is_measured(stretch, run, obstacle) }
+
   var stretches: List<Stretch> = [measure(run, obstacle, run.pose(0), run.pose(run.last_tick))]
   loop {
+    invariant covers(stretches, run.last_tick)
+    invariant every stretch in stretches { is_measured(stretch, run, obstacle) }
+
     halved = halve_unsettled(run, obstacle, required, limit, stretches)
     if halved.size == stretches.size { return stretches }
     stretches = halved
@@ -78,9 +100,22 @@ fn halve_unsettled(
   limit: Limit,
   stretches: [Stretch],
 ) -> List<Stretch> {
+  proved require covers(stretches, run.last_tick)
+  proved require every stretch in stretches { is_measured(stretch, run, obstacle) }
+  claim covers(result, run.last_tick)
+  claim every stretch in result { is_measured(stretch, run, obstacle) }
+
   smallest = closest(stretches).gap.high
   var halved = List<Stretch>(), count = stretches.size
-  for stretch in stretches {
+  for index, stretch in stretches {
+    invariant if index == 0 {
+      halved.is_empty()
+    } else {
+      covers(halved, stretches[index - 1].end.tick)
+    }
+
+    invariant every done in halved { is_measured(done, run, obstacle) }
+
     if count < limit and stretch.needs_halving(required, smallest) {
       middle = run.pose(stretch.start.tick + (stretch.end.tick - stretch.start.tick) / 2)
       halved.push(measure(run, obstacle, stretch.start, middle))
@@ -101,9 +136,45 @@ fn closest(stretches: [Stretch]) -> Stretch {
 // Neighboring stretches that have the same verdict, from one tick to another.
 pub data Span { from: Int, to: Int, verdict: Verdict }
 
+spec fn are_joined(spans: [Span], end_tick: Int) -> Bool {
+  spans.size > 0
+    and spans[0].from == 0
+    and spans[spans.size - 1].to == end_tick
+    and (every i in 1..spans.size { spans[i - 1].to == spans[i].from })
+    and every span in spans { span.from < span.to }
+}
+
+// The stretch is inside a span that has its verdict.
+spec fn is_reported(stretch: Stretch, required: Interval, spans: [Span]) -> Bool {
+  any span in spans {
+    span.from <= stretch.start.tick
+      and stretch.end.tick <= span.to
+      and span.verdict == judge(stretch.gap, required)
+  }
+}
+
 fn spans_of(stretches: [Stretch], required: Interval) -> List<Span> {
+  proved require stretches.size > 0 and covers(stretches, stretches[stretches.size - 1].end.tick)
+  claim every stretch in stretches { is_reported(stretch, required, result) }
+  claim every span in result {
+    any stretch in stretches { judge(stretch.gap, required) == span.verdict }
+  }
+
+  claim are_joined(result, stretches[stretches.size - 1].end.tick)
+
   var spans = List<Span>()
-  for stretch in stretches {
+  for index, stretch in stretches {
+    invariant every done in stretches[..index] { is_reported(done, required, spans) }
+    invariant every span in spans {
+      any done in stretches { judge(done.gap, required) == span.verdict }
+    }
+
+    invariant if index == 0 {
+      spans.is_empty()
+    } else {
+      are_joined(spans, stretches[index - 1].end.tick)
+    }
+
     verdict = judge(stretch.gap, required)
     if spans.size > 0 and spans[spans.size - 1].verdict == verdict {
       spans[spans.size - 1].to = stretch.end.tick
@@ -124,6 +195,16 @@ pub data Sweep {
 }
 
 pub fn sweep(run: Run, obstacle: Shape, required: Interval, limit: Limit) -> Sweep {
+  spec divided = subdivide(run, obstacle, required, limit)
+  claim (result.verdict == :clear) == every stretch in divided { keeps_gap(stretch.gap, required) }
+  claim are_joined(result.spans, run.last_tick)
+  claim every stretch in divided { is_reported(stretch, required, result.spans) }
+  claim every stretch in divided { not stretch.gap.low < result.smallest_gap.low }
+  claim any stretch in divided {
+    stretch.start.tick == result.closest_tick
+      and identical(stretch.gap.high, result.smallest_gap.high)
+  }
+
   stretches = subdivide(run, obstacle, required, limit)
   spans = spans_of(stretches, required)
   nearest = closest(stretches)
