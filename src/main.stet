@@ -78,6 +78,8 @@ table exit_code(verdict: Verdict) -> u8 {
   :uncertain               => 3
 }
 
+claim every verdict: Verdict { (exit_code(verdict) == 0) == (verdict == :clear) }
+
 fn main() -> u8 {
   options = cli.read<Options>("clearance") catch e { return cli.report(e) }
   verdict = check_layout(options) catch failure {

@@ -15,6 +15,23 @@ pub data Finding { obstacle: Obstacle, sweeps: List<Sweep> }
 pub data Survey { required_gap: F64, runs: List<Run>, findings: List<Finding> }
 
 pub fn survey(layout: Layout, limit: Limit) -> Survey {
+  claim if succeeds {
+    layout.required_gap is some(gap) and identical(gap, result.required_gap)
+  }
+
+  claim if succeeds { result.findings.size == layout.obstacles.size }
+  claim if succeeds {
+    every i, finding in result.findings {
+      is_examined(finding, layout.obstacles[i], result.runs, around(result.required_gap), limit)
+    }
+  }
+
+  claim if succeeds {
+    every track in layout.tracks {
+      every wagon in layout.wagons { has_both_ways(result.runs, track, wagon) }
+    }
+  }
+
   // A file that was left off the command line mustn't look like a layout that's clear.
   required_gap = layout.required_gap else fail Refusal.missing("gap")
   if layout.tracks.is_empty() { fail Refusal.missing("track") }
@@ -26,10 +43,37 @@ pub fn survey(layout: Layout, limit: Limit) -> Survey {
   Survey { required_gap, runs, findings }
 }
 
+spec fn has_run(runs: [Run], track: Track, wagon: Wagon, is_reversed: Bool) -> Bool {
+  any run in runs {
+    identical(run.track, track) and run.wagon_name == wagon.name and run.is_reversed == is_reversed
+  }
+}
+
+spec fn has_both_ways(runs: [Run], track: Track, wagon: Wagon) -> Bool {
+  has_run(runs, track, wagon, false)
+    and (is_same_reversed(wagon.outline) or has_run(runs, track, wagon, true))
+}
+
 fn runs_of(tracks: [Track], wagons: [Wagon]) -> List<Run> {
+  claim if succeeds {
+    every track in tracks {
+      every wagon in wagons { has_both_ways(result, track, wagon) }
+    }
+  }
+
   var runs = List<Run>()
-  for track in tracks {
-    for wagon in wagons {
+  for i, track in tracks {
+    invariant every done in tracks[..i] {
+      every wagon in wagons { has_both_ways(runs, done, wagon) }
+    }
+
+    for j, wagon in wagons {
+      invariant every done in tracks[..i] {
+        every other in wagons { has_both_ways(runs, done, other) }
+      }
+
+      invariant every done in wagons[..j] { has_both_ways(runs, track, done) }
+
       runs.push(start_run(track, wagon, false))
       if not is_same_reversed(wagon.outline) { runs.push(start_run(track, wagon, true)) }
     }
@@ -39,6 +83,12 @@ fn runs_of(tracks: [Track], wagons: [Wagon]) -> List<Run> {
 }
 
 fn start_run(track: Track, wagon: Wagon, is_reversed: Bool) -> Run {
+  claim if succeeds {
+    identical(result.track, track)
+      and result.wagon_name == wagon.name
+      and result.is_reversed == is_reversed
+  }
+
   Run.new(track, wagon, is_reversed) catch misfit {
     fail Refusal.misfit(wagon.name, track.name, misfit)
   }
@@ -50,14 +100,40 @@ fn is_same_reversed(outline: Shape) -> Bool {
   count % 2 == 0 and every i in 0..count / 2 { outline.points[i] == -outline.points[i + count / 2] }
 }
 
+spec fn is_examined(
+  finding: Finding,
+  obstacle: Obstacle,
+  runs: [Run],
+  required: Interval,
+  limit: Limit,
+) -> Bool {
+  identical(finding.obstacle, obstacle)
+    and finding.sweeps.size == runs.size
+    and every i, run in runs {
+      identical(finding.sweeps[i], sweep.sweep(run, obstacle.shape, required, limit))
+    }
+}
+
 fn examine(obstacle: Obstacle, runs: [Run], required: Interval, limit: Limit) -> Finding {
+  claim is_examined(result, obstacle, runs, required, limit)
+
   sweeps = cores.map(runs, run => sweep.sweep(run, obstacle.shape, required, limit))
   Finding { obstacle, sweeps }
 }
 
-pub fn Finding.verdict(self) -> Verdict { sweep.worst(@sweeps.map(swept => swept.verdict)) }
+pub fn Finding.verdict(self) -> Verdict {
+  claim (result == :clear) == every swept in @sweeps { swept.verdict == :clear }
 
-pub fn Survey.verdict(self) -> Verdict { sweep.worst(@findings.map(finding => finding.verdict())) }
+  sweep.worst(@sweeps.map(swept => swept.verdict))
+}
+
+pub fn Survey.verdict(self) -> Verdict {
+  claim (result == :clear) == every finding in @findings {
+    every swept in finding.sweeps { swept.verdict == :clear }
+  }
+
+  sweep.worst(@findings.map(finding => finding.verdict()))
+}
 
 // Returns the index of the run that's known to come closest.
 pub fn Finding.closest_run(self) -> Int {
@@ -65,6 +141,9 @@ pub fn Finding.closest_run(self) -> Int {
 }
 
 pub fn Finding.smallest_gap(self) -> Interval {
+  claim every swept in @sweeps { not swept.smallest_gap.low < result.low }
+  claim any swept in @sweeps { identical(swept.smallest_gap.high, result.high) }
+
   low = @sweeps.map(swept => swept.smallest_gap.low).min()
     else panic("a survey has at least one run")
   Interval { low, high: @sweeps[@closest_run()].smallest_gap.high }
