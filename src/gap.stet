@@ -27,12 +27,12 @@ pub fn gap_between(run: Run, obstacle: Shape, start: Pose, end: Pose) -> Gap {
   slack = 4.0 * error
   body_trails = run.body.points.map(p => Trail {
     chord: Segment { from: start.to_layout(p), to: end.to_layout(p) },
-    drift: motion.body_drift(p.length()) + slack,
+    drift: motion.body_drift(p.length() + error) + slack,
   })
 
   obstacle_trails = obstacle.points.map(p => Trail {
     chord: Segment { from: start.to_wagon(p), to: end.to_wagon(p) },
-    drift: motion.scenery_drift(plane.distance(p, start.rear)) + slack,
+    drift: motion.scenery_drift(plane.distance(p, start.rear) + error) + slack,
   })
 
   var low = F64.infinity(), high = F64.infinity()

@@ -109,6 +109,8 @@ fn find_front(
     place = track.place_at(exactly(guess))
   }
 
+  // The chord only grows steadily ahead of the rear pivot.
+  if guess < rear_distance.high { return possible }
   length = chord_length(rear, place.position)
   slope = least_cosine(track.sharpest, max(length.high, spacing.high)) else return possible
   found = exactly(guess).widened(length.minus(spacing).over(exactly(slope)).magnitude())

@@ -72,3 +72,10 @@ test "a curve under just the front pivot counts, and one that's still ahead does
   expect run.motion(run.pose(0), run.pose(290_000)).body_drift(200) < 1e-12
   expect run.motion(run.pose(290_000), run.pose(310_000)).body_drift(200) > 0.1
 }
+
+test "the front pivot's bound holds when the rear one is known less well than their spacing" {
+  track = samples.track_of([Rail { length: 100, from: 0, to: 0 }])
+  rear = Interval { low: 10, high: 15 }
+  front = find_front(track, exactly(1), rear, track.place_at(rear).position)
+  expect front.has(11) and front.has(16)
+}
