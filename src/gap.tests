@@ -47,3 +47,24 @@ test "at a single pose, the bounds close in on the model's gap" (seed: u32) {
   actual = scene.true_gap(F64(pose.tick))
   expect gap.low.is_near(actual, 1e-5) and gap.high.is_near(actual, 1e-5)
 }
+
+// A wagon 100 by 30, on a circle around 0,500, is swept past the circle's rightmost point.
+fn on_circle(scenery: Scenery, from_mm: Int, to_mm: Int) -> Gap {
+  run = run_of([Rail { length: 2000, from: 0.002, to: 0.002 }], 80, rectangle(100, 30))
+  gap_between(run, shape_of(scenery), run.pose(from_mm * 1000), run.pose(to_mm * 1000))
+}
+
+const middle_radius = (500.0 * 500.0 - 40.0 * 40.0).sqrt()
+
+test "a corner's swing toward a wall between two poses is counted" {
+  x = (middle_radius + 15.0).hypot(50) + 1.0
+  wall = Scenery { spots: [Spot { x, y: -9000 }, Spot { x, y: 9000 }], is_filled: false, radius: 0 }
+  expect on_circle(wall, 675, 715).low <= 1.0
+  expect on_circle(wall, 694, 700).low > 0.9
+}
+
+test "a side's cut toward a post between two poses is counted" {
+  inside = post(middle_radius - 15.0 - 1.0, 500)
+  expect on_circle(inside, 725, 765).low <= 1.0
+  expect on_circle(inside, 742, 748).low > 0.9
+}
