@@ -16,4 +16,19 @@
 3. What it couldn't settle is called uncertain, and is never passed as clear.
 4. The true smallest gap lies between the two numbers that it prints.
 5. If it says collision or too close, that really happens, at the place that it names.
-6. A mistake in my files is refused with its file and line, and is never read as something else.
+6. A mistake in my files is refused, saying where it is, and is never read as something else.
+
+## Other rules
+- No number in a file may be beyond 1,000,000, and a length, radius or angle must be at least 0.001.
+  That keeps rounding errors small. A gap, a diameter or a thickness may be 0.
+- One piece of track turns through at most a full circle. A transition that changes from left to right
+  needs a length, and not an angle.
+- The whole command is refused if a wagon's pivots are as far apart as the diameter of a track's
+  tightest curve, or if a track is too short for them. It's also refused if there's no gap, track, wagon
+  or obstacle, if the gap is given twice, or if two tracks, wagons or obstacles share a name.
+- A loop may miss its start by 0.01 mm and 0.001 degrees. Past its last joint, the front pivot follows
+  the first pieces laid again from where the last one ends. A track that misses by more is open.
+- A wall's thickness is centered on its line, and its ends and corners are round.
+- A polygon that crosses itself is solid wherever its outline winds around.
+- "Reversed" means that the outline's x axis points toward the start of the track.
+- The drawing is made from sampled positions, so it proves nothing. It's never saved over an input.

@@ -1,0 +1,58 @@
+# Why the bounds hold
+
+This argument is made by hand. The tests compare its results with a separate model.
+
+Let P(s) be the centerline at distance s. The rear pivot is at A = P(s), and the front one is at
+B = P(t), the first point ahead that's L from A. K bounds the curvature under the wagon during a
+stretch, on however many pieces. Primes are derivatives by s.
+
+## The front pivot has one place (src/run.stet)
+Follow a point along the track from a pivot. Let r be its straight distance from the pivot, and β the
+angle between that chord and the track at the point. Then d(r sin β)/dr is r times the curvature, up
+to sign, so |sin β| ≤ K r / 2. And r grows at the rate cos β, which is positive for the first π / K of
+track.
+
+So if L < 2 / K, there's one front pivot, at most π L / 2 along the track. At both pivots the wagon
+is at an angle of at most γ to the track, where sin γ = K L / 2. A guess whose chord is wrong by e
+is within e / cos γ of the true place, which is how Newton's answer is checked.
+
+## How fast the wagon moves (src/run.stet)
+Let φ be the wagon's direction, and α and β the track's angles to it at A and B. Differentiating
+B − A = L (cos φ, sin φ) twice, and taking the parts along and across the wagon, gives
+
+    t' cos β = cos α              so |t'|  ≤ v = 1 / cos γ
+    L φ' = t' sin β − sin α       so |φ'|  ≤ ω = (v + 1) K / 2
+    t'' cos β = t'² κ(t) sin β − κ(s) sin α − L φ'²
+                                  so |t''| ≤ a = v (L ω² + (v² + 1) K sin γ)
+    L φ'' = t'' sin β + t'² κ(t) cos β − κ(s) cos α
+                                  so |φ''| ≤ b = (a sin γ + (v + 1) K) / L
+
+A point of the wagon that's d from A accelerates by at most K + d (b + ω²). Seen from the wagon, a
+point of the scenery that's d from A accelerates by at most K + 2 ω + d (b + ω²). Curvature may jump
+at a joint, but velocities don't. So over a stretch of length h, a point stays within h² / 8 times
+its acceleration of moving steadily between its two sampled positions. The code calls that its drift.
+
+## The gap all along a stretch (src/gap.stet)
+Two shapes that are apart are nearest at a corner of one and an edge of the other. For each such
+pair, in the frame where the edge is still:
+
+- The corner is never nearer than the distance from its chord to the edge, less its drift.
+- It's never farther than the larger of its two sampled distances, plus its drift.
+
+The least of each over all pairs bounds the gap. Shapes can only begin or cease to overlap when a
+corner touches an edge. So if every lower bound is positive, the first pose says whether they overlap
+throughout. Otherwise the lower bound is 0, and the stretch isn't clear. A collision is proved by a
+corner that stays inside the other shape, by two edges that stay crossed, or by an upper bound that's
+within a post's radius or half a wall's thickness.
+
+## Numerical error
+The track and the poses are computed in interval arithmetic, starting from intervals around the
+decimals in the files. Transitions use a power series with a bound on its remainder. Distances are
+then computed in plain floats. Their error E is the pose's error at the farthest corner, plus 128
+roundings at the scene's size. Each bound allows 4 E: one for the distance, one for a crossing that's
+too slight to detect, and two so that the tests for overlap are clear of their own error.
+
+## Subdivision (src/sweep.stet)
+The whole run starts as one stretch. A stretch is halved if it may hide a collision. It's also halved
+if it's uncertain and its bounds are over 0.0005 mm apart, or if it may be more than 0.0005 mm nearer
+than the smallest gap so far. Halving stops at a length of 0.001 mm, or at `--limit` stretches.
