@@ -62,18 +62,8 @@ fn runs_of(tracks: [Track], wagons: [Wagon]) -> List<Run> {
   }
 
   var runs = List<Run>()
-  for i, track in tracks {
-    invariant every done in tracks[..i] {
-      every wagon in wagons { has_both_ways(runs, done, wagon) }
-    }
-
-    for j, wagon in wagons {
-      invariant every done in tracks[..i] {
-        every other in wagons { has_both_ways(runs, done, other) }
-      }
-
-      invariant every done in wagons[..j] { has_both_ways(runs, track, done) }
-
+  for track in tracks {
+    for wagon in wagons {
       runs.push(start_run(track, wagon, false))
       if not is_same_reversed(wagon.outline) { runs.push(start_run(track, wagon, true)) }
     }

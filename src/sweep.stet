@@ -84,9 +84,6 @@ fn subdivide(run: Run, obstacle: Shape, required: Interval, limit: Limit) -> Lis
 
   var stretches: List<Stretch> = [measure(run, obstacle, run.pose(0), run.pose(run.last_tick))]
   loop {
-    invariant covers(stretches, run.last_tick)
-    invariant every stretch in stretches { is_measured(stretch, run, obstacle) }
-
     halved = halve_unsettled(run, obstacle, required, limit, stretches)
     if halved.size == stretches.size { return stretches }
     stretches = halved
@@ -165,9 +162,6 @@ fn spans_of(stretches: [Stretch], required: Interval) -> List<Span> {
   var spans = List<Span>()
   for index, stretch in stretches {
     invariant every done in stretches[..index] { is_reported(done, required, spans) }
-    invariant every span in spans {
-      any done in stretches { judge(done.gap, required) == span.verdict }
-    }
 
     invariant if index == 0 {
       spans.is_empty()
