@@ -6,7 +6,7 @@ or proves that they keep a required gap over the whole run, between sampled posi
     stet build
     tmp/main examples/track.txt examples/wagons.txt examples/scenery.txt --svg tmp/plan.svg
 
-`--svg` draws the swept area, and each wagon where it comes closest. The command prints:
+`--svg` draws the swept area, and the wagon that comes closest to each obstacle. The command prints:
 
     Required gap: 3 mm
     Track main: 4341.593 mm, a loop

@@ -100,7 +100,7 @@ fn rounded_down(x: F64) -> F64 {
 }
 
 fn rounded_up(x: F64) -> F64 {
-  claim if 1e-30 <= x <= 1e9 { x <= result <= x + 0.0011 }
+  claim if 0.0 <= x <= 1e9 { x <= result <= x + 0.0011 } by { cases x < 0.0005 }
 
   (x * (1000.0 + 1e-12)).ceil() / 1000.0
 }
