@@ -1,6 +1,6 @@
 import random
 import ./model { Rail, Scenery, Spot }
-import ./samples { post, random_scene, rectangle, run_of, shape_of }
+import ./samples { post, random_scene, random_tick, rectangle, run_of, shape_of }
 
 // A wagon 100 by 30 starts with its middle at x = 40, and moves along the x axis.
 fn on_straight(scenery: Scenery, from_mm: Int, to_mm: Int) -> Gap {
@@ -30,22 +30,34 @@ test "the model's gap is within the bounds all along a stretch" (seed: u32) {
   scene = random_scene(edit rng)
   run = scene.run()
   length = rng.below(min(run.last_tick, 1 << rng.between(4, 20)))
-  first = rng.below(run.last_tick - length)
-  gap = gap_between(run, shape_of(scene.scenery), run.pose(first), run.pose(first + length))
-  for step in 0..=12 {
-    actual = scene.true_gap(F64(first) + F64(length * step) / 12.0)
-    expect gap.low - 1e-8 <= actual <= gap.high + 1e-8
+  first = random_tick(edit rng, run.last_tick - length)
+  gap = gap_between(run, scene.obstacle(), run.pose(first), run.pose(first + length))
+  for distance in scene.distances(first, first + length, 12) {
+    expect gap.low - 1e-8 <= scene.true_gap(distance) <= gap.high + 1e-8
   }
 }
 
-test "at a single pose, the bounds close in on the model's gap" (seed: u32) {
+fn check_single_pose(seed: u32) {
   var rng = random.new(seed)
   scene = random_scene(edit rng)
   run = scene.run()
-  pose = run.pose(rng.below(run.last_tick))
-  gap = gap_between(run, shape_of(scene.scenery), pose, pose)
-  actual = scene.true_gap(F64(pose.tick))
-  expect gap.low.is_near(actual, 1e-5) and gap.high.is_near(actual, 1e-5)
+  pose = run.pose(random_tick(edit rng, run.last_tick))
+  gap = gap_between(run, scene.obstacle(), pose, pose)
+  actual = scene.true_gap(scene.distance_at(pose.tick))
+  expect gap.low - 1e-9 <= actual <= gap.high + 1e-9
+
+  // Hundreds of meters out, floats are coarser, and the allowance for their error begins to show.
+  is_far = max(scene.site.origin.x.abs(), scene.site.origin.y.abs()) > 2000.0
+  allowed = if is_far { 1e-5 + gap.slack } else { 1e-5 }
+  expect gap.low.is_near(actual, allowed) and gap.high.is_near(actual, allowed)
+}
+
+test "at a single pose, the bounds close in on the model's gap" (seed: u32) {
+  check_single_pose(seed)
+}
+
+test "they do so far away, where a run ends in a bend that the wagon nearly spans" {
+  check_single_pose(2388416697)
 }
 
 // A wagon 100 by 30, on a circle around 0,500, is swept past the circle's rightmost point.

@@ -46,16 +46,28 @@ pub fn centerline(rails: [Rail], distance: F64) -> Spot {
 
 pub data Pivots { rear: Spot, front: Spot }
 
-// Walks the front pivot along the track until it's `spacing` from the rear one. It can't overshoot,
-// since a step along the track adds no more than its own length to the distance between them.
-pub fn front_distance(rails: [Rail], spacing: F64, rear_distance: F64) -> F64 {
-  rear = centerline(rails, rear_distance)
-  var distance = rear_distance + spacing
+pub fn total_length(rails: [Rail]) -> F64 { rails.sum(rail => rail.length) }
+pub fn total_turn(rails: [Rail]) -> F64 { rails.sum(rail => rail.turn_at(rail.length)) }
+
+// Walks one pivot forward or back until it's `spacing` from the other. It can't overshoot, since a
+// step along the track adds no more than its own length to the distance between them.
+fn walk(rails: [Rail], spacing: F64, other_distance: F64, way: F64) -> F64 {
+  other = centerline(rails, other_distance)
+  var distance = other_distance + way * spacing
   loop {
-    missing = spacing - apart(rear, centerline(rails, distance))
+    missing = spacing - apart(other, centerline(rails, distance))
     if missing < 1e-11 { return distance }
-    distance += missing
+    distance += way * missing
   }
+}
+
+pub fn front_distance(rails: [Rail], spacing: F64, rear_distance: F64) -> F64 {
+  walk(rails, spacing, rear_distance, 1)
+}
+
+// Returns the rear pivot's distance when the front one is at the end of the track.
+pub fn last_rear_distance(rails: [Rail], spacing: F64) -> F64 {
+  walk(rails, spacing, total_length(rails), -1)
 }
 
 pub fn pivots(rails: [Rail], spacing: F64, rear_distance: F64) -> Pivots {

@@ -1,6 +1,6 @@
 import random
 import ./model { Rail, Spot }
-import ./samples { between, point_of, random_rails, rectangle, run_of }
+import ./samples { between, point_of, random_rails, random_scene, random_tick, rectangle, run_of }
 
 fn arc(radius: F64, length: F64) -> Rail { Rail { length, from: 1.0 / radius, to: 1.0 / radius } }
 
@@ -30,6 +30,26 @@ test "a run ends with the front pivot at the end of the track" (seed: u16) {
   run = run_of(random_rails(edit rng), between(edit rng, 5, 150), rectangle(200, 30))
   front = run.pose(run.last_tick).to_layout(point(run.spacing.middle(), 0))
   expect plane.distance(front, run.track.end.position.middle()) < 1e-8
+}
+
+test "any run starts, goes and ends where the model's does" (seed: u32) {
+  var rng = random.new(seed)
+  scene = random_scene(edit rng)
+  run = scene.run()
+  expect run.track.is_loop == scene.is_loop
+  expect F64(run.last_tick) == (scene.true_end() * 1000.0).round()
+  for tick in [0, rng.below(run.last_tick), run.last_tick - 1, run.last_tick] {
+    pose = run.pose(tick)
+    distance = scene.distance_at(tick)
+    expect pose.rear_distance.widened(1e-9).has(distance)
+
+    pivots = scene.true_pivots(distance)
+    for index, corner in run.body_at(tick).points {
+      actual = point_of(scene.site.place(pivots.place(scene.outline[index])))
+      allowed = pose.rear_error + pose.direction_error * run.body.points[index].length()
+      expect plane.distance(corner, actual) <= allowed + 1e-9
+    }
+  }
 }
 
 test "pivots that span nearly a curve's diameter are still placed" {

@@ -1,5 +1,5 @@
 // Random scenes in the model's terms, and the same scenes in the program's.
-import math { tau }
+import math { pi, tau }
 import random
 import ./interval { exactly }
 import ./model { Rail, Scenery, Spot }
@@ -28,15 +28,33 @@ pub fn random_rails(edit rng: random.Rng) -> List<Rail> {
   rails
 }
 
-pub fn track_of(rails: [Rail]) -> Track {
-  origin = Place { position: Position { x: exactly(0), y: exactly(0) }, heading: exactly(0) }
+// Where the model's origin and x axis are on the layout. The model never sees this, so it's as
+// accurate for a scene that's far away as for any other.
+pub data Site { origin: Spot = Spot { x: 0, y: 0 }, heading: F64 = 0.0 }
+
+pub fn Site.place(self, spot: Spot) -> Spot {
+  Spot {
+    x: @origin.x + (spot.x * @heading.cos() - spot.y * @heading.sin()),
+    y: @origin.y + (spot.x * @heading.sin() + spot.y * @heading.cos()),
+  }
+}
+
+pub fn random_site(edit rng: random.Rng) -> Site {
+  if rng.chance(0.3) { return Site {} }
+  range = if rng.chance(0.5) { 2000.0 } else { 990_000.0 }
+  origin = Spot { x: between(edit rng, -range, range), y: between(edit rng, -range, range) }
+  Site { origin, heading: between(edit rng, -tau, tau) }
+}
+
+pub fn track_of(rails: [Rail], site: Site = Site {}) -> Track {
+  position = Position { x: exactly(site.origin.x), y: exactly(site.origin.y) }
   pieces = rails.map(rail => Piece {
     length: exactly(rail.length),
     start_curvature: exactly(rail.from),
     end_curvature: exactly(rail.to),
   })
 
-  Track.new("main", origin, pieces)
+  Track.new("main", Place { position, heading: exactly(site.heading) }, pieces)
 }
 
 pub fn point_of(spot: Spot) -> Point { point(spot.x, spot.y) }
@@ -46,9 +64,13 @@ pub fn rectangle(length: F64, width: F64) -> List<Spot> {
   corners.map(((x, y)) => Spot { x: x * length, y: y * width })
 }
 
-pub fn run_of(rails: [Rail], spacing: F64, outline: [Spot]) -> Run {
+fn wagon_of(spacing: F64, outline: [Spot]) -> Wagon {
   shape = Shape { points: outline.map(point_of), is_filled: true }
-  Run.new(track_of(rails), Wagon { name: "van", spacing: exactly(spacing), outline: shape }, false)
+  Wagon { name: "van", spacing: exactly(spacing), outline: shape }
+}
+
+pub fn run_of(rails: [Rail], spacing: F64, outline: [Spot]) -> Run {
+  Run.new(track_of(rails), wagon_of(spacing, outline), false)
 }
 
 pub fn shape_of(scenery: Scenery) -> Shape {
@@ -72,31 +94,113 @@ fn random_spots(edit rng: random.Rng, count: Int, center: Spot, size: Spot) -> L
   })
 }
 
-pub data Scene { rails: List<Rail>, spacing: F64, outline: List<Spot>, scenery: Scenery }
+pub data Scene {
+  rails: List<Rail>,
+  spacing: F64,
+  outline: List<Spot>,
+  scenery: Scenery,
+  site: Site = Site {},
+  is_loop: Bool = false,
+  is_reversed: Bool = false,
+}
 
-// Returns a wagon, and a post, a wall or a polygon that's near its track or on it.
-pub fn random_scene(edit rng: random.Rng) -> Scene {
-  rails = random_rails(edit rng)
-  spacing = between(edit rng, 10, 150)
-  outline = if rng.chance(0.5) {
+// Adds an arc that completes half a turn. Laying all that twice comes back to the start.
+pub fn closed(rails: [Rail]) -> List<Rail> {
+  turn = model.total_turn(rails)
+  missing = (if turn < 0.0 { -pi } else { pi }) - turn
+  length = max(missing.abs() * 120.0, 1.0)
+  half = rails + [Rail { length, from: missing / length, to: missing / length }]
+  half + half
+}
+
+// Returns a track, and a spacing of pivots that fits any such track.
+fn random_easy_fit(edit rng: random.Rng) -> (List<Rail>, F64) {
+  (random_rails(edit rng), between(edit rng, 10, 150))
+}
+
+// Returns a track with a hairpin bend, and a spacing that's from 0.7 to 0.999 of its diameter.
+pub fn random_tight_fit(edit rng: random.Rng) -> (List<Rail>, F64) {
+  var rails = random_rails(edit rng)
+  radius = between(edit rng, 40, 110)
+  curvature = (if rng.chance(0.5) { 1.0 } else { -1.0 }) / radius
+  hairpin = Rail { length: radius * between(edit rng, 2, 4), from: curvature, to: curvature }
+  rails.insert(rng.below(rails.size + 1), hairpin)
+  (rails, 2.0 * radius * (1.0 - 0.3 / 300.0.pow(rng.float())))
+}
+
+pub fn random_outline(edit rng: random.Rng, spacing: F64) -> List<Spot> {
+  if rng.chance(0.5) {
     rectangle(spacing * between(edit rng, 0.8, 1.8), between(edit rng, 5, 40))
   } else {
     random_spots(edit rng, rng.between(3, 7), Spot { x: 0, y: 0 }, Spot { x: spacing, y: 25 })
   }
+}
 
-  near = model.centerline(rails, between(edit rng, 0, rails.sum(rail => rail.length)))
+// Returns a post, a wall or a polygon that's near the track or on it. It's often by the track's
+// end, where a run stops or a loop closes.
+pub fn random_scenery(edit rng: random.Rng, rails: [Rail]) -> Scenery {
+  part = if rng.chance(0.25) { 1.0 } else { rng.float() }
+  near = model.centerline(rails, part * model.total_length(rails))
   center = Spot { x: near.x + between(edit rng, -70, 70), y: near.y + between(edit rng, -70, 70) }
   size = if rng.chance(0.2) { between(edit rng, 40, 400) } else { between(edit rng, 0.01, 40) }
   count = if rng.chance(0.1) { rng.between(9, 30) } else { rng.between(1, 6) }
   spots = random_spots(edit rng, count, center, Spot { x: size, y: size })
   is_filled = count >= 3 and rng.chance(0.5)
   radius = if is_filled or rng.chance(0.5) { 0.0 } else { between(edit rng, 0, 4) }
-  Scene { rails, spacing, outline, scenery: Scenery { spots, is_filled, radius } }
+  Scenery { spots, is_filled, radius }
 }
 
-pub fn Scene.run(self) -> Run { run_of(@rails, @spacing, @outline) }
+pub fn random_scene(edit rng: random.Rng) -> Scene {
+  (open, spacing) = if rng.chance(0.3) {
+    random_tight_fit(edit rng)
+  } else {
+    random_easy_fit(edit rng)
+  }
 
-// Returns the model's gap. The run's last tick isn't at an exact distance, so it can't be used.
-pub fn Scene.true_gap(self, tick: F64) -> F64 {
-  model.gap(model.pivots(@rails, @spacing, tick / 1000.0), @outline, @scenery)
+  is_loop = rng.chance(0.25)
+  rails = if is_loop { closed(open) } else { open }
+  outline = random_outline(edit rng, spacing)
+  scenery = random_scenery(edit rng, rails)
+  site = random_site(edit rng)
+  Scene { rails, spacing, outline, scenery, site, is_loop, is_reversed: rng.chance(0.5) }
+}
+
+pub fn Scene.run(self) -> Run {
+  Run.new(track_of(@rails, @site), wagon_of(@spacing, @outline), @is_reversed)
+}
+
+pub fn Scene.obstacle(self) -> Shape {
+  shape_of(Scenery { ..@scenery, spots: @scenery.spots.map(spot => @site.place(spot)) })
+}
+
+// Returns the rear pivot's last distance in the model.
+pub fn Scene.true_end(self) -> F64 {
+  if @is_loop { model.total_length(@rails) } else { model.last_rear_distance(@rails, @spacing) }
+}
+
+// Returns the distances of evenly spaced positions from one tick to another, including both.
+pub fn Scene.distances(self, from: Int, to: Int, steps: Int) -> List<F64> {
+  (first, last) = (@distance_at(from), @distance_at(to))
+  List.filled_by(steps + 1, step => first + (last - first) * F64(step) / F64(steps))
+}
+
+// The tick that's nearest to the end of the run stands for that end.
+pub fn Scene.distance_at(self, tick: Int) -> F64 {
+  end = @true_end()
+  if F64(tick) == (end * 1000.0).round() { end } else { F64(tick) / 1000.0 }
+}
+
+// A reversed wagon has its own front on the pivot that's nearer the track's start.
+pub fn Scene.true_pivots(self, distance: F64) -> model.Pivots {
+  pivots = model.pivots(if @is_loop { @rails + @rails } else { @rails }, @spacing, distance)
+  if @is_reversed { model.Pivots { rear: pivots.front, front: pivots.rear } } else { pivots }
+}
+
+pub fn Scene.true_gap(self, distance: F64) -> F64 {
+  model.gap(@true_pivots(distance), @outline, @scenery)
+}
+
+// Returns a tick up to `last`, and often that one.
+pub fn random_tick(edit rng: random.Rng, last: Int) -> Int {
+  if rng.chance(0.25) { last } else { rng.below(last + 1) }
 }

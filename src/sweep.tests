@@ -1,10 +1,10 @@
 import random
 import ./interval { around, exactly }
 import ./model { Rail, Scenery, Spot }
-import ./samples { Scene, between, post, random_scene, rectangle, shape_of }
+import ./samples { Scene, between, post, random_scene, rectangle }
 
 fn sweep_scene(scene: Scene, required: F64, limit: Limit = 200_000) -> Sweep {
-  sweep(scene.run(), shape_of(scene.scenery), exactly(required), limit)
+  sweep(scene.run(), scene.obstacle(), exactly(required), limit)
 }
 
 // A coach 400 by 30, on pivots 280 apart.
@@ -74,12 +74,9 @@ test "every verdict and bound holds in the model, whatever the limit" (seed: u32
   scene = random_scene(edit rng)
   required = if rng.chance(0.2) { 0.0 } else { between(edit rng, 0, 10) }
   swept = sweep_scene(scene, required, if limit is some(few) { Int(few) + 1 } else { 200_000 })
-  last_tick = scene.run().last_tick
   for span in swept.spans {
-    to = min(span.to, last_tick - 1)
-    steps = 2 + (to - span.from) / 4000
-    for step in 0..=steps {
-      actual = scene.true_gap(F64(span.from) + F64((to - span.from) * step) / F64(steps))
+    for distance in scene.distances(span.from, span.to, 2 + (span.to - span.from) / 4000) {
+      actual = scene.true_gap(distance)
       expect actual >= swept.smallest_gap.low - 1e-8
       match span.verdict {
         :clear => expect actual >= required and actual > 0.0
@@ -90,7 +87,7 @@ test "every verdict and bound holds in the model, whatever the limit" (seed: u32
     }
   }
 
-  expect scene.true_gap(F64(swept.closest_tick)) <= swept.smallest_gap.high + 1e-8
+  expect scene.true_gap(scene.distance_at(swept.closest_tick)) <= swept.smallest_gap.high + 1e-8
   if limit is none {
     expect swept.verdict != :uncertain and not swept.reached_limit
     expect swept.smallest_gap.radius() < 0.002
