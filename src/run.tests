@@ -87,6 +87,46 @@ test "no point strays farther than its bound between two poses" (seed: u32) {
   }
 }
 
+// A wagon turns fastest as it enters a bend that it nearly spans, and a short one changes its rate
+// of turning fastest where one curve reverses into another.
+fn hard_run(spacing: F64, is_reverse_curve: Bool) -> Run {
+  straight = Rail { length: 210, from: 0, to: 0 }
+  approach = if is_reverse_curve { arc(-100, 320) } else { straight }
+  run_of([approach, arc(100, 320), straight], spacing, rectangle(200, 30))
+}
+
+// Returns the acceleration of a point that's seen at three positions, 0.1 mm of travel apart.
+fn acceleration(seen: [Point]) -> F64 { (seen[0] - seen[1] * 2.0 + seen[2]).length() / 0.01 }
+
+// The drift has room to spare, which would hide a bound that's too low. So this checks the rates
+// that it's derived from. A measured rate is an average, so it can't be above a true bound.
+test "the wagon never turns or accelerates faster than its bounds" {
+  run = hard_run(each(5.0, 100.0, 180.0, 198.0, 199.8), each(false, true))
+  for tick in 100..run.last_tick - 100 by 1000 {
+    poses = [tick - 100, tick, tick + 100].map(at => run.pose(at))
+    motion = run.motion(poses[0], poses[2])
+    turns = [0, 1].map(i => poses[i].direction.cross(poses[i + 1].direction).asin())
+    expect turns[0].abs() / 0.1 <= motion.turn_rate + 1e-9
+    expect (turns[1] - turns[0]).abs() / 0.01 <= motion.turn_acceleration + 1e-8
+    for p in [point(0, 0), point(300, 0), point(-300, 0), point(0, 40)] {
+      expect acceleration(poses.map(pose => pose.to_layout(p))) * 0.04 / 8.0
+        <= motion.body_drift(p.length()) + 1e-9
+    }
+  }
+}
+
+test "a post's drift allows for its acceleration when the wagon has left it far behind" {
+  run = hard_run(each(5.0, 100.0, 198.0), each(false, true))
+  start = run.pose(0)
+  for tick in 100..run.last_tick - 100 by 2000 {
+    poses = [tick - 100, tick, tick + 100].map(at => run.pose(at))
+    travel = F64(tick + 100) / 1000.0
+    seen = poses.map(pose => pose.to_wagon(start.rear))
+    expect (acceleration(seen) - 1e-7) * travel * travel / 8.0
+      <= run.motion(start, poses[2]).scenery_drift(0)
+  }
+}
+
 test "a curve under just the front pivot counts, and one that's still ahead doesn't" {
   run = run_of([Rail { length: 500, from: 0, to: 0 }, arc(300, 500)], 200, rectangle(200, 30))
   expect run.motion(run.pose(0), run.pose(290_000)).body_drift(200) < 1e-12
