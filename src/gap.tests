@@ -1,6 +1,7 @@
+import math { tau }
 import random
 import ./model { Rail, Scenery, Spot }
-import ./samples { post, random_scene, random_tick, rectangle, run_of, shape_of }
+import ./samples { between, post, random_scene, random_tick, rectangle, run_of, shape_of }
 
 // A wagon 100 by 30 starts with its middle at x = 40, and moves along the x axis.
 fn on_straight(scenery: Scenery, from_mm: Int, to_mm: Int) -> Gap {
@@ -34,6 +35,73 @@ test "the model's gap is within the bounds all along a stretch" (seed: u32) {
   gap = gap_between(run, scene.obstacle(), run.pose(first), run.pose(first + length))
   for distance in scene.distances(first, first + length, 12) {
     expect gap.low - 1e-8 <= scene.true_gap(distance) <= gap.high + 1e-8
+  }
+}
+
+// Returns a pose that's wrong by these amounts, and whose errors say so.
+fn misplaced(pose: Pose, shift: plane.Point, twist: plane.Point) -> Pose {
+  Pose {
+    ..pose,
+    rear: pose.rear + shift,
+    rear_error: pose.rear_error + shift.length(),
+    direction: pose.direction + twist,
+    direction_error: pose.direction_error + twist.length(),
+  }
+}
+
+test "an error in either pose's place or direction can't make a post look farther or nearer" {
+  run = run_of([Rail { length: 1000, from: 0, to: 0 }], 80, rectangle(100, 30))
+  var poses = [run.pose(0), run.pose(1000)]
+  (shift, twist) = each((0.5, 0.0), (-0.5, 0.0), (0.0, 0.005), (0.0, -0.005))
+  (first, last) = each((0, 0), (1, 1), (0, 1))
+  for index in first..=last {
+    poses[index] = misplaced(poses[index], plane.point(shift, shift), plane.point(twist, twist))
+  }
+
+  // These are behind the wagon, beside it and ahead of it.
+  (scenery, farthest) = each((post(-13, 0), 4.0), (post(85, 18), 3.0), (post(94, 0), 4.0))
+  gap = gap_between(run, shape_of(scenery), poses[0], poses[1])
+  expect gap.low <= 3.0 and gap.high >= farthest
+}
+
+fn random_error(edit rng: random.Rng, largest: F64) -> plane.Point {
+  angle = between(edit rng, 0, tau)
+  plane.point(angle.cos(), angle.sin()) * (largest / 1e4.pow(rng.float()))
+}
+
+test "the bounds hold when the poses are as wrong as their errors allow" (seed: u32) {
+  var rng = random.new(seed)
+  scene = random_scene(edit rng)
+  run = scene.run()
+  length = rng.below(min(run.last_tick, 1 << rng.between(1, 12)))
+  first = rng.below(run.last_tick - length)
+  poses = [first, first + length].map(tick => {
+    misplaced(run.pose(tick), random_error(edit rng, 2), random_error(edit rng, 0.02))
+  })
+
+  gap = gap_between(run, scene.obstacle(), poses[0], poses[1])
+  for distance in scene.distances(first, first + length, 4) {
+    expect gap.low - 1e-8 <= scene.true_gap(distance) <= gap.high + 1e-8
+  }
+}
+
+// Each true gap is a decimal that's known exactly, so this needs no tolerance.
+test "the bounds cover their own rounding, even for a pose that has no error" {
+  run = run_of([Rail { length: 1000, from: 0, to: 0 }], 80, rectangle(100, 30.2))
+  origin = each(0, 1000, 999_000)
+  rear = plane.point(0, F64(origin))
+  pose = Pose {
+    ..run.pose(0),
+    rear,
+    rear_error: 0,
+    direction: plane.point(1, 0),
+    direction_error: 0,
+  }
+
+  for tenths in 1..50 {
+    signal = post(40, F64(10 * origin + 151 + tenths) / 10.0)
+    gap = gap_between(run, shape_of(signal), pose, pose)
+    expect gap.low < F64(tenths) / 10.0 < gap.high
   }
 }
 

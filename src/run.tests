@@ -1,6 +1,8 @@
 import random
 import ./model { Rail, Spot }
-import ./samples { between, point_of, random_rails, random_scene, random_tick, rectangle, run_of }
+import ./samples {
+  Scene, between, point_of, random_rails, random_scene, random_tick, rectangle, run_of,
+}
 
 fn arc(radius: F64, length: F64) -> Rail { Rail { length, from: 1.0 / radius, to: 1.0 / radius } }
 
@@ -32,6 +34,21 @@ test "a run ends with the front pivot at the end of the track" (seed: u16) {
   expect plane.distance(front, run.track.end.position.middle()) < 1e-8
 }
 
+fn expect_within_errors(scene: Scene, run: Run, tick: Int, distance: F64) {
+  pose = run.pose(tick)
+  expect pose.rear_distance.widened(1e-9).has(distance)
+
+  pivots = scene.true_pivots(distance)
+  for index, corner in run.body_at(tick).points {
+    actual = point_of(scene.site.place(pivots.place(scene.outline[index])))
+    allowed = pose.rear_error + pose.direction_error * run.body.points[index].length()
+    expect plane.distance(corner, actual) <= allowed + 1e-9
+  }
+
+  rear = scene.site.place(if scene.is_reversed { pivots.front } else { pivots.rear })
+  expect plane.distance(pose.rear, point_of(rear)) <= pose.rear_error + 1e-9
+}
+
 test "any run starts, goes and ends where the model's does" (seed: u32) {
   var rng = random.new(seed)
   scene = random_scene(edit rng)
@@ -39,16 +56,19 @@ test "any run starts, goes and ends where the model's does" (seed: u32) {
   expect run.track.is_loop == scene.is_loop
   expect F64(run.last_tick) == (scene.true_end() * 1000.0).round()
   for tick in [0, rng.below(run.last_tick), run.last_tick - 1, run.last_tick] {
-    pose = run.pose(tick)
-    distance = scene.distance_at(tick)
-    expect pose.rear_distance.widened(1e-9).has(distance)
+    expect_within_errors(scene, run, tick, scene.distance_at(tick))
+  }
+}
 
-    pivots = scene.true_pivots(distance)
-    for index, corner in run.body_at(tick).points {
-      actual = point_of(scene.site.place(pivots.place(scene.outline[index])))
-      allowed = pose.rear_error + pose.direction_error * run.body.points[index].length()
-      expect plane.distance(corner, actual) <= allowed + 1e-9
-    }
+test "a pose's errors cover every error in the track" (seed: u32) {
+  var rng = random.new(seed)
+  var scene = random_scene(edit rng)
+  run = scene.blurred_run(edit rng)
+  scene.is_loop = run.track.is_loop  // A blurred loop may not close.
+  end = scene.true_end()
+  expect_within_errors(scene, run, run.last_tick, end)
+  for tick in [0, rng.below(run.last_tick), rng.below(run.last_tick), run.last_tick - 1] {
+    expect_within_errors(scene, run, tick, min(F64(tick) / 1000.0, end))
   }
 }
 

@@ -1,7 +1,7 @@
 // Random scenes in the model's terms, and the same scenes in the program's.
 import math { pi, tau }
 import random
-import ./interval { exactly }
+import ./interval { Interval, exactly }
 import ./model { Rail, Scenery, Spot }
 import ./plane { Point, Shape, point }
 import ./run { Run, Wagon }
@@ -167,6 +167,34 @@ pub fn random_scene(edit rng: random.Rng) -> Scene {
 
 pub fn Scene.run(self) -> Run {
   Run.new(track_of(@rails, @site), wagon_of(@spacing, @outline), @is_reversed)
+}
+
+// Returns the run on a track whose numbers are only roughly known. That makes the errors large
+// enough to see, which rounding alone doesn't. Each true number is at one end of its interval.
+pub fn Scene.blurred_run(self, edit rng: random.Rng) -> Run {
+  blur = 1e-4 / 1000.0.pow(rng.float())
+  position = Position {
+    x: blurred(edit rng, @site.origin.x, 1000.0 * blur),
+    y: blurred(edit rng, @site.origin.y, 1000.0 * blur),
+  }
+
+  start = Place { position, heading: blurred(edit rng, @site.heading, blur) }
+  pieces = @rails.map(rail => Piece {
+    length: blurred(edit rng, rail.length, rail.length * blur),
+    start_curvature: blurred(edit rng, rail.from, rail.from.abs() * blur),
+    end_curvature: blurred(edit rng, rail.to, rail.to.abs() * blur),
+  })
+
+  Run.new(Track.new("main", start, pieces), wagon_of(@spacing, @outline), @is_reversed)
+}
+
+// Most numbers stay exact, so that the allowance for one doesn't hide a missing one for another.
+fn blurred(edit rng: random.Rng, x: F64, width: F64) -> Interval {
+  match rng.below(10) {
+    0 => Interval { low: x - width, high: x }
+    1 => Interval { low: x, high: x + width }
+    else => exactly(x)
+  }
 }
 
 pub fn Scene.obstacle(self) -> Shape {
