@@ -16,19 +16,38 @@ pub type Run {
   pub readonly is_reversed: Bool,
   pub readonly body: Shape,  // the outline, with the rear pivot as its origin
   pub readonly spacing: Interval,
-  end: Interval,  // the rear pivot's last distance
+  pub readonly end: Interval,  // the rear pivot's last distance
   pub readonly last_tick: Int,
 }
   claim @last_tick >= 1
 
 pub type Misfit = curve_too_tight | track_too_short
 
+// The run has this track, and this wagon's pivots and whole outline. A corner is measured from the
+// rear pivot and not from the middle, after half a turn if the wagon is reversed.
+pub spec fn Run.is_of(self, track: Track, wagon: Wagon, is_reversed: Bool) -> Bool {
+  opaque
+  middle = point(wagon.spacing.middle() / 2.0, 0.0)
+  identical(@track, track)
+    and @wagon_name == wagon.name
+    and @is_reversed == is_reversed
+    and identical(@spacing, wagon.spacing)
+    and @body.is_filled == wagon.outline.is_filled
+    and @body.points.size == wagon.outline.points.size
+    and every i, corner in wagon.outline.points {
+      identical(@body.points[i], (if is_reversed { -corner } else { corner }) + middle)
+    }
+}
+
 pub fn Run.new(track: Track, wagon: Wagon, is_reversed: Bool) -> Run {
+  claim if succeeds { result.is_of(track, wagon, is_reversed) }
+  claim if succeeds and track.is_loop { identical(result.end, track.length) }
+
   spacing = wagon.spacing
   if least_cosine(track.sharpest, spacing.high) is none { fail Misfit.curve_too_tight }
   end = find_end(track, spacing)
-  facing = if is_reversed { -1.0 } else { 1.0 }
-  points = wagon.outline.points.map(p => p * facing + point(spacing.middle() / 2.0, 0.0))
+  middle = point(spacing.middle() / 2.0, 0.0)
+  points = wagon.outline.points.map(p => (if is_reversed { -p } else { p }) + middle)
   ticks = (end.middle() * F64(ticks_per_mm)).round().to_int() else panic("lengths are limited")
   Run {
     track,
@@ -144,6 +163,7 @@ fn Run.distance_at(self, tick: Int) -> Interval {
 
 pub fn Run.pose(self, tick: Int) -> Pose {
   claim result.tick == tick
+  claim if tick == @last_tick { identical(result.rear_distance, @end) }
 
   rear_distance = @distance_at(tick)
   rear = @track.place_at(rear_distance).position

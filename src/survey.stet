@@ -32,7 +32,15 @@ pub fn survey(layout: Layout, limit: Limit) -> Survey {
     }
   }
 
+  claim if succeeds {
+    every run in result.runs { is_asked_for(run, layout.tracks, layout.wagons) }
+  }
+
   // A file that was left off the command line mustn't look like a layout that's clear.
+  claim if layout.tracks.is_empty() or layout.wagons.is_empty() or layout.obstacles.is_empty() {
+    fails
+  }
+
   required_gap = layout.required_gap else fail Refusal.missing("gap")
   if layout.tracks.is_empty() { fail Refusal.missing("track") }
   if layout.wagons.is_empty() { fail Refusal.missing("wagon") }
@@ -44,14 +52,20 @@ pub fn survey(layout: Layout, limit: Limit) -> Survey {
 }
 
 spec fn has_run(runs: [Run], track: Track, wagon: Wagon, is_reversed: Bool) -> Bool {
-  any run in runs {
-    identical(run.track, track) and run.wagon_name == wagon.name and run.is_reversed == is_reversed
+  any run in runs { run.is_of(track, wagon, is_reversed) }
+}
+
+spec fn is_asked_for(run: Run, tracks: [Track], wagons: [Wagon]) -> Bool {
+  any track in tracks {
+    any wagon in wagons {
+      run.is_of(track, wagon, false) or run.is_of(track, wagon, true)
+    }
   }
 }
 
 spec fn has_both_ways(runs: [Run], track: Track, wagon: Wagon) -> Bool {
   has_run(runs, track, wagon, false)
-    and (is_same_reversed(wagon.outline) or has_run(runs, track, wagon, true))
+    and (is_symmetric(wagon.outline) or has_run(runs, track, wagon, true))
 }
 
 fn runs_of(tracks: [Track], wagons: [Wagon]) -> List<Run> {
@@ -59,6 +73,10 @@ fn runs_of(tracks: [Track], wagons: [Wagon]) -> List<Run> {
     every track in tracks {
       every wagon in wagons { has_both_ways(result, track, wagon) }
     }
+  }
+
+  claim if succeeds {
+    every run in result { is_asked_for(run, tracks, wagons) }
   }
 
   var runs = List<Run>()
@@ -73,19 +91,36 @@ fn runs_of(tracks: [Track], wagons: [Wagon]) -> List<Run> {
 }
 
 fn start_run(track: Track, wagon: Wagon, is_reversed: Bool) -> Run {
-  claim if succeeds {
-    identical(result.track, track)
-      and result.wagon_name == wagon.name
-      and result.is_reversed == is_reversed
-  }
+  claim if succeeds { result.is_of(track, wagon, is_reversed) }
 
   Run.new(track, wagon, is_reversed) catch misfit {
     fail Refusal.misfit(wagon.name, track.name, misfit)
   }
 }
 
+// Half a turn takes every edge of the outline onto one of its edges.
+spec fn is_symmetric(outline: Shape) -> Bool {
+  opaque
+  every i in 0..outline.points.size {
+    any j in 0..outline.points.size { are_opposite_edges(outline, i, j) }
+  }
+}
+
+spec fn are_opposite_edges(outline: Shape, i: Int, j: Int) -> Bool {
+  require 0 <= i < outline.points.size, 0 <= j < outline.points.size
+
+  outline.points[i] == -outline.points[j]
+    and outline.points[outline.corner_after(i)] == -outline.points[outline.corner_after(j)]
+}
+
 // Returns true if half a turn takes each corner to the one that's halfway round the outline.
 fn is_same_reversed(outline: Shape) -> Bool {
+  claim if result { is_symmetric(outline) } by {
+    half = outline.points.size / 2
+    prove every i in 0..half { are_opposite_edges(outline, i, i + half) }
+    prove every i in half..2 * half { are_opposite_edges(outline, i, i - half) }
+  }
+
   count = outline.points.size
   count % 2 == 0 and every i in 0..count / 2 { outline.points[i] == -outline.points[i + count / 2] }
 }
