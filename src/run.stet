@@ -1,5 +1,7 @@
 // One wagon's run along one track. The rear pivot is the one nearer the track's start, and its
 // distance along the centerline fixes where the wagon is. METHOD.md derives the bounds.
+part kinematics
+
 import ./interval { Interval, exactly }
 import ./plane { Point, Shape, point }
 import ./track { Position, Track }
@@ -196,24 +198,51 @@ pub fn Run.body_at(self, tick: Int) -> Shape {
 pub type Motion { travel: F64, curvature: F64, turn_rate: F64, turn_acceleration: F64 }
 
 pub fn Run.motion(self, start: Pose, end: Pose) -> Motion {
+  spec passed = @track.sharpest_between(start.rear_distance.low, end.front_distance.high)
+  claim identical(result.curvature, min(passed, @track.sharpest))
+  claim every now: Instant {
+    if now.is_possible(@spacing, result.curvature) { result.allows(now) }
+  }
+
   // This takes in all the track that's under the wagon at any time, whichever pieces that is.
   curvature =
     min(@track.sharpest_between(start.rear_distance.low, end.front_distance.high), @track.sharpest)
 
   cosine = least_cosine(curvature, @spacing.high) else panic("the wagon fits the tightest curve")
-  sine = curvature * @spacing.high / 2.0
+  sine = curvature * (@spacing.high / 2.0)
   front_speed = 1.0 / cosine
   turn_rate = (front_speed + 1.0) * curvature / 2.0
   front_acceleration = front_speed
-    * (@spacing.high * turn_rate.powi(2) + (front_speed.powi(2) + 1.0) * curvature * sine)
+    * (@spacing.high * squared(turn_rate) + (squared(front_speed) + 1.0) * curvature * sine)
 
-  Motion {
+  motion = Motion {
     travel: end.rear_distance.minus(start.rear_distance).magnitude(),
     curvature,
     turn_rate,
     turn_acceleration: (front_acceleration * sine + (front_speed + 1.0) * curvature) / @spacing.low,
   }
+
+  prove every now: Instant {
+    if now.is_possible(@spacing, curvature) { motion.allows(now) }
+  } by {
+    if now.is_possible(@spacing, curvature) {
+      angles_are_bounded(now, @spacing, curvature, sine, cosine)
+      speeds_are_bounded(now, curvature, sine, cosine, front_speed, turn_rate)
+      front_acceleration_is_bounded(
+        now, @spacing.high, curvature, sine, cosine, front_speed, turn_rate, front_acceleration,
+      )
+      turn_acceleration_is_bounded(
+        now, @spacing.low, curvature, sine, cosine, front_speed, front_acceleration,
+        motion.turn_acceleration,
+      )
+    }
+  }
+
+  motion
 }
+
+// The prover can follow a product, and not `powi`.
+fn squared(x: F64) -> F64 { x * x }
 
 // Bounds how far a point of the wagon, `reach` from the rear pivot, strays from moving steadily in
 // a straight line between its two poses.
@@ -225,8 +254,8 @@ pub fn Motion.scenery_drift(self, reach: F64) -> F64 {
   @drift(@curvature + 2.0 * @turn_rate + (reach + @travel) * @swing())
 }
 
-fn Motion.swing(self) -> F64 { @turn_acceleration + @turn_rate.powi(2) }
+fn Motion.swing(self) -> F64 { @turn_acceleration + squared(@turn_rate) }
 
 // Every term of these bounds is positive, so their rounding is far less than the millionth that's
 // added here.
-fn Motion.drift(self, acceleration: F64) -> F64 { acceleration * @travel.powi(2) / 8.0 * 1.000001 }
+fn Motion.drift(self, acceleration: F64) -> F64 { acceleration * squared(@travel) / 8.0 * 1.000001 }

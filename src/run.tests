@@ -135,6 +135,39 @@ test "the wagon never turns or accelerates faster than its bounds" {
   }
 }
 
+fn footing(run: Run, pose: Pose, distance: Interval) -> Footing {
+  headings = [-0.001, 0.0, 0.001].map(
+    step => run.track.place_at(distance.plus(exactly(step))).heading.middle()
+  )
+  tangent = point(headings[1].cos(), headings[1].sin())
+  Footing { curvature: (headings[2] - headings[0]) / 0.002, sine: pose.direction.cross(tangent) }
+}
+
+// The track is one transition, since a rate that's measured across a joint would be an average.
+test "the equations that the proofs start from describe how the wagon moves" (seed: u32) {
+  var rng = random.new(seed)
+  rail = Rail {
+    length: 400,
+    from: between(edit rng, -0.01, 0.01),
+    to: between(edit rng, -0.01, 0.01),
+  }
+
+  spacing = between(edit rng, 20, 190)
+  run = run_of([rail], spacing, rectangle(200, 30))
+  tick = rng.between(100, run.last_tick - 101)
+  poses = [tick - 100, tick, tick + 100].map(at => run.pose(at))
+  turns = [0, 1].map(i => poses[i].direction.cross(poses[i + 1].direction).asin())
+  now = Instant {
+    spacing,
+    rear: footing(run, poses[1], poses[1].rear_distance),
+    front: footing(run, poses[1], poses[1].front_distance),
+  }
+
+  claim now.is_possible(run.spacing, run.motion(poses[0], poses[2]).curvature)
+  claim now.turn_rate().is_near((turns[0] + turns[1]) / 0.2, 1e-8)
+  claim now.turn_acceleration().is_near((turns[1] - turns[0]) / 0.01, 1e-8)
+}
+
 test "a post's drift allows for its acceleration when the wagon has left it far behind" {
   run = hard_run(each(5.0, 100.0, 198.0), each(false, true))
   start = run.pose(0)
