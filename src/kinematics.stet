@@ -60,6 +60,38 @@ pub spec fn Motion.allows(self, now: Instant) -> Bool {
     and is_within(now.turn_acceleration(), @turn_acceleration, 1e-9, 1e-42)
 }
 
+// A point, and any one direction to measure its acceleration in. `along` and `left` give the
+// point's place from the rear pivot, facing that way. `normal` is the part that way of the track's
+// unit normal.
+pub data Probe { along: F64, left: F64, normal: F64 }
+
+pub spec fn Probe.is_within(self, reach: F64) -> Bool {
+  @along.abs() <= reach and @left.abs() <= reach and @normal.abs() <= 1.0
+}
+
+pub spec fn Instant.body_acceleration(self, probe: Probe) -> F64 {
+  @rear.curvature * probe.normal
+    - @turn_acceleration() * probe.left
+    - @turn_rate() * @turn_rate() * probe.along
+}
+
+// This is seen from the wagon, which turns, so it has a Coriolis term.
+pub spec fn Instant.scenery_acceleration(self, probe: Probe) -> F64 {
+  (2.0 * @turn_rate() - @rear.curvature) * probe.normal
+    + @turn_acceleration() * probe.left
+    - @turn_rate() * @turn_rate() * probe.along
+}
+
+// The stretch and the reach are up to 100 km.
+pub spec fn Motion.is_in_range(self, reach: F64) -> Bool {
+  0.0 <= @travel <= 1e8 and 0.0 <= reach <= 1e8
+}
+
+// Keeping up this acceleration for the whole stretch takes a point no farther from its chord.
+pub spec fn Motion.sags_at_most(self, acceleration: F64, drift: F64) -> Bool {
+  acceleration.abs() * (@travel * @travel) / 8.0 <= drift + 1e-17
+}
+
 spec fn Instant.is_limited(self, k: F64, sine: F64, cosine: F64) -> Bool {
   1e-4 <= @spacing <= 2e6
     and 0.0 <= k <= 2000.0
@@ -280,4 +312,109 @@ proof fn leverage_is_bounded(x: F64, bound: F64, spacing: F64, shortest: F64) {
 
   prove is_within(x / spacing, bound / spacing, 5e-10, 5e-43)
   prove bound / spacing <= bound / shortest
+}
+
+proof fn body_sag_is_bounded(motion: Motion, reach: F64, now: Instant, probe: Probe) {
+  spec most = motion.curvature + reach * motion.swing()
+  claim if motion.allows(now) and motion.is_in_range(reach) and probe.is_within(reach) {
+    motion.sags_at_most(now.body_acceleration(probe), motion.drift(most))
+  }
+
+  if motion.allows(now) and motion.is_in_range(reach) and probe.is_within(reach) {
+    spin = now.turn_rate() * now.turn_rate()
+    square_is_bounded(now.turn_rate(), motion.turn_rate)
+    pushes_are_bounded(motion, now.rear.curvature, now.turn_rate(), probe.normal)
+    swing_is_bounded(motion, reach, probe, now.turn_acceleration(), spin)
+    parts_add_up(
+      now.rear.curvature * probe.normal,
+      motion.curvature,
+      now.turn_acceleration() * probe.left,
+      spin * probe.along,
+      reach * motion.swing(),
+    )
+    sag_is_bounded(motion, now.body_acceleration(probe), most)
+  }
+}
+
+proof fn scenery_sag_is_bounded(motion: Motion, reach: F64, now: Instant, probe: Probe) {
+  spec farthest = reach + motion.travel
+  spec most_push = motion.curvature + 2.0 * motion.turn_rate
+  spec most = most_push + farthest * motion.swing()
+  claim if motion.allows(now) and motion.is_in_range(reach) and probe.is_within(farthest) {
+    motion.sags_at_most(now.scenery_acceleration(probe), motion.drift(most))
+  }
+
+  if motion.allows(now) and motion.is_in_range(reach) and probe.is_within(farthest) {
+    spin = now.turn_rate() * now.turn_rate()
+    push = (2.0 * now.turn_rate() - now.rear.curvature) * probe.normal
+    square_is_bounded(now.turn_rate(), motion.turn_rate)
+    pushes_are_bounded(motion, now.rear.curvature, now.turn_rate(), probe.normal)
+    swing_is_bounded(motion, farthest, probe, now.turn_acceleration(), spin)
+    parts_add_up(
+      push,
+      most_push,
+      now.turn_acceleration() * probe.left,
+      spin * probe.along,
+      farthest * motion.swing(),
+    )
+    sag_is_bounded(motion, now.scenery_acceleration(probe), most)
+  }
+}
+
+proof fn pushes_are_bounded(motion: Motion, curvature: F64, turn_rate: F64, normal: F64) {
+  require curvature.abs() <= motion.curvature <= 2000.0, normal.abs() <= 1.0
+  require 0.0 <= motion.turn_rate <= 2e6, is_within(turn_rate, motion.turn_rate, 1e-14, 1e-55)
+
+  spec most = motion.curvature + 2.0 * motion.turn_rate
+  claim is_within(curvature * normal, motion.curvature, 1e-12, 1e-50)
+  claim is_within((2.0 * turn_rate - curvature) * normal, most, 1e-12, 1e-50)
+  claim 0.0 <= most <= 1e7
+
+  prove is_within(2.0 * turn_rate - curvature, most, 1e-13, 1e-52)
+}
+
+proof fn swing_is_bounded(motion: Motion, reach: F64, probe: Probe, swerve: F64, spin: F64) {
+  require 0.0 <= reach <= 3e8, probe.is_within(reach)
+  require 0.0 <= motion.turn_acceleration <= 1e27, 0.0 <= motion.turn_rate <= 2e6
+  require is_within(swerve, motion.turn_acceleration, 1e-9, 1e-42)
+  require is_within(spin, motion.turn_rate * motion.turn_rate, 1e-13, 1e-60)
+
+  spec most = reach * motion.swing()
+  claim is_within((swerve * probe.left).abs() + (spin * probe.along).abs(), most, 1e-8, 2e-33)
+  claim 0.0 <= most <= 1e36
+  claim (swerve * probe.left).abs() <= 1e37 and (spin * probe.along).abs() <= 1e37
+
+  arm_is_bounded(swerve, motion.turn_acceleration, probe.left, reach)
+  arm_is_bounded(spin, motion.turn_rate * motion.turn_rate, probe.along, reach)
+  prove is_within(
+    reach * motion.turn_acceleration + reach * (motion.turn_rate * motion.turn_rate),
+    most,
+    1e-14,
+    1e-50,
+  )
+}
+
+proof fn arm_is_bounded(x: F64, bound: F64, arm: F64, reach: F64) {
+  require 0.0 <= bound <= 1e27, is_within(x, bound, 1e-9, 1e-42), arm.abs() <= reach <= 3e8
+  claim is_within(x * arm, reach * bound, 2e-9, 5e-34)
+}
+
+proof fn parts_add_up(push: F64, most_push: F64, swerve: F64, spin: F64, most_swing: F64) {
+  require 0.0 <= most_push <= 1e7, is_within(push, most_push, 1e-12, 1e-50)
+  require 0.0 <= most_swing <= 1e36, is_within(swerve.abs() + spin.abs(), most_swing, 1e-8, 2e-33)
+  require swerve.abs() <= 1e37, spin.abs() <= 1e37
+  claim is_within(push - swerve - spin, most_push + most_swing, 1e-7, 3e-33)
+  claim is_within(push + swerve - spin, most_push + most_swing, 1e-7, 3e-33)
+  claim 0.0 <= most_push + most_swing <= 2e36
+
+  total = push.abs() + (swerve.abs() + spin.abs())
+  prove is_within(push + swerve - spin, total, 1e-14, 1e-50) by { cases push + swerve >= 0.0 }
+  prove is_within(push - swerve - spin, total, 1e-14, 1e-50) by { cases push - swerve >= 0.0 }
+}
+
+proof fn sag_is_bounded(motion: Motion, acceleration: F64, most: F64) {
+  require 0.0 <= motion.travel <= 1e8,
+    0.0 <= most <= 2e36,
+    is_within(acceleration, most, 1e-7, 3e-33)
+  claim motion.sags_at_most(acceleration, motion.drift(most))
 }

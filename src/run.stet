@@ -199,6 +199,7 @@ pub type Motion { travel: F64, curvature: F64, turn_rate: F64, turn_acceleration
 
 pub fn Run.motion(self, start: Pose, end: Pose) -> Motion {
   spec passed = @track.sharpest_between(start.rear_distance.low, end.front_distance.high)
+  claim identical(result.travel, end.rear_distance.minus(start.rear_distance).magnitude())
   claim identical(result.curvature, min(passed, @track.sharpest))
   claim every now: Instant {
     if now.is_possible(@spacing, result.curvature) { result.allows(now) }
@@ -246,11 +247,29 @@ fn squared(x: F64) -> F64 { x * x }
 
 // Bounds how far a point of the wagon, `reach` from the rear pivot, strays from moving steadily in
 // a straight line between its two poses.
-pub fn Motion.body_drift(self, reach: F64) -> F64 { @drift(@curvature + reach * @swing()) }
+pub fn Motion.body_drift(self, reach: F64) -> F64 {
+  claim every now: Instant, probe: Probe {
+    if @allows(now) and @is_in_range(reach) and probe.is_within(reach) {
+      @sags_at_most(now.body_acceleration(probe), result)
+    }
+  } by {
+    body_sag_is_bounded(self, reach, now, probe)
+  }
+
+  @drift(@curvature + reach * @swing())
+}
 
 // The same for a point of the scenery as it's seen from the wagon, `reach` from the rear pivot at
 // the start.
 pub fn Motion.scenery_drift(self, reach: F64) -> F64 {
+  claim every now: Instant, probe: Probe {
+    if @allows(now) and @is_in_range(reach) and probe.is_within(reach + @travel) {
+      @sags_at_most(now.scenery_acceleration(probe), result)
+    }
+  } by {
+    scenery_sag_is_bounded(self, reach, now, probe)
+  }
+
   @drift(@curvature + 2.0 * @turn_rate + (reach + @travel) * @swing())
 }
 

@@ -166,6 +166,14 @@ test "the equations that the proofs start from describe how the wagon moves" (se
   claim now.is_possible(run.spacing, run.motion(poses[0], poses[2]).curvature)
   claim now.turn_rate().is_near((turns[0] + turns[1]) / 0.2, 1e-8)
   claim now.turn_acceleration().is_near((turns[1] - turns[0]) / 0.01, 1e-8)
+
+  // Both points are measured along the wagon, as it stands in the middle pose.
+  p = point(between(edit rng, -200, 200), between(edit rng, -200, 200))
+  probe = Probe { along: p.x, left: p.y, normal: -now.rear.sine }
+  body = poses.map(pose => poses[1].to_wagon(pose.to_layout(p)).x)
+  post = poses.map(pose => pose.to_wagon(poses[1].to_layout(p)).x)
+  claim now.body_acceleration(probe).is_near((body[0] - 2.0 * body[1] + body[2]) / 0.01, 1e-6)
+  claim now.scenery_acceleration(probe).is_near((post[0] - 2.0 * post[1] + post[2]) / 0.01, 1e-6)
 }
 
 test "a post's drift allows for its acceleration when the wagon has left it far behind" {
