@@ -3,7 +3,9 @@
 // Two shapes are nearest at a corner of one and an edge of the other, and can only begin or cease
 // to overlap by such a pair touching. So this follows each wagon corner past the obstacle's edges,
 // and each obstacle corner past the wagon's edges, as it's seen from the wagon.
-import ./plane { Segment, Shape }
+part rounding
+
+import ./plane { Point, Segment, Shape, is_in_range, is_in_square }
 import ./run { Pose, Run }
 
 // At every position, the gap is from `low` to `high`. Shapes that touch or overlap have a gap of 0.
@@ -57,12 +59,31 @@ const rounding = 64.0 * F64.epsilon()
 
 // Bounds the error in any distance between a corner and an edge in this pose.
 fn numerical_error(run: Run, obstacle: Shape, pose: Pose) -> F64 {
+  // Wherever the wagon truly is, no corner of either shape is misplaced by more than this each way.
+  claim every truth: Pose {
+    if could_be(truth, pose, run, obstacle) {
+      corners_are_near(truth, pose, run.body, obstacle, result)
+    }
+  }
+
   size = run.body.reach_from(plane.point(0.0, 0.0))
     + run.spacing.high
     + obstacle.reach_from(pose.rear)
     + obstacle.radius
 
-  pose.rear_error + pose.direction_error * size + rounding * (pose.rear.length() + size)
+  error = pose.rear_error + pose.direction_error * size + rounding * (pose.rear.length() + size)
+  prove every truth: Pose {
+    if could_be(truth, pose, run, obstacle) {
+      corners_are_near(truth, pose, run.body, obstacle, error)
+    }
+  } by {
+    if could_be(truth, pose, run, obstacle) {
+      size_is_enough(truth, pose, run, obstacle, size)
+      error_is_enough(truth, pose, run.body, obstacle, size, error)
+    }
+  }
+
+  error
 }
 
 // The corner never comes nearer to the edge than this.

@@ -7,6 +7,17 @@ pub fn point(x: F64, y: F64) -> Point { Point { x, y } }
 
 pub fn distance(a: Point, b: Point) -> F64 { (a - b).length() }
 
+pub spec fn is_in_square(p: Point, half_side: F64) -> Bool {
+  p.x.abs() <= half_side and p.y.abs() <= half_side
+}
+
+// The claims about errors cover points up to 100 km from the origin each way.
+pub spec fn is_in_range(p: Point) -> Bool { is_in_square(p, 1e8) }
+
+pub spec fn Shape.is_in_range(self) -> Bool {
+  0.0 <= @radius <= 1e8 and every corner in @points { is_in_range(corner) }
+}
+
 pub fn coordinates(p: Point, places: Int) -> Text { "{fixed(p.x, places)},{fixed(p.y, places)}" }
 
 // Rounding first avoids "-0.0".
@@ -92,9 +103,37 @@ pub fn Shape.encloses(self, p: Point) -> Bool {
 
 // Returns how far the shape's farthest corner is from a point.
 pub fn Shape.reach_from(self, p: Point) -> F64 {
+  claim if @is_in_range() and is_in_range(p) {
+    0.0 <= result <= 3.1e8 and every corner in @points { is_in_square(corner - p, result + 1e-5) }
+  }
+
   var farthest = 0.0
-  for corner in @points { farthest = max(farthest, (corner - p).length_squared()) }
+  for index, corner in @points {
+    invariant if @is_in_range() and is_in_range(p) {
+      0.0 <= farthest <= 9e16
+        and every done in @points[..index] { (done - p).length_squared() <= farthest }
+    }
+
+    proof offset_is_in_reach(corner, p, farthest)
+    farthest = max(farthest, (corner - p).length_squared())
+  }
+
+  prove every corner in @points {
+    if @is_in_range() and is_in_range(p) { is_in_square(corner - p, farthest.sqrt() + 1e-5) }
+  } by {
+    offset_is_in_reach(corner, p, farthest)
+  }
+
   farthest.sqrt()
+}
+
+proof fn offset_is_in_reach(corner: Point, p: Point, square: F64) {
+  claim if is_in_range(corner) and is_in_range(p) { 0.0 <= (corner - p).length_squared() <= 9e16 }
+  claim if is_in_range(corner)
+      and is_in_range(p)
+      and (corner - p).length_squared() <= square <= 9e16 {
+    is_in_square(corner - p, square.sqrt() + 1e-5)
+  }
 }
 
 // Returns a point of this shape that's in the other one, or else is nearest to it. It ignores
