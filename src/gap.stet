@@ -23,7 +23,41 @@ type Passage {
   error: F64,
 }
 
+// After its drift and the obstacle's radius, the chord is still `gap` from every edge of the shape.
+spec fn clears(
+  chord: Segment,
+  drift: F64,
+  shape: Shape,
+  error: F64,
+  radius: F64,
+  gap: F64,
+) -> Bool {
+  every i in 0..shape.edge_count() {
+    gap <= chord.separation(shape.edge(i), error) - drift - radius
+  }
+}
+
 pub fn gap_between(run: Run, obstacle: Shape, start: Pose, end: Pose) -> Gap {
+  spec moving = run.motion(start, end)
+  spec e = max(numerical_error(run, obstacle, start), numerical_error(run, obstacle, end))
+
+  // A gap is only promised if every corner keeps it from every edge, after movement and error.
+  claim if result.low > 0.0 {
+    every p in run.body.points {
+      chord = Segment { from: start.to_layout(p), to: end.to_layout(p) }
+      drift = moving.body_drift(p.length() + e) + 4.0 * e
+      clears(chord, drift, obstacle, e, obstacle.radius, result.low)
+    }
+  }
+
+  claim if result.low > 0.0 {
+    every p in obstacle.points {
+      chord = Segment { from: start.to_wagon(p), to: end.to_wagon(p) }
+      drift = moving.scenery_drift(plane.distance(p, start.rear) + e) + 4.0 * e
+      clears(chord, drift, run.body, e, obstacle.radius, result.low)
+    }
+  }
+
   motion = run.motion(start, end)
   error = max(numerical_error(run, obstacle, start), numerical_error(run, obstacle, end))
   slack = 4.0 * error
@@ -38,14 +72,38 @@ pub fn gap_between(run: Run, obstacle: Shape, start: Pose, end: Pose) -> Gap {
   })
 
   var low = F64.infinity(), high = F64.infinity()
-  for trail in body_trails {
+  for index, trail in body_trails {
+    invariant every done in body_trails[..index] { is_below(low, done.nearest(obstacle, error)) }
+
     low = min(low, trail.nearest(obstacle, error))
     high = min(high, trail.farthest(obstacle))
   }
 
-  for trail in obstacle_trails {
+  for index, trail in obstacle_trails {
+    invariant every done in body_trails { is_below(low, done.nearest(obstacle, error)) }
+    invariant every done in obstacle_trails[..index] {
+      is_below(low, done.nearest(run.body, error))
+    }
+
     low = min(low, trail.nearest(run.body, error))
     high = min(high, trail.farthest(run.body))
+  }
+
+  spec gap = low - obstacle.radius
+  prove every trail in body_trails {
+    if gap > 0.0 {
+      clears(trail.chord, trail.drift, obstacle, error, obstacle.radius, gap)
+    }
+  } by {
+    trail_clears(trail, obstacle, error, obstacle.radius, low)
+  }
+
+  prove every trail in obstacle_trails {
+    if gap > 0.0 {
+      clears(trail.chord, trail.drift, run.body, error, obstacle.radius, gap)
+    }
+  } by {
+    trail_clears(trail, run.body, error, obstacle.radius, low)
   }
 
   passage = Passage { body: run.body, obstacle, body_trails, obstacle_trails, error }
@@ -93,12 +151,40 @@ fn Trail.nearest_to_edge(self, edge: Segment, error: F64) -> F64 {
 
 // The corner never comes nearer to the shape's edges than this.
 fn Trail.nearest(self, shape: Shape, error: F64) -> F64 {
+  claim every i in 0..shape.edge_count() {
+    is_below(result, @nearest_to_edge(shape.edge(i), error))
+  }
+
   var nearest = F64.infinity()
   for index in 0..shape.edge_count() {
+    invariant every i in 0..index { is_below(nearest, @nearest_to_edge(shape.edge(i), error)) }
+
     nearest = min(nearest, @nearest_to_edge(shape.edge(index), error))
   }
 
   nearest
+}
+
+// A NaN spreads to the minimum, and then promises no gap.
+spec fn is_below(least: F64, x: F64) -> Bool { least <= x or least.is_nan() }
+
+proof fn trail_clears(trail: Trail, shape: Shape, error: F64, radius: F64, low: F64) {
+  require is_below(low, trail.nearest(shape, error))
+  claim if low - radius > 0.0 {
+    clears(trail.chord, trail.drift, shape, error, radius, low - radius)
+  }
+
+  prove every i in 0..shape.edge_count() {
+    if low - radius > 0.0 {
+      low - radius <= trail.nearest_to_edge(shape.edge(i), error) - radius
+    }
+  } by {
+    subtracting_keeps_order(low, trail.nearest_to_edge(shape.edge(i), error), radius)
+  }
+}
+
+proof fn subtracting_keeps_order(low: F64, x: F64, radius: F64) {
+  claim if is_below(low, x) and low - radius > 0.0 { low - radius <= x - radius }
 }
 
 // The corner is never farther from the shape's edges than this. The distance to one edge is convex,

@@ -128,3 +128,19 @@ proof fn quotient_is_between(x: F64, b: Interval, y: F64) {
   require -1e20 <= x <= 1e20, holds(b, y), b.low >= 1e-20
   claim if x >= 0.0 { x / b.high <= x / y <= x / b.low } else { x / b.low <= x / y <= x / b.high }
 }
+
+pub proof fn margins_are_enclosed(a: Interval, x: F64, margin: F64, offset: F64) {
+  require holds(a, x), 0.0 <= offset <= margin <= 1e20
+  claim surrounds(a.widened(margin), x + offset) and surrounds(a.widened(margin), x - offset)
+  claim surrounds(around(x), x)
+
+  prove a.low - margin <= x - offset <= x
+  prove x <= x + offset <= a.high + margin
+}
+
+pub proof fn sizes_are_bounded(a: Interval, x: F64) {
+  require holds(a, x)
+  claim x - a.middle() < a.radius() and a.middle() - x < a.radius()
+  claim x.abs() <= a.magnitude()
+  claim a.negated().has(-x)
+}
