@@ -26,6 +26,11 @@ Options is cli.Cli { files as "FILE", svg as "--svg OUT", limit as "--limit N" }
 type Failure { message: Text }
 
 fn read_layout(files: Files) -> Layout {
+  // No file is skipped, and no mistake in one is passed over.
+  claim if succeeds { Layout.add_file.calls.size == files.size }
+  claim if succeeds { io.read_text never failed }
+  claim if succeeds { Layout.add_file never failed }
+
   var layout = Layout {}
   for file in files {
     text = io.read_text(file.path()) catch e { fail Failure { message: e.unquoted() } }
@@ -59,6 +64,18 @@ fn save_drawing(surveyed: Survey, out: cli.File, inputs: Files) {
 }
 
 fn check_layout(options: Options) -> Verdict {
+  // There's no verdict unless the whole report was printed, and both are for the layout that was
+  // read.
+  claim before survey.survey(given, _) {
+    any read_layout(_) returned read { identical(given, read) }
+  }
+
+  claim if succeeds {
+    any survey.survey(_, _) returned found {
+      io.printed() == report.report(found).bytes and result == found.verdict()
+    }
+  }
+
   layout = read_layout(options.files)
   surveyed = survey.survey(layout, options.limit) catch refusal {
     fail Failure { message: explain(refusal) }
@@ -81,6 +98,9 @@ table exit_code(verdict: Verdict) -> u8 {
 claim every verdict: Verdict { (exit_code(verdict) == 0) == (verdict == :clear) }
 
 fn main() -> u8 {
+  claim every check_layout(_) returned verdict { result == exit_code(verdict) }
+  claim if check_layout failed _ { result == 2 }
+
   options = cli.read<Options>("clearance") catch e { return cli.report(e) }
   verdict = check_layout(options) catch failure {
     return io.report(2, "clearance: {system.unquoted_line(failure.message)}")

@@ -148,6 +148,8 @@ fn examine(obstacle: Obstacle, runs: [Run], required: Interval, limit: Limit) ->
 
 pub fn Finding.verdict(self) -> Verdict {
   claim (result == :clear) == every swept in @sweeps { swept.verdict == :clear }
+  claim every swept in @sweeps { Int(swept.verdict) <= Int(result) }
+  claim result == :clear or any swept in @sweeps { swept.verdict == result }
 
   sweep.worst(@sweeps.map(swept => swept.verdict))
 }
@@ -157,11 +159,19 @@ pub fn Survey.verdict(self) -> Verdict {
     every swept in finding.sweeps { swept.verdict == :clear }
   }
 
+  claim every finding in @findings { Int(finding.verdict()) <= Int(result) }
+  claim result == :clear or any finding in @findings { finding.verdict() == result }
+
   sweep.worst(@findings.map(finding => finding.verdict()))
 }
 
 // Returns the index of the run that's known to come closest.
 pub fn Finding.closest_run(self) -> Int {
+  claim 0 <= result < @sweeps.size
+  claim every swept in @sweeps {
+    @sweeps[result].smallest_gap.high <= swept.smallest_gap.high or swept.smallest_gap.high.is_nan()
+  }
+
   @sweeps.find_min_by(swept => swept.smallest_gap.high) else panic("a survey has at least one run")
 }
 

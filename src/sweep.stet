@@ -127,6 +127,11 @@ fn halve_unsettled(
 }
 
 fn closest(stretches: [Stretch]) -> Stretch {
+  claim any stretch in stretches { identical(stretch, result) }
+  claim every stretch in stretches {
+    result.gap.high <= stretch.gap.high or stretch.gap.high.is_nan()
+  }
+
   stretches.min_by(stretch => stretch.gap.high) else panic("a run has at least one stretch")
 }
 
@@ -180,13 +185,15 @@ fn spans_of(stretches: [Stretch], required: Interval) -> List<Span> {
   spans
 }
 
-pub data Sweep {
-  verdict: Verdict,
-  spans: List<Span>,
-  smallest_gap: Interval,
-  closest_tick: Int,  // Here, the gap is no more than the high end of `smallest_gap`.
-  reached_limit: Bool,
+pub type Sweep {
+  pub readonly verdict: Verdict,
+  pub readonly spans: List<Span>,
+  pub readonly smallest_gap: Interval,
+  pub readonly closest_tick: Int,  // Here, the gap is no more than the high end of `smallest_gap`.
+  pub readonly reached_limit: Bool,
 }
+  claim every span in @spans { Int(span.verdict) <= Int(@verdict) }
+  claim @verdict == :clear or any span in @spans { span.verdict == @verdict }
 
 pub fn sweep(run: Run, obstacle: Shape, required: Interval, limit: Limit) -> Sweep {
   spec divided = subdivide(run, obstacle, required, limit)
@@ -197,6 +204,10 @@ pub fn sweep(run: Run, obstacle: Shape, required: Interval, limit: Limit) -> Swe
   claim any stretch in divided {
     stretch.start.tick == result.closest_tick
       and identical(stretch.gap.high, result.smallest_gap.high)
+  }
+
+  claim every stretch in divided {
+    result.smallest_gap.high <= stretch.gap.high or stretch.gap.high.is_nan()
   }
 
   stretches = subdivide(run, obstacle, required, limit)
