@@ -120,6 +120,13 @@ fn is_inside(p: Spot, polygon: [Spot]) -> Bool {
   total.abs() > 3.0
 }
 
+// This ignores the radius, so it's the distance to a post's center or a wall's line.
+pub fn Scenery.distance_to(self, spot: Spot) -> F64 {
+  if @is_filled and is_inside(spot, @spots) { return 0.0 }
+  sides(@spots, @is_filled).map(((a, b)) => distance_to_side(spot, a, b)).min()
+    else panic("there's a side")
+}
+
 // Returns the gap at one position, which is 0 in a collision.
 pub fn gap(pivots: Pivots, outline: [Spot], scenery: Scenery) -> F64 {
   body = outline.map(spot => pivots.place(spot))

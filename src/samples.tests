@@ -39,6 +39,10 @@ pub fn Site.place(self, spot: Spot) -> Spot {
   }
 }
 
+pub fn Site.unplace(self, spot: Spot) -> Spot {
+  Site { heading: -@heading }.place(Spot { x: spot.x - @origin.x, y: spot.y - @origin.y })
+}
+
 pub fn random_site(edit rng: random.Rng) -> Site {
   if rng.chance(0.3) { return Site {} }
   range = if rng.chance(0.5) { 2000.0 } else { 990_000.0 }

@@ -1,0 +1,195 @@
+// Writes random layouts as a user would, and checks what the report says against the model.
+import random
+import ./layout { Layout }
+import ./model { Rail, Scenery, Spot }
+import ./samples { Scene, Site, between }
+
+fn spots_text(spots: [Spot]) -> Text { spots.map(spot => "{spot.x},{spot.y}").join(" ") }
+
+fn bend_text(curvature: F64) -> Text {
+  if curvature == 0.0 { return "straight" }
+  "{if curvature > 0.0 { "left" } else { "right" }} {1.0 / curvature.abs()}"
+}
+
+fn rail_text(rail: Rail, prefers_angle: Bool) -> Text {
+  if rail.from == 0.0 and rail.to == 0.0 { return "straight {rail.length}" }
+  extent = if prefers_angle and rail.from * rail.to >= 0.0 {
+    "angle {model.total_turn([rail]).abs().to_degrees()}"
+  } else {
+    "length {rail.length}"
+  }
+
+  if rail.from == rail.to { return "arc {bend_text(rail.from)} {extent}" }
+  "transition {bend_text(rail.from)} to {bend_text(rail.to)} {extent}"
+}
+
+fn track_text(name: Str, scene: Scene) -> Text {
+  var text = "track {name} from {spots_text([scene.site.origin])}"
+  text.add(" heading {scene.site.heading.to_degrees()}\n")
+  for index, rail in scene.rails { text.add(rail_text(rail, index % 2 == 0) + "\n") }
+  text
+}
+
+fn scenery_text(name: Str, scenery: Scenery, site: Site) -> Text {
+  spots = spots_text(scenery.spots.map(spot => site.place(spot)))
+  if scenery.is_filled { return "area {name} {spots}\n" }
+  if scenery.spots.size == 1 {
+    return "post {name} {spots} diameter {2.0 * scenery.radius}\n"
+  }
+
+  "wall {name} thickness {2.0 * scenery.radius} {spots}\n"
+}
+
+// One wagon passing one obstacle on one track, with the names that the report uses.
+data Pass { obstacle: Text, wagon: Text, track: Text, scene: Scene }
+
+data Sample { text: Text, required: F64, passes: List<Pass> }
+
+// Returns a random scene, with a second track, wagon or obstacle so that a mix-up would show.
+fn random_sample(edit rng: random.Rng) -> Sample {
+  scene = Scene { ..samples.random_scene(edit rng), is_reversed: false }
+  required = if rng.chance(0.2) { 0.0 } else { between(edit rng, 0, 10) }
+  var text =
+    "gap {required}\n" + track_text("main", scene) + scenery_text("hut", scene.scenery, scene.site)
+  text.add("wagon van pivots {scene.spacing} outline {spots_text(scene.outline)}\n")
+
+  first = Pass { obstacle: "hut", wagon: "van", track: "main", scene }
+  var second = copy first
+  match rng.below(3) {
+    0 => {
+      second.track = "spur"
+      second.scene.rails = samples.random_rails(edit rng) + [Rail { length: 150, from: 0, to: 0 }]
+      second.scene.is_loop = false
+      text.add(track_text("spur", second.scene))
+    }
+    1 => {
+      second.wagon = "tub"
+      second.scene.spacing *= between(edit rng, 0.5, 1)
+      second.scene.outline = samples.random_outline(edit rng, second.scene.spacing)
+      text.add("wagon tub pivots {second.scene.spacing} outline {spots_text(second.scene.outline)}")
+    }
+    else => {
+      second.obstacle = "rock"
+      second.scene.scenery = samples.random_scenery(edit rng, scene.rails)
+      text.add(scenery_text("rock", second.scene.scenery, scene.site))
+    }
+  }
+
+  Sample { text, required, passes: both_ways(first) + both_ways(second) }
+}
+
+// Of the random outlines, only a rectangle is the same when it's reversed.
+fn both_ways(pass: Pass) -> List<Pass> {
+  if pass.scene.outline[0].x == -pass.scene.outline[1].x { return [pass] }
+  [
+    pass,
+    Pass {
+      ..pass,
+      wagon: "{pass.wagon} (reversed)",
+      scene: Scene { ..pass.scene, is_reversed: true },
+    },
+  ]
+}
+
+fn cells(line: Str) -> List<Text> {
+  line.split_text("  ").filter(cell => not cell.is_blank()).map(cell => "{cell.trim()}")
+}
+
+fn number(text: Str) -> F64 { text.to_float() else panic("that isn't a number") }
+fn tick_of(text: Str) -> Int { (number(text) * 1000.0).round().to_int_clamped() }
+
+fn range_of(text: Str) -> Interval {
+  ends = text.split_text(" to ").map(number)
+  Interval { low: ends[0], high: ends[ends.size - 1] }
+}
+
+fn verdict_of(text: Str) -> Verdict {
+  Verdict.from_name(text.replace(" ", "_")) else panic("that isn't a verdict")
+}
+
+fn expect_verdict(verdict: Verdict, actual: F64, required: F64) {
+  match verdict {
+    :clear => expect actual >= required and actual > 0.0
+    :too_close => expect actual < required
+    :collision => expect actual == 0.0
+    :uncertain => {}
+  }
+}
+
+// The point is on the obstacle, and is as near as any. It's printed to a tenth each way.
+fn expect_nearest(scene: Scene, tick: Int, text: Str) {
+  numbers = text.split(',').map(number)
+  spot = scene.site.unplace(Spot { x: numbers[0], y: numbers[1] })
+  expect scene.scenery.distance_to(spot) < 0.071
+
+  alone = Scene { ..scene, scenery: samples.post(spot.x, spot.y, scene.scenery.radius) }
+  distance = scene.distance_at(tick)
+  expect alone.true_gap(distance).is_near(scene.true_gap(distance), 0.071)
+}
+
+// Checks the whole of a run, taking each part that isn't listed as clear. Returns its verdicts.
+fn check_pass(pass: Pass, required: F64, printed: Str, least: F64) -> List<Verdict> {
+  heading = "{pass.obstacle}, passed by {pass.wagon} on {pass.track}: smallest gap "
+  var spans = List<Span>(), reached = 0, low = least
+  if printed.split_text("\n\n").first_where(part => part.starts_with(heading)) is some(listing) {
+    lines = listing.lines()
+    low = range_of(lines[0].trim_prefix(heading)).low
+    for row in lines[1..].map(cells).filter(row => not row[0].starts_with("Subdividing")) {
+      span = Span { from: tick_of(row[1]), to: tick_of(row[3]), verdict: verdict_of(row[0]) }
+      if reached < span.from {
+        spans.push(Span { from: reached, to: span.from, verdict: :clear })
+      }
+
+      spans.push(span)
+      reached = span.to
+      expect_nearest(pass.scene, span.from, row[4].trim_prefix("near "))
+    }
+  }
+
+  end = (pass.scene.true_end() * 1000.0).round().to_int_clamped()
+  expect reached <= end and least <= low
+  if reached < end { spans.push(Span { from: reached, to: end, verdict: :clear }) }
+  for span in spans {
+    for distance in pass.scene.distances(span.from, span.to, 2 + (span.to - span.from) / 20_000) {
+      actual = pass.scene.true_gap(distance)
+      expect actual >= low
+      expect_verdict(span.verdict, actual, required)
+    }
+  }
+
+  spans.map(span => span.verdict)
+}
+
+test "all that the report says holds in the model, and what it doesn't list is clear" (seed: u32) {
+  set_time_limit(120s)
+  var rng = random.new(seed)
+  sample = random_sample(edit rng)
+  var layout = Layout {}
+  layout.add_file(sample.text)
+  printed =
+    report(survey.survey(layout, if rng.chance(0.3) { rng.between(1, 40) } else { 200_000 }))
+
+  rows = printed.split_text("\n\n").list()[1].lines()[1..].map(cells)
+  expect sample.passes.all(pass => rows.count(row => row[0] == pass.obstacle) == 1)
+  for row in rows {
+    passes = sample.passes.filter(pass => pass.obstacle == row[0])
+    (verdict, gap) = (verdict_of(row[1]), range_of(row[2]))
+    verdicts = passes.flat_map(pass => check_pass(pass, sample.required, printed, gap.low))
+    expect verdict == worst_of(verdicts)
+
+    named = passes.first_where(pass => pass.wagon == row[3] and pass.track == row[4])
+      else panic("there's no such run")
+    actual = named.scene.true_gap(named.scene.distance_at(tick_of(row[5])))
+    expect actual <= gap.high
+    expect_verdict(verdict, actual, sample.required)
+    expect_nearest(named.scene, tick_of(row[5]), row[6])
+  }
+
+  overall = worst_of(rows.map(row => verdict_of(row[1])))
+  expect printed.contains("\nResult: {overall.name.replace("_", " ").upper_ascii()} (")
+}
+
+fn worst_of(verdicts: [Verdict]) -> Verdict {
+  [Verdict.collision, :too_close, :uncertain].first_where(verdict => verdicts.has(verdict))
+    else :clear
+}
