@@ -32,3 +32,4 @@
 - A polygon that crosses itself is solid wherever its outline winds around.
 - "Reversed" means that the outline's x axis points toward the start of the track.
 - The drawing is made from sampled positions, so it proves nothing. It's never saved over an input.
+- A line, and so a comment, ends at LF, CR LF, a lone CR, or one of Unicode's three other line breaks.

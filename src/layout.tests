@@ -34,6 +34,13 @@ test "each kind of thing is read" {
   ]
 }
 
+test "a comment ends at any kind of line break" {
+  line_break = each("\n", "\r\n", "\r", "\u{85}", "\u{2028}", "\u{2029}")
+  first = "post lamp 0,500 diameter 1  # by the hut{line_break}"
+  expect parse(first + "post signal 500,0 diameter 1").obstacles.size == 2
+  expect parse(first + "pots") fails words.Mistake { line: 2, .. }
+}
+
 test "a transition turns by its mean curvature" {
   expect end_of("transition straight to left 400 length 100").heading.has(0.125)
   expect end_of("transition right 200 to right 400 length 100").heading.has(-0.375)

@@ -11,9 +11,15 @@ pub type Words { words: List<Word>, next: Int = 0 }
 const largest = 1e6
 const smallest_size = 0.001
 
+// An editor may show any of these as a new line, so a comment mustn't run on past one.
+const line_breaks: List<Text> = ["\r\n", "\r", "\u{85}", "\u{2028}", "\u{2029}"]
+
 pub fn Words.new(text: Str) -> Words {
+  var plain: Text = text.trim_prefix("\u{feff}")
+  for line_break in line_breaks { plain = plain.replace(line_break, "\n") }
+
   var words = List<Word>()
-  for index, line in text.trim_prefix("\u{feff}").lines() {
+  for index, line in plain.lines() {
     (content, _) = line.cut('#')
     for word in content.words() { words.push(Word { text: word, line: index + 1 }) }
   }
