@@ -41,6 +41,10 @@ test "a comment ends at any kind of line break" {
   expect parse(first + "pots") fails words.Mistake { line: 2, .. }
 }
 
+test "a comment may follow a name after a space, and anything else directly" {
+  expect parse("#\ngap 3# mm\nwall tunnel\t# east\n0,0 1,1#").obstacles[0].name == "tunnel"
+}
+
 test "a transition turns by its mean curvature" {
   expect end_of("transition straight to left 400 length 100").heading.has(0.125)
   expect end_of("transition right 200 to right 400 length 100").heading.has(-0.375)
@@ -72,6 +76,7 @@ test "a mistake is refused with its line" {
     ("wall a 0,0 1,1\n2, 2", 2, "found '2,'"),
     ("wall a 0,0 1,1\n2 2", 2, "found '2'"),
     ("wall a 0,0 1,1,1", 1, "found '1,1,1'"),
+    ("wall tunnel#2 thickness 4\n0,0 1,1", 1, "a name can't have a #"),
     ("wall 0,0 1,1 2,2", 1, "expected a name"),
     ("wall \u{1b}[2J 0,0 1,1", 1, "expected a name"),
     ("wall a 0,0 1,1\npost a 0,0 diameter 1", 2, "the name 'a' is already used"),

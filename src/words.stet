@@ -3,7 +3,7 @@ import ./plane { Point, point }
 
 pub data Mistake { line: Int, message: Text }
 
-type Word { text: Text, line: Int }
+type Word { text: Text, line: Int, touches_comment: Bool = false }
 
 pub type Words { words: List<Word>, next: Int = 0 }
 
@@ -20,8 +20,11 @@ pub fn Words.new(text: Str) -> Words {
 
   var words = List<Word>()
   for index, line in plain.lines() {
-    (content, _) = line.cut('#')
+    (content, comment) = line.cut('#')
     for word in content.words() { words.push(Word { text: word, line: index + 1 }) }
+    if comment is not none and content.bytes.last() is some(last) and not last.is_space() {
+      words[words.size - 1].touches_comment = true
+    }
   }
 
   Words { words }
@@ -58,7 +61,16 @@ fn Words.read<T: Copy + Owned>(edit self, wanted: Str, parse: fn(Str) -> T?) -> 
   value
 }
 
-pub fn Words.name(edit self) -> Text { @read("a name", parse_name) }
+pub fn Words.name(edit self) -> Text {
+  name = @read("a name", parse_name)
+
+  // Otherwise "wall tunnel#2 thickness 4" would be read as a wall with no thickness.
+  if @words[@next - 1].touches_comment {
+    fail @mistake("a name can't have a #, which starts a comment")
+  }
+
+  name
+}
 
 pub fn Words.number(edit self, what: Str) -> F64 {
   @read("{what} from -1000000 to 1000000", text => parse_number(text, -largest))
