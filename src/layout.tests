@@ -53,6 +53,27 @@ test "a transition turns by its mean curvature" {
   expect end_of("arc left 100 angle 360").position.middle().length() < 1e-9
 }
 
+test "a track is a loop if it closes within 0.01 mm and 0.001 degrees" {
+  (pieces, is_loop) = each(
+    ("arc left 100 angle 360 straight 0.009", true),
+    ("arc left 100 angle 360 straight 0.011", false),
+    ("arc right 100 angle 359.9991", true),
+    ("arc right 100 angle 359.9989", false),
+  )
+
+  expect parse("track a from 5,7 heading 30 {pieces}").tracks[0].is_loop == is_loop
+}
+
+// No float is exactly 0.1 or pi, so an interval must reach past the nearest one.
+test "a decimal is read as an interval that contains it" {
+  layout = parse("track a from 0.1,0.1 heading 0 straight 1 wagon a pivots 0.1 body 1 1")
+  expect layout.wagons[0].spacing.low < 0.1 < layout.wagons[0].spacing.high
+  expect interval.pi.low < pi < interval.pi.high
+
+  var words = Words.new(each("straight 0.1", "arc left 10 length 0.1"))
+  expect read_piece(edit words) is some(piece) and piece.length.low < 0.1 < piece.length.high
+}
+
 test "a mistake is refused with its line" {
   track = "track a from 0,0 heading 0\n"
   cases: List<(Text, Int, Text)> = [
@@ -77,6 +98,12 @@ test "a mistake is refused with its line" {
     ("wall a 0,0 1,1\n2 2", 2, "found '2'"),
     ("wall a 0,0 1,1,1", 1, "found '1,1,1'"),
     ("wall tunnel#2 thickness 4\n0,0 1,1", 1, "a name can't have a #"),
+    (track + "straight 5\n" + track, 3, "the name 'a' is already used"),
+    ("wagon a pivots 5 body 9 3\nwagon a", 2, "the name 'a' is already used"),
+    ("wall a 0,0", 1, "expected a point"),
+    ("area a 0,0 1,1", 1, "expected a point"),
+    ("post a 0,-1000001 diameter 1", 1, "found '0,-1000001'"),
+    ("post a -1000001,0 diameter 1", 1, "found '-1000001,0'"),
     ("wall 0,0 1,1 2,2", 1, "expected a name"),
     ("wall \u{1b}[2J 0,0 1,1", 1, "expected a name"),
     ("wall a 0,0 1,1\npost a 0,0 diameter 1", 2, "the name 'a' is already used"),

@@ -53,6 +53,13 @@ test "each verdict has its exit code" with scenarios {
   })
 }
 
+test "a clear run still says if the limit kept its smallest gap vague" with scenarios {
+  with_tool(() => {
+    stopped = run_with("post signal 500,50 diameter 0", "--limit 1")
+    expect stopped.exit_code == 0 and stopped.stdout.contains("stopped at the limit")
+  })
+}
+
 fn refused(message: Str) -> CommandResult {
   CommandResult { exit_code: 2, stderr: "clearance: {message}\n" }
 }

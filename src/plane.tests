@@ -16,6 +16,11 @@ test "segments on one line don't cross" {
   expect segment(0, 0, 0.1, 0.3).separation(segment(0.2, 0.6, 0.7, 2.1), 1e-12) > 0.3
 }
 
+test "a crossing only counts if it's deeper than the margin" {
+  expect segment(0, 0, 10, 0).crosses(segment(5, -0.11, 5, 3), 0.1)
+  expect not segment(0, 0, 10, 0).crosses(segment(5, -0.09, 5, 3), 0.1)
+}
+
 // The ends are on a small grid, so that they often touch or line up.
 test "separation matches the nearest of many points" (ends: [u8; 8]) {
   grid = ends.map(n => F64(n % 5))

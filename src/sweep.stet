@@ -81,6 +81,7 @@ fn Stretch.needs_halving(self, required: Interval, smallest: F64) -> Bool {
 fn subdivide(run: Run, obstacle: Shape, required: Interval, limit: Limit) -> List<Stretch> {
   claim covers(result, run.last_tick)
   claim every stretch in result { is_measured(stretch, run, obstacle) }
+  claim result.size <= limit
 
   var stretches: List<Stretch> = [measure(run, obstacle, run.pose(0), run.pose(run.last_tick))]
   loop {
@@ -101,6 +102,7 @@ fn halve_unsettled(
   proved require every stretch in stretches { is_measured(stretch, run, obstacle) }
   claim covers(result, run.last_tick)
   claim every stretch in result { is_measured(stretch, run, obstacle) }
+  claim result.size <= max(stretches.size, limit)
 
   smallest = closest(stretches).gap.high
   var halved = List<Stretch>(), count = stretches.size
@@ -112,6 +114,7 @@ fn halve_unsettled(
     }
 
     invariant every done in halved { is_measured(done, run, obstacle) }
+    invariant halved.size + stretches.size - index == count <= max(stretches.size, limit)
 
     if count < limit and stretch.needs_halving(required, smallest) {
       middle = run.pose(stretch.start.tick + (stretch.end.tick - stretch.start.tick) / 2)

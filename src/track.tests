@@ -43,6 +43,11 @@ test "a range of distances gives a box around both of its ends" {
   expect position.x.has(spot.x) and position.y.has(spot.y)
 }
 
+test "a range of distances gives the headings at both of its ends" {
+  track = track_of([Rail { length: 100, from: 0.01, to: 0.01 }])
+  expect track.place_at(Interval { low: 10, high: 30 }).heading.has(each(0.1, 0.3))
+}
+
 test "the curvature's bound covers a short curve between two straights" {
   straight = Rail { length: 100, from: 0, to: 0 }
   track = track_of([straight, Rail { length: 1, from: 0, to: -0.01 }, straight])
