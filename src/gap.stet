@@ -157,8 +157,6 @@ fn Trail.nearest(self, shape: Shape, error: F64) -> F64 {
 
   var nearest = F64.infinity()
   for index in 0..shape.edge_count() {
-    invariant every i in 0..index { is_below(nearest, @nearest_to_edge(shape.edge(i), error)) }
-
     nearest = min(nearest, @nearest_to_edge(shape.edge(index), error))
   }
 

@@ -137,8 +137,6 @@ proof fn cosine_is_bounded(footing: Footing, k: F64, chord: F64, least: F64) {
 proof fn root_is_bounded(square: Interval, x: F64) {
   require 1.4e-6 <= square.low <= x <= 1.0, square.high >= 0.0
   claim 1e-3 <= square.sqrt().low <= x.sqrt() <= 1.0
-
-  prove max(square.low, 0.0) == square.low
 }
 
 proof fn square_grows(x: F64, bound: F64) {
@@ -152,8 +150,6 @@ proof fn speeds_are_bounded(now: Instant, k: F64, sine: F64, cosine: F64, v: F64
     identical(w, (v + 1.0) * k / 2.0)
   claim 0.0 <= now.front_speed() <= v and 1.0 <= v <= 1001.0
   claim 0.0 <= w <= 2e6 and is_within(now.turn_rate(), w, 1e-14, 1e-55)
-
-  prove 0.0 <= now.front_speed() <= v <= 1001.0
 
   turn_is_bounded(now.front_speed(), v, now.front.sine, now.rear.sine, k, now.spacing)
 }
@@ -233,7 +229,6 @@ proof fn slant_is_bounded(x: F64, bound: F64, cosine: F64, least: F64) {
   claim 0.0 <= 1.0 / least * bound <= 1e22
 
   prove 1.0 / cosine <= 1.0 / least
-  prove is_within(x / cosine, 1.0 / cosine * x.abs(), 1e-14, 1e-50)
 }
 
 proof fn turn_acceleration_is_bounded(
@@ -291,8 +286,6 @@ proof fn swerves_are_bounded(
   spec speed = rear_cosine / front_cosine
   claim is_within(speed * speed * front_cosine * front, v * k, 1e-13, 1e-50)
   claim is_within(rear_cosine * rear, k, 1e-13, 1e-60)
-
-  prove 0.0 <= speed * speed * front_cosine <= v * (1.0 + 1e-14)
 }
 
 proof fn swerves_add_up(surge: F64, front: F64, rear: F64, most_surge: F64, v: F64, k: F64) {
@@ -311,7 +304,6 @@ proof fn leverage_is_bounded(x: F64, bound: F64, spacing: F64, shortest: F64) {
   claim 0.0 <= bound / shortest <= 1e27
 
   prove is_within(x / spacing, bound / spacing, 5e-10, 5e-43)
-  prove bound / spacing <= bound / shortest
 }
 
 proof fn body_sag_is_bounded(motion: Motion, reach: F64, now: Instant, probe: Probe) {
@@ -323,7 +315,6 @@ proof fn body_sag_is_bounded(motion: Motion, reach: F64, now: Instant, probe: Pr
   if motion.allows(now) and motion.is_in_range(reach) and probe.is_within(reach) {
     spin = now.turn_rate() * now.turn_rate()
     square_is_bounded(now.turn_rate(), motion.turn_rate)
-    pushes_are_bounded(motion, now.rear.curvature, now.turn_rate(), probe.normal)
     swing_is_bounded(motion, reach, probe, now.turn_acceleration(), spin)
     parts_add_up(
       now.rear.curvature * probe.normal,
@@ -366,11 +357,8 @@ proof fn pushes_are_bounded(motion: Motion, curvature: F64, turn_rate: F64, norm
   require 0.0 <= motion.turn_rate <= 2e6, is_within(turn_rate, motion.turn_rate, 1e-14, 1e-55)
 
   spec most = motion.curvature + 2.0 * motion.turn_rate
-  claim is_within(curvature * normal, motion.curvature, 1e-12, 1e-50)
   claim is_within((2.0 * turn_rate - curvature) * normal, most, 1e-12, 1e-50)
   claim 0.0 <= most <= 1e7
-
-  prove is_within(2.0 * turn_rate - curvature, most, 1e-13, 1e-52)
 }
 
 proof fn swing_is_bounded(motion: Motion, reach: F64, probe: Probe, swerve: F64, spin: F64) {

@@ -88,7 +88,6 @@ proof fn error_is_enough(
   )
   claim corners_are_near(truth, pose, body, obstacle, error)
 
-  length_is_enough(pose.rear)
   prove error >= least_error(pose, size)
   prove every p in body.points { is_in_square(pose.to_layout(p) - truth.to_layout(p), error) } by {
     body_corner_is_near(truth, pose, size, p)
@@ -261,7 +260,6 @@ proof fn product_is_near(x: F64, true_x: F64, d: F64, true_d: F64, size: F64) {
   twist_is_scaled(x, d, true_d, size)
   shift_is_kept(x, true_x, true_d, size)
   twist = (d - true_d).abs() * size
-  prove 0.0 <= twist <= 0.02 * size
   steps_add_up(x * d, x * true_d, true_x * true_d, size, twist, (x - true_x).abs())
 }
 
@@ -284,16 +282,12 @@ proof fn twist_is_scaled(x: F64, d: F64, true_d: F64, size: F64) {
   claim (x * d - x * true_d).abs() <= (d - true_d).abs() * size + 1.2e-15 * size
 
   prove (x * (d - true_d)).abs() <= (d - true_d).abs() * size + 1e-16 * size
-  prove (x * d - x * true_d - x * (d - true_d)).abs() <= 8e-16 * size
 }
 
 proof fn shift_is_kept(x: F64, true_x: F64, d: F64, size: F64) {
   require 9e-5 <= size <= 1e9, x.abs() <= size, true_x.abs() <= 1.02 * size
   require d.abs() <= 1.0, (x - true_x).abs() <= 0.013 * size
   claim (x * d - true_x * d).abs() <= (x - true_x).abs() + 1.2e-15 * size
-
-  prove ((x - true_x) * d).abs() <= (x - true_x).abs() + 1e-16 * size
-  prove (x * d - true_x * d - (x - true_x) * d).abs() <= 8e-16 * size
 }
 
 // The sum and both differences of a and b are within `error` of their true values.

@@ -117,6 +117,8 @@ spec fn are_opposite_edges(outline: Shape, i: Int, j: Int) -> Bool {
 fn is_same_reversed(outline: Shape) -> Bool {
   claim if result { is_symmetric(outline) } by {
     half = outline.points.size / 2
+
+    // An edge's opposite is halfway round the outline, either ahead of it or behind it.
     prove every i in 0..half { are_opposite_edges(outline, i, i + half) }
     prove every i in half..2 * half { are_opposite_edges(outline, i, i - half) }
   }
