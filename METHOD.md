@@ -1,6 +1,7 @@
 # Why the bounds hold
 
-This argument is made by hand. The tests compare its results with a separate model.
+This argument is made by hand. src/kinematics.stet proves the steps from its equations to its bounds,
+and src/rounding.stet the step from a pose's errors to a corner's. README.md says where those stop.
 
 Let P(s) be the centerline at distance s. The rear pivot is at A = P(s), and the front one is at
 B = P(t), the first point ahead that's L from A. K bounds the curvature under the wagon during a

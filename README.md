@@ -34,8 +34,8 @@ or proves that they keep a required gap over the whole run, between sampled posi
 
 ## Reading the report
 The true smallest gap is between the two numbers shown. A position is the distance from the track's
-start to the wagon's nearer pivot, and "near" is the point of the obstacle that's nearest there. Each
-part of a run that isn't listed is clear.
+start to the wagon's nearer pivot, and "near" is the point of the obstacle that's nearest there,
+taking a post's center and a wall's center line. Each part of a run that isn't listed is clear.
 
 | Verdict | At every position in that part of the run | Exit code |
 |-|-|-|
@@ -72,22 +72,53 @@ run on every track, facing both ways. A track that ends where it starts is a loo
 that joint too. Write `loop` after its last piece to have it refused if it doesn't close.
 
 ## What's proved, and what's only tested
-The bounds on a wagon's movement and on numerical error are derived by hand, in [METHOD.md](METHOD.md).
-**The compiler doesn't check that geometry.** It's tested on known answers, and against a separate
-model on random tracks, wagons and obstacles. Given those bounds, the compiler proves that:
+[METHOD.md](METHOD.md) has the argument that "clear" rests on. **The compiler proves its arithmetic and
+its bookkeeping, but not its calculus or its geometry.** Each proof covers the calls that don't panic.
 
-- A run's stretches cover it with no hole, and each has the bounds for its own two ends.
-- A run is clear exactly when every stretch's lower bound keeps the gap and is above zero. A stretch
-  is called too close or a collision only if its upper bound shows that, and merging neighboring
-  stretches changes no verdict.
-- The smallest gap's range starts no higher than any stretch's lower bound, and ends at a stretch's
-  upper bound. Up to 1,000 km, rounding it to thousandths only widens it.
-- Every obstacle is swept with a run for every wagon on every track, and a second one for a wagon that
-  differs when it's reversed. The whole is clear, the one verdict whose exit code is 0, exactly when all
-  of those are.
-- Interval sums, differences and products of numbers up to 1e20 contain the exact answer, and so do
-  quotients by a number of at least 1e-20.
+**Movement.** Given the equations of motion, the bounds on a wagon's turning hold, and the drift that's
+allowed between two positions covers the acceleration of every corner of the wagon and the obstacle, to
+within 1e-17 mm. That's proved for distances up to 100 km, and for pivots that span up to 0.999999 of a
+curve's diameter.
+- By hand, and tested: the equations, the limit on a wagon's angle to the track, and the step from an
+  acceleration to a drift.
+- Only tested: finding the sharpest curve under the wagon.
 
-Only tested are the rest of the interval arithmetic, reading the files, turning an outline round and
-telling whether that changes it, finding where a run ends, and writing the report and the drawing.
-The library's sine and cosine are trusted to be as accurate as it says.
+**Numerical error.** If the rear pivot and the wagon's direction are within their stated errors, then
+each coordinate of every corner is within the error that's allowed for. That's proved up to 100 km from
+the origin, for errors of up to a hundredth of the pivots' spacing, and 0.01 in direction. For numbers up
+to 1e20, an interval's sum, difference, product, widening and radius cover the exact answer, and so does
+a quotient by at least 1e-20.
+- By hand, and tested: that four times that error is enough for a distance.
+- By hand alone: the remainder of a transition's series, which is too small for a test to see.
+- Only tested: the stated errors themselves, and the rest of the interval arithmetic. The library's sine
+  and cosine are trusted to be as accurate as it says.
+
+**A stretch.** A lower bound above zero counts every corner against every edge of the other shape, less
+the drift, four times the numerical error, and the obstacle's radius.
+- Only tested: the distance between two segments, finding that shapes overlap, and the upper bound.
+
+**A run.** Its stretches cover it with no hole, each has the bounds for its own two ends, and there are
+at most `--limit` of them. It's clear exactly when every stretch's lower bound keeps the gap and is above
+zero. A stretch is called too close or a collision only if its upper bound shows that, and merging
+neighbors changes no verdict. The smallest gap's range starts no higher than any lower bound, and ends
+at the least upper bound. Up to 1,000 km, rounding it to thousandths only widens it.
+- Only tested: telling whether a track is a loop, finding where a run ends, and placing the wagon.
+
+**The whole layout.** Every obstacle is swept with a run for every wagon on every track, which has that
+wagon's own pivots and outline. There's a second run with the outline turned round, unless that puts
+every edge onto an edge. There are no runs of anything else. An obstacle's verdict is the worst of its
+runs', and the result is the worst of the obstacles'.
+- Only tested: reading the files, and which layouts are refused. It's proved that a mistake, once it's
+  found, stops the command.
+
+**The report.** Each obstacle has a row with its own verdict and smallest gap. Each part of a run that
+isn't clear has a row with its verdict and both its ends, under that run's heading. The command gives a
+verdict's exit code only after it has printed that whole report, and that code is 0 only for clear.
+- Only tested: turning numbers into digits, lining rows up as a table, the headings' words, the wagon,
+  track and position in an obstacle's row, each "near" point, and the drawing.
+
+The tests use known answers, and a separate model on random scenes. Those have loops, reversed wagons,
+origins up to 990 m away, pivots that span up to 0.999 of a curve's diameter, and each run's last
+position. One test writes such scenes in the files' format, and checks the report against the model,
+including the parts that it doesn't list. Others make the errors in a track or a pose large enough to
+see, and measure the wagon's acceleration in the hardest bends.

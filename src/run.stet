@@ -142,7 +142,8 @@ fn chord_length(a: Position, b: Position) -> Interval {
   b.x.minus(a.x).squared().plus(b.y.minus(a.y).squared()).sqrt()
 }
 
-// Where the wagon is at one tick. Each error bounds the distance to the exact value.
+// Where the wagon is at one tick. Each error bounds the distance to the exact value, even when
+// that's measured along x and then along y.
 pub data Pose {
   tick: Int,
   rear_distance: Interval,
