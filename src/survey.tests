@@ -55,3 +55,8 @@ test "a track that returns to its start at an angle isn't a loop" {
   teardrop = "track drop from 0,0 heading 0 straight 300 arc left 300 angle 270 straight 300 "
   expect not survey_of(gap_line + teardrop + van_line + post_line).runs[0].track.is_loop
 }
+
+test "a wagon that runs into something exactly as wide as itself collides" {
+  obstacle = each("area parked 200,-15 350,-15 350,15 200,15", "wall gate 200,-15 200,15")
+  expect survey_of(gap_line + track_line + van_line + obstacle).verdict() == :collision
+}
