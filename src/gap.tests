@@ -38,6 +38,33 @@ test "the model's gap is within the bounds all along a stretch" (seed: u32) {
   }
 }
 
+test "a deep overlap is proved to collide, even where corners lie on edges" (seed: u32) {
+  var rng = random.new(seed)
+  scene = samples.round_scene(edit rng)
+  (run, obstacle) = (scene.run(), scene.obstacle())
+
+  // A corner only passes through an edge at a rounder position than these.
+  for tick in 137..run.last_tick by 7000 {
+    pivots = scene.true_pivots(F64(tick) / 1000.0)
+    if model.overlaps_deeply(pivots, scene.outline, scene.scenery) {
+      expect gap_between(run, obstacle, run.pose(tick), run.pose(tick + 1)).high == 0.0
+    }
+  }
+}
+
+test "the model's gap is within the bounds, even where corners lie on edges" (seed: u32) {
+  var rng = random.new(seed)
+  scene = samples.round_scene(edit rng)
+  run = scene.run()
+  for first in 137..run.last_tick by 7000 {
+    last = min(first + rng.below(40_000), run.last_tick)
+    gap = gap_between(run, scene.obstacle(), run.pose(first), run.pose(last))
+    for distance in scene.distances(first, last, 6) {
+      expect gap.low - 1e-8 <= scene.true_gap(distance) <= gap.high + 1e-8
+    }
+  }
+}
+
 // Returns a pose that's wrong by these amounts, and whose errors say so.
 fn misplaced(pose: Pose, shift: plane.Point, twist: plane.Point) -> Pose {
   Pose {

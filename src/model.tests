@@ -143,3 +143,20 @@ pub fn gap(pivots: Pivots, outline: [Spot], scenery: Scenery) -> F64 {
 
   max(nearest - scenery.radius, 0.0)
 }
+
+// Returns true if one of 21 points along some side is more than half a millimeter into the polygon.
+fn reaches_into(lines: [(Spot, Spot)], polygon: [Spot]) -> Bool {
+  lines.any(((a, b)) => any step in 0..=20 {
+    part = F64(step) / 20.0
+    spot = Spot { x: a.x + (b.x - a.x) * part, y: a.y + (b.y - a.y) * part }
+    is_inside(spot, polygon)
+      and sides(polygon, true).all(((c, d)) => distance_to_side(spot, c, d) > 0.5)
+  })
+}
+
+// Returns true if the wagon and the scenery plainly overlap, and don't just touch.
+pub fn overlaps_deeply(pivots: Pivots, outline: [Spot], scenery: Scenery) -> Bool {
+  body = outline.map(spot => pivots.place(spot))
+  reaches_into(sides(scenery.spots, scenery.is_filled), body)
+    or (scenery.is_filled and reaches_into(sides(body, true), scenery.spots))
+}

@@ -169,6 +169,29 @@ pub fn random_scene(edit rng: random.Rng) -> Scene {
   Scene { rails, spacing, outline, scenery, site, is_loop, is_reversed: rng.chance(0.5) }
 }
 
+fn grid_spots(edit rng: random.Rng, count: Int, center: F64, half_length: Int) -> List<Spot> {
+  List.filled_by(count, _ => Spot {
+    x: center + 10.0 * F64(rng.between(-half_length, half_length)),
+    y: 10.0 * F64(rng.between(-1, 1)),
+  })
+}
+
+// Returns a scene in round numbers, as people type them. The track is straight, so corners often
+// stay on the other shape's edges as the wagon moves.
+pub fn round_scene(edit rng: random.Rng) -> Scene {
+  outline = if rng.chance(0.5) {
+    rectangle(80, 20)
+  } else {
+    grid_spots(edit rng, rng.between(3, 6), 0, 4)
+  }
+
+  spots = grid_spots(edit rng, rng.between(1, 6), 100, 8)
+  scenery = Scenery { spots, is_filled: spots.size >= 3 and rng.chance(0.5), radius: 0 }
+  rails: List<Rail> = [Rail { length: 200, from: 0, to: 0 }]
+  site = random_site(edit rng)
+  Scene { rails, spacing: 40, outline, scenery, site, is_reversed: rng.chance(0.5) }
+}
+
 pub fn Scene.run(self) -> Run {
   Run.new(track_of(@rails, @site), wagon_of(@spacing, @outline), @is_reversed)
 }
