@@ -46,6 +46,10 @@ throughout. Otherwise the lower bound is 0, and the stretch isn't clear. A colli
 corner that stays inside the other shape, by two edges that stay crossed, or by an upper bound that's
 within a post's radius or half a wall's thickness.
 
+Where corners lie on edges, shapes can overlap with none of those. So each edge is also cut where the
+other shape's corners touch it, and a part whose middle stays inside that shape proves a collision. A
+point of an edge is a weighted mean of its ends, so it drifts no more than the larger of their drifts.
+
 ## Numerical error
 The track and the poses are computed in interval arithmetic, starting from intervals around the
 decimals in the files. Transitions use a power series with a bound on its remainder. Distances are

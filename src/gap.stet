@@ -107,7 +107,10 @@ pub fn gap_between(run: Run, obstacle: Shape, start: Pose, end: Pose) -> Gap {
   }
 
   passage = Passage { body: run.body, obstacle, body_trails, obstacle_trails, error }
-  if passage.always_overlaps() { return Gap { low: 0.0, high: 0.0, slack } }
+  if passage.always_overlaps() or (low <= 0.0 and passage.has_edge_inside()) {
+    return Gap { low: 0.0, high: 0.0, slack }
+  }
+
   Gap { low: max(low - obstacle.radius, 0.0), high: max(high - obstacle.radius, 0.0), slack }
 }
 
@@ -227,4 +230,42 @@ fn Passage.stay_crossed(self, body_edge: Int, obstacle_edge: Int) -> Bool {
   ]
   body_ends.all(trail => trail.nearest_to_edge(fixed, @error) > 0.0)
     and obstacle_ends.all(trail => trail.nearest_to_edge(@body.edge(body_edge), @error) > 0.0)
+}
+
+// Shapes can also overlap with no corner inside and no edges crossed, if corners lie on edges, as
+// when a wagon runs into another of the same width. Then a part of some edge is inside.
+fn Passage.has_edge_inside(self) -> Bool {
+  reaches_into(@body, @body_trails, @obstacle, @error)
+    or reaches_into(@obstacle, @obstacle_trails, @body, @error)
+}
+
+// Cuts each edge where the other shape's corners touch it, and looks for a part whose middle stays
+// inside that shape.
+fn reaches_into(shape: Shape, trails: [Trail], other: Shape, error: F64) -> Bool {
+  if not other.is_filled { return false }
+  for index in 0..shape.edge_count() {
+    (first, last) = (trails[index], trails[shape.corner_after(index)])
+    edge = Segment { from: first.chord.from, to: last.chord.from }
+    var cuts: List<F64> = [0.0, 1.0]
+    for corner in other.points {
+      // A corner within twice the slack may be too near for the other tests to place it.
+      if edge.distance_to(corner) <= 8.0 * error { cuts.push(edge.part_nearest(corner)) }
+    }
+
+    cuts.sort_by(cut => cut)
+    for next in 1..cuts.size {
+      middle = first.toward(last, (cuts[next - 1] + cuts[next]) / 2.0)
+      if middle.stays_inside(other, error) { return true }
+    }
+  }
+
+  false
+}
+
+// Returns the trail of a point that's this part of the way along an edge. The shape is rigid, so it
+// strays no more than the edge's ends do.
+fn Trail.toward(self, other: Trail, part: F64) -> Trail {
+  from = @chord.from + (other.chord.from - @chord.from) * part
+  to = @chord.to + (other.chord.to - @chord.to) * part
+  Trail { chord: Segment { from, to }, drift: max(@drift, other.drift) }
 }

@@ -65,6 +65,14 @@ test "the model's gap is within the bounds, even where corners lie on edges" (se
   }
 }
 
+test "a long wall is hit if it enters and leaves the wagon exactly at two corners" {
+  diamond: List<Spot> =
+    [(-50.0, 0.0), (0.0, -15.0), (50.0, 0.0), (0.0, 15.0)].map(((x, y)) => Spot { x, y })
+  run = run_of([Rail { length: 1000, from: 0, to: 0 }], 80, diamond)
+  wall = Shape { points: [plane.point(-99, 0), plane.point(9000, 0)], is_filled: false }
+  expect gap_between(run, wall, run.pose(0), run.pose(10_000)).high == 0.0
+}
+
 // Returns a pose that's wrong by these amounts, and whose errors say so.
 fn misplaced(pose: Pose, shift: plane.Point, twist: plane.Point) -> Pose {
   Pose {

@@ -43,6 +43,13 @@ pub fn Segment.nearest_to(self, p: Point) -> Point {
   @from + along * (progress / along.length_squared())
 }
 
+// Returns how far along the segment its nearest point is, from 0 to 1.
+pub fn Segment.part_nearest(self, p: Point) -> F64 {
+  along = @to - @from
+  progress = (p - @from).dot(along)
+  if progress <= 0.0 { 0.0 } else { min(progress / along.length_squared(), 1.0) }
+}
+
 pub fn Segment.distance_to(self, p: Point) -> F64 { distance(p, @nearest_to(p)) }
 
 // Positive if the point is to the left, in proportion to its distance from the segment's line.
