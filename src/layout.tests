@@ -41,6 +41,16 @@ test "a comment ends at any kind of line break" {
   expect parse(first + "pots") fails words.Mistake { line: 2, .. }
 }
 
+test "a wall keeps its thickness if it's pasted with no-break spaces" {
+  wall = parse("wall tunnel\u{a0}thickness\u{a0}20 0,25 900,25").obstacles[0]
+  expect wall.name == "tunnel" and wall.shape.radius == 10.0
+}
+
+test "a comment ends at a vertical tab or a form feed" {
+  text = "post lamp 0,90 diameter 1  # by the hut{each("\u{b}", "\u{c}")}post signal 9,0 diameter 1"
+  expect parse(text).obstacles.size == 2
+}
+
 test "a comment may follow a name after a space, and anything else directly" {
   expect parse("#\ngap 3# mm\nwall tunnel\t# east\n0,0 1,1#").obstacles[0].name == "tunnel"
 }
