@@ -1,4 +1,5 @@
 import math { pi }
+import unicode
 
 fn parse(text: Str) -> Layout {
   var layout = Layout {}
@@ -49,6 +50,25 @@ test "a wall keeps its thickness if it's pasted with no-break spaces" {
 test "a comment ends at a vertical tab or a form feed" {
   text = "post lamp 0,90 diameter 1  # by the hut{each("\u{b}", "\u{c}")}post signal 9,0 diameter 1"
   expect parse(text).obstacles.size == 2
+}
+
+// All of Unicode's white space, the last of which is U+3000.
+fn blanks() -> List<Char> {
+  List
+    .filled_by(0x3001, code => u32(code))
+    .filter_map(code => Char.of(code))
+    .filter(c => c.is_space())
+}
+
+test "any blank separates words, and ends a comment unless it's a space or a tab" {
+  plain = "wall tunnel thickness 20 0,25 900,25 post signal 9,0 diameter 1 #"
+  for blank in blanks() {
+    expect parse(plain.replace(" ", "{blank}")).obstacles == parse(plain).obstacles
+    expect parse("{blank}#\npost signal{blank}# east\n9,0 diameter 1").obstacles.size == 1
+
+    stays_on_line = blank == '\t' or unicode.category(blank) == :space_separator
+    expect parse("# note{blank}gap 3").required_gap == if stays_on_line { none } else { 3.0 }
+  }
 }
 
 test "a comment may follow a name after a space, and anything else directly" {
