@@ -32,5 +32,6 @@
 - A polygon that crosses itself is solid wherever its outline winds around.
 - "Reversed" means that the outline's x axis points toward the start of the track.
 - The drawing is made from sampled positions, so it proves nothing. It's never saved over an input.
-- A line, and so a comment, ends at LF, CR LF, a lone CR, or one of Unicode's three other line breaks.
+- A line, and so a comment, ends at LF, CR LF, a lone CR, a vertical tab, a form feed, or one of
+  Unicode's three other line breaks. Any kind of space separates words, even a no-break one.
 - A name that runs into a `#`, such as `tunnel#2`, is refused, since the rest of its line would be lost.

@@ -1,4 +1,5 @@
 // Reads a layout file a word at a time. A line break counts as a space, and # starts a comment.
+import unicode
 import ./plane { Point, point }
 
 pub data Mistake { line: Int, message: Text }
@@ -12,7 +13,7 @@ const largest = 1e6
 const smallest_size = 0.001
 
 // An editor may show any of these as a new line, so a comment mustn't run on past one.
-const line_breaks: List<Text> = ["\r\n", "\r", "\u{85}", "\u{2028}", "\u{2029}"]
+const line_breaks: List<Text> = ["\r\n", "\r", "\u{b}", "\u{c}", "\u{85}", "\u{2028}", "\u{2029}"]
 
 pub fn Words.new(text: Str) -> Words {
   var plain: Text = text.trim_prefix("\u{feff}")
@@ -21,8 +22,8 @@ pub fn Words.new(text: Str) -> Words {
   var words = List<Word>()
   for index, line in plain.lines() {
     (content, comment) = line.cut('#')
-    for word in content.words() { words.push(Word { text: word, line: index + 1 }) }
-    if comment is not none and content.bytes.last() is some(last) and not last.is_space() {
+    for word in unicode.words(content) { words.push(Word { text: word, line: index + 1 }) }
+    if comment is not none and content.char_list().last() is some(last) and not last.is_space() {
       words[words.size - 1].touches_comment = true
     }
   }
