@@ -128,6 +128,7 @@ test "a mistake is refused with its line" {
     ("wall a 0,0 1,1\n2 2", 2, "found '2'"),
     ("wall a 0,0 1,1,1", 1, "found '1,1,1'"),
     ("wall tunnel#2 thickness 4\n0,0 1,1", 1, "a name can't have a #"),
+    ("wall tunnel #2 thickness 4\n0,0 1,1", 1, "a name can't have a #"),
     (track + "straight 5\n" + track, 3, "the name 'a' is already used"),
     ("wagon a pivots 5 body 9 3\nwagon a", 2, "the name 'a' is already used"),
     ("wall a 0,0", 1, "expected a point"),
