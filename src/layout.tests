@@ -75,6 +75,20 @@ test "a comment may follow a name after a space, and anything else directly" {
   expect parse("#\ngap 3# mm\nwall tunnel\t# east\n0,0 1,1#").obstacles[0].name == "tunnel"
 }
 
+test "however a wall is named, it keeps its thickness or is refused" {
+  parts: List<Text> = ["", "a", "2", "#", " ", "\u{a0}"]
+  name = [0, 1, 2, 3].map(_ => parts[each(0..parts.size)]).join("")
+  line = "wall {name} thickness 20"
+  if unicode.words(line).has("#") { return }  // A # on its own plainly starts a comment.
+
+  layout = parse("{line}\n0,25 900,25") catch _ {
+    expect name.has('#') or unicode.words(name).size != 1
+    return
+  }
+
+  expect layout.obstacles.map(obstacle => obstacle.shape.radius) == [10.0]
+}
+
 test "a transition turns by its mean curvature" {
   expect end_of("transition straight to left 400 length 100").heading.has(0.125)
   expect end_of("transition right 200 to right 400 length 100").heading.has(-0.375)
