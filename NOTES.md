@@ -34,4 +34,5 @@
 - The drawing is made from sampled positions, so it proves nothing. It's never saved over an input.
 - A line, and so a comment, ends at LF, CR LF, a lone CR, a vertical tab, a form feed, or one of
   Unicode's three other line breaks. Any kind of space separates words, even a no-break one.
-- A name that runs into a `#`, such as `tunnel#2`, is refused, since the rest of its line would be lost.
+- A comment straight after a name needs a space on each side of its `#`. So `tunnel#2` and `tunnel #2`
+  are refused, since the rest of the line would be lost.

@@ -4,7 +4,7 @@ import ./plane { Point, point }
 
 pub data Mistake { line: Int, message: Text }
 
-type Word { text: Text, line: Int, touches_comment: Bool = false }
+type Word { text: Text, line: Int, runs_into_comment: Bool = false }
 
 pub type Words { words: List<Word>, next: Int = 0 }
 
@@ -22,13 +22,20 @@ pub fn Words.new(text: Str) -> Words {
   var words = List<Word>()
   for index, line in plain.lines() {
     (content, comment) = line.cut('#')
-    for word in unicode.words(content) { words.push(Word { text: word, line: index + 1 }) }
-    if comment is not none and content.char_list().last() is some(last) and not last.is_space() {
-      words[words.size - 1].touches_comment = true
+    found = unicode.words(content)
+    for word in found { words.push(Word { text: word, line: index + 1 }) }
+    if not found.is_empty() and comment is some(rest) and not is_set_apart(content, rest) {
+      words[words.size - 1].runs_into_comment = true
     }
   }
 
   Words { words }
+}
+
+// Returns true if the # between these parts of a line stands on its own.
+fn is_set_apart(content: Str, comment: Str) -> Bool {
+  content.char_list().last_items(1).all(c => c.is_space())
+    and comment.char_list().first_items(1).all(c => c.is_space())
 }
 
 pub fn Words.is_done(self) -> Bool { @next == @words.size }
@@ -65,9 +72,11 @@ fn Words.read<T: Copy + Owned>(edit self, wanted: Str, parse: fn(Str) -> T?) -> 
 pub fn Words.name(edit self) -> Text {
   name = @read("a name", parse_name)
 
-  // Otherwise "wall tunnel#2 thickness 4" would be read as a wall with no thickness.
-  if @words[@next - 1].touches_comment {
-    fail @mistake("a name can't have a #, which starts a comment")
+  // Otherwise "wall tunnel #2 thickness 4" would be read as a wall with no thickness.
+  if @words[@next - 1].runs_into_comment {
+    fail @mistake(
+      "a name can't have a #, and a comment after one needs a space on each side of its #"
+    )
   }
 
   name
