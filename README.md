@@ -99,10 +99,12 @@ the drift, four times the numerical error, and the obstacle's radius.
 
 **A run.** Its stretches cover it with no hole, each has the bounds for its own two ends, and there are
 at most `--limit` of them. It's clear exactly when every stretch's lower bound keeps the gap and is above
-zero. A stretch is called too close or a collision only if its upper bound shows that, and merging
-neighbors changes no verdict. The smallest gap's range starts no higher than any lower bound, and ends
+zero. A stretch is called too close or a collision exactly when its bounds show that, and merging
+neighbors changes no verdict. Short of the limit, a stretch is only left uncertain if it's 0.001 mm long
+or its bounds have all but met. The smallest gap's range starts no higher than any lower bound, and ends
 at the least upper bound. Up to 1,000 km, rounding it to thousandths only widens it.
-- Only tested: telling whether a track is a loop, finding where a run ends, and placing the wagon.
+- Only tested: telling whether a track is a loop, finding where a run ends, placing the wagon, and how
+  narrow the smallest gap's range is.
 
 **The whole layout.** Every obstacle is swept with a run for every wagon on every track, which has that
 wagon's own pivots and outline. There's a second run with the outline turned round, unless that puts
@@ -114,8 +116,8 @@ runs', and the result is the worst of the obstacles'.
 **The report.** Each obstacle has a row with its own verdict and smallest gap. Each part of a run that
 isn't clear has a row with its verdict and both its ends, under that run's heading. The command gives a
 verdict's exit code only after it has printed that whole report, and that code is 0 only for clear.
-- Only tested: turning numbers into digits, lining rows up as a table, the headings' words, the wagon,
-  track and position in an obstacle's row, each "near" point, and the drawing.
+- Only tested: turning numbers into digits, lining rows up as a table, the words for headings and
+  verdicts, the wagon, track and position in an obstacle's row, each "near" point, and the drawing.
 
 The tests use known answers, and a separate model on random scenes. Those have loops, reversed wagons,
 origins up to 990 m away, pivots that span up to 0.999 of a curve's diameter, and each run's last

@@ -94,6 +94,23 @@ pub fn Shape.edge(self, index: Int) -> Segment {
   Segment { from: @points[index], to: @points[@corner_after(index)] }
 }
 
+spec fn Shape.has_edge(self, from: Point, to: Point) -> Bool {
+  any index in 0..@edge_count() { identical(@edge(index), Segment { from, to }) }
+}
+
+// A claim about "every edge" leaves out no side of a shape, and counts a post as one edge.
+pub proof fn no_edge_is_missing(shape: Shape) {
+  spec last = shape.points.size - 1
+  claim every i in 0..last { shape.has_edge(shape.points[i], shape.points[i + 1]) }
+  claim if shape.is_filled or last == 0 { shape.has_edge(shape.points[last], shape.points[0]) }
+
+  prove every i in 0..last {
+    identical(shape.edge(i), Segment { from: shape.points[i], to: shape.points[i + 1] })
+  }
+
+  prove identical(shape.edge(last), Segment { from: shape.points[last], to: shape.points[0] })
+}
+
 // Returns true if the polygon winds around the point, so one that crosses itself has no holes by
 // accident. Rounding can only change the answer for a point that's on an edge, or very nearly.
 pub fn Shape.encloses(self, p: Point) -> Bool {

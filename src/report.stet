@@ -165,7 +165,14 @@ fn place(finding: Finding, run: Run, tick: Int) -> Text {
 // The bounds are rounded outward, so the printed ones still hold.
 pub fn bounds(gap: Interval) -> Text {
   if gap.high == 0.0 { return "0" }
-  "{fixed(rounded_down(gap.low), 3)} to {fixed(rounded_up(gap.high), 3)}"
+  shown = rounded_outward(gap)
+  "{fixed(shown.low, 3)} to {fixed(shown.high, 3)}"
+}
+
+fn rounded_outward(gap: Interval) -> Interval {
+  claim if 0.0 <= gap.low <= gap.high <= 1e9 { result.low <= gap.low and gap.high <= result.high }
+
+  Interval { low: rounded_down(gap.low), high: rounded_up(gap.high) }
 }
 
 fn rounded_down(x: F64) -> F64 {

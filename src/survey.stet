@@ -180,6 +180,7 @@ pub fn Finding.closest_run(self) -> Int {
 pub fn Finding.smallest_gap(self) -> Interval {
   claim every swept in @sweeps { not swept.smallest_gap.low < result.low }
   claim any swept in @sweeps { identical(swept.smallest_gap.high, result.high) }
+  claim every swept in @sweeps { not swept.smallest_gap.high < result.high }
 
   low = @sweeps.map(swept => swept.smallest_gap.low).min()
     else panic("a survey has at least one run")

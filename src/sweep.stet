@@ -16,6 +16,8 @@ pub fn worst(verdicts: [Verdict]) -> Verdict {
   claim (result == :clear) == every verdict in verdicts { verdict == :clear }
   claim every verdict in verdicts { Int(verdict) <= Int(result) }
   claim result == :clear or verdicts.has(result)
+  claim if verdicts.has(:collision) { result == :collision }
+  claim if verdicts.has(:too_close) { result != :uncertain }
 
   verdicts.max_by(verdict => Int(verdict)) else :clear
 }
@@ -25,6 +27,10 @@ pub fn judge(gap: Gap, required: Interval) -> Verdict {
   claim (result == :clear) == keeps_gap(gap, required)
   claim if result == :collision { gap.high <= 0.0 }
   claim if result == :too_close { gap.high < required.low }
+
+  // It's never vaguer than the bounds are.
+  claim if gap.low <= gap.high <= 0.0 { result == :collision }
+  claim if result == :uncertain { not gap.high < required.low }
 
   if gap.low >= required.high and gap.low > 0.0 { return :clear }
   if gap.high <= 0.0 { return :collision }
@@ -76,12 +82,23 @@ fn Stretch.needs_halving(self, required: Interval, smallest: F64) -> Bool {
   @gap.low < (if verdict == :uncertain { @gap.high } else { smallest }) - margin
 }
 
+// Halving can't be expected to settle it: it's a single tick, or its bounds have all but met.
+spec fn is_as_fine_as_needed(stretch: Stretch, required: Interval) -> Bool {
+  gap = stretch.gap
+  stretch.end.tick - stretch.start.tick == 1
+    or judge(gap, required) == :collision
+    or (not gap.low <= 0.0
+      and (judge(gap, required) != :uncertain
+        or not gap.low < gap.high - (0.0005 + 2.0 * gap.slack)))
+}
+
 // Each round halves stretches all along the run, so the limit can't be spent on just one part of
 // it.
 fn subdivide(run: Run, obstacle: Shape, required: Interval, limit: Limit) -> List<Stretch> {
   claim covers(result, run.last_tick)
   claim every stretch in result { is_measured(stretch, run, obstacle) }
   claim result.size <= limit
+  claim result.size == limit or every stretch in result { is_as_fine_as_needed(stretch, required) }
 
   var stretches: List<Stretch> = [measure(run, obstacle, run.pose(0), run.pose(run.last_tick))]
   loop {
@@ -102,7 +119,10 @@ fn halve_unsettled(
   proved require every stretch in stretches { is_measured(stretch, run, obstacle) }
   claim covers(result, run.last_tick)
   claim every stretch in result { is_measured(stretch, run, obstacle) }
-  claim result.size <= max(stretches.size, limit)
+  claim stretches.size <= result.size <= max(stretches.size, limit)
+  claim if result.size == stretches.size < limit {
+    every stretch in stretches { is_as_fine_as_needed(stretch, required) }
+  }
 
   smallest = closest(stretches).gap.high
   var halved = List<Stretch>(), count = stretches.size
@@ -115,6 +135,10 @@ fn halve_unsettled(
 
     invariant every done in halved { is_measured(done, run, obstacle) }
     invariant halved.size + stretches.size - index == count <= max(stretches.size, limit)
+    invariant stretches.size <= count
+    invariant if count == stretches.size < limit {
+      every done in stretches[..index] { is_as_fine_as_needed(done, required) }
+    }
 
     if count < limit and stretch.needs_halving(required, smallest) {
       middle = run.pose(stretch.start.tick + (stretch.end.tick - stretch.start.tick) / 2)
