@@ -88,8 +88,8 @@ each coordinate of every corner is within the error that's allowed for. That's p
 the origin, for errors of up to a hundredth of the pivots' spacing, and 0.01 in direction. For numbers up
 to 1e20, an interval's sum, difference, product, widening and radius cover the exact answer, and so does
 a quotient by at least 1e-20.
-- By hand, and tested: that four times that error is enough for a distance.
-- By hand alone: the remainder of a transition's series, which is too small for a test to see.
+- By hand, and tested: that four times that error is enough for a distance, and the remainder of a
+  transition's series.
 - Only tested: the stated errors themselves, and the rest of the interval arithmetic. The library's sine
   and cosine are trusted to be as accurate as it says.
 

@@ -62,8 +62,8 @@ fn Cell.position_at(self, offset: Interval) -> Position {
 // Integrates exp(i (p v + q v² / 2)) for v from 0 to 1, term by term. The integrand's coefficients
 // follow a[n] = i (p a[n - 1] + q a[n - 2]) / n. So from n = 2 on, each is at most half the larger
 // of the two before it, and all that are left out add up to at most twice the larger of the last
-// two.
-fn mean_direction(p: Interval, q: Interval) -> Position {
+// two. It stops once that's below `tolerance`.
+fn mean_direction(p: Interval, q: Interval, tolerance: F64 = 1e-15) -> Position {
   require p.magnitude() + q.magnitude() <= 1.0
 
   zero = exactly(0.0)
@@ -81,7 +81,7 @@ fn mean_direction(p: Interval, q: Interval) -> Position {
     earlier = last
     last = next
     rest = 2.0 * max(earlier.size_bound(), last.size_bound())
-    if rest < 1e-15 {
+    if rest < tolerance {
       return Position { x: sum.x.widened(rest), y: sum.y.widened(rest) }
     }
   }

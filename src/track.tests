@@ -19,6 +19,15 @@ test "a transition matches the published Fresnel integrals C(1) and S(1)" {
   expect end.error() < 1e-13
 }
 
+// Stopping early makes the remainder large enough to see, which it otherwise isn't.
+test "a series that's cut short still contains the model's answer" (seed: u32) {
+  var rng = random.new(seed)
+  (p, q) = (between(edit rng, -0.5, 0.5), between(edit rng, -0.5, 0.5))
+  mean = mean_direction(exactly(p), exactly(q), tolerance: 1.0 / 1e6.pow(rng.float()))
+  spot = model.centerline([Rail { length: 1, from: p, to: p + q }], 1)
+  expect mean.x.widened(1e-12).has(spot.x) and mean.y.widened(1e-12).has(spot.y)
+}
+
 test "points match the model's, at joints and between them" (seed: u32) {
   var rng = random.new(seed)
   rails = random_rails(edit rng)
