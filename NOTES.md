@@ -8,6 +8,21 @@
 - **Which way does a wagon face?** The spec doesn't say, so both ways are checked.
 - **Can wagons on neighboring tracks hit each other?** The spec only names scenery, so that isn't
   checked.
+- **Should a wagon run across the place where two tracks meet?** Each track is swept alone, so a post
+  that's only hit while the pivots are on different tracks is called clear. Write a curve of radius
+  500 as two tracks, and a coach 400 by 30 on pivots 280 apart "clears" by 17 mm a post that it hits.
+  README.md says to overlap the tracks. The alternative is to join them, or to refuse such a layout.
+- **Should a track that nearly closes be refused?** Without the word `loop`, one that misses its start
+  by 0.1 mm is reported as open, and a post at its joint can be called clear in the same way. The
+  alternative is to refuse a near miss, and someone has to say how near.
+- **Should a polygon that crosses itself be refused?** It's taken as written. So that coach, with two
+  corners swapped, is a bow tie that "clears" by 11 mm a post that its side hits.
+- **Should `--svg` replace a file that isn't a drawing?** It replaces anything but an input. So
+  `--svg *.txt`, with the drawing's name forgotten, loses the first file and checks only the others.
+- **Is it fast enough for detailed outlines?** Every corner is measured against every edge. One wagon
+  of 40 corners in a round tunnel of 360 takes about 20 s, and a plain one that exactly touches a
+  platform of 200 corners about 30 s. A lower `--limit` helps. Skipping distant edges would be much
+  faster, but would take that step out of the proof.
 
 ## Rules that must always hold
 1. If it says clear, my wagon keeps the gap everywhere on that stretch, and not just at the sampled
@@ -27,7 +42,8 @@
   tightest curve, or if a track is too short for them. It's also refused if there's no gap, track, wagon
   or obstacle, if the gap is given twice, or if two tracks, wagons or obstacles share a name.
 - A loop may miss its start by 0.01 mm and 0.001 degrees. Past its last joint, the front pivot follows
-  the first pieces laid again from where the last one ends. A track that misses by more is open.
+  the first pieces laid again from where the last one ends, so a gap there is only as exact as the loop
+  closes. A track that misses by more is open.
 - A wall's thickness is centered on its line, and its ends and corners are round.
 - A polygon that crosses itself is solid wherever its outline winds around.
 - "Reversed" means that the outline's x axis points toward the start of the track.

@@ -68,8 +68,14 @@ and names and points have no spaces in them.
     area platform 50,-21 400,-21 400,-80 50,-80    # a solid polygon
 
 A wagon's outline has its origin midway between the pivots, which are on its x axis. Every wagon is
-run on every track, facing both ways. A track that ends where it starts is a loop, and is swept over
-that joint too. Write `loop` after its last piece to have it refused if it doesn't close.
+run on every track, facing both ways. List an outline's or an area's corners in order around it.
+
+A track that ends where it starts, heading the same way, is a loop, and is swept over that joint too.
+One that misses by over 0.01 mm is open, and its joint isn't swept, so write `loop` after a loop's last
+piece to have it refused if it doesn't close.
+
+**A wagon is never run from one track onto another.** To check a turnout, or any place where two tracks
+meet, start the second track at least a wagon's length earlier, repeating the first one's pieces there.
 
 ## What's proved, and what's only tested
 [METHOD.md](METHOD.md) has the argument that "clear" rests on. **The compiler proves its arithmetic and
@@ -121,6 +127,7 @@ verdict's exit code only after it has printed that whole report, and that code i
 
 The tests use known answers, and a separate model on random scenes. Those have loops, reversed wagons,
 origins up to 990 m away, pivots that span up to 0.999 of a curve's diameter, and each run's last
-position. One test writes such scenes in the files' format, and checks the report against the model,
-including the parts that it doesn't list. Others make the errors in a track or a pose large enough to
-see, and measure the wagon's acceleration in the hardest bends.
+position. Scenes in round numbers put corners exactly on edges. One test writes random scenes in the
+files' format, and checks the report against the model, including the parts that it doesn't list. Others
+make the errors in a track or a pose large enough to see, and measure the wagon's acceleration in the
+hardest bends.
