@@ -98,6 +98,7 @@ pub fn gap_between(run: Run, obstacle: Shape, start: Pose, end: Pose) -> Gap {
     trail_clears(trail, obstacle, error, obstacle.radius, low)
   }
 
+  // The same lemma covers the obstacle's corners.
   prove every trail in obstacle_trails {
     if gap > 0.0 {
       clears(trail.chord, trail.drift, run.body, error, obstacle.radius, gap)

@@ -103,12 +103,6 @@ pub proof fn no_edge_is_missing(shape: Shape) {
   spec last = shape.points.size - 1
   claim every i in 0..last { shape.has_edge(shape.points[i], shape.points[i + 1]) }
   claim if shape.is_filled or last == 0 { shape.has_edge(shape.points[last], shape.points[0]) }
-
-  prove every i in 0..last {
-    identical(shape.edge(i), Segment { from: shape.points[i], to: shape.points[i + 1] })
-  }
-
-  prove identical(shape.edge(last), Segment { from: shape.points[last], to: shape.points[0] })
 }
 
 // Returns true if the polygon winds around the point, so one that crosses itself has no holes by

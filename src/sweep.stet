@@ -133,6 +133,7 @@ fn halve_unsettled(
       covers(halved, stretches[index - 1].end.tick)
     }
 
+    // Each half is measured afresh, and the rest keep their bounds.
     invariant every done in halved { is_measured(done, run, obstacle) }
     invariant halved.size + stretches.size - index == count <= max(stretches.size, limit)
     invariant stretches.size <= count
