@@ -1,13 +1,6 @@
 # Notes
 
 ## Open questions
-- **Is a gap of exactly the required size clear?** Rounding error can't be bounded by zero, so such a
-  gap is reported as uncertain, and never as clear.
-- **Where does a run begin and end?** The spec doesn't say. On open track it goes from one pivot at
-  the start to the other pivot at the end. On a loop it goes all the way round, over the joint.
-- **Which way does a wagon face?** The spec doesn't say, so both ways are checked.
-- **Can wagons on neighboring tracks hit each other?** The spec only names scenery, so that isn't
-  checked.
 - **Should a wagon run across the place where two tracks meet?** Each track is swept alone, so a post
   that's only hit while the pivots are on different tracks is called clear. Write a curve of radius
   500 as two tracks, and a coach 400 by 30 on pivots 280 apart "clears" by 17 mm a post that it hits.
@@ -19,10 +12,6 @@
   corners swapped, is a bow tie that "clears" by 11 mm a post that its side hits.
 - **Should `--svg` replace a file that isn't a drawing?** It replaces anything but an input. So
   `--svg *.txt`, with the drawing's name forgotten, loses the first file and checks only the others.
-- **Is it fast enough for detailed outlines?** Every corner is measured against every edge. One wagon
-  of 40 corners in a round tunnel of 360 takes about 20 s, and a plain one that exactly touches a
-  platform of 200 corners about 30 s. A lower `--limit` helps. Skipping distant edges would be much
-  faster, but would take that step out of the proof.
 
 ## Rules that must always hold
 1. If it says clear, my wagon keeps the gap everywhere on that stretch, and not just at the sampled
@@ -34,6 +23,14 @@
 6. A mistake in my files is refused, saying where it is, and is never read as something else.
 
 ## Other rules
+- A gap of exactly the required size is uncertain, and never clear, since rounding error can't be
+  bounded by zero.
+- On open track, a run goes from one pivot at the start to the other pivot at the end. On a loop it goes
+  all the way round, over the joint.
+- Wagons are checked against scenery, and not against each other.
+- Detailed outlines are slow, since every corner is measured against every edge. One wagon of 40 corners
+  in a round tunnel of 360 takes about 20 s, and a plain one that exactly touches a platform of 200
+  corners about 30 s. A lower `--limit` helps.
 - No number in a file may be beyond 1,000,000, and a length, radius or angle must be at least 0.001.
   That keeps rounding errors small. A gap, a diameter or a thickness may be 0.
 - One piece of track turns through at most a full circle. A transition that changes from left to right
