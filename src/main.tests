@@ -78,6 +78,76 @@ test "bad input is refused, with no report" with scenarios {
   })
 }
 
+test "a track that leads onto track without overlapping it is refused" with scenarios {
+  (tracks, scenery, names) = each(
+    (
+      "track main from 0,0 heading 0 straight 1500 "
+        + "track branch from 600,0 heading 0 arc left 500 angle 60",
+      "post signal 600,20 diameter 1",
+      "the start of track branch, at 600.000,0.000, leads onto track main",
+    ),
+    (
+      "track eastern from 0,-500 heading 0 arc left 500 angle 90 "
+        + "track northern from 0,500 heading 0 arc right 500 angle 90",
+      "post signal 470,0 diameter 1",
+      "the end of track eastern, at 500.000,0.000, leads onto track northern",
+    ),
+  )
+
+  with_tool(() => {
+    write_file("track", tracks)
+    expect run_with(scenery, "--svg plan.svg") == refused(
+      "{names}, and no wagon would be run over that joint. Overlap the tracks by 280 mm, measured "
+        + "in a straight line from there"
+    )
+    expect read_file("plan.svg") is none
+  })
+}
+
+test "a circle that misses closing is refused" with scenarios {
+  with_tool(() => {
+    write_file("track", "track circle from 500,0 heading 90 arc left 500 angle 359.99")
+    expect run_with("post signal 470,0 diameter 1") == refused(
+      "the start of track circle, at 500.000,0.000, leads onto track circle, and no wagon would be "
+        + "run over that joint. Close the loop, or overlap the track with itself by 280 mm, "
+        + "measured in a straight line from there"
+    )
+  })
+}
+
+test "a turnout whose tracks overlap is swept" with scenarios {
+  with_tool(() => {
+    write_file(
+      "track",
+      """
+        track main from 0,0 heading 0 straight 1500
+        track branch from 300,0 heading 0 straight 300 arc left 500 angle 60
+        """,
+    )
+    expect run_with("post signal 600,20 diameter 1") == CommandResult {
+      exit_code: 1,
+      stdout: """
+        Required gap: 3 mm
+        Track main: 1500.000 mm, open, ends at 1500.000,0.000 heading 0.000
+        Track branch: 823.599 mm, open, ends at 1033.013,250.000 heading 60.000
+
+        Obstacle  Verdict    Smallest gap  Wagon  Track   Position  Near
+        signal    collision             0  coach  branch    98.942  600.0,20.0
+
+        signal, passed by coach on branch: smallest gap 0
+          uncertain   61.966  to   61.971  near 600.0,20.0
+          too close   61.971  to   98.942  near 600.0,20.0
+          collision   98.942  to  284.629  near 600.0,20.0
+          too close  284.629  to  297.347  near 600.0,20.0
+          uncertain  297.347  to  297.348  near 600.0,20.0
+
+        Result: COLLISION (obstacles: 1 collision)
+
+        """,
+    }
+  })
+}
+
 test "the drawing is saved, but never over an input" with scenarios {
   with_tool(() => {
     scenery = "post <signal> 500,14 diameter 1"
