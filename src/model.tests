@@ -160,3 +160,52 @@ pub fn overlaps_deeply(pivots: Pivots, outline: [Spot], scenery: Scenery) -> Boo
   reaches_into(sides(scenery.spots, scenery.is_filled), body)
     or (scenery.is_filled and reaches_into(sides(body, true), scenery.spots))
 }
+
+// A track's centerline on the layout, as spots that are at most half a millimeter apart.
+pub data Line { spots: List<Spot>, is_loop: Bool }
+
+// The functions below take a track's spots from one of its ends inward. Spots only approximate the
+// track, so a `doubt` of 1 settles a close call as yes, and -1 as no.
+fn leads_onto(inward: [Spot], line: Line, doubt: F64) -> Bool {
+  (end, next) = (inward[0], inward[1])
+  heading = (end.y - next.y).atan2(end.x - next.x)
+  beyond = Spot { x: end.x + 5.0 * heading.cos(), y: end.y + 5.0 * heading.sin() }
+  sides(line.spots, false).any(((a, b)) => {
+    distance_to_side(beyond, a, b) <= 2.0 + 0.05 * doubt
+      and ((b.y - a.y).atan2(b.x - a.x) - heading).cos().abs()
+        >= (10.0 + 0.5 * doubt).to_radians().cos()
+  })
+}
+
+// If there's no `other` line, this compares the end with the rest of its own.
+fn overlaps(inward: [Spot], other: read Line?, spacing: F64, doubt: F64) -> Bool {
+  count = inward.find_where(spot => apart(spot, inward[0]) >= spacing - doubt)
+    else panic("the wagon fits on the track")
+  others = if other is some(line) {
+    sides(line.spots, false)
+  } else {
+    sides(inward[count + 9..], false)
+  }
+
+  inward[..count].all(spot => others.any(((a, b)) => {
+    (a.x - spot.x).abs() < 1.0 and distance_to_side(spot, a, b) <= 0.01 + 0.001 * doubt
+  }))
+}
+
+// Returns true if some end leads onto track, and overlaps no track that it leads onto.
+pub fn has_unswept_joint(lines: [Line], spacing: F64, doubt: F64) -> Bool {
+  for own, line in lines {
+    if line.is_loop { continue }
+    for inward in [line.spots, line.spots.reversed()] {
+      is_joint = lines.any(other => leads_onto(inward, other, doubt))
+      is_swept = any index, other in lines {
+        leads_onto(inward, other, -doubt)
+          and overlaps(inward, if index == own { none } else { other }, spacing, -doubt)
+      }
+
+      if is_joint and not is_swept { return true }
+    }
+  }
+
+  false
+}

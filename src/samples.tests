@@ -50,7 +50,7 @@ pub fn random_site(edit rng: random.Rng) -> Site {
   Site { origin, heading: between(edit rng, -tau, tau) }
 }
 
-pub fn track_of(rails: [Rail], site: Site = Site {}) -> Track {
+pub fn track_of(rails: [Rail], site: Site = Site {}, name: Str = "main") -> Track {
   position = Position { x: exactly(site.origin.x), y: exactly(site.origin.y) }
   pieces = rails.map(rail => Piece {
     length: exactly(rail.length),
@@ -58,7 +58,7 @@ pub fn track_of(rails: [Rail], site: Site = Site {}) -> Track {
     end_curvature: exactly(rail.to),
   })
 
-  Track.new("main", Place { position, heading: exactly(site.heading) }, pieces)
+  Track.new(name, Place { position, heading: exactly(site.heading) }, pieces)
 }
 
 pub fn point_of(spot: Spot) -> Point { point(spot.x, spot.y) }
@@ -68,7 +68,7 @@ pub fn rectangle(length: F64, width: F64) -> List<Spot> {
   corners.map(((x, y)) => Spot { x: x * length, y: y * width })
 }
 
-fn wagon_of(spacing: F64, outline: [Spot]) -> Wagon {
+pub fn wagon_of(spacing: F64, outline: [Spot]) -> Wagon {
   shape = Shape { points: outline.map(point_of), is_filled: true }
   Wagon { name: "van", spacing: exactly(spacing), outline: shape }
 }
