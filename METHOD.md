@@ -61,3 +61,12 @@ too slight to detect, and two so that the tests for overlap are clear of their o
 The whole run starts as one stretch. A stretch is halved if it may hide a collision. It's also halved
 if it's uncertain and its bounds are over 0.0005 mm apart, or if it may be more than 0.0005 mm nearer
 than the smallest gap so far. Halving stops at a length of 0.001 mm, or at `--limit` stretches.
+
+## Joints (src/joint.stet)
+Over a distance h along a track, a point moves by at most h and its heading by at most K h. So a section
+is ruled out if its middle misses the target by more than half its length allows, and otherwise it's
+halved. That finds a track that an end leads onto, however briefly it passes.
+
+To show an overlap, one point moves steadily along each track. Each stays within K h² / 8 of moving
+steadily along its chord, and the distance between two points that do so is greatest at the start or
+the finish. A step is halved until that bound is within reach, so no bulge can hide between samples.

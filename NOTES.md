@@ -1,13 +1,6 @@
 # Notes
 
 ## Open questions
-- **Should a wagon run across the place where two tracks meet?** Each track is swept alone, so a post
-  that's only hit while the pivots are on different tracks is called clear. Write a curve of radius
-  500 as two tracks, and a coach 400 by 30 on pivots 280 apart "clears" by 17 mm a post that it hits.
-  README.md says to overlap the tracks. The alternative is to join them, or to refuse such a layout.
-- **Should a track that nearly closes be refused?** Without the word `loop`, one that misses its start
-  by 0.1 mm is reported as open, and a post at its joint can be called clear in the same way. The
-  alternative is to refuse a near miss, and someone has to say how near.
 - **Should a polygon that crosses itself be refused?** It's taken as written. So that coach, with two
   corners swapped, is a bow tie that "clears" by 11 mm a post that its side hits.
 - **Should `--svg` replace a file that isn't a drawing?** It replaces anything but an input. So
@@ -21,6 +14,7 @@
 4. The true smallest gap lies between the two numbers that it prints.
 5. If it says collision or too close, that really happens, at the place that it names.
 6. A mistake in my files is refused, saying where it is, and is never read as something else.
+7. If a track's end leads onto track without overlapping it, I get a refusal and never a verdict.
 
 ## Other rules
 - A gap of exactly the required size is uncertain, and never clear, since rounding error can't be
@@ -41,6 +35,9 @@
 - A loop may miss its start by 0.01 mm and 0.001 degrees. Past its last joint, the front pivot follows
   the first pieces laid again from where the last one ends, so a gap there is only as exact as the loop
   closes. A track that misses by more is open.
+- Exactly 2 mm or 10 degrees leads onto a track, and exactly 0.01 mm overlaps it. To allow for rounding,
+  so may a few millionths of a millimeter or a radian more.
+- A refusal names one joint: the first such end, and the first track that it leads onto.
 - A wall's thickness is centered on its line, and its ends and corners are round.
 - A polygon that crosses itself is solid wherever its outline winds around.
 - "Reversed" means that the outline's x axis points toward the start of the track.

@@ -71,11 +71,42 @@ A wagon's outline has its origin midway between the pivots, which are on its x a
 run on every track, facing both ways. List an outline's or an area's corners in order around it.
 
 A track that ends where it starts, heading the same way, is a loop, and is swept over that joint too.
-One that misses by over 0.01 mm is open, and its joint isn't swept, so write `loop` after a loop's last
-piece to have it refused if it doesn't close.
+One that misses by over 0.01 mm is open, and has two ends like any other. Write `loop` after a loop's
+last piece to have it refused if it doesn't close, however far it misses.
 
-**A wagon is never run from one track onto another.** To check a turnout, or any place where two tracks
-meet, start the second track at least a wagon's length earlier, repeating the first one's pieces there.
+## Where tracks meet
+A wagon is never run from one track onto another. So tracks that join have to overlap, far enough for
+the wagon to stand on both, and a layout is refused if they don't:
+
+- Either end of an open track *leads onto* a track, its own included, if the point 5 mm straight out
+  beyond that end is within 2 mm of that track's centerline, where it runs within 10 degrees of the same
+  direction or the opposite one.
+- Such an end has to overlap a track that it leads onto, and any one will do. It must stay within
+  0.01 mm of that track, or of another part of itself as a helix does, from the end back to the first
+  point that's the longest pivot spacing away in a straight line.
+- Tracks that only cross, or only set off together from one point, need no overlap.
+
+This branch leaves the main line at 600,0. It starts 300 mm earlier, which covers the coach's 280:
+
+    gap 3
+    wagon coach pivots 280 body 400 30
+    track main from 0,0 heading 0 straight 1500
+    track branch from 300,0 heading 0 straight 300 arc left 500 angle 60
+    post signal 600,20 diameter 1
+
+The report finds that a coach taking the turnout hits the signal:
+
+    Obstacle  Verdict    Smallest gap  Wagon  Track   Position  Near
+    signal    collision             0  coach  branch    98.942  600.0,20.0
+
+**These are still missed, and can be called clear over a hit.** To check one, write the whole route as
+a track of its own.
+- A wagon on two turnouts at once, as when it comes in by one branch and leaves by another less than its
+  pivot spacing further on. No one track has both of its pivots.
+- A wagon that changes tracks where neither of them ends, as at a slip.
+- A wagon that goes onto a second track which an end leads onto, if that end only overlaps the first.
+- A joint that's written too loosely to lead onto anything, such as one with a gap of over 7 mm or a
+  kink of over 10 degrees.
 
 ## What's proved, and what's only tested
 [METHOD.md](METHOD.md) has the argument that "clear" rests on. **The compiler proves its arithmetic and
@@ -119,6 +150,10 @@ runs', and the result is the worst of the obstacles'.
 - Only tested: reading the files, and which layouts are refused. It's proved that a mistake, once it's
   found, stops the command.
 
+**Joints.** There's no verdict unless both ends of every open track were tried against every track, with
+the longest pivot spacing, and each was found to lead onto none or to overlap one that it leads onto.
+- By hand, and tested: finding whether an end leads onto a track, and whether it overlaps it.
+
 **The report.** Each obstacle has a row with its own verdict and smallest gap. Each part of a run that
 isn't clear has a row with its verdict and both its ends, under that run's heading. The command gives a
 verdict's exit code only after it has printed that whole report, and that code is 0 only for clear.
@@ -130,4 +165,4 @@ origins up to 990 m away, pivots that span up to 0.999 of a curve's diameter, an
 position. Scenes in round numbers put corners exactly on edges. One test writes random scenes in the
 files' format, and checks the report against the model, including the parts that it doesn't list. Others
 make the errors in a track or a pose large enough to see, and measure the wagon's acceleration in the
-hardest bends.
+hardest bends. Random turnouts, near loops and helices are refused exactly when the model says so.

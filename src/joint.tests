@@ -1,58 +1,9 @@
 // Lays tracks that meet, and checks which layouts are refused.
-import math { pi }
 import random
 import ./layout { Layout, Obstacle }
-import ./model { Line, Rail, Spot }
-import ./samples { Site, between, random_rails, rectangle }
+import ./model { Spot }
+import ./samples { Route, Site, between, part_of, random_rails, rectangle }
 import ./survey
-
-data Route { rails: List<Rail>, site: Site, is_loop: Bool = false }
-
-// Returns the part of a track between two distances, as far as the track goes.
-fn part_of(rails: [Rail], from: F64, to: F64) -> List<Rail> {
-  var part = List<Rail>(), start = 0.0
-  for rail in rails {
-    (low, high) = (max(from - start, 0.0), min(to - start, rail.length))
-    rate = (rail.to - rail.from) / rail.length
-    if low < high {
-      part.push(Rail {
-        length: high - low,
-        from: rail.from + rate * low,
-        to: rail.from + rate * high,
-      })
-    }
-
-    start += rail.length
-  }
-
-  part
-}
-
-fn Route.site_at(self, distance: F64) -> Site {
-  origin = @site.place(model.centerline(@rails, distance))
-  Site { origin, heading: @site.heading + model.total_turn(part_of(@rails, 0, distance)) }
-}
-
-// Returns the same track, written from its other end.
-fn Route.reversed(self) -> Route {
-  end = @site_at(model.total_length(@rails))
-  rails = @rails.reversed().map(rail => Rail { ..rail, from: -rail.to, to: -rail.from })
-  Route { ..self, rails, site: Site { ..end, heading: end.heading + pi } }
-}
-
-fn Route.line(self) -> Line {
-  var spots: List<Spot> = [@site.origin], site = @site
-  for rail in @rails {
-    steps = 1 + (2.0 * rail.length).to_int_clamped()
-    for step in 1..=steps {
-      spots.push(site.place(model.centerline([rail], rail.length * F64(step) / F64(steps))))
-    }
-
-    site = Route { rails: [rail], site }.site_at(rail.length)
-  }
-
-  Line { spots, is_loop: @is_loop }
-}
 
 // The wagon with the longest pivot spacing is neither the first nor the last.
 fn layout_of(routes: [Route], spacing: F64, post: Spot) -> Layout {
@@ -148,4 +99,108 @@ test "a post that's hit by a wagon taking a turnout is never called clear" (seed
   post = pivots.place(Spot { x: 0, y: if rng.chance(0.5) { 1.95 } else { -1.95 } })
   surveyed = survey.survey(layout_of([main, branch], spacing, post), 1000) catch _ { return }
   expect surveyed.verdict() == :collision
+}
+
+fn joint_in(tracks: Str, pivots: Str = "280") -> Joint? {
+  var layout = Layout {}
+  layout.add_file(
+    "gap 3 wagon coach pivots {pivots} body 400 30 post far 0,-9000 diameter 1 {tracks}"
+  ) catch mistake {
+    panic("{mistake.message}")
+  }
+
+  _ = survey.survey(layout, 1) catch refusal {
+    :joint(found) = refusal else panic("it was refused for another reason")
+    return found
+  }
+
+  none
+}
+
+const main_line = "track main from 0,0 heading 0 straight 1500 "
+
+test "an end leads onto track up to exactly 2 mm and 10 degrees, from 5 mm out" {
+  (start, is_refused) = each(
+    ("1507,0 heading 0", true),
+    ("1507.0001,0 heading 0", false),
+    ("-7,0 heading 180", true),
+    ("-7.0001,0 heading 180", false),
+    ("600,2 heading 0", true),
+    ("600,2.0001 heading 0", false),
+    ("600,-2 heading 180", true),
+    ("600,0 heading 10", true),
+    ("600,0 heading 10.001", false),
+    ("600,0 heading -190", true),
+    ("600,0 heading -190.001", false),
+    ("3,0 heading 0", true),
+    ("2.9999,0 heading 0", false),
+  )
+
+  found = joint_in(main_line + "track branch from {start} arc left 500 angle 60")
+  expect (found is not none) == is_refused
+}
+
+test "an overlap keeps within exactly 0.01 mm, for exactly the pivots' spacing" {
+  (branch, is_refused) = each(
+    ("300,0.01 heading 0 straight 280 arc left 500 angle 60", false),
+    ("300,0.0101 heading 0 straight 280 arc right 500 angle 60", true),
+    ("300,0.01 heading 0 straight 279.9 arc left 500 angle 60", true),
+    ("300,0 heading 0 straight 276.9 arc left 500 angle 60", false),
+    ("300,0 heading 0 straight 276.8 arc left 500 angle 60", true),
+    ("1220.01,0 heading 0 straight 900", false),
+    ("1220.011,0 heading 0 straight 900", true),
+  )
+
+  expect (joint_in(main_line + "track branch from {branch}") is not none) == is_refused
+}
+
+test "on a curve, the overlap is measured in a straight line" {
+  // A chord of 280 mm spans 32.5204 degrees.
+  (angle, is_refused) = each(("32.521", false), ("32.518", true))
+  helix = "track helix from 0,0 heading 0 arc left 500 angle 360 arc left 500 angle {angle}"
+  expect (joint_in(helix) is not none) == is_refused
+}
+
+test "a helix doesn't overlap itself by being next to itself, however short the wagon" {
+  expect joint_in("track circle from 0,0 heading 0 arc left 500 angle 359.99", "0.001") is not none
+}
+
+test "a short bulge is found anywhere in an overlap, in either track" {
+  // These rise by 0.0098 mm and 0.0104 mm.
+  (length, is_refused) = each((0.99, false), (1.02, true))
+  bulge =
+    "arc left 100 length {length} arc right 100 length {2.0 * length} arc left 100 length {length}"
+  plain = "straight {each(1..145)}"
+  (main, branch) = each((plain, "{plain} {bulge}"), ("{plain} {bulge}", plain))
+  found = joint_in(
+    "track main from 0,0 heading 0 straight 300 {main} straight 900 "
+      + "track branch from 300,0 heading 0 {branch} straight 300 arc left 500 angle 60",
+    pivots: "150",
+  )
+
+  expect (found is not none) == is_refused
+}
+
+test "an end may overlap any track that it leads onto, but no other" {
+  branch = "track branch from 300,0 heading 0 straight 300 arc left 500 angle 60 "
+  beside = "track beside from 0,1 heading 0 straight 1500 "
+  expect joint_in(beside + main_line + branch) is none
+
+  twin = "track twin from 300,0 heading 0 straight 900 "
+  expect joint_in(branch + twin + beside) is some(found) and found.onto == "beside"
+}
+
+test "tracks that only cross, or set off together, are accepted" {
+  other = each(
+    "700,-300 heading 90 straight 600",
+    "300,-30 heading 5 straight 900",
+    "0,0 heading 0 arc left 500 angle 60",
+  )
+  expect joint_in(main_line + "track other from {other}") is none
+}
+
+test "an overlap may run over the joint of a loop" {
+  circle = "track circle from 0,0 heading 0 arc left 500 angle 359.9991 loop "
+  spur = "track spur from -86.824,7.596 heading -10 arc left 500 angle 40 straight 300"
+  expect joint_in(circle + spur) is none
 }

@@ -5,7 +5,9 @@ import cli
 import io
 import system
 import ./drawing
+import ./joint { Joint }
 import ./layout { Layout }
+import ./plane { coordinates }
 import ./report
 import ./survey { Refusal, Survey }
 import ./sweep { Limit, Verdict }
@@ -48,7 +50,20 @@ fn explain(refusal: Refusal) -> Text {
     :misfit(wagon, track, :curve_too_tight) => "the pivots of wagon {wagon} must be nearer together than the diameter of the tightest curve on track {track}"
     :misfit(wagon, track, :track_too_short) =>
       "track {track} must be longer than the pivots of wagon {wagon} need to stand on it"
+    :joint(joint) => explain_joint(joint)
   }
+}
+
+fn explain_joint(joint: Joint) -> Text {
+  remedy = if joint.onto == joint.track {
+    "Close the loop, or overlap the track with itself"
+  } else {
+    "Overlap the tracks"
+  }
+
+  "the {joint.end.name} of track {joint.track}, at {coordinates(joint.at, 3)}, leads onto track "
+    + "{joint.onto}, and no wagon would be run over that joint. {remedy} by "
+    + "{joint.spacing.round_to(3)} mm, measured in a straight line from there"
 }
 
 fn save_drawing(surveyed: Survey, out: cli.File, inputs: Files) {

@@ -2,7 +2,7 @@
 import random
 import ./layout { Layout }
 import ./model { Rail, Scenery, Spot }
-import ./samples { Scene, Site, between }
+import ./samples { Route, Scene, Site, between }
 
 fn spots_text(spots: [Spot]) -> Text { spots.map(spot => "{spot.x},{spot.y}").join(" ") }
 
@@ -60,6 +60,12 @@ fn random_sample(edit rng: random.Rng) -> Sample {
       second.track = "spur"
       second.scene.rails = samples.random_rails(edit rng) + [Rail { length: 150, from: 0, to: 0 }]
       second.scene.is_loop = false
+
+      // Setting off along a loop would lead onto it.
+      if scene.is_loop {
+        second.scene = turned(second.scene, between(edit rng, 0.2, 2.9))
+      }
+
       text.add(track_text("spur", second.scene))
     }
     1 => {
@@ -76,6 +82,23 @@ fn random_sample(edit rng: random.Rng) -> Sample {
   }
 
   Sample { text, required, passes: both_ways(first) + both_ways(second) }
+}
+
+// Turns the track about its start, and leaves the scenery where it is on the layout.
+fn turned(scene: Scene, angle: F64) -> Scene {
+  spots = scene.scenery.spots.map(spot => Site { heading: -angle }.place(spot))
+  site = Site { ..scene.site, heading: scene.site.heading + angle }
+  Scene { ..scene, site, scenery: Scenery { ..scene.scenery, spots } }
+}
+
+// Now and then a random track happens to end on another, or on itself.
+fn has_unswept_joint(passes: [Pass]) -> Bool {
+  lines = passes.chunks_by(pass => pass.track).map(same => {
+    scene = same[0].scene
+    Route { rails: scene.rails, site: scene.site, is_loop: scene.is_loop }.line()
+  })
+
+  model.has_unswept_joint(lines, passes[0].scene.spacing, doubt: 1)
 }
 
 // Of the random outlines, only a rectangle is the same when it's reversed.
@@ -162,12 +185,21 @@ fn check_pass(pass: Pass, required: F64, printed: Str, least: F64) -> List<Verdi
 
 test "all that the report says holds in the model, and what it doesn't list is clear" (seed: u32) {
   set_time_limit(120s)
+  check_sample(seed)
+}
+
+test "a random track that happens to end on another is refused" { check_sample(2493) }
+
+fn check_sample(seed: u32) {
   var rng = random.new(seed)
   sample = random_sample(edit rng)
   var layout = Layout {}
   layout.add_file(sample.text)
-  printed =
-    report(survey.survey(layout, if rng.chance(0.3) { rng.between(1, 40) } else { 200_000 }))
+  limit = if rng.chance(0.3) { rng.between(1, 40) } else { 200_000 }
+  printed = report(survey.survey(layout, limit)) catch refusal {
+    expect refusal is :joint(_) and has_unswept_joint(sample.passes)
+    return
+  }
 
   rows = printed.split_text("\n\n").list()[1].lines()[1..].map(cells)
   expect sample.passes.all(pass => rows.count(row => row[0] == pass.obstacle) == 1)

@@ -2,7 +2,7 @@
 import math { pi, tau }
 import random
 import ./interval { Interval, exactly }
-import ./model { Rail, Scenery, Spot }
+import ./model { Line, Rail, Scenery, Spot }
 import ./plane { Point, Shape, point }
 import ./run { Run, Wagon }
 import ./track { Piece, Place, Position, Track }
@@ -258,4 +258,52 @@ pub fn Scene.true_gap(self, distance: F64) -> F64 {
 // Returns a tick up to `last`, and often that one.
 pub fn random_tick(edit rng: random.Rng, last: Int) -> Int {
   if rng.chance(0.25) { last } else { rng.below(last + 1) }
+}
+
+pub data Route { rails: List<Rail>, site: Site, is_loop: Bool = false }
+
+// Returns the part of a track between two distances, as far as the track goes.
+pub fn part_of(rails: [Rail], from: F64, to: F64) -> List<Rail> {
+  var part = List<Rail>(), start = 0.0
+  for rail in rails {
+    (low, high) = (max(from - start, 0.0), min(to - start, rail.length))
+    rate = (rail.to - rail.from) / rail.length
+    if low < high {
+      part.push(Rail {
+        length: high - low,
+        from: rail.from + rate * low,
+        to: rail.from + rate * high,
+      })
+    }
+
+    start += rail.length
+  }
+
+  part
+}
+
+pub fn Route.site_at(self, distance: F64) -> Site {
+  origin = @site.place(model.centerline(@rails, distance))
+  Site { origin, heading: @site.heading + model.total_turn(part_of(@rails, 0, distance)) }
+}
+
+// Returns the same track, written from its other end.
+pub fn Route.reversed(self) -> Route {
+  end = @site_at(model.total_length(@rails))
+  rails = @rails.reversed().map(rail => Rail { ..rail, from: -rail.to, to: -rail.from })
+  Route { ..self, rails, site: Site { ..end, heading: end.heading + pi } }
+}
+
+pub fn Route.line(self) -> Line {
+  var spots: List<Spot> = [@site.origin], site = @site
+  for rail in @rails {
+    steps = 1 + (2.0 * rail.length).to_int_clamped()
+    for step in 1..=steps {
+      spots.push(site.place(model.centerline([rail], rail.length * F64(step) / F64(steps))))
+    }
+
+    site = Route { rails: [rail], site }.site_at(rail.length)
+  }
+
+  Line { spots, is_loop: @is_loop }
 }

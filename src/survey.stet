@@ -1,13 +1,14 @@
 // Sweeps every wagon, facing each way, along every track and past every obstacle.
 import cores
 import ./interval { Interval, around, exactly }
+import ./joint { Joint }
 import ./layout { Layout, Obstacle }
 import ./plane { Shape }
 import ./run { Misfit, Run, Wagon }
 import ./sweep { Limit, Sweep, Verdict }
 import ./track { Track }
 
-pub type Refusal = missing(Text) | misfit(wagon: Text, track: Text, Misfit)
+pub type Refusal = missing(Text) | misfit(wagon: Text, track: Text, Misfit) | joint(Joint)
 
 // There's one sweep for each of the survey's runs, in the same order.
 pub data Finding { obstacle: Obstacle, sweeps: List<Sweep> }
@@ -36,6 +37,8 @@ pub fn survey(layout: Layout, limit: Limit) -> Survey {
     every run in result.runs { is_asked_for(run, layout.tracks, layout.wagons) }
   }
 
+  claim if succeeds { has_swept_joints(result.runs, layout.tracks) }
+
   // A file that was left off the command line mustn't look like a layout that's clear.
   claim if layout.tracks.is_empty() or layout.wagons.is_empty() or layout.obstacles.is_empty() {
     fails
@@ -47,6 +50,7 @@ pub fn survey(layout: Layout, limit: Limit) -> Survey {
   if layout.obstacles.is_empty() { fail Refusal.missing("post, wall or area") }
 
   runs = runs_of(layout.tracks, layout.wagons)
+  check_joints(runs, layout.tracks)
   findings = layout.obstacles.map(obstacle => examine(obstacle, runs, around(required_gap), limit))
   Survey { required_gap, runs, findings }
 }
@@ -95,6 +99,27 @@ fn start_run(track: Track, wagon: Wagon, is_reversed: Bool) -> Run {
 
   Run.new(track, wagon, is_reversed) catch misfit {
     fail Refusal.misfit(wagon.name, track.name, misfit)
+  }
+}
+
+// Both ends of a track are accepted in each run of a wagon that has the longest pivot spacing.
+spec fn has_swept_joints(runs: [Run], tracks: [Track]) -> Bool {
+  opaque
+  every run in runs {
+    if runs.all(other => other.spacing.high <= run.spacing.high) {
+      joint.is_accepted(run, :start, tracks) and joint.is_accepted(run, :end, tracks)
+    }
+  }
+}
+
+fn check_joints(runs: [Run], tracks: [Track]) {
+  claim if succeeds { has_swept_joints(runs, tracks) }
+
+  longest = runs.max_by(run => run.spacing.high) else panic("a survey has at least one run")
+  for run in runs {
+    if run.spacing.high < longest.spacing.high { continue }
+    if joint.unswept_joint(run, :start, tracks) is some(found) { fail Refusal.joint(found) }
+    if joint.unswept_joint(run, :end, tracks) is some(found) { fail Refusal.joint(found) }
   }
 }
 
