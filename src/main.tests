@@ -148,6 +148,18 @@ test "a turnout whose tracks overlap is swept" with scenarios {
   })
 }
 
+test "an outline with two corners swapped is refused" with scenarios {
+  with_tool(() => {
+    write_file("track", "track circle from 500,0 heading 90 arc left 500 angle 360")
+    write_file("stock", "gap 3\nwagon coach pivots 280 outline -200,-15 200,15 200,-15 -200,15\n")
+    expect run_with("post signal 470,0 diameter 1", "--svg plan.svg") == refused(
+      "stock:2: 'coach' crosses or touches itself, where its edge from -200,-15 to 200,15 meets "
+        + "the one from 200,-15 to -200,15. List its corners in order around it"
+    )
+    expect read_file("plan.svg") is none
+  })
+}
+
 test "the drawing is saved, but never over an input" with scenarios {
   with_tool(() => {
     scenery = "post <signal> 500,14 diameter 1"
