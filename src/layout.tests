@@ -1,5 +1,7 @@
 import math { pi }
+import random
 import unicode
+import ./model { Spot }
 
 fn parse(text: Str) -> Layout {
   var layout = Layout {}
@@ -87,6 +89,32 @@ test "however a wall is named, it keeps its thickness or is refused" {
   }
 
   expect layout.obstacles.map(obstacle => obstacle.shape.radius) == [10.0]
+}
+
+// The corners are on a small grid, so that they often repeat, touch or line up. They're written in
+// decimals that floats can't hold exactly, and some are far from the origin.
+test "a solid shape is refused exactly when the model's meets itself, and a wall never" (
+  seed: u32,
+) {
+  var rng = random.new(seed)
+  for _ in 0..20 {
+    spots =
+      List.filled_by(rng.between(3, 7), _ => Spot { x: F64(rng.below(4)), y: F64(rng.below(4)) })
+    (step, origin) = ([0.001, 0.1, 70.3][rng.below(3)], [0.0, -7.7, 999_000.1][rng.below(3)])
+    corners = spots
+      .map(spot => plane.coordinates(point(origin, origin) + point(spot.x, spot.y) * step, 3))
+      .join(" ")
+    wall = parse("wall hut {corners}").obstacles[0].shape
+    for start in ["area hut", "wagon hut pivots 5 outline"] {
+      layout = parse("gap 3\n{start} {corners}\npost signal 0,0 diameter 1") catch mistake {
+        expect model.meets_itself(spots) and mistake.line == 2 and mistake.message.contains("'hut'")
+        continue
+      }
+
+      expect not model.meets_itself(spots)
+      expect (layout.wagons.first()?.outline else layout.obstacles[0].shape).points == wall.points
+    }
+  }
 }
 
 test "a transition turns by its mean curvature" {

@@ -209,3 +209,20 @@ pub fn has_unswept_joint(lines: [Line], spacing: F64, doubt: F64) -> Bool {
 
   false
 }
+
+// Returns true if two sides that aren't neighbors share a point. This is exact for whole numbers.
+pub fn meets_itself(written: [Spot]) -> Bool {
+  corners = sides(written, true).filter(((a, b)) => a != b).map(((a, _)) => a)
+  all = sides(corners, true)
+  any i, (a, b) in all {
+    any j, (c, d) in all {
+      i + 1 < j < i + all.size - 1
+        and (sides_meet(a, b, c, d) or is_on(a, c, d) or is_on(b, c, d) or is_on(c, a, b) or is_on(d, a, b))
+    }
+  }
+}
+
+fn is_on(p: Spot, a: Spot, b: Spot) -> Bool {
+  (a.x - p.x) * (b.y - p.y) == (a.y - p.y) * (b.x - p.x)
+    and (a.x - p.x) * (b.x - p.x) + (a.y - p.y) * (b.y - p.y) <= 0.0
+}
