@@ -1,8 +1,6 @@
 # Notes
 
 ## Open questions
-- **Should a polygon that crosses itself be refused?** It's taken as written. So that coach, with two
-  corners swapped, is a bow tie that "clears" by 11 mm a post that its side hits.
 - **Should `--svg` replace a file that isn't a drawing?** It replaces anything but an input. So
   `--svg *.txt`, with the drawing's name forgotten, loses the first file and checks only the others.
 
@@ -14,7 +12,8 @@
 4. The true smallest gap lies between the two numbers that it prints.
 5. If it says collision or too close, that really happens, at the place that it names.
 6. A mistake in my files is refused, saying where it is, and is never read as something else.
-7. If a track's end leads onto track without overlapping it, I get a refusal and never a verdict.
+7. If a track's end leads onto track without overlapping it, or a solid shape crosses itself, I get a
+   refusal and never a verdict.
 
 ## Other rules
 - A gap of exactly the required size is uncertain, and never clear, since rounding error can't be
@@ -39,7 +38,8 @@
   so may a few millionths of a millimeter or a radian more.
 - A refusal names one joint: the first such end, and the first track that it leads onto.
 - A wall's thickness is centered on its line, and its ends and corners are round.
-- A polygon that crosses itself is solid wherever its outline winds around.
+- In checking whether a shape crosses itself, points within rounding error of each other are the same.
+  That's under 1e-14 of its farthest corner's distance from the origin.
 - "Reversed" means that the outline's x axis points toward the start of the track.
 - The drawing is made from sampled positions, so it proves nothing. It's never saved over an input.
 - A line, and so a comment, ends at LF, CR LF, a lone CR, a vertical tab, a form feed, or one of

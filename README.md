@@ -68,7 +68,9 @@ and names and points have no spaces in them.
     area platform 50,-21 400,-21 400,-80 50,-80    # a solid polygon
 
 A wagon's outline has its origin midway between the pivots, which are on its x axis. Every wagon is
-run on every track, facing both ways. List an outline's or an area's corners in order around it.
+run on every track, facing both ways. List an outline's or an area's corners in order around it. It's
+refused if two edges that aren't neighbors cross or touch, ignoring a corner that repeats the one before
+it and a last one that repeats the first. A wall may cross itself.
 
 A track that ends where it starts, heading the same way, is a loop, and is swept over that joint too.
 One that misses by over 0.01 mm is open, and has two ends like any other. Write `loop` after a loop's
@@ -147,8 +149,8 @@ at the least upper bound. Up to 1,000 km, rounding it to thousandths only widens
 wagon's own pivots and outline. There's a second run with the outline turned round, unless that puts
 every edge onto an edge. There are no runs of anything else. An obstacle's verdict is the worst of its
 runs', and the result is the worst of the obstacles'.
-- Only tested: reading the files, and which layouts are refused. It's proved that a mistake, once it's
-  found, stops the command.
+- Only tested: reading the files, and which layouts are refused, such as for a shape that crosses
+  itself. It's proved that a mistake, once it's found, stops the command.
 
 **Joints.** There's no verdict unless both ends of every open track were tried against every track, with
 the longest pivot spacing, and each was found to lead onto none or to overlap one that it leads onto.

@@ -1,7 +1,7 @@
 // What the user's files describe, and the grammar that they're read by. README.md has the format.
 import math { tau }
 import ./interval { Interval, around, exactly }
-import ./plane { Points, Shape, point }
+import ./plane { Points, Segment, Shape, point }
 import ./run { Wagon }
 import ./track { Piece, Place, Position, Track }
 import ./words { Words }
@@ -30,7 +30,7 @@ pub fn Layout.add_file(edit self, text: Str) {
       @wagons.push(read_wagon(edit words, name))
     } else if ObstacleKind.all.first_where(kind => words.accept(kind.name)) is some(kind) {
       name = read_name(edit words, name => @obstacles.any(other => other.name == name))
-      @obstacles.push(Obstacle { name, shape: read_obstacle(edit words, kind) })
+      @obstacles.push(Obstacle { name, shape: read_obstacle(edit words, name, kind) })
     } else {
       fail words.unexpected(
         "gap, track, wagon, post, wall or area, or after a track one of its pieces"
@@ -47,7 +47,7 @@ fn read_name(edit words: Words, is_taken: fn(Str) -> Bool) -> Text {
 
 type ObstacleKind = post | wall | area
 
-fn read_obstacle(edit words: Words, kind: ObstacleKind) -> Shape {
+fn read_obstacle(edit words: Words, name: Str, kind: ObstacleKind) -> Shape {
   match kind {
     :post => {
       center = words.point()
@@ -58,8 +58,24 @@ fn read_obstacle(edit words: Words, kind: ObstacleKind) -> Shape {
       thickness = if words.accept("thickness") { words.size_or_zero("a thickness") } else { 0.0 }
       Shape { points: words.points(2), is_filled: false, radius: thickness / 2.0 }
     }
-    :area => Shape { points: words.points(3), is_filled: true }
+    :area => Shape { points: read_polygon(edit words, name), is_filled: true }
   }
+}
+
+fn read_polygon(edit words: Words, name: Str) -> Points {
+  corners = words.points(3)
+  if plane.meeting_edges(corners) is some((first, second)) {
+    fail words.mistake(
+      "'{name}' crosses or touches itself, where its edge {ends(first)} meets the one {ends(second)}. "
+        + "List its corners in order around it"
+    )
+  }
+
+  corners
+}
+
+fn ends(edge: Segment) -> Text {
+  "from {edge.from.x},{edge.from.y} to {edge.to.x},{edge.to.y}"
 }
 
 fn read_wagon(edit words: Words, name: Str) -> Wagon {
@@ -70,7 +86,7 @@ fn read_wagon(edit words: Words, name: Str) -> Wagon {
     y = words.positive("a width") / 2.0
     [point(-x, -y), point(x, -y), point(x, y), point(-x, y)]
   } else if words.accept("outline") {
-    words.points(3)
+    read_polygon(edit words, name)
   } else {
     fail words.unexpected("'body' or 'outline'")
   }

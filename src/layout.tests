@@ -117,6 +117,11 @@ test "a solid shape is refused exactly when the model's meets itself, and a wall
   }
 }
 
+test "a narrow notch is accepted, and so is a last corner that misses the first by rounding" {
+  expect parse("area a 0,0 9,0 9,9 5,0.000001 0,9") succeeds
+  expect parse("area a 500,0 0,500 -500,0 0,-500 500,-1.2246467991473532e-13") succeeds
+}
+
 test "a transition turns by its mean curvature" {
   expect end_of("transition straight to left 400 length 100").heading.has(0.125)
   expect end_of("transition right 200 to right 400 length 100").heading.has(-0.375)

@@ -217,7 +217,11 @@ pub fn meets_itself(written: [Spot]) -> Bool {
   any i, (a, b) in all {
     any j, (c, d) in all {
       i + 1 < j < i + all.size - 1
-        and (sides_meet(a, b, c, d) or is_on(a, c, d) or is_on(b, c, d) or is_on(c, a, b) or is_on(d, a, b))
+        and (sides_meet(a, b, c, d)
+          or is_on(a, c, d)
+          or is_on(b, c, d)
+          or is_on(c, a, b)
+          or is_on(d, a, b))
     }
   }
 }

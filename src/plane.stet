@@ -119,6 +119,51 @@ pub fn Shape.encloses(self, p: Point) -> Bool {
   windings != 0
 }
 
+// Returns two edges of a polygon that cross or touch, and aren't neighbors. Floats can't hold most
+// decimals, so points count as the same if they're within rounding error.
+pub fn meeting_edges(corners: Points) -> (Segment, Segment)? {
+  written = Shape { points: corners, is_filled: true }
+  margin = 32.0 * F64.epsilon() * written.reach_from(point(0.0, 0.0))
+  polygon = Shape { ..written, points: without_repeats(corners, margin) }
+
+  // Two edges can only meet if their shadows do, so sorting saves trying most pairs.
+  var shadows = List.filled_by(polygon.edge_count(), index => polygon.shadow(index))
+  shadows.sort_by(shadow => shadow.low)
+  for at, first in shadows {
+    for second in shadows[at + 1..] {
+      if second.low > first.high + margin { break }
+      (i, j) = (min(first.edge, second.edge), max(first.edge, second.edge))
+      if polygon.corner_after(i) == j or polygon.corner_after(j) == i { continue }
+      if polygon.edge(i).separation(polygon.edge(j), margin / 2.0) <= margin {
+        return (polygon.edge(i), polygon.edge(j))
+      }
+    }
+  }
+
+  none
+}
+
+// The part of a line that an edge projects onto. The line is slanted, since a long side with many
+// corners often runs along an axis, and all of its edges would have one shadow on the other axis.
+type Shadow { edge: Int, low: F64, high: F64 }
+
+fn Shape.shadow(self, index: Int) -> Shadow {
+  (edge, slant) = (@edge(index), point(0.83, 0.557))
+  (from, to) = (edge.from.dot(slant), edge.to.dot(slant))
+  Shadow { edge: index, low: min(from, to), high: max(from, to) }
+}
+
+// Leaves out each corner that repeats the one before it, and a last one that repeats the first.
+fn without_repeats(corners: Points, margin: F64) -> Points {
+  var kept: List<Point> = [corners[0]]
+  for corner in corners {
+    if distance(corner, kept[kept.size - 1]) > margin { kept.push(corner) }
+  }
+
+  if kept.size > 1 and distance(kept[0], kept[kept.size - 1]) <= margin { _ = kept.pop() }
+  kept
+}
+
 // Returns how far the shape's farthest corner is from a point.
 pub fn Shape.reach_from(self, p: Point) -> F64 {
   claim if @is_in_range() and is_in_range(p) {

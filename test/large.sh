@@ -22,3 +22,13 @@ test -s plan.svg
 test "$(grep -c '^p[0-9]*-0  *clear  *3.999 to 4.001' out)" = 24
 grep -q '^needle  *collision' out
 grep -qF 'Result: COLLISION (obstacles: 1 collision, 96 clear)' out
+
+# An area with 100,000 corners along one side is checked for crossing itself without trying each pair.
+awk 'BEGIN {
+  print "gap 3 wagon coach pivots 280 body 400 30 track main from 0,0 heading 0 straight 1000"
+  print "area platform 900,100"
+  for (i = 0; i < 100000; i++) print "500," 100 + i
+}' > detailed
+
+"$PROGRAM" detailed > out
+grep -q '^platform  *clear  *84.999 to 85.001' out
