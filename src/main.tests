@@ -173,6 +173,42 @@ test "the drawing is saved, but never over an input" with scenarios {
   })
 }
 
+test "a forgotten drawing name doesn't cost a layout file" with scenarios {
+  with_tool(() => {
+    platform = "area platform 500,-20 900,-20 900,-20 900,-80 500,-80 500,-20\n"
+    write_file("platform.txt", platform)
+    write_file(
+      "rest.txt",
+      stock + """
+        track main from 0,0 heading 0 straight 1500
+        track branch from 0,0 heading 0 arc left 500 angle 60
+        track helix from 3000,0 heading 0 arc left 500 angle 360 arc left 500 angle 90
+        post signal 3000,40 diameter 1
+        """,
+    )
+
+    expect run_command("--svg platform.txt rest.txt")
+      == refused("the name after --svg must end in .svg, but it's 'platform.txt'")
+    expect read_file("platform.txt") == platform
+    expect run_command("platform.txt rest.txt") == CommandResult {
+      exit_code: 0,
+      stdout: """
+        Required gap: 3 mm
+        Track main: 1500.000 mm, open, ends at 1500.000,0.000 heading 0.000
+        Track branch: 523.599 mm, open, ends at 433.013,250.000 heading 60.000
+        Track helix: 3926.991 mm, open, ends at 3500.000,500.000 heading 90.000
+
+        Obstacle  Verdict    Smallest gap  Wagon  Track  Position  Near
+        platform  clear    4.999 to 5.001  coach  main    610.000  900.0,-20.0
+        signal    clear    4.499 to 4.501  coach  helix  2999.676  3000.0,40.0
+
+        Result: CLEAR (obstacles: 2 clear)
+
+        """,
+    }
+  })
+}
+
 const extremes: List<Text> = ["0", "0.001", "0.0021", "1", "-1", "359.999", "1e6", "-1e6", "1e-300"]
 
 test "extreme numbers give a report or a refusal" (changes: [(u8, u8); 3]) {
