@@ -27,6 +27,12 @@ Options is cli.Cli { files as "FILE", svg as "--svg OUT", limit as "--limit N" }
 
 type Failure { message: Text }
 
+// Nothing is written but a drawing, and only under a drawing's name.
+claim never uses files except [files.read, io.save]
+claim before io.save(path, _) { is_drawing_name(path) }
+
+fn is_drawing_name(path: Path) -> Bool { path.display().lower_ascii().ends_with(".svg") }
+
 fn read_layout(files: Files) -> Layout {
   // No file is skipped, and no mistake in one is passed over.
   claim if succeeds { Layout.add_file.calls.size == files.size }

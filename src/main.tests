@@ -1,4 +1,6 @@
 // These tests run the real main on a simulated machine.
+import file_details
+import system
 import tasks
 import server/scenarios { CommandResult, read_file, run_command, write_file }
 
@@ -170,6 +172,10 @@ test "the drawing is saved, but never over an input" with scenarios {
 
     expect run_with(scenery, "--svg ./stock").exit_code == 2
     expect read_file("stock") == stock
+
+    write_file("stock.svg", stock)
+    expect run_command("track stock.svg scenery --svg ./stock.svg").exit_code == 2
+    expect read_file("stock.svg") == stock
   })
 }
 
@@ -206,6 +212,55 @@ test "a forgotten drawing name doesn't cost a layout file" with scenarios {
 
         """,
     }
+  })
+}
+
+test "only a file whose name ends in .svg is ever written, even through links" with scenarios {
+  (name, is_drawing) = each(
+    ("plan.svg", true),
+    ("Plan.SVG", true),
+    ("plan.txt.sVg", true),
+    ("plan.txt", false),
+    ("plansvg", false),
+    ("plan.svg.txt", false),
+    ("plan.svgz", false),
+    ("plans.svg/plan", false),
+  )
+
+  before: Text? = each(none, "# my platforms")
+  links = each(0..=2)
+  with_tool(() => {
+    write_file("plans.svg/other", "")
+    if before is some(text) { write_file(name, text) }
+    var out: Text = name
+    for link in 0..links {
+      next = "link{link}.svg"
+      scenarios.main_host().run_function(() => {
+        file_details.make_symlink(system.any_path(out), system.any_path(next)) catch e {
+          panic("{e}")
+        }
+      })
+
+      out = next
+    }
+
+    ran = run_with("post signal 500,50 diameter 1", "--svg {out}")
+    if is_drawing {
+      expect ran.exit_code == 0 and read_file(name) is some(svg) and svg.starts_with("<svg")
+    } else {
+      expect ran.exit_code == 2 and ran.stdout == "" and ran.stderr.contains("'{out}'")
+      expect read_file(name) == before
+    }
+  })
+}
+
+test "a wrong name after --svg isn't passed over because another --svg follows" with scenarios {
+  with_tool(() => {
+    signal = "post signal 500,50 diameter 1"
+    expect run_with(signal, "--svg platform.txt --svg plan.svg")
+      == refused("the name after --svg must end in .svg, but it's 'platform.txt'")
+    expect run_with(signal, "--svg first.svg --svg plan.svg").exit_code == 0
+    expect read_file("first.svg") is none and read_file("plan.svg") is not none
   })
 }
 
