@@ -1,8 +1,7 @@
 # Notes
 
 ## Open questions
-- **Should `--svg` replace a file that isn't a drawing?** It replaces anything but an input. So
-  `--svg *.txt`, with the drawing's name forgotten, loses the first file and checks only the others.
+None.
 
 ## Rules that must always hold
 1. If it says clear, my wagon keeps the gap everywhere on that stretch, and not just at the sampled
@@ -14,6 +13,7 @@
 6. A mistake in my files is refused, saying where it is, and is never read as something else.
 7. If a track's end leads onto track without overlapping it, or a solid shape crosses itself, I get a
    refusal and never a verdict.
+8. The command never writes to a file whose name doesn't end in `.svg`, and never saves over an input.
 
 ## Other rules
 - A gap of exactly the required size is uncertain, and never clear, since rounding error can't be
@@ -41,7 +41,11 @@
 - In checking whether a shape crosses itself, points within rounding error of each other are the same.
   That's under 1e-14 of its farthest corner's distance from the origin.
 - "Reversed" means that the outline's x axis points toward the start of the track.
-- The drawing is made from sampled positions, so it proves nothing. It's never saved over an input.
+- The drawing is made from sampled positions, so it proves nothing.
+- If the name after `--svg` is a link, the file that it leads to must end in `.svg` too. If `--svg` is
+  repeated, every name is checked and the last is used.
+- The drawing goes into a new hidden file, which is then renamed, so it's never left half written. If it
+  can't be saved, or its `.svg` file is an input, the report is printed first and the exit code is 2.
 - A line, and so a comment, ends at LF, CR LF, a lone CR, a vertical tab, a form feed, or one of
   Unicode's three other line breaks. Any kind of space separates words, even a no-break one.
 - A comment straight after a name needs a space on each side of its `#`. So `tunnel#2` and `tunnel #2`

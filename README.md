@@ -6,7 +6,8 @@ or proves that they keep a required gap over the whole run, between sampled posi
     stet build
     tmp/main examples/track.txt examples/wagons.txt examples/scenery.txt --svg tmp/plan.svg
 
-`--svg` draws the swept area, and the wagon that comes closest to each obstacle. The command prints:
+`--svg` draws the swept area, and the wagon that comes closest to each obstacle. The name after it must
+end in `.svg`, in capitals or not, or the command is refused. The command prints:
 
     Required gap: 3 mm
     Track main: 4341.593 mm, a loop
@@ -161,6 +162,9 @@ isn't clear has a row with its verdict and both its ends, under that run's headi
 verdict's exit code only after it has printed that whole report, and that code is 0 only for clear.
 - Only tested: turning numbers into digits, lining rows up as a table, the words for headings and
   verdicts, the wagon, track and position in an obstacle's row, each "near" point, and the drawing.
+
+**Your files.** The command changes no file except by saving under a name that ends in `.svg`.
+- Only tested: refusing a link that leads to any other name, and never saving over an input.
 
 The tests use known answers, and a separate model on random scenes. Those have loops, reversed wagons,
 origins up to 990 m away, pivots that span up to 0.999 of a curve's diameter, and each run's last

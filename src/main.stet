@@ -2,6 +2,7 @@
 //
 // Reads a layout from the files, sweeps its wagons along its tracks, and prints a report.
 import cli
+import file_details
 import io
 import system
 import ./drawing
@@ -19,7 +20,7 @@ type Files = List<cli.File> where it.size > 0
 // something is uncertain.
 data Options {
   files: Files,            // the gap, tracks, wagons and obstacles, divided among files as you like
-  svg: cli.File?,          // also draw the swept area and the obstacles
+  svg: List<cli.File>,     // also draw the swept area and obstacles in the last OUT, ending in .svg
   limit: Limit = 200_000,  // divide a run into at most N stretches for each obstacle
 }
 
@@ -72,6 +73,23 @@ fn explain_joint(joint: Joint) -> Text {
     + "{joint.spacing.round_to(3)} mm, measured in a straight line from there"
 }
 
+// With the drawing's name forgotten, a layout file would take its place.
+fn check_drawing_name(out: cli.File) {
+  claim if succeeds { is_drawing_name(out.path()) }
+
+  if not is_drawing_name(out.path()) {
+    fail Failure { message: "the name after --svg must end in .svg, but it's '{out.text()}'" }
+  }
+
+  // Saving to a link replaces the file that it leads to.
+  target = file_details.resolve_link(out.path()) catch e { fail Failure { message: e.unquoted() } }
+  if not is_drawing_name(target) {
+    fail Failure {
+      message: "'{out.text()}' is a link to '{target.display()}', which doesn't end in .svg",
+    }
+  }
+}
+
 fn save_drawing(surveyed: Survey, out: cli.File, inputs: Files) {
   {
     if inputs.any(input => io.is_same_file(input.path(), out.path())) {
@@ -97,6 +115,7 @@ fn check_layout(options: Options) -> Verdict {
     }
   }
 
+  for out in options.svg { check_drawing_name(out) }
   layout = read_layout(options.files)
   surveyed = survey.survey(layout, options.limit) catch refusal {
     fail Failure { message: explain(refusal) }
@@ -106,7 +125,7 @@ fn check_layout(options: Options) -> Verdict {
     fail Failure { message: "the report is incomplete: {e.unquoted()}" }
   }
 
-  if options.svg is some(out) { save_drawing(surveyed, out, options.files) }
+  if options.svg.last() is some(out) { save_drawing(surveyed, out, options.files) }
   surveyed.verdict()
 }
 

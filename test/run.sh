@@ -32,6 +32,14 @@ echo 'post signal 500,15 diameter 0.1' > scenery
 expect_exit 1 "$PROGRAM" layout scenery
 expect_text out 'Result: COLLISION'
 
+ln -s scenery link.svg
+echo 'post lamp 500,90 diameter 1' > more
+for name in scenery link.svg; do
+  expect_exit 2 "$PROGRAM" --svg "$name" layout more
+  expect_text err "'$name'"
+  expect_text scenery 'post signal'
+done
+
 expect_exit 2 "$PROGRAM" missing
 expect_text err 'no such file or folder'
 
