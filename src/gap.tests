@@ -73,6 +73,21 @@ test "a long wall is hit if it enters and leaves the wagon exactly at two corner
   expect gap_between(run, wall, run.pose(0), run.pose(10_000)).high == 0.0
 }
 
+// Each end strays from its chord by all of its drift, to the same side, as when a long jib swings.
+test "a point of an edge stays within its trail's drift, if the edge's ends do" (seed: u32) {
+  var rng = random.new(seed)
+  ends = [0, 1].map(_ => Trail {
+    chord: Segment { from: random_error(edit rng, 900), to: random_error(edit rng, 900) },
+    drift: between(edit rng, 0, 50),
+  })
+
+  (part, time) = (rng.float(), rng.float())
+  strayed = ends.map(end => end.chord.from.mix(end.chord.to, time) + plane.point(0, end.drift))
+  trail = ends[0].toward(ends[1], part)
+  steady = trail.chord.from.mix(trail.chord.to, time)
+  expect plane.distance(strayed[0].mix(strayed[1], part), steady) <= trail.drift + 1e-9
+}
+
 // Returns a pose that's wrong by these amounts, and whose errors say so.
 fn misplaced(pose: Pose, shift: plane.Point, twist: plane.Point) -> Pose {
   Pose {

@@ -43,6 +43,40 @@ test "a collision is located, and the other obstacles are still bounded" with sc
   })
 }
 
+test "a collision stops where a long jib swings clear" with scenarios {
+  with_tool(() => {
+    write_file(
+      "layout",
+      """
+        gap 0
+        track main from 0,0 heading 0 straight 51
+          arc left 300 length 100 arc right 300 length 200 arc left 300 length 100 straight 51
+        wagon crane pivots 100 outline 0,-5 1000,0 0,5
+        area shed 500,-68 994,-68 994,72 500,72
+        """,
+    )
+    expect run_command("layout") == CommandResult {
+      exit_code: 1,
+      stdout: """
+        Required gap: 0 mm
+        Track main: 502.000 mm, open, ends at 494.634,0.000 heading 0.000
+
+        Obstacle  Verdict    Smallest gap  Wagon  Track  Position  Near
+        shed      collision             0  crane  main      0.000  994.0,39.7
+
+        shed, passed by crane on main: smallest gap 0
+          collision    0.000  to   50.355  near 994.0,39.7
+          uncertain   50.355  to   50.356  near 500.0,72.0
+          uncertain  150.738  to  150.739  near 500.0,72.0
+          collision  150.739  to  401.861  near 500.0,72.0
+
+        Result: COLLISION (obstacles: 1 collision)
+
+        """,
+    }
+  })
+}
+
 test "each verdict has its exit code" with scenarios {
   with_tool(() => {
     expect run_with("post signal 500,19 diameter 1").exit_code == 0
