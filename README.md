@@ -171,4 +171,5 @@ origins up to 990 m away, pivots that span up to 0.999 of a curve's diameter, an
 position. Scenes in round numbers put corners exactly on edges. One test writes random scenes in the
 files' format, and checks the report against the model, including the parts that it doesn't list. Others
 make the errors in a track or a pose large enough to see, and measure the wagon's acceleration in the
-hardest bends. Random turnouts, near loops and helices are refused exactly when the model says so.
+hardest bends. Random polygons are refused exactly when a model in whole numbers crosses or touches
+itself. Random turnouts, near loops and helices are refused when the model says so, and only then.
