@@ -204,3 +204,10 @@ test "an overlap may run over the joint of a loop" {
   spur = "track spur from -86.824,7.596 heading -10 arc left 500 angle 40 straight 300"
   expect joint_in(circle + spur) is none
 }
+
+test "a reversing loop overlaps its own stem in the opposite direction" {
+  balloon = "track balloon from 0,0 heading 0 straight 900 "
+    + "arc right 500 angle 60 arc left 500 angle 300 arc right 500 angle 60 "
+  expect joint_in(balloon + "straight 280") is none
+  expect joint_in(balloon + "straight 270") is some(found) and found.end == :end
+}
