@@ -14,13 +14,24 @@ None.
 7. If a track's end leads onto track without overlapping it, or a solid shape crosses itself, I get a
    refusal and never a verdict.
 8. The command never writes to a file whose name doesn't end in `.svg`, and never saves over an input.
+9. If a passing calls a position clear, a wagon there keeps the gap from every wagon anywhere on the
+   other track's part, between sampled positions too. Rules 2 to 5 hold for passings as well.
+10. A passing never changes what's reported about scenery.
 
 ## Other rules
 - A gap of exactly the required size is uncertain, and never clear, since rounding error can't be
   bounded by zero.
 - On open track, a run goes from one pivot at the start to the other pivot at the end. On a loop it goes
   all the way round, over the joint.
-- Wagons are checked against scenery, and not against each other.
+- Wagons are only checked against each other where a passing asks for it.
+- A passing's distance that's up to 0.001 mm beyond the track's end means that end. A part that's exactly
+  as long as a wagon's pivots need is too short, as a track is.
+- On a loop, a part with a `from` or a `to` stops at the joint, even with `from 0`. The loop's start and
+  end count as different distances, so `ring to 900 and ring from 900` is accepted.
+- A refused passing is located by the line of the word `passing`, even if the obstacle that has its name
+  comes later. A word that can't be read is located by its own line.
+- A passing's run that's clear is still listed, with the note, if the limit left its smallest gap vague.
+- Wagons that touch exactly, and don't overlap, are too close, or uncertain if the required gap is 0.
 - Detailed outlines are slow, since every corner is measured against every edge. One wagon of 40 corners
   in a round tunnel of 360 takes about 20 s, and a plain one that exactly touches a platform of 200
   corners about 30 s. A lower `--limit` helps.
