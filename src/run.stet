@@ -2,7 +2,7 @@
 // distance along the centerline fixes where the wagon is. METHOD.md derives the bounds.
 part kinematics
 
-import ./interval { Interval, exactly }
+import ./interval { Interval, around, exactly }
 import ./plane { Point, Shape, point }
 import ./track { Position, Track }
 
@@ -18,7 +18,9 @@ pub type Run {
   pub readonly is_reversed: Bool,
   pub readonly body: Shape,  // the outline, with the rear pivot as its origin
   pub readonly spacing: Interval,
-  pub readonly end: Interval,  // the rear pivot's last distance
+  pub readonly start: Interval,     // the rear pivot's first distance
+  pub readonly end: Interval,       // and its last
+  pub readonly skipped_ticks: Int,  // from the start of the track to the run's tick 0
   pub readonly last_tick: Int,
 }
   claim @last_tick >= 1
@@ -43,6 +45,10 @@ pub spec fn Run.is_of(self, track: Track, wagon: Wagon, is_reversed: Bool) -> Bo
 
 pub fn Run.new(track: Track, wagon: Wagon, is_reversed: Bool) -> Run {
   claim if succeeds { result.is_of(track, wagon, is_reversed) }
+  claim if succeeds {
+    identical(result.start, around(0.0)) and result.skipped_ticks == 0
+  }
+
   claim if succeeds and track.is_loop { identical(result.end, track.length) }
 
   spacing = wagon.spacing
@@ -50,32 +56,48 @@ pub fn Run.new(track: Track, wagon: Wagon, is_reversed: Bool) -> Run {
   end = find_end(track, spacing)
   middle = point(spacing.middle() / 2.0, 0.0)
   points = wagon.outline.points.map(p => (if is_reversed { -p } else { p }) + middle)
-  ticks = (end.middle() * F64(ticks_per_mm)).round().to_int() else panic("lengths are limited")
   Run {
     track,
     wagon_name: wagon.name,
     is_reversed,
     body: Shape { ..wagon.outline, points },
     spacing,
+    start: around(0.0),
     end,
-    last_tick: max(ticks, 1),
+    skipped_ticks: 0,
+    last_tick: max(nearest_tick(end), 1),
   }
+}
+
+// Returns the part of the run that keeps both pivots between two distances along the track.
+pub fn Run.between(self, from: Interval, to: Interval) -> Run {
+  if not is_short_of(@track, @spacing, from.high, to) { fail Misfit.track_too_short }
+  end = find_rear(@track, @spacing, to)
+  skipped_ticks = nearest_tick(from)
+  last_tick = max(nearest_tick(end) - skipped_ticks, 1)
+  Run { ..self, start: from, end, skipped_ticks, last_tick }
+}
+
+fn nearest_tick(distance: Interval) -> Int {
+  (distance.middle() * F64(ticks_per_mm)).round().to_int() else panic("lengths are limited")
 }
 
 // Returns the rear pivot's distance when the front pivot is at the track's end, or after a full
 // lap.
 fn find_end(track: Track, spacing: Interval) -> Interval {
-  if not is_short_of_end(track, spacing, 0.0) { fail Misfit.track_too_short }
-  if track.is_loop { return track.length }
-  (low, _) = bisect(track.length.high, rear => is_short_of_end(track, spacing, rear))
-  (_, high) =
-    bisect(track.length.high, rear => { front_of(track, spacing, rear).low < track.length.high })
+  if not is_short_of(track, spacing, 0.0, track.length) { fail Misfit.track_too_short }
+  if track.is_loop { track.length } else { find_rear(track, spacing, track.length) }
+}
 
+// Returns the rear pivot's distance when the front pivot is at this one.
+fn find_rear(track: Track, spacing: Interval, front: Interval) -> Interval {
+  (low, _) = bisect(front.high, rear => is_short_of(track, spacing, rear, front))
+  (_, high) = bisect(front.high, rear => front_of(track, spacing, rear).low < front.high)
   Interval { low, high }
 }
 
-fn is_short_of_end(track: Track, spacing: Interval, rear: F64) -> Bool {
-  front_of(track, spacing, rear).high < track.length.low
+fn is_short_of(track: Track, spacing: Interval, rear: F64, end: Interval) -> Bool {
+  front_of(track, spacing, rear).high < end.low
 }
 
 fn front_of(track: Track, spacing: Interval, rear: F64) -> Interval {
@@ -157,10 +179,11 @@ pub data Pose {
 pub fn Pose.to_layout(self, p: Point) -> Point { @rear + plane.turned(p, @direction) }
 pub fn Pose.to_wagon(self, p: Point) -> Point { plane.turned_back(p - @rear, @direction) }
 
-// The last tick stands for the exact end of the run, which is within half a tick of it.
+// The first and last ticks stand for the run's exact ends, which are within half a tick of them.
 fn Run.distance_at(self, tick: Int) -> Interval {
   if tick == @last_tick { return @end }
-  distance = exactly(F64(tick)).over(exactly(F64(ticks_per_mm)))
+  if tick == 0 { return @start }
+  distance = exactly(F64(@skipped_ticks + tick)).over(exactly(F64(ticks_per_mm)))
   Interval { low: min(distance.low, @end.low), high: min(distance.high, @end.high) }
 }
 

@@ -200,3 +200,33 @@ test "the front pivot's bound holds when the rear one is known less well than th
   front = find_front(track, exactly(1), rear, track.place_at(rear).position)
   expect front.has(11) and front.has(16)
 }
+
+test "a part of a run keeps both pivots between its distances" (seed: u32) {
+  var rng = random.new(seed)
+  scene = random_scene(edit rng)
+  length = model.total_length(scene.rails)
+  from = between(edit rng, 0, length / 2.0)
+  to = if rng.chance(0.3) { length } else { between(edit rng, from, length) }
+  fits = model.front_distance(scene.rails, scene.spacing, from) < to
+  whole = scene.run()
+  run = whole.between(exactly(from), exactly(to)) catch misfit {
+    expect misfit == :track_too_short and not fits
+    return
+  }
+
+  end = model.last_rear_distance(samples.part_of(scene.rails, 0, to), scene.spacing)
+  expect fits and F64(run.skipped_ticks) == (from * 1000.0).round()
+  expect_within_errors(scene, run, 0, from)
+  expect_within_errors(scene, run, run.last_tick, end)
+  for tick in [1, run.last_tick / 2, run.last_tick - 1].filter(tick => 0 < tick < run.last_tick) {
+    distance = F64(run.skipped_ticks + tick) / 1000.0
+    expect from < distance < end
+    expect_within_errors(scene, run, tick, distance)
+  }
+}
+
+test "a part must be longer than the pivots need, however slightly" {
+  run = run_of([Rail { length: 1000, from: 0, to: 0 }], 200, rectangle(200, 30))
+  expect run.between(around(300), around(500)) fails :track_too_short
+  expect run.between(around(300), around(500.0001)).last_tick == 1
+}
