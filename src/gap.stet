@@ -3,10 +3,10 @@
 // Two shapes are nearest at a corner of one and an edge of the other, and can only begin or cease
 // to overlap by such a pair touching. So this follows each wagon corner past the obstacle's edges,
 // and each obstacle corner past the wagon's edges, as it's seen from the wagon.
-part rounding
+part pair, rounding
 
 import ./plane { Point, Segment, Shape, is_in_range, is_in_square }
-import ./run { Pose, Run }
+import ./run { Motion, Pose, Run }
 
 // At every position, the gap is from `low` to `high`. Shapes that touch or overlap have a gap of 0.
 // Each bound allows `slack` for numerical error, which a shorter stretch wouldn't reduce.
@@ -133,7 +133,7 @@ fn numerical_error(run: Run, obstacle: Shape, pose: Pose) -> F64 {
     + obstacle.reach_from(pose.rear)
     + obstacle.radius
 
-  error = pose.rear_error + pose.direction_error * size + rounding * (pose.rear.length() + size)
+  error = pose_error(pose, size)
   prove every truth: Pose {
     if could_be(truth, pose, run, obstacle) {
       corners_are_near(truth, pose, run.body, obstacle, error)
@@ -146,6 +146,10 @@ fn numerical_error(run: Run, obstacle: Shape, pose: Pose) -> F64 {
   }
 
   error
+}
+
+fn pose_error(pose: Pose, size: F64) -> F64 {
+  pose.rear_error + pose.direction_error * size + rounding * (pose.rear.length() + size)
 }
 
 // The corner never comes nearer to the edge than this.

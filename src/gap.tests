@@ -198,3 +198,100 @@ test "a side's cut toward a post between two poses is counted" {
   expect on_circle(inside, 725, 765).low <= 1.0
   expect on_circle(inside, 742, 748).low > 0.9
 }
+
+fn random_leg(edit rng: random.Rng, run: Run) -> (Int, Int) {
+  length = rng.below(min(run.last_tick, 1 << rng.between(0, 20)))
+  first = random_tick(edit rng, run.last_tick - length)
+  (first, first + length)
+}
+
+test "two wagons are within their bounds anywhere on their legs, even if poses are off" (
+  seed: u32,
+) {
+  var rng = random.new(seed)
+  (scene, unplaced) = (random_scene(edit rng), random_scene(edit rng))
+  run = scene.run()
+  (from, to) = random_leg(edit rng, run)
+  (first, last) = random_leg(edit rng, unplaced.run())
+  other = scene.beside(edit rng, F64(from) / 1000.0, unplaced, F64(first) / 1000.0)
+  other_run = other.run()
+  var poses = [run.pose(from), run.pose(to), other_run.pose(first), other_run.pose(last)]
+  if rng.chance(0.3) {
+    at = rng.below(4)
+    poses[at] = misplaced(poses[at], random_error(edit rng, 2), random_error(edit rng, 0.02))
+  }
+
+  a = Leg { run, start: poses[0], end: poses[1] }
+  b = Leg { run: other_run, start: poses[2], end: poses[3] }
+  (near, along, against) = (approach(a, b), gap_in_step(a, b, false), gap_in_step(a, b, true))
+  seen = other.distances(first, last, 6).map(distance => scene.sees(other, distance))
+  for i, distance in scene.distances(from, to, 6) {
+    pivots = scene.true_pivots(distance)
+    for j, wagon in seen {
+      actual = model.gap(pivots, scene.outline, wagon)
+      expect near.low - 1e-8 <= actual
+
+      // An overlap that's within the numerical error counts as touching.
+      if actual == 0.0 and near.slack < 1e-4 { expect near.may_hit }
+      if i == j { expect actual <= along + 1e-8 }
+      if i + j == 6 { expect actual <= against + 1e-8 }
+    }
+  }
+}
+
+// The other tests only see a corner that's nearest, and a drift has room to spare.
+test "a corner stays in its patch, wherever the two wagons are" (seed: u32) {
+  var rng = random.new(seed)
+  var scenes = [random_scene(edit rng), random_scene(edit rng)]
+  if rng.chance(0.5) { scenes[rng.below(2)] = samples.round_scene(edit rng) }
+  (run, other) = (scenes[0].run(), scenes[0].beside(edit rng, 50, scenes[1], 50).run())
+  (from, to) = random_leg(edit rng, run)
+  (first, last) = random_leg(edit rng, other)
+  seen = Leg { run, start: run.pose(from), end: run.pose(to) }
+  viewer = Leg { run: other, start: other.pose(first), end: other.pose(last) }
+  patches = Pair.new(seen, viewer).patches()
+  for _ in 0..10 {
+    (pose, view) = (run.pose(rng.between(from, to)), other.pose(rng.between(first, last)))
+    for index, patch in patches {
+      placed = pose.to_layout(run.body.points[index])
+      steady =
+        patch.center + patch.own * progress(seen, pose) + patch.viewed * progress(viewer, view)
+      expect plane.distance(view.to_wagon(placed), steady) <= patch.drift + 1e-6
+      expect plane.distance(placed, seen.center()) <= seen.radius() + 1e-4
+    }
+  }
+}
+
+// Returns how far along the leg a pose is, from -1 to 1.
+fn progress(leg: Leg, pose: Pose) -> F64 {
+  (from, to) = (leg.start.rear_distance.middle(), leg.end.rear_distance.middle())
+  if from == to {
+    0.0
+  } else {
+    2.0 * (pose.rear_distance.middle() - from) / (to - from) - 1.0
+  }
+}
+
+test "on straights the bound is exact, and wagons that only touch can't hide a hit" {
+  rails: List<Rail> = [Rail { length: 9000, from: 0, to: 0 }]
+  (y, low, may_hit) = each((34.0, 4.0, false), (30.0, 0.0, false), (29.999, 0.0, true))
+  run = run_of(rails, 80, rectangle(100, 30))
+  track = samples.track_of(rails, samples.Site { origin: Spot { x: 777, y } })
+  other = Run.new(track, samples.wagon_of(80, rectangle(100, 30)), false)
+  near = approach(
+    Leg { run, start: run.pose(0), end: run.pose(run.last_tick) },
+    Leg { run: other, start: other.pose(0), end: other.pose(other.last_tick) },
+  )
+
+  expect near.low.is_near(low, 1e-6) and near.may_hit == may_hit and near.blur < 1e-6
+}
+
+test "a wagon that's wholly inside another collides with it" {
+  rails: List<Rail> = [Rail { length: 1000, from: 0, to: 0 }]
+  (first, second) = each((30.0, 10.0), (10.0, 30.0))
+  run = run_of(rails, 80, rectangle(5.0 * first, first))
+  other = run_of(rails, 80, rectangle(5.0 * second, second))
+  a = Leg { run, start: run.pose(0), end: run.pose(1000) }
+  b = Leg { run: other, start: other.pose(0), end: other.pose(1000) }
+  expect approach(a, b).low == 0.0 and gap_in_step(a, b, false) == 0.0
+}

@@ -255,6 +255,43 @@ pub fn Scene.true_gap(self, distance: F64) -> F64 {
   model.gap(@true_pivots(distance), @outline, @scenery)
 }
 
+// Returns the other scene's wagon as it stands at a distance, as scenery for this scene.
+pub fn Scene.sees(self, other: Scene, distance: F64) -> Scenery {
+  pivots = other.true_pivots(distance)
+  seen = Site {
+    origin: @site.unplace(other.site.origin),
+    heading: other.site.heading - @site.heading,
+  }
+
+  spots = other.outline.map(spot => seen.place(pivots.place(spot)))
+  Scenery { spots, is_filled: true, radius: 0 }
+}
+
+pub fn Scene.gap_to(self, distance: F64, other: Scene, other_distance: F64) -> F64 {
+  model.gap(@true_pivots(distance), @outline, @sees(other, other_distance))
+}
+
+// Returns the other scene, moved so that its track passes near this one's at these two distances.
+// Most run roughly alongside, one way or the other, and some cross.
+pub fn Scene.beside(
+  self,
+  edit rng: random.Rng,
+  distance: F64,
+  other: Scene,
+  other_distance: F64,
+) -> Scene {
+  here = Route { rails: @rails, site: @site }.site_at(distance)
+  there = Route { rails: other.rails, site: Site {} }.site_at(other_distance)
+  skew = if rng.chance(0.7) { between(edit rng, -0.1, 0.1) } else { between(edit rng, -pi, pi) }
+  meeting = Site {
+    origin: here.place(Spot { x: between(edit rng, -90, 90), y: between(edit rng, -120, 120) }),
+    heading: here.heading - there.heading + skew + pi * F64(rng.below(2)),
+  }
+
+  origin = meeting.place(Spot { x: -there.origin.x, y: -there.origin.y })
+  Scene { ..other, site: Site { ..meeting, origin } }
+}
+
 // Returns a tick up to `last`, and often that one.
 pub fn random_tick(edit rng: random.Rng, last: Int) -> Int {
   if rng.chance(0.25) { last } else { rng.below(last + 1) }

@@ -1,0 +1,202 @@
+// Bounds the gap between two wagons, each of which is on a leg of its own run. Each one's corners
+// are followed past the other's edges, as they're seen from that wagon. METHOD.md has the argument.
+part of gap
+
+// A wagon that's anywhere from one pose to a later one, or to the same one.
+pub data Leg { run: read Run, start: Pose, end: Pose }
+
+pub data Approach {
+  low: F64,       // No two positions on the legs have a smaller gap.
+  slack: F64,     // what `low` allows for numerical error
+  blur: F64,      // what it allows for curved movement, which shorter legs would reduce
+  may_hit: Bool,  // The wagons may overlap, and not just touch.
+}
+
+pub fn approach(a: Leg, b: Leg) -> Approach {
+  pair = Pair.new(a, b)
+  slack = 4.0 * pair.error
+  (ours, theirs) = (pair.patches(), pair.swapped().patches())
+  var blur = 0.0
+  for patch in ours { blur = max(blur, patch.drift - slack) }
+  for patch in theirs { blur = max(blur, patch.drift - slack) }
+
+  apart = max(
+    max(beyond(ours, b.run.body), beyond(theirs, a.run.body)),
+    plane.distance(a.center(), b.center()) - a.radius() - b.radius() - slack,
+  )
+
+  near = nearest_of(ours, b.run.body, F64.infinity())
+  nearest = nearest_of(theirs, a.run.body, near)
+  is_apart = apart > 0.0 or (nearest > 0.0 and not pair.starts_overlapped())
+  low = if is_apart { max(apart, nearest) } else { 0.0 }
+  Approach { low, slack, blur, may_hit: not is_apart and apart < -4.0 * slack }
+}
+
+// Bounds the gap from above, while both wagons move steadily from one end of their legs to the
+// other. If they're opposed, the second goes from its end to its start.
+pub fn gap_in_step(a: Leg, b: Leg, is_opposed: Bool) -> F64 {
+  pair = Pair.new(a, b)
+  body_trails = pair.patches().map(patch => patch.diagonal(false, is_opposed))
+  obstacle_trails = pair.swapped().patches().map(patch => patch.diagonal(is_opposed, false))
+  var high = F64.infinity()
+  for trail in body_trails { high = min(high, trail.farthest(b.run.body)) }
+  for trail in obstacle_trails { high = min(high, trail.farthest(a.run.body)) }
+
+  passage = Passage {
+    body: a.run.body,
+    obstacle: b.run.body,
+    body_trails,
+    obstacle_trails,
+    error: pair.error,
+  }
+
+  if passage.always_overlaps() or passage.has_edge_inside() { 0.0 } else { high }
+}
+
+// The whole wagon stays in this circle. On a long leg, that says more than a drift does.
+fn Leg.center(self) -> Point { (@start.rear + @end.rear) * 0.5 }
+
+fn Leg.radius(self) -> F64 {
+  (@end.rear_distance.high - @start.rear_distance.low) / 2.0
+    + @run.body.reach_from(plane.point(0.0, 0.0))
+}
+
+// The first wagon, as it's seen from the second.
+type Pair { seen: Leg, viewer: Leg, seen_motion: Motion, viewer_motion: Motion, error: F64 }
+
+fn Pair.new(seen: Leg, viewer: Leg) -> Pair {
+  size = plane.distance(seen.center(), viewer.center())
+    + (seen.radius() + seen.run.spacing.high)
+    + (viewer.radius() + viewer.run.spacing.high)
+
+  // A corner is placed by one pose, and then its error is turned by the other.
+  error = 2.0 * max(pose_error(seen.start, size), pose_error(seen.end, size))
+    + 2.0 * max(pose_error(viewer.start, size), pose_error(viewer.end, size))
+
+  seen_motion = seen.run.motion(seen.start, seen.end)
+  viewer_motion = viewer.run.motion(viewer.start, viewer.end)
+  Pair { seen, viewer, seen_motion, viewer_motion, error }
+}
+
+fn Pair.swapped(self) -> Pair {
+  Pair {
+    seen: @viewer,
+    viewer: @seen,
+    seen_motion: @viewer_motion,
+    viewer_motion: @seen_motion,
+    error: @error,
+  }
+}
+
+// A corner is always within `drift` of center + u * own + v * viewed, where u and v go steadily
+// from -1 to 1 along its own wagon's leg and the viewer's.
+type Patch { center: Point, own: Point, viewed: Point, drift: F64 }
+
+fn Pair.patches(self) -> List<Patch> { @seen.run.body.points.map(p => @patch(p)) }
+
+fn Pair.patch(self, p: Point) -> Patch {
+  (first, last) = (@seen.start.to_layout(p), @seen.end.to_layout(p))
+  (a, b) = (@viewer.start.to_wagon(first), @viewer.start.to_wagon(last))
+  (c, d) = (@viewer.end.to_wagon(first), @viewer.end.to_wagon(last))
+  reach = max(plane.distance(first, @viewer.start.rear), plane.distance(last, @viewer.start.rear))
+  twist = (d - c - (b - a)).length() / 4.0
+  Patch {
+    center: (a + b + c + d) * 0.25,
+    own: (b - a + (d - c)) * 0.25,
+    viewed: (c - a + (d - b)) * 0.25,
+    drift: @seen_motion.body_drift(p.length() + @error)
+      + @viewer_motion.scenery_drift(reach + @error)
+      + twist
+      + 4.0 * @error,
+  }
+}
+
+// Returns the corner's trail if both wagons cover their legs in the same time.
+fn Patch.diagonal(self, is_backward: Bool, is_viewer_backward: Bool) -> Trail {
+  half =
+    (if is_backward { -@own } else { @own }) + (if is_viewer_backward { -@viewed } else { @viewed })
+
+  Trail { chord: Segment { from: @center - half, to: @center + half }, drift: @drift }
+}
+
+// The corner never comes nearer to the edge than this.
+fn Patch.nearest_to_edge(self, edge: Segment) -> F64 {
+  (long, short) = (@own + @viewed, @own - @viewed)
+  corners = [@center - long, @center + short, @center + long, @center - short]
+  var way = edge.from - @center
+  for index, corner in corners {
+    side = Segment { from: corner, to: corners[(index + 1) % 4] }
+    way = shorter(way, edge.nearest_to(corner) - corner)
+    way = shorter(way, edge.from - side.nearest_to(edge.from))
+    way = shorter(way, edge.to - side.nearest_to(edge.to))
+  }
+
+  // Any direction gives a true bound. Rounding can tilt a short one, so the normals are tried too.
+  var apart = 0.0
+  for axis in [
+    way,
+    (edge.to - edge.from).perpendicular(),
+    @own.perpendicular(),
+    @viewed.perpendicular(),
+  ] {
+    if axis.length_squared() < 1e-100 { continue }
+    (from, to) = ((edge.from - @center).dot(axis), (edge.to - @center).dot(axis))
+    width = @own.dot(axis).abs() + @viewed.dot(axis).abs()
+    apart = max(apart, (((from + to).abs() - (from - to).abs()) / 2.0 - width) / axis.length())
+  }
+
+  apart - @drift
+}
+
+fn shorter(a: Point, b: Point) -> Point {
+  if b.length_squared() < a.length_squared() { b } else { a }
+}
+
+// Returns how far the corner stays outside the box that has this diagonal, along x or along y.
+fn Patch.outside(self, box: Segment) -> F64 {
+  reach = @own.abs() + @viewed.abs() + (box.to - box.from).abs() * 0.5
+  apart = (@center - (box.from + box.to) * 0.5).abs() - reach
+  max(apart.x, apart.y) - @drift
+}
+
+// No corner comes nearer to the shape's edges than this, which is at most `ceiling`.
+fn nearest_of(patches: [Patch], shape: Shape, ceiling: F64) -> F64 {
+  var nearest = ceiling
+  for patch in patches {
+    for index in 0..shape.edge_count() {
+      edge = shape.edge(index)
+      if patch.outside(edge) >= nearest { continue }
+      nearest = min(nearest, patch.nearest_to_edge(edge))
+    }
+  }
+
+  nearest
+}
+
+// Returns how far all of the corners stay to one side of the shape, or beyond one of its ends. If
+// that's negative, it bounds how deeply the wagons overlap.
+fn beyond(patches: [Patch], shape: Shape) -> F64 {
+  var low = shape.points[0], high = shape.points[0]
+  for p in shape.points { (low, high) = (low.min(p), high.max(p)) }
+
+  var above = plane.point(F64.infinity(), F64.infinity()), below = above
+  for patch in patches {
+    reach = patch.own.abs() + patch.viewed.abs() + plane.point(patch.drift, patch.drift)
+    above = above.min(patch.center - reach - high)
+    below = below.min(low - (patch.center + reach))
+  }
+
+  max(max(above.x, above.y), max(below.x, below.y))
+}
+
+// This is only right if no corner is within the slack of an edge.
+fn Pair.starts_overlapped(self) -> Bool {
+  fixed = @viewer.run.body
+  points = @seen.run.body.points.map(p => @viewer.start.to_wagon(@seen.start.to_layout(p)))
+  placed = Shape { points, is_filled: true }
+  fixed.encloses(placed.points[0])
+    or placed.encloses(fixed.points[0])
+    or any i in 0..placed.edge_count() {
+      any j in 0..fixed.edge_count() { placed.edge(i).crosses(fixed.edge(j), @error) }
+    }
+}
