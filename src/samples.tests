@@ -118,7 +118,7 @@ pub fn closed(rails: [Rail]) -> List<Rail> {
 }
 
 // Returns a track, and a spacing of pivots that fits any such track.
-fn random_easy_fit(edit rng: random.Rng) -> (List<Rail>, F64) {
+pub fn random_easy_fit(edit rng: random.Rng) -> (List<Rail>, F64) {
   (random_rails(edit rng), between(edit rng, 10, 150))
 }
 
@@ -269,6 +269,32 @@ pub fn Scene.sees(self, other: Scene, distance: F64) -> Scenery {
 
 pub fn Scene.gap_to(self, distance: F64, other: Scene, other_distance: F64) -> F64 {
   model.gap(@true_pivots(distance), @outline, @sees(other, other_distance))
+}
+
+// Returns the smallest gap that's found with the other wagon anywhere between two distances. It
+// tries evenly spaced places, and then closes in on each one that's no worse than its neighbors.
+pub fn Scene.least_gap_to(
+  self,
+  distance: F64,
+  other: Scene,
+  from: F64,
+  to: F64,
+  steps: Int,
+) -> F64 {
+  pivots = @true_pivots(distance)
+  places = List.filled_by(steps + 1, step => from + (to - from) * F64(step) / F64(steps))
+  gaps = places.map(place => model.gap(pivots, @outline, @sees(other, place)))
+  var least = gaps.min() else panic("there's a place")
+  if to - from < 1e-4 { return least }
+  for step, gap in gaps {
+    (before, after) = (max(step - 1, 0), min(step + 1, steps))
+    is_dip = (step == 0 or gap < gaps[before] - 1e-9) and gap <= gaps[after] + 1e-9
+    if least > 0.0 and is_dip {
+      least = min(least, @least_gap_to(distance, other, places[before], places[after], 6))
+    }
+  }
+
+  least
 }
 
 // Returns the other scene, moved so that its track passes near this one's at these two distances.

@@ -1,8 +1,11 @@
 // Sweeps one wagon past one obstacle, halving each stretch of the run until it's settled.
-import ./gap { Gap, gap_between }
+part passing
+
+import ./gap { Approach, Gap, Leg, gap_between }
 import ./interval { Interval }
 import ./plane { Shape }
 import ./run { Pose, Run }
+import ./traffic { Meeting, Rival, Traffic, nearer }
 
 // These are in order, from best to worst.
 pub table Verdict | label: Str {

@@ -1,3 +1,4 @@
+import math
 import random
 import ./interval { around, exactly }
 import ./model { Rail, Scenery, Spot }
@@ -91,5 +92,107 @@ test "every verdict and bound holds in the model, whatever the limit" (seed: u32
   if limit is none {
     expect swept.verdict != :uncertain and not swept.reached_limit
     expect swept.smallest_gap.radius() < 0.002
+  }
+}
+
+fn pass_scenes(scene: Scene, others: [Scene], required: F64, limit: Limit = 200_000) -> Pass {
+  pass(scene.run(), others.map(other => other.run()), exactly(required), limit)
+}
+
+fn moved(scene: Scene, x: F64, y: F64, heading: F64 = 0.0) -> Scene {
+  Scene { ..scene, site: samples.Site { origin: Spot { x, y }, heading } }
+}
+
+test "the gap between coaches on two arcs matches the textbook's overhangs" {
+  inner = coach([curve], post(0, 0))
+  outer =
+    moved(coach([Rail { length: 1500, from: 1.0 / 580.0, to: 1.0 / 580.0 }], post(0, 0)), 0, -80)
+  actual = (580.0 * 580.0 - 140.0 * 140.0).sqrt() - 15.0 - 495.0.hypot(200)
+  (excess, verdict) =
+    each((-0.003, Verdict.clear), (0.0, Verdict.uncertain), (0.003, Verdict.too_close))
+  swept = pass_scenes(inner, [outer], actual + excess).swept
+  expect swept.verdict == verdict and not swept.reached_limit
+  expect swept.smallest_gap.has(actual) and swept.smallest_gap.radius() < 0.001001
+}
+
+test "wagons that barely meet on long straights settle in a few stretches, even tip to tip" {
+  diamond: List<Spot> =
+    [(-200.0, 0.0), (0.0, -15.0), (200.0, 0.0), (0.0, 15.0)].map(((x, y)) => Spot { x, y })
+  long = coach([Rail { ..straight, length: 20_000 }], post(0, 0))
+  scene = Scene { ..long, outline: each(diamond, long.outline) }
+  (y, verdict) = each(
+    (29.99, Verdict.collision),
+    (30.0, Verdict.too_close),
+    (32.999, Verdict.too_close),
+    (33.0, Verdict.uncertain),
+    (33.001, Verdict.clear),
+  )
+
+  other = Scene { ..scene, rails: [Rail { ..straight, length: 21_000 }] }
+  placed = if each(false, true) { moved(other, -123, y) } else { moved(other, 20_123, y, math.pi) }
+  swept = pass_scenes(scene, [placed], 3, limit: 500).swept
+  expect verdicts(swept) == [verdict] and not swept.reached_limit
+}
+
+test "a crossing is fouled from when the front reaches the other's side until the back leaves it" {
+  scene = coach([straight], post(0, 0))
+  swept = pass_scenes(scene, [moved(scene, 500.0005, -500, math.pi / 2.0)], 3).swept
+  expect verdicts(swept)
+    == [:clear, :uncertain, :too_close, :collision, :too_close, :uncertain, :clear]
+  expect swept.spans[3] == Span { from: 145_001, to: 575_000, verdict: :collision }
+  expect swept.smallest_gap == exactly(0) and not swept.reached_limit
+}
+
+test "what a passing leaves unsettled at the limit is uncertain" {
+  scene = coach([curve], post(0, 0))
+  swept = pass_scenes(scene, [moved(scene, 100, -100)], 3, limit: each(1, 2, 4)).swept
+  expect swept.verdict == :uncertain and swept.reached_limit and swept.smallest_gap.high >= 3.0
+}
+
+test "every verdict and bound of a passing holds in the model, whatever the limit" (
+  seed: u32,
+  limit: u8?,
+) {
+  set_time_limit(120s)
+  var rng = random.new(seed)
+  scene = random_scene(edit rng)
+  (rails, spacing) = samples.random_easy_fit(edit rng)
+  unplaced = Scene {
+    rails,
+    spacing,
+    outline: samples.random_outline(edit rng, spacing),
+    scenery: post(0, 0),
+  }
+
+  end = unplaced.true_end()
+  other = scene.beside(edit rng, rng.float() * scene.true_end(), unplaced, rng.float() * end)
+  required = if rng.chance(0.2) { 0.0 } else { between(edit rng, 0, 30) }
+  Pass { swept, closest: met } =
+    pass_scenes(scene, [other], required, if limit is some(few) { Int(few) + 1 } else { 200_000 })
+
+  for span in swept.spans {
+    for distance in scene.distances(span.from, span.to, 2) {
+      var actual = scene.least_gap_to(distance, other, 0, end, 30)
+      if not is_true(span.verdict, actual, required) {
+        // The model's search can miss a narrow dip.
+        actual = min(actual, scene.least_gap_to(distance, other, 0, end, 3000))
+      }
+
+      expect actual >= swept.smallest_gap.low - 1e-8 and is_true(span.verdict, actual, required)
+    }
+  }
+
+  expect scene.gap_to(scene.distance_at(met.tick), other, other.distance_at(met.other_tick))
+    <= swept.smallest_gap.high + 1e-8
+  if limit is none { expect not swept.reached_limit }
+  if not swept.reached_limit { expect swept.smallest_gap.radius() < 0.0011 }
+}
+
+fn is_true(verdict: Verdict, actual: F64, required: F64) -> Bool {
+  match verdict {
+    :clear => actual >= required and actual > 0.0
+    :too_close => actual < required
+    :collision => actual == 0.0
+    :uncertain => true
   }
 }

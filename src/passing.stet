@@ -1,0 +1,200 @@
+// Sweeps one wagon past all the wagons of another track. Each stretch of its run keeps the
+// stretches of theirs that could still change what's reported, and those are halved along with it.
+part of sweep
+
+const passing_precision = 0.002
+
+// The stretch's gap is for the worst that the other track can do at each of its positions.
+type Encounter {
+  stretch: Stretch,
+  rivals: List<Rival>,
+  settled_low: F64,    // a lower bound for all of the other track that isn't among the rivals
+  at_start: Meeting?,  // These two are only looked for while the verdict is in doubt.
+  at_end: Meeting?,
+}
+
+fn Stretch.leg(self, run: Run) -> Leg { Leg { run, start: @start, end: @end } }
+
+// Returns true if a closer look at a rival could change the verdict of a stretch, where the gap is
+// known to come down to `high`.
+fn leaves_doubt(near: Approach, high: F64, required: Interval) -> Bool {
+  match judge(Gap { low: near.low, high, slack: near.slack }, required) {
+    :clear | :collision => false
+    :too_close => near.may_hit
+    :uncertain => near.may_hit or may_undercut(near, high)
+  }
+}
+
+fn may_undercut(near: Approach, gap: F64) -> Bool {
+  near.low < gap - (passing_precision + 2.0 * near.slack)
+}
+
+// Measures the rivals of a longer stretch against this one. It sets aside those that no longer
+// matter, and halves the rest until they're as fine as the stretch.
+fn Encounter.sift(edit self, edit traffic: Traffic, run: Run, required: Interval, smallest: F64) {
+  ours = Leg { run, start: @stretch.start, end: @stretch.end }
+  var waiting = replace(edit @rivals, List<Rival>())
+  @stretch.gap.low = @settled_low
+  while waiting.pop() is some(next) {
+    rival = traffic.measure(ours, next.wagon, next.from, next.to)
+    matters =
+      leaves_doubt(rival.near, @stretch.gap.high, required) or may_undercut(rival.near, smallest)
+    is_coarse = rival.to - rival.from > ours.end.tick - ours.start.tick
+      and rival.near.blur > passing_precision / 20.0
+
+    if matters and is_coarse and traffic.has_room() {
+      waiting.push(Rival { ..rival, to: rival.middle() })
+      waiting.push(Rival { ..rival, from: rival.middle() })
+      continue
+    }
+
+    @stretch.gap.low = min(@stretch.gap.low, rival.near.low)
+    if matters { @rivals.push(rival) } else { @settled_low = min(@settled_low, rival.near.low) }
+  }
+}
+
+// Lowers the upper bound, by following the wagons that were met at the stretch's ends.
+fn Encounter.follow(edit self, edit traffic: Traffic, run: Run) {
+  for found in [@at_start, @at_end] {
+    if @stretch.gap.high > 0.0 and found is some(meeting) {
+      @stretch.gap.high = min(@stretch.gap.high, traffic.follow(@stretch.leg(run), meeting))
+    }
+  }
+}
+
+type Passer { run: read Run, required: Interval, traffic: Traffic, closest: Meeting }
+
+fn Passer.search(edit self, pose: Pose, rivals: [Rival]) -> Meeting {
+  meeting = @traffic.search(@run, pose, rivals)
+  @closest = nearer(@closest, meeting)
+  meeting
+}
+
+fn Passer.narrow(edit self, take encounter: Encounter) -> Encounter {
+  encounter.follow(edit @traffic, @run)
+  encounter.sift(edit @traffic, @run, @required, min(@closest.gap, encounter.stretch.gap.high))
+  encounter
+}
+
+fn Passer.halve(edit self, whole: Encounter) -> (Encounter, Encounter) {
+  stretch = whole.stretch
+  middle = @run.pose(stretch.start.tick + (stretch.end.tick - stretch.start.tick) / 2)
+  var first = copy whole, second = copy whole
+  first.stretch.end = middle
+  second.stretch.start = middle
+  if whole.rivals.any(rival => leaves_doubt(rival.near, stretch.gap.high, @required)) {
+    meeting = @search(middle, whole.rivals)
+    first.at_end = meeting
+    second.at_start = meeting
+  } else {
+    first = Encounter { ..first, at_start: none, at_end: none }
+    second = Encounter { ..second, at_start: none, at_end: none }
+  }
+
+  (@narrow(first), @narrow(second))
+}
+
+fn Passer.is_unsettled(self, encounter: Encounter) -> Bool {
+  high = encounter.stretch.gap.high
+  encounter.rivals.any(rival => {
+    leaves_doubt(rival.near, high, @required) or may_undercut(rival.near, min(@closest.gap, high))
+  })
+}
+
+fn Passer.needs_halving(self, encounter: Encounter) -> Bool {
+  encounter.stretch.end.tick - encounter.stretch.start.tick >= 2 and @is_unsettled(encounter)
+}
+
+// Tries for a closer meeting, at both ends of the stretch that may come closest.
+fn Passer.probe(edit self, encounters: [Encounter]) {
+  lowest = encounters.min_by(encounter => encounter.stretch.gap.low)
+    else panic("a run has at least one stretch")
+
+  for pose in [lowest.stretch.start, lowest.stretch.end] {
+    if not lowest.rivals.is_empty() { _ = @search(pose, lowest.rivals) }
+  }
+}
+
+fn Passer.halve_unsettled(edit self, encounters: [Encounter], limit: Limit) -> List<Encounter> {
+  var halved = List<Encounter>(), count = encounters.size
+  for encounter in encounters {
+    if count < limit and @traffic.has_room() and @needs_halving(encounter) {
+      (first, second) = @halve(encounter)
+      halved.push(first)
+      halved.push(second)
+      count += 1
+    } else {
+      halved.push(encounter)
+    }
+  }
+
+  halved
+}
+
+type Division { stretches: List<Stretch>, closest: Meeting, reached_limit: Bool }
+
+fn divide(run: Run, others: [Run], required: Interval, limit: Limit) -> Division {
+  whole = Stretch {
+    start: run.pose(0),
+    end: run.pose(run.last_tick),
+    gap: Gap { low: 0.0, high: F64.infinity(), slack: 0.0 },
+  }
+
+  var traffic = Traffic.new(others, limit)
+  rivals = traffic.measure_all(whole.leg(run))
+  at_start = traffic.search(run, whole.start, rivals)
+  at_end = traffic.search(run, whole.end, rivals)
+  var passer = Passer { run, required, traffic, closest: nearer(at_start, at_end) }
+  var encounters: List<Encounter> = [
+    passer.narrow(Encounter {
+      stretch: whole,
+      rivals,
+      settled_low: F64.infinity(),
+      at_start,
+      at_end,
+    }),
+  ]
+
+  loop {
+    passer.probe(encounters)
+    halved = passer.halve_unsettled(encounters, limit)
+    if halved.size == encounters.size { break }
+    encounters = halved
+  }
+
+  Division {
+    stretches: encounters.map(encounter => encounter.stretch),
+    closest: passer.closest,
+    reached_limit: encounters.any(encounter => {
+      if passer.traffic.has_room() {
+        passer.needs_halving(encounter)
+      } else {
+        passer.is_unsettled(encounter)
+      }
+    }),
+  }
+}
+
+pub data Pass { swept: Sweep, closest: Meeting }
+
+pub fn pass(run: Run, others: [Run], required: Interval, limit: Limit) -> Pass {
+  divided = divide(run, others, required, limit)
+  spans = spans_of(divided.stretches, required)
+  verdict = worst(spans.map(span => span.verdict))
+  low = divided.stretches.map(stretch => stretch.gap.low).min()
+    else panic("a run has at least one stretch")
+
+  // A verdict is about a stretch, so a gap that one position alone has shown mustn't contradict it.
+  met = Gap { low, high: divided.closest.gap, slack: 0.0 }
+  var high = closest(divided.stretches).gap.high
+  if judge(met, required) == verdict { high = min(high, met.high) }
+  swept = Sweep {
+    verdict,
+    spans,
+    smallest_gap: Interval { low, high },
+    closest_tick: divided.closest.tick,
+    reached_limit: divided.reached_limit,
+  }
+
+  Pass { swept, closest: divided.closest }
+}

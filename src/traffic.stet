@@ -1,0 +1,111 @@
+// The wagons on the other track of a passing, and the work that's been spent on them.
+import ./gap { Approach, Leg, approach, gap_in_step }
+import ./plane { point }
+import ./run { Pose, Run, ticks_per_mm }
+
+// A stretch of one of the other track's runs, and how near its wagon may come.
+pub data Rival { wagon: Int, from: Int, to: Int, near: Approach }
+
+// The gap is at most this with our wagon at `tick`, and that one of theirs at `other_tick`.
+pub data Meeting { tick: Int, wagon: Int, other_tick: Int, gap: F64 }
+
+pub type Traffic {
+  pub readonly runs: List<Run>,
+  limit: Int,
+  poses: Map<(Int, Int), Pose>,  // by wagon and tick, since neighboring stretches share them
+  measured: Int,
+}
+
+pub fn Traffic.new(runs: [Run], limit: Int) -> Traffic {
+  Traffic { runs: copy runs, limit, poses: Map(), measured: 0 }
+}
+
+// README.md says how the limit is counted.
+const pairs_per_stretch = 50
+
+pub fn Traffic.has_room(self) -> Bool {
+  @poses.size / @runs.size <= @limit and @measured / @runs.size / pairs_per_stretch < @limit
+}
+
+fn Traffic.pose(edit self, wagon: Int, tick: Int) -> Pose {
+  if @poses.get((wagon, tick)) is some(known) { return known }
+  pose = @runs[wagon].pose(tick)
+  @poses[(wagon, tick)] = pose
+  pose
+}
+
+pub fn Traffic.measure(edit self, ours: Leg, wagon: Int, from: Int, to: Int) -> Rival {
+  @measured += 1
+  start = @pose(wagon, from)
+  end = @pose(wagon, to)
+  Rival { wagon, from, to, near: approach(ours, Leg { run: @runs[wagon], start, end }) }
+}
+
+pub fn Traffic.measure_all(edit self, ours: Leg) -> List<Rival> {
+  var rivals = List<Rival>()
+  for wagon in 0..@runs.size {
+    rivals.push(@measure(ours, wagon, 0, @runs[wagon].last_tick))
+  }
+
+  rivals
+}
+
+pub fn Rival.middle(self) -> Int { @from + (@to - @from) / 2 }
+
+fn Traffic.meet(edit self, standing: Leg, wagon: Int, other_tick: Int) -> Meeting {
+  pose = @pose(wagon, other_tick)
+  gap = gap_in_step(standing, Leg { run: @runs[wagon], start: pose, end: pose }, false)
+  Meeting { tick: standing.start.tick, wagon, other_tick, gap }
+}
+
+const search_precision = 0.0005
+
+// Looks among the rivals for the worst that can happen to a wagon that stands at this pose. No
+// verdict depends on its finding the very worst.
+pub fn Traffic.search(edit self, run: Run, pose: Pose, rivals: [Rival]) -> Meeting {
+  standing = Leg { run, start: pose, end: pose }
+  likeliest = rivals.min_by(rival => rival.near.low) else panic("there's a rival to search")
+  var best = @meet(standing, likeliest.wagon, likeliest.from)
+  var waiting = Deque<Rival>()
+  for rival in rivals { waiting.push_back(rival) }
+  while best.gap > 0.0 and @has_room() and waiting.pop_front() is some(next) {
+    if not next.may_beat(best) { continue }
+    rival = @measure(standing, next.wagon, next.from, next.to)
+    if not rival.may_beat(best) { continue }
+    best = nearer(best, @meet(standing, rival.wagon, rival.middle()))
+    if rival.to - rival.from < 2 {
+      best = nearer(best, @meet(standing, rival.wagon, rival.to))
+    } else {
+      waiting.push_back(Rival { ..rival, to: rival.middle() })
+      waiting.push_back(Rival { ..rival, from: rival.middle() })
+    }
+  }
+
+  best
+}
+
+fn Rival.may_beat(self, best: Meeting) -> Bool {
+  @near.may_hit or @near.low < best.gap - (search_precision + 2.0 * @near.slack)
+}
+
+pub fn nearer(a: Meeting, b: Meeting) -> Meeting {
+  if b.gap < a.gap { b } else { a }
+}
+
+// Takes a meeting at one end of our leg, and has the other wagon keep pace along the rest of it.
+// Returns a gap that this brings every position on the leg down to.
+pub fn Traffic.follow(edit self, ours: Leg, meeting: Meeting) -> F64 {
+  is_at_start = meeting.tick == ours.start.tick
+  (here, there) = if is_at_start { (ours.start, ours.end) } else { (ours.end, ours.start) }
+  met = @pose(meeting.wagon, meeting.other_tick)
+  run = @runs[meeting.wagon]
+
+  // Its pivot goes as far along its track as it would if our wagon carried it.
+  heading = run.track.place_at(met.rear_distance).heading.middle()
+  carried = there.to_layout(here.to_wagon(met.rear)) - met.rear
+  ticks = carried.dot(point(heading.cos(), heading.sin())) * F64(ticks_per_mm)
+  reached = run.pose((F64(met.tick) + ticks).round().to_int_clamped(0, run.last_tick))
+  is_ahead = reached.tick >= met.tick
+  (start, end) = if is_ahead { (met, reached) } else { (reached, met) }
+  gap_in_step(ours, Leg { run, start, end }, is_ahead != is_at_start)
+}
