@@ -8,15 +8,21 @@ import ./words { Words }
 
 pub data Obstacle { name: Text, shape: Shape }
 
+// The part of a track that a passing names. That track may be in a later file, or in none.
+pub data Part { track: Text, from: F64?, to: F64? }
+
+pub data Passing { name: Text, first: Part, second: Part, file: Text, line: Int }
+
 pub data Layout {
   required_gap: F64? = none,
   tracks: List<Track> = [],
   wagons: List<Wagon> = [],
   obstacles: List<Obstacle> = [],
+  passings: List<Passing> = [],
 }
 
 // Adds what one file describes.
-pub fn Layout.add_file(edit self, text: Str) {
+pub fn Layout.add_file(edit self, text: Str, file: Str = "") {
   var words = Words.new(text)
   while not words.is_done() {
     if words.accept("gap") {
@@ -31,9 +37,11 @@ pub fn Layout.add_file(edit self, text: Str) {
     } else if ObstacleKind.all.first_where(kind => words.accept(kind.name)) is some(kind) {
       name = read_name(edit words, name => @obstacles.any(other => other.name == name))
       @obstacles.push(Obstacle { name, shape: read_obstacle(edit words, name, kind) })
+    } else if words.accept("passing") {
+      @passings.push(read_passing(edit words, file))
     } else {
       fail words.unexpected(
-        "gap, track, wagon, post, wall or area, or after a track one of its pieces"
+        "gap, track, wagon, passing, post, wall or area, or after a track one of its pieces"
       )
     }
   }
@@ -43,6 +51,21 @@ fn read_name(edit words: Words, is_taken: fn(Str) -> Bool) -> Text {
   name = words.name()
   if is_taken(name) { fail words.mistake("the name '{name}' is already used") }
   name
+}
+
+fn read_passing(edit words: Words, file: Str) -> Passing {
+  line = words.line()
+  name = words.name()
+  first = read_part(edit words)
+  words.keyword("and")
+  Passing { name, first, second: read_part(edit words), file, line }
+}
+
+fn read_part(edit words: Words) -> Part {
+  var part = Part { track: words.name(), from: none, to: none }
+  if words.accept("from") { part.from = words.number("a distance") }
+  if words.accept("to") { part.to = words.number("a distance") }
+  part
 }
 
 type ObstacleKind = post | wall | area

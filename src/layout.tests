@@ -178,6 +178,11 @@ test "a mistake is refused with its line" {
     ("wall tunnel #2 thickness 4\n0,0 1,1", 1, "a name can't have a #"),
     (track + "straight 5\n" + track, 3, "the name 'a' is already used"),
     ("wagon a pivots 5 body 9 3\nwagon a", 2, "the name 'a' is already used"),
+    ("passing a b c", 1, "expected 'and', but found 'c'"),
+    ("passing a b and", 1, "the file ends"),
+    ("passing a b to 9 from 1 and c", 1, "expected 'and', but found 'from'"),
+    ("passing a b and c to 9 from 1", 1, "found 'from'"),
+    ("passing a b and c\nfrom nan", 2, "expected a distance"),
     ("wall a 0,0", 1, "expected a point"),
     ("area a 0,0 1,1", 1, "expected a point"),
     ("post a 0,-1000001 diameter 1", 1, "found '0,-1000001'"),
@@ -194,4 +199,22 @@ test "a mistake is refused with its line" {
   }
 
   panic("it was accepted")
+}
+
+test "a passing is read with its file and first line, whatever its tracks are called" {
+  var layout = Layout {}
+  layout.add_file(
+    "gap 3\npassing to and to 9\nand from from 1 to 2.5 post a 0,0 diameter 1",
+    "pairs",
+  )
+  expect layout.obstacles.size == 1
+    and layout.passings == [
+      Passing {
+        name: "to",
+        first: Part { track: "and", from: none, to: 9.0 },
+        second: Part { track: "from", from: 1.0, to: 2.5 },
+        file: "pairs",
+        line: 2,
+      },
+    ]
 }

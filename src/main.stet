@@ -43,7 +43,7 @@ fn read_layout(files: Files) -> Layout {
   var layout = Layout {}
   for file in files {
     text = io.read_text(file.path()) catch e { fail Failure { message: e.unquoted() } }
-    layout.add_file(text) catch mistake {
+    layout.add_file(text, file.text()) catch mistake {
       fail Failure { message: "{file.text()}:{mistake.line}: {mistake.message}" }
     }
   }
@@ -58,6 +58,7 @@ fn explain(refusal: Refusal) -> Text {
     :misfit(wagon, track, :track_too_short) =>
       "track {track} must be longer than the pivots of wagon {wagon} need to stand on it"
     :joint(joint) => explain_joint(joint)
+    :passing(passing, problem) => "{passing.file}:{passing.line}: passing {passing.name}: {problem}"
   }
 }
 

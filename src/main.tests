@@ -324,3 +324,51 @@ test "extreme numbers give a report or a refusal" (changes: [(u8, u8); 3]) {
     expect not printed.contains("NaN") and not printed.contains("Infinity")
   })
 }
+
+test "a mistaken passing is refused with its own file and first line" with scenarios {
+  beyond = "is beyond the end of track main, which is 1000.000 mm long"
+  backward = "on track main, 'from' must be below 'to', which is the track's end if it's left out"
+  too_short = "must be longer than the pivots of wagon coach need to stand on it"
+  overlap = "a: the two parts of track main overlap"
+  cases: List<(Text, Text)> = [
+    ("a main and sidng from 630", "a: there's no track sidng"),
+    ("a mian and side", "a: there's no track mian"),
+    ("a main and side passing a side and main", "a: the name 'a' is already used"),
+    ("lamp main and side", "lamp: the name 'lamp' is already used"),
+    ("a main and side\npost a 0,0 diameter 1", "a: the name 'a' is already used"),
+    ("a main\nfrom -0.0001 and side", "a: the distance -0.0001 is negative"),
+    ("a side and main to -5", "a: the distance -5 is negative"),
+    ("a main to 1000.0011 and side", "a: the distance 1000.0011 {beyond}"),
+    ("a side and\nmain from 1200", "a: the distance 1200 {beyond}"),
+    ("a main from 400 to 400 and side", "a: {backward}"),
+    ("a main from 900 to 100 and side", "a: {backward}"),
+    ("a main to 0 and side", "a: {backward}"),
+    ("a main from 1000.0005 and side", "a: {backward}"),
+    ("a main and side from 800 to 1000", "a: its part of track side {too_short}"),
+    ("a main from 1000.0002 to 1000.001 and side", "a: its part of track main {too_short}"),
+    (
+      "a main and stub track stub from 0,99 heading 0 straight 9",
+      "a: its part of track stub {too_short}",
+    ),
+    ("a main and main", overlap),
+    ("a main to 500.0001 and main from 500", overlap),
+    ("a main from 300 to 700 and main", overlap),
+  ]
+
+  (statement, message) = cases[each(0..cases.size)]
+  with_tool(() => {
+    write_file("pairs", "post lamp 0,500 diameter 1\npassing {statement}")
+    write_file("side", "track side from 0,50 heading 0 straight 1000")
+    expect run_command("track pairs stock side --svg plan.svg")
+      == refused("pairs:2: passing {message}")
+    expect read_file("plan.svg") is none
+  })
+}
+
+test "of two passings with one name, the later is refused" with scenarios {
+  with_tool(() => {
+    statement = "passing a main to 500 and main from 500\n"
+    expect run_with(statement + statement)
+      == refused("scenery:2: passing a: the name 'a' is already used")
+  })
+}

@@ -1,19 +1,30 @@
 // Sweeps every wagon, facing each way, along every track and past every obstacle.
+part neighbors
+
 import cores
 import ./interval { Interval, around, exactly }
 import ./joint { Joint }
-import ./layout { Layout, Obstacle }
+import ./layout { Layout, Obstacle, Part, Passing }
 import ./plane { Shape }
 import ./run { Misfit, Run, Wagon }
-import ./sweep { Limit, Sweep, Verdict }
+import ./sweep { Limit, Pass, Sweep, Verdict }
 import ./track { Track }
 
-pub type Refusal = missing(Text) | misfit(wagon: Text, track: Text, Misfit) | joint(Joint)
+pub type Refusal =
+  | missing(Text)
+  | misfit(wagon: Text, track: Text, Misfit)
+  | joint(Joint)
+  | passing(Passing, problem: Text)
 
 // There's one sweep for each of the survey's runs, in the same order.
 pub data Finding { obstacle: Obstacle, sweeps: List<Sweep> }
 
-pub data Survey { required_gap: F64, runs: List<Run>, findings: List<Finding> }
+pub data Survey {
+  required_gap: F64,
+  runs: List<Run>,
+  findings: List<Finding>,
+  passings: List<PassingFinding>,
+}
 
 pub fn survey(layout: Layout, limit: Limit) -> Survey {
   claim if succeeds {
@@ -40,19 +51,23 @@ pub fn survey(layout: Layout, limit: Limit) -> Survey {
   claim if succeeds { has_swept_joints(result.runs, layout.tracks) }
 
   // A file that was left off the command line mustn't look like a layout that's clear.
-  claim if layout.tracks.is_empty() or layout.wagons.is_empty() or layout.obstacles.is_empty() {
-    fails
-  }
+  claim if layout.tracks.is_empty() or layout.wagons.is_empty() { fails }
+  claim if layout.obstacles.is_empty() and layout.passings.is_empty() { fails }
 
   required_gap = layout.required_gap else fail Refusal.missing("gap")
+  check_names(layout)
+  neighbors = layout.passings.map(passing => neighbors_of(passing, layout))
   if layout.tracks.is_empty() { fail Refusal.missing("track") }
   if layout.wagons.is_empty() { fail Refusal.missing("wagon") }
-  if layout.obstacles.is_empty() { fail Refusal.missing("post, wall or area") }
+  if layout.obstacles.is_empty() and layout.passings.is_empty() {
+    fail Refusal.missing("post, wall or area")
+  }
 
   runs = runs_of(layout.tracks, layout.wagons)
   check_joints(runs, layout.tracks)
   findings = layout.obstacles.map(obstacle => examine(obstacle, runs, around(required_gap), limit))
-  Survey { required_gap, runs, findings }
+  passings = neighbors.map(pair => pair.examine(around(required_gap), limit))
+  Survey { required_gap, runs, findings, passings }
 }
 
 spec fn has_run(runs: [Run], track: Track, wagon: Wagon, is_reversed: Bool) -> Bool {
@@ -182,14 +197,22 @@ pub fn Finding.verdict(self) -> Verdict {
 }
 
 pub fn Survey.verdict(self) -> Verdict {
-  claim (result == :clear) == every finding in @findings {
-    every swept in finding.sweeps { swept.verdict == :clear }
-  }
+  claim (result == :clear)
+    == ((every finding in @findings {
+      every swept in finding.sweeps { swept.verdict == :clear }
+    })
+      and every finding in @passings {
+        every passed in finding.passes { passed.swept.verdict == :clear }
+      })
 
   claim every finding in @findings { Int(finding.verdict()) <= Int(result) }
-  claim result == :clear or any finding in @findings { finding.verdict() == result }
+  claim every finding in @passings { Int(finding.verdict()) <= Int(result) }
+  claim result == :clear
+    or (any finding in @findings { finding.verdict() == result })
+    or any finding in @passings { finding.verdict() == result }
 
-  sweep.worst(@findings.map(finding => finding.verdict()))
+  scenery = sweep.worst(@findings.map(finding => finding.verdict()))
+  sweep.worst([scenery, sweep.worst(@passings.map(finding => finding.verdict()))])
 }
 
 // Returns the index of the run that's known to come closest.

@@ -60,3 +60,26 @@ test "a wagon that runs into something exactly as wide as itself collides" {
   obstacle = each("area parked 200,-15 350,-15 350,15 200,15", "wall gate 200,-15 200,15")
   expect survey_of(gap_line + track_line + van_line + obstacle).verdict() == :collision
 }
+
+const ring_line = "track ring from 0,40 heading 0 arc left 500 angle 360\n"
+
+test "a loop is only passed over its joint if it has neither a from nor a to" {
+  (part, is_over_joint) = each(("", true), ("from 0", false), ("to 3141.593", false))
+  surveyed =
+    survey_of(gap_line + track_line + ring_line + van_line + "passing a main and ring {part}")
+  run = surveyed.passings[0].neighbors.second[0]
+  last = run.pose(run.last_tick)
+  reached = if is_over_joint { last.rear_distance } else { last.front_distance }
+  expect reached.middle().is_near(run.track.length.middle(), 1e-6)
+}
+
+test "a passing may reach just beyond the end, and two parts may share a distance" {
+  parts = each(
+    "main to 500.001 and ring",
+    "main to 250.1 and main from 250.1",
+    "main from 250 and main from -0 to 250",
+    "ring to 900 and ring from 900",
+  )
+
+  expect survey_of(gap_line + track_line + ring_line + van_line + "passing a {parts}") succeeds
+}

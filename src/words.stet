@@ -40,10 +40,10 @@ fn is_set_apart(content: Str, comment: Str) -> Bool {
 
 pub fn Words.is_done(self) -> Bool { @next == @words.size }
 
-// Returns a mistake on the line of the word that was read last.
-pub fn Words.mistake(self, message: Str) -> Mistake {
-  Mistake { line: @words[@next - 1].line, message }
-}
+// Returns the line of the word that was read last.
+pub fn Words.line(self) -> Int { @words[@next - 1].line }
+
+pub fn Words.mistake(self, message: Str) -> Mistake { Mistake { line: @line(), message } }
 
 // Returns the mistake of finding the next word where something else is wanted.
 pub fn Words.unexpected(self, wanted: Str) -> Mistake {

@@ -1,0 +1,110 @@
+// Finds the runs that a passing asks for, and sweeps each one past those of the other track.
+part of survey
+
+// Each list has every wagon, facing each way, on that part.
+pub data Neighbors { name: Text, first: List<Run>, second: List<Run> }
+
+// There's one pass for each of the first track's runs, and then one for each of the second's.
+pub data PassingFinding { neighbors: Neighbors, passes: List<Pass> }
+
+fn check_names(layout: Layout) {
+  for index, passing in layout.passings {
+    if layout.passings[..index].any(other => other.name == passing.name)
+        or layout.obstacles.any(other => other.name == passing.name) {
+      fail Refusal.passing(passing, "the name '{passing.name}' is already used")
+    }
+  }
+}
+
+fn neighbors_of(passing: Passing, layout: Layout) -> Neighbors {
+  first = runs_on(passing.first, passing, layout)
+  second = runs_on(passing.second, passing, layout)
+  if passing.first.track == passing.second.track
+      and not is_before(passing.first, passing.second)
+      and not is_before(passing.second, passing.first) {
+    fail Refusal.passing(passing, "the two parts of track {passing.first.track} overlap")
+  }
+
+  Neighbors { name: passing.name, first, second }
+}
+
+fn is_before(a: Part, b: Part) -> Bool { a.to is some(to) and b.from is some(from) and to <= from }
+
+fn runs_on(part: Part, passing: Passing, layout: Layout) -> List<Run> {
+  track = layout.tracks.first_where(track => track.name == part.track)
+    else fail Refusal.passing(passing, "there's no track {part.track}")
+  if distance_problem(part, track) is some(problem) { fail Refusal.passing(passing, problem) }
+
+  (runs_of([track], layout.wagons).map(run => kept_to(part, run))) catch refusal {
+    :misfit(wagon, _, :track_too_short) = refusal else fail refusal
+    fail Refusal.passing(
+      passing,
+      "its part of track {track.name} must be longer than the pivots of wagon {wagon} need to stand on it",
+    )
+  }
+}
+
+// A track's length is printed to thousandths, so a distance that's copied from there may be over.
+const end_tolerance = 0.001
+
+fn distance_problem(part: Part, track: Track) -> Text? {
+  for given in [part.from, part.to] {
+    distance = given else continue
+    if distance < 0.0 { return "the distance {distance} is negative" }
+    if distance > track.length.plus(around(end_tolerance)).high {
+      return "the distance {distance} is beyond the end of track {track.name}, which is "
+        + "{plane.fixed(track.length.middle(), 3)} mm long"
+    }
+  }
+
+  if (part.from else 0.0) < (part.to else track.length.middle()) { return none }
+  "on track {track.name}, 'from' must be below 'to', which is the track's end if it's left out"
+}
+
+fn kept_to(part: Part, run: Run) -> Run {
+  if part.from is none and part.to is none { return run }
+  var end = run.track.length
+  if part.to is some(to) {
+    end = Interval { low: min(around(to).low, end.low), high: min(around(to).high, end.high) }
+  }
+
+  run.between(around(part.from else 0.0), end) catch misfit {
+    fail Refusal.misfit(run.wagon_name, run.track.name, misfit)
+  }
+}
+
+// These take the index of a pass.
+pub fn Neighbors.run(self, index: Int) -> read Run {
+  if index < @first.size { @first[index] } else { @second[index - @first.size] }
+}
+
+pub fn Neighbors.others(self, index: Int) -> [Run] {
+  if index < @first.size { @second } else { @first }
+}
+
+fn Neighbors.examine(self, required: Interval, limit: Limit) -> PassingFinding {
+  indexes = List.filled_by(@first.size + @second.size, index => index)
+  passes = cores.map(indexes, index => sweep.pass(@run(index), @others(index), required, limit))
+  PassingFinding { neighbors: self, passes }
+}
+
+pub fn PassingFinding.verdict(self) -> Verdict {
+  claim (result == :clear) == every passed in @passes { passed.swept.verdict == :clear }
+  claim every passed in @passes { Int(passed.swept.verdict) <= Int(result) }
+  claim result == :clear or any passed in @passes { passed.swept.verdict == result }
+
+  sweep.worst(@passes.map(passed => passed.swept.verdict))
+}
+
+pub fn PassingFinding.smallest_gap(self) -> Interval {
+  claim every passed in @passes { not passed.swept.smallest_gap.low < result.low }
+  claim any passed in @passes { identical(passed.swept.smallest_gap.high, result.high) }
+  claim every passed in @passes { not passed.swept.smallest_gap.high < result.high }
+
+  low = @passes.map(passed => passed.swept.smallest_gap.low).min() else panic("a passing has runs")
+  Interval { low, high: @passes[@closest_pass()].swept.smallest_gap.high }
+}
+
+fn PassingFinding.closest_pass(self) -> Int {
+  @passes.find_min_by(passed => passed.swept.smallest_gap.high) else panic("a passing has runs")
+}
