@@ -372,3 +372,168 @@ test "of two passings with one name, the later is refused" with scenarios {
       == refused("scenery:2: passing a: the name 'a' is already used")
   })
 }
+
+test "coaches that overlap on a double track collide all the way round" with scenarios {
+  with_tool(() => {
+    write_file(
+      "layout.txt",
+      """
+        gap 3
+        wagon coach pivots 210 body 303 36
+        track inner from 371,0 heading 90 arc left 371 angle 360
+        track outer from 421,0 heading 90 arc left 421 angle 360
+        passing double inner and outer
+        """,
+    )
+    expect run_command("layout.txt") == CommandResult {
+      exit_code: 1,
+      stdout: """
+        Required gap: 3 mm
+        Track inner: 2331.062 mm, a loop
+        Track outer: 2645.221 mm, a loop
+
+        Passing  Verdict    Smallest gap  Wagon  Track  Wagon  Track
+        double   collision             0  coach  inner  coach  outer
+
+        double, coach on inner passing outer: smallest gap 0
+          collision  0.000  to  2331.062  at 371.0,0.0
+
+        double, coach on outer passing inner: smallest gap 0
+          collision  0.000  to  2645.221  at 421.0,0.0
+
+        Result: COLLISION (obstacles: none; passings: 1 collision)
+
+        """,
+    }
+  })
+}
+
+test "a passing may come before its tracks, and pairs wagons of different kinds" with scenarios {
+  with_tool(() => {
+    write_file("pairs.txt", "passing double up and down")
+    write_file(
+      "layout.txt",
+      """
+        gap 3
+        wagon coach pivots 210 body 303 36
+        wagon crane pivots 90 body 246 32
+        track up from 0,0 heading 0 straight 400 transition straight to left 371 angle 10 arc left 371 angle 80 straight 400
+        track down from 902,773 heading 270 straight 400 arc right 438 angle 90 straight 464
+        post signal 200,30 diameter 2
+        """,
+    )
+    expect run_command("pairs.txt layout.txt") == CommandResult {
+      exit_code: 0,
+      stdout: """
+        Required gap: 3 mm
+        Track up: 1447.517 mm, open, ends at 835.686,772.882 heading 90.000
+        Track down: 1552.009 mm, open, ends at 0.000,-65.000 heading 180.000
+
+        Obstacle  Verdict      Smallest gap  Wagon  Track  Position  Near
+        signal    clear    10.999 to 11.001  coach  up        0.000  200.0,30.0
+
+        Passing  Verdict  Smallest gap  Wagon  Track  Wagon  Track
+        double   clear    3.06 to 3.07  crane  up     coach  down
+
+        Result: CLEAR (obstacles: 1 clear; passings: 1 clear)
+
+        """,
+    }
+  })
+}
+
+test "a passing tries each wagon both ways, and can decide the result" with scenarios {
+  with_tool(() => {
+    write_file(
+      "layout.txt",
+      """
+        gap 3
+        wagon van pivots 90 body 140 32
+        wagon spreader pivots 100 outline -70,-16 70,-16 70,24 -70,24
+        track up from 0,0 heading 0 straight 1000
+        track down from 0,50 heading 0 straight 1000
+        passing station up and down
+        post lamp 500,-40 diameter 2
+        """,
+    )
+    expect run_command("layout.txt") == CommandResult {
+      exit_code: 1,
+      stdout: """
+        Required gap: 3 mm
+        Track up: 1000.000 mm, open, ends at 1000.000,0.000 heading 0.000
+        Track down: 1000.000 mm, open, ends at 1000.000,50.000 heading 0.000
+
+        Obstacle  Verdict      Smallest gap  Wagon                Track  Position  Near
+        lamp      clear    14.999 to 15.001  spreader (reversed)  up      450.000  500.0,-40.0
+
+        Passing  Verdict    Smallest gap  Wagon     Track  Wagon                Track
+        station  too close  1.99 to 2.01  spreader  up     spreader (reversed)  down
+
+        station, spreader on up passing down: smallest gap 1.99 to 2.01
+          too close  0.000  to  900.000  at 0.0,0.0
+
+        station, spreader (reversed) on down passing up: smallest gap 1.99 to 2.01
+          too close  0.000  to  900.000  at 0.0,50.0
+
+        Result: TOO CLOSE (obstacles: 1 clear; passings: 1 too close)
+
+        """,
+    }
+  })
+}
+
+test "a wagon that's far enough into a siding is clear" with scenarios {
+  with_tool(() => {
+    write_file(
+      "layout.txt",
+      """
+        gap 3
+        wagon coach pivots 210 body 303 36
+        track main from 0,0 heading 0 straight 2000
+        track siding from 300,0 heading 0 straight 300 arc left 900 angle 14 arc right 900 angle 14 straight 700
+        passing parked main and siding from 630
+        """,
+    )
+    expect run_command("layout.txt") == CommandResult {
+      exit_code: 0,
+      stdout: """
+        Required gap: 3 mm
+        Track main: 2000.000 mm, open, ends at 2000.000,0.000 heading 0.000
+        Track siding: 1439.823 mm, open, ends at 1735.459,53.468 heading 0.000
+
+        Passing  Verdict  Smallest gap  Wagon  Track  Wagon  Track
+        parked   clear    9.30 to 9.31  coach  main   coach  siding
+
+        Result: CLEAR (obstacles: none; passings: 1 clear)
+
+        """,
+    }
+  })
+}
+
+test "a dogbone passes itself" with scenarios {
+  with_tool(() => {
+    write_file(
+      "layout.txt",
+      """
+        gap 3
+        wagon coach pivots 210 body 300 36
+        track bone from 0,0 heading 0 straight 1000 arc right 500 angle 57 arc left 500 angle 294 arc right 500 angle 57 straight 1000
+        passing waist bone to 1600 and bone from 4000
+        """,
+    )
+    expect run_command("layout.txt") == CommandResult {
+      exit_code: 0,
+      stdout: """
+        Required gap: 3 mm
+        Track bone: 5560.472 mm, open, ends at 0.000,89.278 heading 180.000
+
+        Passing  Verdict    Smallest gap  Wagon  Track  Wagon  Track
+        waist    clear    32.11 to 32.12  coach  bone   coach  bone
+
+        Result: CLEAR (obstacles: none; passings: 1 clear)
+
+        """,
+    }
+  })
+}

@@ -108,3 +108,15 @@ pub fn PassingFinding.smallest_gap(self) -> Interval {
 fn PassingFinding.closest_pass(self) -> Int {
   @passes.find_min_by(passed => passed.swept.smallest_gap.high) else panic("a passing has runs")
 }
+
+// A wagon at one tick of its run.
+pub data Stand { run: read Run, tick: Int }
+
+// Returns the first track's wagon and then the second's, where they're known to come closest.
+pub fn PassingFinding.closest_pair(self) -> (Stand, Stand) {
+  index = @closest_pass()
+  meeting = @passes[index].closest
+  own = Stand { run: @neighbors.run(index), tick: meeting.tick }
+  other = Stand { run: @neighbors.others(index)[meeting.wagon], tick: meeting.other_tick }
+  if index < @neighbors.first.size { (own, other) } else { (other, own) }
+}

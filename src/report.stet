@@ -1,9 +1,11 @@
 // Writes a survey as text.
+part passing_report
+
 import unicode
 import ./interval { Interval }
 import ./plane { coordinates, fixed }
 import ./run { Run, ticks_per_mm }
-import ./survey { Finding, Survey }
+import ./survey { Finding, PassingFinding, Survey }
 import ./sweep { Span, Sweep, Verdict }
 import ./track { Track }
 
@@ -14,7 +16,10 @@ pub fn report(survey: Survey) -> Text {
 }
 
 fn paragraphs(survey: Survey) -> List<Text> {
-  claim result.has(summary(survey)) and result.has(conclusion(survey))
+  claim survey.findings.is_empty() or result.has(summary(survey))
+  claim survey.passings.is_empty() or result.has(passing_summary(survey))
+  claim result.has(conclusion(survey))
+  claim every text in passing_listings(survey.passings) { result.has(text) }
 
   // A run is only left out if all of it is clear.
   claim every finding in survey.findings {
@@ -25,7 +30,9 @@ fn paragraphs(survey: Survey) -> List<Text> {
     }
   }
 
-  var written: List<Text> = [introduction(survey), summary(survey)]
+  var written: List<Text> = [introduction(survey)]
+  if not survey.findings.is_empty() { written.push(summary(survey)) }
+  if not survey.passings.is_empty() { written.push(passing_summary(survey)) }
   for finding in survey.findings {
     for index, swept in finding.sweeps {
       if swept.verdict != :clear or swept.reached_limit {
@@ -34,6 +41,7 @@ fn paragraphs(survey: Survey) -> List<Text> {
     }
   }
 
+  written.append(passing_listings(survey.passings))
   written.push(conclusion(survey))
   written
 }
@@ -96,13 +104,15 @@ fn summary_row(finding: Finding, runs: [Run]) -> List<Text> {
 fn details(finding: Finding, run: Run, swept: Sweep) -> Text {
   claim result.starts_with(title(finding, run, swept) + lined_up(span_rows(finding, run, swept)))
 
-  note = if swept.reached_limit {
+  title(finding, run, swept) + lined_up(span_rows(finding, run, swept)) + limit_note(swept)
+}
+
+fn limit_note(swept: Sweep) -> Text {
+  if swept.reached_limit {
     "  Subdividing stopped at the limit, which --limit raises.\n"
   } else {
     ""
   }
-
-  title(finding, run, swept) + lined_up(span_rows(finding, run, swept)) + note
 }
 
 fn title(finding: Finding, run: Run, swept: Sweep) -> Text {
@@ -144,12 +154,21 @@ fn span_row(finding: Finding, run: Run, span: Span) -> List<Text> {
 fn conclusion(survey: Survey) -> Text {
   claim result.starts_with("Result: {survey.verdict().label.upper_ascii()}")
 
+  var totals = "obstacles: {tally(survey.findings.map(finding => finding.verdict()))}"
+  if not survey.passings.is_empty() {
+    totals.add("; passings: {tally(survey.passings.map(finding => finding.verdict()))}")
+  }
+
+  "Result: {survey.verdict().label.upper_ascii()} ({totals})\n"
+}
+
+fn tally(verdicts: [Verdict]) -> Text {
   counts = Verdict.all.reversed().filter_map(verdict => {
-    count = survey.findings.count(finding => finding.verdict() == verdict)
+    count = verdicts.count(other => other == verdict)
     if count == 0 { none } else { "{count} {verdict.label}" }
   })
 
-  "Result: {survey.verdict().label.upper_ascii()} (obstacles: {counts.join(", ")})\n"
+  if counts.is_empty() { "none" } else { counts.join(", ") }
 }
 
 fn wagon(run: Run) -> Text {
@@ -162,30 +181,42 @@ fn place(finding: Finding, run: Run, tick: Int) -> Text {
   coordinates(finding.obstacle.shape.point_nearest(run.body_at(tick)), 1)
 }
 
-// The bounds are rounded outward, so the printed ones still hold.
-pub fn bounds(gap: Interval) -> Text {
-  if gap.high == 0.0 { return "0" }
-  shown = rounded_outward(gap)
-  "{fixed(shown.low, 3)} to {fixed(shown.high, 3)}"
+pub table Rounding | places: Int | per_mm: F64 | widest: F64 {
+  thousandths      | 3           | 1000.0      | 0.0011
+  hundredths       | 2           | 100.0       | 0.011
 }
 
-fn rounded_outward(gap: Interval) -> Interval {
+// The bounds are rounded outward, so the printed ones still hold.
+pub fn bounds(gap: Interval, to: Rounding = :thousandths) -> Text {
+  if gap.high == 0.0 { return "0" }
+  shown = rounded_outward(gap, to)
+  "{fixed(shown.low, to.places)} to {fixed(shown.high, to.places)}"
+}
+
+fn rounded_outward(gap: Interval, to: Rounding) -> Interval {
   claim if 0.0 <= gap.low <= gap.high <= 1e9 { result.low <= gap.low and gap.high <= result.high }
 
-  Interval { low: rounded_down(gap.low), high: rounded_up(gap.high) }
+  Interval { low: rounded_down(gap.low, to), high: rounded_up(gap.high, to) }
 }
 
-fn rounded_down(x: F64) -> F64 {
-  claim if 0.0 <= x <= 1e9 { x - 0.0011 <= result <= x } by { cases x < 0.0005 }
+fn rounded_down(x: F64, to: Rounding) -> F64 {
+  claim if 0.0 <= x <= 1e9 { x - to.widest <= result <= x } by {
+    cases to
+    cases x < 0.0005
+  }
 
-  (x * (1000.0 - 1e-12)).floor() / 1000.0
+  (x * (to.per_mm - 1e-12)).floor() / to.per_mm
 }
 
-fn rounded_up(x: F64) -> F64 {
-  claim if 0.0 <= x <= 1e9 { x <= result <= x + 0.0011 } by { cases x < 0.0005 }
+fn rounded_up(x: F64, to: Rounding) -> F64 {
+  claim if 0.0 <= x <= 1e9 { x <= result <= x + to.widest } by {
+    cases to
+    cases x < 0.0005
+  }
 
-  (x * (1000.0 + 1e-12)).ceil() / 1000.0
+  (x * (to.per_mm + 1e-12)).ceil() / to.per_mm
 }
 
 expect bounds(Interval { low: 2.9996, high: 3.0001 }) == "2.999 to 3.001"
 expect bounds(Interval { low: 0.0, high: 1e-12 }) == "0.000 to 0.001"
+expect bounds(Interval { low: 2.9996, high: 3.0001 }, :hundredths) == "2.99 to 3.01"
