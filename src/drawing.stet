@@ -4,7 +4,7 @@ import ./interval { exactly }
 import ./plane { Point, Shape, coordinates, fixed, point }
 import ./report
 import ./run { Run, ticks_per_mm }
-import ./survey { Finding, Survey }
+import ./survey { Finding, PassingFinding, Survey }
 import ./sweep { Verdict }
 
 table color(verdict: Verdict) -> Str {
@@ -37,6 +37,7 @@ pub fn draw(survey: Survey) -> Html {
 
   for finding in survey.findings { layers.push(obstacle(finding, unit)) }
   for finding in survey.findings { layers.push(annotation(survey, finding, unit)) }
+  for finding in survey.passings { layers.push(passing_annotation(finding, unit)) }
 
   margin = point(160.0, 60.0) * unit  // room for the labels
   (x, y) = (fixed(frame.low.x - margin.x, 2), fixed(-frame.high.y - margin.y, 2))
@@ -106,13 +107,47 @@ fn annotation(survey: Survey, finding: Finding, unit: F64) -> Html {
   body = survey.runs[index].body_at(finding.sweeps[index].closest_tick)
   near = finding.obstacle.shape.point_nearest(body)
   away = (near - body.point_nearest(finding.obstacle.shape)).normalize() else point(0.0, 1.0)
+  title = "{finding.obstacle.name}: {finding.verdict().label}"
+  words = caption(title, "gap {report.bounds(finding.smallest_gap())}", "#212121", near, away, unit)
+  "{outline(body, finding.verdict(), unit)}{words}"
+}
+
+// Outlines both wagons where they come closest, and labels each on the side away from the other.
+fn passing_annotation(finding: PassingFinding, unit: F64) -> Html {
+  (first, second) = finding.closest_pair()
+  bodies = [first.run.body_at(first.tick), second.run.body_at(second.tick)]
+  left = first.run.pose(first.tick).direction.perpendicular()
+  outward = if left.dot(middle(bodies[0]) - middle(bodies[1])) < 0.0 { -left } else { left }
+  (verdict, gap) = (finding.verdict(), report.bounds(finding.smallest_gap(), :hundredths))
+  var marks = List<Html>()
+  for index, stand in [first, second] {
+    (body, away) = (bodies[index], if index == 0 { outward } else { -outward })
+    side = body.points.map(p => away.dot(p - middle(body))).max() else panic("a wagon has corners")
+    title = "{finding.neighbors.name}: {verdict.label}"
+    detail = "{report.wagon(stand.run)}, gap {gap}"
+    marks.push(outline(body, verdict, unit))
+    marks.push(caption(title, detail, color(verdict), middle(body) + away * side, away, unit))
+  }
+
+  "{marks}"
+}
+
+fn middle(body: Shape) -> Point {
+  point(body.points.sum(p => p.x), body.points.sum(p => p.y)) * (1.0 / F64(body.points.size))
+}
+
+fn outline(body: Shape, verdict: Verdict, unit: F64) -> Html {
+  "<path d='{path(body)}' fill='none' stroke='{color(verdict)}' stroke-width='{fixed(unit, 3)}'/>\n"
+}
+
+// Writes two lines beside a point, in the direction of `away`.
+fn caption(title: Str, detail: Str, paint: Str, near: Point, away: Point, unit: F64) -> Html {
   label = flipped(near + point(away.x * 70.0, away.y * 25.0) * unit)
-  (x, paint) = (fixed(label.x, 2), color(finding.verdict()))
+  x = fixed(label.x, 2)
   """
-    <path d='{path(body)}' fill='none' stroke='{paint}' stroke-width='{fixed(unit, 3)}'/>
-    <g font-size='{fixed(13.0 * unit, 3)}' text-anchor='middle' fill='#212121'>
-    <text x='{x}' y='{fixed(label.y - 3.0 * unit, 2)}'>{finding.obstacle.name}: {finding.verdict().label}</text>
-    <text x='{x}' y='{fixed(label.y + 12.0 * unit, 2)}'>gap {report.bounds(finding.smallest_gap())}</text>
+    <g font-size='{fixed(13.0 * unit, 3)}' text-anchor='middle' fill='{paint}'>
+    <text x='{x}' y='{fixed(label.y - 3.0 * unit, 2)}'>{title}</text>
+    <text x='{x}' y='{fixed(label.y + 12.0 * unit, 2)}'>{detail}</text>
     </g>
 
     """

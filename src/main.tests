@@ -537,3 +537,36 @@ test "a dogbone passes itself" with scenarios {
     }
   })
 }
+
+const end_to_end = "track side from 1122,0 heading 0 straight 1000 passing <ends> side and main"
+
+test "the drawing outlines and labels both wagons of a passing, in its color" with scenarios {
+  with_tool(() => {
+    expect run_with(end_to_end, "--svg plan.svg").exit_code == 1
+    svg = read_file("plan.svg") else panic("there's no drawing")
+    for (rear, front) in [(660, 1060), (1062, 1462)] {
+      corners = "M{rear}.00,15.00 {front}.00,15.00 {front}.00,-15.00 {rear}.00,-15.00Z"
+      expect svg.contains("<path d='{corners}' fill='none' stroke='#e67700'")
+    }
+
+    for text in ["fill='#e67700'>", ">&lt;ends&gt;: too close<", ">coach, gap 1.99 to 2.01<"] {
+      expect svg.count(text) == 2
+    }
+  })
+}
+
+test "the limit bounds a passing's work too, and the report says so" with scenarios {
+  with_tool(() => {
+    crossing =
+      "track side from 500,-500 heading 90 straight 1000 passing diamond main and side from 20"
+    stopped = run_with(crossing, "--limit 1")
+    expect stopped.exit_code == 3 and stopped.stdout.ends_with("""
+        uncertain  20.000  to  720.000  at 500.0,-480.0
+        Subdividing stopped at the limit, which --limit raises.
+
+      Result: UNCERTAIN (obstacles: none; passings: 1 uncertain)
+
+      """)
+    expect run_with(crossing, "--limit {Int.max_value()}") == run_with(crossing)
+  })
+}

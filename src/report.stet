@@ -171,7 +171,7 @@ fn tally(verdicts: [Verdict]) -> Text {
   if counts.is_empty() { "none" } else { counts.join(", ") }
 }
 
-fn wagon(run: Run) -> Text {
+pub fn wagon(run: Run) -> Text {
   if run.is_reversed { "{run.wagon_name} (reversed)" } else { run.wagon_name }
 }
 
