@@ -12,6 +12,10 @@ pub data Approach {
   may_hit: Bool,  // The wagons may overlap, and not just touch.
 }
 
+// Less blur than this, in millimeters, isn't worth reducing. Wagons that touch exactly would
+// otherwise be searched at every tick near a curve.
+pub const finest_blur = 0.0001
+
 pub fn approach(a: Leg, b: Leg) -> Approach {
   pair = Pair.new(a, b)
   slack = 4.0 * pair.error
@@ -20,27 +24,35 @@ pub fn approach(a: Leg, b: Leg) -> Approach {
   for patch in ours { blur = max(blur, patch.drift - slack) }
   for patch in theirs { blur = max(blur, patch.drift - slack) }
 
+  (our_box, their_box) = (box_of(a.run.body), box_of(b.run.body))
   apart = max(
-    max(beyond(ours, b.run.body), beyond(theirs, a.run.body)),
+    max(beyond(ours, their_box), beyond(theirs, our_box)),
     plane.distance(a.center(), b.center()) - a.radius() - b.radius() - slack,
   )
 
-  near = nearest_of(ours, b.run.body, F64.infinity())
-  nearest = nearest_of(theirs, a.run.body, near)
+  ceiling = min(likely_gap(ours, b.run.body, their_box), likely_gap(theirs, a.run.body, our_box))
+  nearest =
+    nearest_of(theirs, a.run.body, our_box, nearest_of(ours, b.run.body, their_box, ceiling))
   is_apart = apart > 0.0 or (nearest > 0.0 and not pair.starts_overlapped())
   low = if is_apart { max(apart, nearest) } else { 0.0 }
-  Approach { low, slack, blur, may_hit: not is_apart and apart < -4.0 * slack }
+  touching = 4.0 * slack + 2.0 * min(blur, finest_blur)
+  Approach { low, slack, blur, may_hit: not is_apart and apart < -touching }
 }
 
 // Bounds the gap from above, while both wagons move steadily from one end of their legs to the
 // other. If they're opposed, the second goes from its end to its start.
 pub fn gap_in_step(a: Leg, b: Leg, is_opposed: Bool) -> F64 {
   pair = Pair.new(a, b)
-  body_trails = pair.patches().map(patch => patch.diagonal(false, is_opposed))
-  obstacle_trails = pair.swapped().patches().map(patch => patch.diagonal(is_opposed, false))
+  (ours, theirs) = (pair.patches(), pair.swapped().patches())
+  body_trails = ours.map(patch => patch.diagonal(false, is_opposed))
+  obstacle_trails = theirs.map(patch => patch.diagonal(is_opposed, false))
   var high = F64.infinity()
   for trail in body_trails { high = min(high, trail.farthest(b.run.body)) }
   for trail in obstacle_trails { high = min(high, trail.farthest(a.run.body)) }
+
+  // The tests for overlap are slow, and can't succeed if the wagons at most touch.
+  apart = max(beyond(ours, box_of(b.run.body)), beyond(theirs, box_of(a.run.body)))
+  if apart > -8.0 * pair.error { return high }
 
   passage = Passage {
     body: a.run.body,
@@ -159,10 +171,29 @@ fn Patch.outside(self, box: Segment) -> F64 {
   max(apart.x, apart.y) - @drift
 }
 
+// Returns the diagonal of a box around the shape.
+fn box_of(shape: Shape) -> Segment {
+  var from = shape.points[0], to = shape.points[0]
+  for p in shape.points { (from, to) = (from.min(p), to.max(p)) }
+  Segment { from, to }
+}
+
+// Measures just the corner that looks nearest, so that most others can be ruled out by a box.
+fn likely_gap(patches: [Patch], shape: Shape, box: Segment) -> F64 {
+  patch = patches.min_by(patch => patch.outside(box)) else panic("a wagon has corners")
+  var way = shape.points[0] - patch.center
+  for index in 0..shape.edge_count() {
+    way = shorter(way, shape.edge(index).nearest_to(patch.center) - patch.center)
+  }
+
+  way.length() - patch.drift
+}
+
 // No corner comes nearer to the shape's edges than this, which is at most `ceiling`.
-fn nearest_of(patches: [Patch], shape: Shape, ceiling: F64) -> F64 {
+fn nearest_of(patches: [Patch], shape: Shape, box: Segment, ceiling: F64) -> F64 {
   var nearest = ceiling
   for patch in patches {
+    if patch.outside(box) >= nearest { continue }
     for index in 0..shape.edge_count() {
       edge = shape.edge(index)
       if patch.outside(edge) >= nearest { continue }
@@ -173,17 +204,14 @@ fn nearest_of(patches: [Patch], shape: Shape, ceiling: F64) -> F64 {
   nearest
 }
 
-// Returns how far all of the corners stay to one side of the shape, or beyond one of its ends. If
+// Returns how far all of the corners stay to one side of the box, or beyond one of its ends. If
 // that's negative, it bounds how deeply the wagons overlap.
-fn beyond(patches: [Patch], shape: Shape) -> F64 {
-  var low = shape.points[0], high = shape.points[0]
-  for p in shape.points { (low, high) = (low.min(p), high.max(p)) }
-
+fn beyond(patches: [Patch], box: Segment) -> F64 {
   var above = plane.point(F64.infinity(), F64.infinity()), below = above
   for patch in patches {
     reach = patch.own.abs() + patch.viewed.abs() + plane.point(patch.drift, patch.drift)
-    above = above.min(patch.center - reach - high)
-    below = below.min(low - (patch.center + reach))
+    above = above.min(patch.center - reach - box.to)
+    below = below.min(box.from - (patch.center + reach))
   }
 
   max(max(above.x, above.y), max(below.x, below.y))

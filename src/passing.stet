@@ -15,6 +15,11 @@ type Encounter {
 
 fn Stretch.leg(self, run: Run) -> Leg { Leg { run, start: @start, end: @end } }
 
+// Where both wagons run straight the bounds are already exact, however long the rival is.
+fn Stretch.is_finer_than(self, rival: Rival) -> Bool {
+  2 * (rival.to - rival.from) > 3 * (@end.tick - @start.tick) and rival.near.blur > gap.finest_blur
+}
+
 // Returns true if a closer look at a rival could change the verdict of a stretch, where the gap is
 // known to come down to `high`.
 fn leaves_doubt(near: Approach, high: F64, required: Interval) -> Bool {
@@ -33,18 +38,23 @@ fn may_undercut(near: Approach, gap: F64) -> Bool {
 // matter, and halves the rest until they're as fine as the stretch.
 fn Encounter.sift(edit self, edit traffic: Traffic, run: Run, required: Interval, smallest: F64) {
   ours = Leg { run, start: @stretch.start, end: @stretch.end }
-  var waiting = replace(edit @rivals, List<Rival>())
+  var waiting = List<Rival>()
+  for rival in @rivals {
+    if @stretch.is_finer_than(rival) and traffic.has_room() {
+      waiting.extend(rival.halves())
+    } else {
+      waiting.push(rival)
+    }
+  }
+
+  @rivals.clear()
   @stretch.gap.low = @settled_low
   while waiting.pop() is some(next) {
     rival = traffic.measure(ours, next.wagon, next.from, next.to)
     matters =
       leaves_doubt(rival.near, @stretch.gap.high, required) or may_undercut(rival.near, smallest)
-    is_coarse = rival.to - rival.from > ours.end.tick - ours.start.tick
-      and rival.near.blur > passing_precision / 20.0
-
-    if matters and is_coarse and traffic.has_room() {
-      waiting.push(Rival { ..rival, to: rival.middle() })
-      waiting.push(Rival { ..rival, from: rival.middle() })
+    if matters and @stretch.is_finer_than(rival) and traffic.has_room() {
+      waiting.extend(rival.halves())
       continue
     }
 

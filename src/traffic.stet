@@ -50,7 +50,12 @@ pub fn Traffic.measure_all(edit self, ours: Leg) -> List<Rival> {
   rivals
 }
 
-pub fn Rival.middle(self) -> Int { @from + (@to - @from) / 2 }
+fn Rival.middle(self) -> Int { @from + (@to - @from) / 2 }
+
+// Each half keeps the bounds of the whole, until it's measured.
+pub fn Rival.halves(self) -> [Rival; 2] {
+  [Rival { ..self, to: @middle() }, Rival { ..self, from: @middle() }]
+}
 
 fn Traffic.meet(edit self, standing: Leg, wagon: Int, other_tick: Int) -> Meeting {
   pose = @pose(wagon, other_tick)
@@ -76,8 +81,7 @@ pub fn Traffic.search(edit self, run: Run, pose: Pose, rivals: [Rival]) -> Meeti
     if rival.to - rival.from < 2 {
       best = nearer(best, @meet(standing, rival.wagon, rival.to))
     } else {
-      waiting.push_back(Rival { ..rival, to: rival.middle() })
-      waiting.push_back(Rival { ..rival, from: rival.middle() })
+      for half in rival.halves() { waiting.push_back(half) }
     }
   }
 
