@@ -225,3 +225,151 @@ fn worst_of(verdicts: [Verdict]) -> Verdict {
   [Verdict.collision, :too_close, :uncertain].first_where(verdict => verdicts.has(verdict))
     else :clear
 }
+
+// One wagon on one part of a passing, whose rear pivot goes from one distance to another.
+data Side { wagon: Text, track: Text, scene: Scene, from: F64, to: F64 }
+
+// Returns the words for a random part of the track, and each wagon's runs on it.
+fn random_part(
+  edit rng: random.Rng,
+  track: Str,
+  laid: Scene,
+  wagons: [Scene],
+) -> (Text, List<Side>) {
+  length = model.total_length(laid.rails)
+  from: F64? = if rng.chance(0.5) { none } else { between(edit rng, 0, length / 5.0) }
+  to: F64? = if rng.chance(0.5) { none } else { between(edit rng, length * 0.8, length) }
+  var words: Text = track, sides = List<Side>()
+  if from is some(distance) { words.add(" from {distance}") }
+  if to is some(distance) { words.add(" to {distance}") }
+  for index, stock in wagons {
+    scene = Scene { ..laid, spacing: stock.spacing, outline: stock.outline }
+    end = if from is none and to is none {
+      scene.true_end()
+    } else {
+      model.last_rear_distance(samples.part_of(laid.rails, 0, to else length), scene.spacing)
+    }
+
+    for way in both_ways(Pass { obstacle: "", wagon: "w{index}", track, scene }) {
+      sides.push(Side { wagon: way.wagon, track, scene: way.scene, from: from else 0.0, to: end })
+    }
+  }
+
+  (words, sides)
+}
+
+fn small_scene(edit rng: random.Rng) -> Scene {
+  (open, is_loop, spacing) =
+    (samples.random_rails(edit rng), rng.chance(0.2), between(edit rng, 20, 110))
+  rails = if is_loop { samples.closed(open) } else { open }
+  outline = samples.random_outline(edit rng, spacing)
+  scenery = samples.random_scenery(edit rng, rails)
+  Scene { rails, spacing, outline, scenery, site: samples.random_site(edit rng), is_loop }
+}
+
+fn Side.least_gap(self, distance: F64, others: [Side], steps: Int) -> F64 {
+  others.map(other => @scene.least_gap_to(distance, other.scene, other.from, other.to, steps)).min()
+    else panic("there's a wagon")
+}
+
+// Checks a position in each part of a run, taking those that aren't listed as clear.
+fn check_side(
+  edit rng: random.Rng,
+  side: Side,
+  others: [Side],
+  required: F64,
+  printed: Str,
+  least: F64,
+) -> List<Verdict> {
+  heading = "pair, {side.wagon} on {side.track} passing {others[0].track}: smallest gap "
+  (start, end) = (tick_of("{side.from}"), tick_of("{side.to}"))
+  var spans = List<Span>(), reached = start, low = least
+  if printed.split_text("\n\n").first_where(part => part.starts_with(heading)) is some(listing) {
+    lines = listing.lines()
+    low = range_of(lines[0].trim_prefix(heading)).low
+    for row in lines[1..].map(cells).filter(row => not row[0].starts_with("Subdividing")) {
+      span = Span { from: tick_of(row[1]), to: tick_of(row[3]), verdict: verdict_of(row[0]) }
+      expect reached <= span.from < span.to
+      if reached < span.from {
+        spans.push(Span { from: reached, to: span.from, verdict: :clear })
+      }
+
+      spans.push(span)
+      reached = span.to
+
+      at = row[4].trim_prefix("at ").split(',').map(number)
+      spot = side.scene.site.place(model.centerline(side.scene.rails, number(row[1])))
+      expect model.apart(spot, Spot { x: at[0], y: at[1] }) < 0.072
+    }
+  }
+
+  expect reached <= end and least <= low
+  if reached < end { spans.push(Span { from: reached, to: end, verdict: :clear }) }
+  for span in spans.filter(span => span.verdict != :uncertain) {
+    from = if span.from == start { side.from } else { F64(span.from) / 1000.0 }
+    to = if span.to == end { side.to } else { F64(span.to) / 1000.0 }
+    distance = [from, to, between(edit rng, from, to)][rng.below(3)]
+    var actual = side.least_gap(distance, others, 30)
+
+    // The model's search can miss a narrow dip.
+    if (span.verdict == :collision and actual > 0.0)
+        or (span.verdict == :too_close and actual >= required) {
+      actual = side.least_gap(distance, others, 3000)
+    }
+
+    expect actual >= low
+    expect_verdict(span.verdict, actual, required)
+  }
+
+  spans.map(span => span.verdict)
+}
+
+test "a passing's report holds in the model, and the scenery's is unchanged" (seed: u32) {
+  set_time_limit(120s)
+  var rng = random.new(seed)
+  (up, unplaced) = (small_scene(edit rng), small_scene(edit rng))
+  down = up.beside(edit rng, 120, unplaced, 120)
+  required = if rng.chance(0.2) { 0.0 } else { between(edit rng, 0, 30) }
+  var text = "gap {required}\n" + track_text("up", up) + track_text("down", down)
+  text.add(scenery_text("hut", up.scenery, up.site))
+  wagons = [up, unplaced][..rng.between(1, 2)]
+  for index, stock in wagons {
+    text.add("wagon w{index} pivots {stock.spacing} outline {spots_text(stock.outline)}\n")
+  }
+
+  (first_words, first) = random_part(edit rng, "up", up, wagons)
+  (second_words, second) = random_part(edit rng, "down", down, wagons)
+  limit = if rng.chance(0.3) { rng.between(1, 40) } else { 200_000 }
+  var layout = Layout {}
+  layout.add_file(text)
+  without = paragraphs(survey.survey(layout, limit)) catch refusal {
+    lines = [up, down].map(
+      scene => Route { rails: scene.rails, site: scene.site, is_loop: scene.is_loop }.line()
+    )
+    expect refusal is :joint(found) and model.has_unswept_joint(lines, found.spacing, doubt: 1)
+    return
+  }
+
+  layout.add_file("passing pair {first_words} and {second_words}")
+  written = paragraphs(survey.survey(layout, limit))
+  expect written[..2] + written[3..without.size] == without[..without.size - 1]
+
+  (printed, row) = (written.join("\n"), cells(written[2].lines()[1]))
+  gap = range_of(row[2])
+  var verdicts = List<Verdict>()
+  for side in first {
+    verdicts.append(check_side(edit rng, side, second, required, printed, gap.low))
+  }
+
+  for side in second {
+    verdicts.append(check_side(edit rng, side, first, required, printed, gap.low))
+  }
+
+  expect verdict_of(row[1]) == worst_of(verdicts) and (row[1] == "collision") == (row[2] == "0")
+  if limit == 200_000 {
+    expect gap.high - gap.low < 0.021 and not printed.contains("Subdividing")
+  }
+
+  overall = worst_of(verdicts + [verdict_of(cells(written[1].lines()[1])[1])])
+  expect printed.contains("\nResult: {overall.name.replace("_", " ").upper_ascii()} (")
+}
