@@ -17,6 +17,8 @@ fn check_names(layout: Layout) {
 }
 
 fn neighbors_of(passing: Passing, layout: Layout) -> Neighbors {
+  claim if succeeds { result.name == passing.name }
+
   first = runs_on(passing.first, passing, layout)
   second = runs_on(passing.second, passing, layout)
   if passing.first.track == passing.second.track
@@ -83,6 +85,8 @@ pub fn Neighbors.others(self, index: Int) -> [Run] {
 }
 
 fn Neighbors.examine(self, required: Interval, limit: Limit) -> PassingFinding {
+  claim identical(result.neighbors, self) and result.passes.size == @first.size + @second.size
+
   indexes = List.filled_by(@first.size + @second.size, index => index)
   passes = cores.map(indexes, index => sweep.pass(@run(index), @others(index), required, limit))
   PassingFinding { neighbors: self, passes }

@@ -37,6 +37,9 @@ fn may_undercut(near: Approach, gap: F64) -> Bool {
 // Measures the rivals of a longer stretch against this one. It sets aside those that no longer
 // matter, and halves the rest until they're as fine as the stretch.
 fn Encounter.sift(edit self, edit traffic: Traffic, run: Run, required: Interval, smallest: F64) {
+  claim @stretch.start.tick == old @stretch.start.tick
+    and @stretch.end.tick == old @stretch.end.tick
+
   ours = Leg { run, start: @stretch.start, end: @stretch.end }
   var waiting = List<Rival>()
   for rival in @rivals {
@@ -81,12 +84,21 @@ fn Passer.search(edit self, pose: Pose, rivals: [Rival]) -> Meeting {
 }
 
 fn Passer.narrow(edit self, take encounter: Encounter) -> Encounter {
+  claim result.stretch.start.tick == old encounter.stretch.start.tick
+  claim result.stretch.end.tick == old encounter.stretch.end.tick
+
   encounter.follow(edit @traffic, @run)
   encounter.sift(edit @traffic, @run, @required, min(@closest.gap, encounter.stretch.gap.high))
   encounter
 }
 
 fn Passer.halve(edit self, whole: Encounter) -> (Encounter, Encounter) {
+  spec from = whole.stretch.start.tick
+  spec to = whole.stretch.end.tick
+  claim result.0.stretch.start.tick == from and result.1.stretch.end.tick == to
+  claim result.0.stretch.end.tick == result.1.stretch.start.tick
+  claim if to - from >= 2 { from < result.0.stretch.end.tick < to }
+
   stretch = whole.stretch
   middle = @run.pose(stretch.start.tick + (stretch.end.tick - stretch.start.tick) / 2)
   var first = copy whole, second = copy whole
@@ -125,9 +137,33 @@ fn Passer.probe(edit self, encounters: [Encounter]) {
   }
 }
 
+// They go from the start of the run to this tick, and each begins where the last one ended.
+spec fn are_chained(encounters: [Encounter], end_tick: Int) -> Bool {
+  encounters.size > 0
+    and encounters[0].stretch.start.tick == 0
+    and encounters[encounters.size - 1].stretch.end.tick == end_tick
+    and (every i in 1..encounters.size {
+      encounters[i - 1].stretch.end.tick == encounters[i].stretch.start.tick
+    })
+    and every encounter in encounters { encounter.stretch.start.tick < encounter.stretch.end.tick }
+}
+
 fn Passer.halve_unsettled(edit self, encounters: [Encounter], limit: Limit) -> List<Encounter> {
+  proved require encounters.size > 0
+    and are_chained(encounters, encounters[encounters.size - 1].stretch.end.tick)
+  claim are_chained(result, encounters[encounters.size - 1].stretch.end.tick)
+  claim result.size <= max(encounters.size, limit)
+
   var halved = List<Encounter>(), count = encounters.size
-  for encounter in encounters {
+  for index, encounter in encounters {
+    invariant if index == 0 {
+      halved.is_empty()
+    } else {
+      are_chained(halved, encounters[index - 1].stretch.end.tick)
+    }
+
+    invariant halved.size + encounters.size - index == count <= max(encounters.size, limit)
+
     if count < limit and @traffic.has_room() and @needs_halving(encounter) {
       (first, second) = @halve(encounter)
       halved.push(first)
@@ -144,6 +180,8 @@ fn Passer.halve_unsettled(edit self, encounters: [Encounter], limit: Limit) -> L
 type Division { stretches: List<Stretch>, closest: Meeting, reached_limit: Bool }
 
 fn divide(run: Run, others: [Run], required: Interval, limit: Limit) -> Division {
+  claim covers(result.stretches, run.last_tick) and result.stretches.size <= limit
+
   whole = Stretch {
     start: run.pose(0),
     end: run.pose(run.last_tick),
@@ -166,6 +204,8 @@ fn divide(run: Run, others: [Run], required: Interval, limit: Limit) -> Division
   ]
 
   loop {
+    invariant are_chained(encounters, run.last_tick) and encounters.size <= limit
+
     passer.probe(encounters)
     halved = passer.halve_unsettled(encounters, limit)
     if halved.size == encounters.size { break }
@@ -188,6 +228,13 @@ fn divide(run: Run, others: [Run], required: Interval, limit: Limit) -> Division
 pub data Pass { swept: Sweep, closest: Meeting }
 
 pub fn pass(run: Run, others: [Run], required: Interval, limit: Limit) -> Pass {
+  spec stretches = divide(run, others, required, limit).stretches
+  claim (result.swept.verdict == :clear)
+    == every stretch in stretches { keeps_gap(stretch.gap, required) }
+  claim are_joined(result.swept.spans, run.last_tick)
+  claim every stretch in stretches { is_reported(stretch, required, result.swept.spans) }
+  claim every stretch in stretches { not stretch.gap.low < result.swept.smallest_gap.low }
+
   divided = divide(run, others, required, limit)
   spans = spans_of(divided.stretches, required)
   verdict = worst(spans.map(span => span.verdict))

@@ -49,6 +49,10 @@ pub fn survey(layout: Layout, limit: Limit) -> Survey {
   }
 
   claim if succeeds { has_swept_joints(result.runs, layout.tracks) }
+  claim if succeeds { result.passings.size == layout.passings.size }
+  claim if succeeds {
+    every i, finding in result.passings { finding.neighbors.name == layout.passings[i].name }
+  }
 
   // A file that was left off the command line mustn't look like a layout that's clear.
   claim if layout.tracks.is_empty() or layout.wagons.is_empty() { fails }
