@@ -62,6 +62,31 @@ The whole run starts as one stretch. A stretch is halved if it may hide a collis
 if it's uncertain and its bounds are over 0.0005 mm apart, or if it may be more than 0.0005 mm nearer
 than the smallest gap so far. Halving stops at a length of 0.001 mm, or at `--limit` stretches.
 
+## Two moving wagons (src/pair.stet)
+Let each wagon be anywhere on a stretch of its own. A corner of the first is within its drift of a point
+on its chord. The second sees that point as a weighted mean of the chord's two ends, which stand still on
+the layout, and so drift as scenery does. So as the second sees it, the corner is within the sum of both
+drifts of the bilinear mean of its four sampled places a, b, c and d. That mean is within
+|a − b − c + d| / 4 of a parallelogram, which the code calls a patch. On straights all three terms are 0.
+
+The lower bound is the least distance from a patch to an edge, less those terms, taken both ways round.
+As with scenery, it only counts if it's positive and the wagons start apart. Two cruder bounds also hold,
+and the best is used: every patch may be to one side of a box around the other wagon, or circles around
+the two stretches may be apart. The box also tells wagons that at most touch from those that may overlap.
+
+If both wagons cover their stretches in the same time, a corner follows a diagonal of its patch. That's
+a chord with a drift, so the upper bound and the proofs of a collision are those for scenery. E is twice
+the sum of both wagons' errors, since one pose places a corner and the other turns it.
+
+## A passing (src/passing.stet, src/traffic.stet)
+Each stretch of a run has rivals, which begin as the whole of every run on the other track. A rival is
+set aside once its lower bound can't change the stretch's verdict, or undercut the smallest gap so far by
+0.002 mm. The rest are halved along with the stretch. A bound holds for any part of what it was found
+for, so the least over the rivals and over all that were set aside covers the whole of the other track.
+
+An upper bound needs only one wagon that comes that near, for each position. A search proposes one at
+each end of the stretch, and it's moved in step along the rest. A poor proposal only costs more halving.
+
 ## Joints (src/joint.stet)
 Over a distance h along a track, a point moves by at most h and its heading by at most K h. So a section
 is ruled out if its middle misses the target by more than half its length allows, and otherwise it's

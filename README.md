@@ -1,7 +1,8 @@
 # clearance
 
 Sweeps model railroad wagons along track, seen from above, and either finds where they hit the scenery
-or proves that they keep a required gap over the whole run, between sampled positions too.
+or proves that they keep a required gap over the whole run, between sampled positions too. It does the
+same for wagons that pass each other on neighboring tracks.
 
     stet build
     tmp/main examples/track.txt examples/wagons.txt examples/scenery.txt --svg tmp/plan.svg
@@ -77,6 +78,51 @@ A track that ends where it starts, heading the same way, is a loop, and is swept
 One that misses by over 0.01 mm is open, and has two ends like any other. Write `loop` after a loop's
 last piece to have it refused if it doesn't close, however far it misses.
 
+## Wagons that pass each other
+    passing NAME TRACK [from A] [to B] and TRACK [from A] [to B]
+
+This checks every wagon on the first track against every wagon on the second, its own kind included.
+Each faces either way and stands anywhere, and they need the same gap as scenery does. `from` and `to`
+keep both pivots between those distances along the track. A track may pass itself if the two parts share
+at most one distance. The statement goes in any file, and a layout that has one needs no scenery.
+
+Two coaches can't pass on this double track:
+
+    gap 3
+    wagon coach pivots 210 body 303 36
+    track inner from 371,0 heading 90 arc left 371 angle 360
+    track outer from 421,0 heading 90 arc left 421 angle 360
+    passing double inner and outer
+
+The row names the two wagons that come closest, and `--svg` draws them there:
+
+    Passing  Verdict    Smallest gap  Wagon  Track  Wagon  Track
+    double   collision             0  coach  inner  coach  outer
+
+Tracks that join or cross get no exemption, so a passing also finds where a wagon may stand in a siding:
+
+    track main from 0,0 heading 0 straight 2000
+    track siding from 300,0 heading 0
+      straight 300 arc left 900 angle 14 arc right 900 angle 14 straight 700
+    passing parked main and siding
+
+A position's verdict is the worst that any wagon on the other track can do to one that stands there, and
+"at" is the track's point at the line's first position. The same coach is clear from 593.508 on, so
+`passing parked main and siding from 594` is clear:
+
+    parked, coach on siding passing main: smallest gap 0
+      collision    0.000  to  578.973  at 300.0,0.0
+      too close  578.973  to  593.499  at 875.5,39.1
+      uncertain  593.499  to  593.508  at 889.8,41.6
+
+A passing's gaps are found to 0.002 mm and rounded outward to hundredths, and one that's within 0.002 mm
+of the required size may be uncertain.
+
+`--limit N` is counted for each run of each passing, which is one wagon facing one way on one part.
+Dividing stops once that run is in N stretches. It also stops once it has used, on average for each run
+on the other track, N positions of that wagon or 50 N comparisons with it. Two 20 m loops with five
+wagons take 3 to 8 s on four cores.
+
 ## Where tracks meet
 A wagon is never run from one track onto another. So tracks that join have to overlap, far enough for
 the wagon to stand on both, and a layout is refused if they don't:
@@ -149,19 +195,29 @@ at the least upper bound. Up to 1,000 km, rounding it to thousandths only widens
 **The whole layout.** Every obstacle is swept with a run for every wagon on every track, which has that
 wagon's own pivots and outline. There's a second run with the outline turned round, unless that puts
 every edge onto an edge. There are no runs of anything else. An obstacle's verdict is the worst of its
-runs', and the result is the worst of the obstacles'.
+runs', and the result is the worst of the obstacles' and the passings'.
 - Only tested: reading the files, and which layouts are refused, such as for a shape that crosses
   itself. It's proved that a mistake, once it's found, stops the command.
+
+**Passings.** None is left out. A run's stretches cover it with no hole, and there are at most `--limit`
+of them. It's clear exactly when every stretch's lower bound keeps the gap and is above zero, and the
+smallest gap's range starts no higher than any of those. A passing's verdict is the worst of its runs'.
+Rounding to hundredths only widens a range.
+- By hand, and tested: the bounds between two moving wagons and their numerical error, and that a
+  stretch's lower bound takes in every position of every wagon on the other track.
+- Only tested: finding a passing's runs and where they start and end, which passings are refused, how
+  narrow a range is, the rest of the limit, and that the scenery's report stays the same.
 
 **Joints.** There's no verdict unless both ends of every open track were tried against every track, with
 the longest pivot spacing, and each was found to lead onto none or to overlap one that it leads onto.
 - By hand, and tested: finding whether an end leads onto a track, and whether it overlaps it.
 
-**The report.** Each obstacle has a row with its own verdict and smallest gap. Each part of a run that
-isn't clear has a row with its verdict and both its ends, under that run's heading. The command gives a
-verdict's exit code only after it has printed that whole report, and that code is 0 only for clear.
+**The report.** Each obstacle and each passing has a row with its own verdict and smallest gap. Each part
+of a run that isn't clear has a row with its verdict and both its ends, under that run's heading. The
+command gives a verdict's exit code only after it has printed that whole report, and that code is 0 only
+for clear.
 - Only tested: turning numbers into digits, lining rows up as a table, the words for headings and
-  verdicts, the wagon, track and position in an obstacle's row, each "near" point, and the drawing.
+  verdicts, the wagons, tracks and position in a row, each "near" and "at" point, and the drawing.
 
 **Your files.** The command changes no file except by saving under a name that ends in `.svg`.
 - Only tested: refusing a link that leads to any other name, and never saving over an input.
@@ -173,3 +229,4 @@ files' format, and checks the report against the model, including the parts that
 make the errors in a track or a pose large enough to see, and measure the wagon's acceleration in the
 hardest bends. Random polygons are refused exactly when a model in whole numbers crosses or touches
 itself. Random turnouts, near loops and helices are refused when the model says so, and only then.
+Random passings are checked against the model too, from a corner's bounds up to the printed report.
