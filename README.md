@@ -200,13 +200,13 @@ runs', and the result is the worst of the obstacles' and the passings'.
   itself. It's proved that a mistake, once it's found, stops the command.
 
 **Passings.** None is left out. A run's stretches cover it with no hole, and there are at most `--limit`
-of them. It's clear exactly when every stretch's lower bound keeps the gap and is above zero, and the
-smallest gap's range starts no higher than any of those. A passing's verdict is the worst of its runs'.
-Rounding to hundredths only widens a range.
-- By hand, and tested: the bounds between two moving wagons and their numerical error, and that a
-  stretch's lower bound takes in every position of every wagon on the other track.
-- Only tested: finding a passing's runs and where they start and end, which passings are refused, how
-  narrow a range is, the rest of the limit, and that the scenery's report stays the same.
+of them. A stretch's lower bound is no higher than one that was worked out for each position of each run
+on the other track, so none of those is skipped. The run is clear exactly when every stretch's lower
+bound keeps the gap and is above zero, and the smallest gap's range starts no higher than any of them.
+A passing's verdict is the worst of its runs'. Up to 1,000 km, rounding to hundredths only widens a range.
+- By hand, and tested: the bounds between two moving wagons, and their numerical error.
+- Only tested: finding and pairing a passing's runs, where they start and end, which passings are
+  refused, a range's upper end and width, the rest of the limit, and that the scenery's report stays the same.
 
 **Joints.** There's no verdict unless both ends of every open track were tried against every track, with
 the longest pivot spacing, and each was found to lead onto none or to overlap one that it leads onto.

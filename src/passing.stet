@@ -13,6 +13,30 @@ type Encounter {
   at_end: Meeting?,
 }
 
+spec fn Stretch.has(self, query: Query, others: [Run]) -> Bool {
+  @start.tick <= query.tick < @end.tick and query.is_among(others)
+}
+
+// The lower bound was measured for every position of every other wagon.
+spec fn Stretch.counts_all(self, run: Run, others: [Run]) -> Bool {
+  every query: Query {
+    if @has(query, others) and query.gap <= @gap.low { query.is_kept(run, others) }
+  }
+}
+
+// Each of those positions is in a rival, or else was measured for `settled_low`.
+spec fn Encounter.loses_none(self, run: Run, others: [Run]) -> Bool {
+  is_on(run, @stretch.start) and is_on(run, @stretch.end) and every query: Query {
+    if @stretch.has(query, others) and query.gap <= @settled_low {
+      query.is_kept(run, others) or any rival in @rivals { rival.has(query) }
+    }
+  }
+}
+
+spec fn Encounter.is_sound(self, run: Run, others: [Run]) -> Bool {
+  @loses_none(run, others) and @stretch.counts_all(run, others)
+}
+
 fn Stretch.leg(self, run: Run) -> Leg { Leg { run, start: @start, end: @end } }
 
 // Where both wagons run straight the bounds are already exact, however long the rival is.
@@ -37,12 +61,20 @@ fn may_undercut(near: Approach, gap: F64) -> Bool {
 // Measures the rivals of a longer stretch against this one. It sets aside those that no longer
 // matter, and halves the rest until they're as fine as the stretch.
 fn Encounter.sift(edit self, edit traffic: Traffic, run: Run, required: Interval, smallest: F64) {
+  proved require @loses_none(run, traffic.runs)
+  claim @is_sound(run, traffic.runs)
   claim @stretch.start.tick == old @stretch.start.tick
     and @stretch.end.tick == old @stretch.end.tick
 
   ours = Leg { run, start: @stretch.start, end: @stretch.end }
   var waiting = List<Rival>()
-  for rival in @rivals {
+  for index, rival in @rivals {
+    invariant every query: Query {
+      if any done in @rivals[..index] { done.has(query) } {
+        any next in waiting { next.has(query) }
+      }
+    }
+
     if @stretch.is_finer_than(rival) and traffic.has_room() {
       waiting.extend(rival.halves())
     } else {
@@ -53,6 +85,15 @@ fn Encounter.sift(edit self, edit traffic: Traffic, run: Run, required: Interval
   @rivals.clear()
   @stretch.gap.low = @settled_low
   while waiting.pop() is some(next) {
+    invariant every query: Query {
+      if @stretch.has(query, traffic.runs)
+          and not query.is_kept(run, traffic.runs)
+          and not (any later in waiting { later.has(query) }) {
+        not query.gap <= @stretch.gap.low
+          and (not query.gap <= @settled_low or any kept in @rivals { kept.has(query) })
+      }
+    }
+
     rival = traffic.measure(ours, next.wagon, next.from, next.to)
     matters =
       leaves_doubt(rival.near, @stretch.gap.high, required) or may_undercut(rival.near, smallest)
@@ -84,6 +125,8 @@ fn Passer.search(edit self, pose: Pose, rivals: [Rival]) -> Meeting {
 }
 
 fn Passer.narrow(edit self, take encounter: Encounter) -> Encounter {
+  proved require encounter.loses_none(@run, @traffic.runs)
+  claim result.is_sound(@run, @traffic.runs)
   claim result.stretch.start.tick == old encounter.stretch.start.tick
   claim result.stretch.end.tick == old encounter.stretch.end.tick
 
@@ -95,6 +138,8 @@ fn Passer.narrow(edit self, take encounter: Encounter) -> Encounter {
 fn Passer.halve(edit self, whole: Encounter) -> (Encounter, Encounter) {
   spec from = whole.stretch.start.tick
   spec to = whole.stretch.end.tick
+  proved require whole.loses_none(@run, @traffic.runs), from <= to
+  claim result.0.is_sound(@run, @traffic.runs) and result.1.is_sound(@run, @traffic.runs)
   claim result.0.stretch.start.tick == from and result.1.stretch.end.tick == to
   claim result.0.stretch.end.tick == result.1.stretch.start.tick
   claim if to - from >= 2 { from < result.0.stretch.end.tick < to }
@@ -151,6 +196,8 @@ spec fn are_chained(encounters: [Encounter], end_tick: Int) -> Bool {
 fn Passer.halve_unsettled(edit self, encounters: [Encounter], limit: Limit) -> List<Encounter> {
   proved require encounters.size > 0
     and are_chained(encounters, encounters[encounters.size - 1].stretch.end.tick)
+  proved require every encounter in encounters { encounter.is_sound(@run, @traffic.runs) }
+  claim every encounter in result { encounter.is_sound(@run, @traffic.runs) }
   claim are_chained(result, encounters[encounters.size - 1].stretch.end.tick)
   claim result.size <= max(encounters.size, limit)
 
@@ -162,6 +209,7 @@ fn Passer.halve_unsettled(edit self, encounters: [Encounter], limit: Limit) -> L
       are_chained(halved, encounters[index - 1].stretch.end.tick)
     }
 
+    invariant every done in halved { done.is_sound(@run, @traffic.runs) }
     invariant halved.size + encounters.size - index == count <= max(encounters.size, limit)
 
     if count < limit and @traffic.has_room() and @needs_halving(encounter) {
@@ -180,6 +228,7 @@ fn Passer.halve_unsettled(edit self, encounters: [Encounter], limit: Limit) -> L
 type Division { stretches: List<Stretch>, closest: Meeting, reached_limit: Bool }
 
 fn divide(run: Run, others: [Run], required: Interval, limit: Limit) -> Division {
+  claim every stretch in result.stretches { stretch.counts_all(run, others) }
   claim covers(result.stretches, run.last_tick) and result.stretches.size <= limit
 
   whole = Stretch {
@@ -204,6 +253,8 @@ fn divide(run: Run, others: [Run], required: Interval, limit: Limit) -> Division
   ]
 
   loop {
+    invariant identical(passer.run, run) and identical(passer.traffic.runs[..], others)
+    invariant every encounter in encounters { encounter.is_sound(run, others) }
     invariant are_chained(encounters, run.last_tick) and encounters.size <= limit
 
     passer.probe(encounters)
@@ -231,6 +282,16 @@ pub fn pass(run: Run, others: [Run], required: Interval, limit: Limit) -> Pass {
   spec stretches = divide(run, others, required, limit).stretches
   claim (result.swept.verdict == :clear)
     == every stretch in stretches { keeps_gap(stretch.gap, required) }
+
+  // If it's clear, there's no position of any two wagons that wasn't shown to keep the gap.
+  claim every query: Query {
+    if result.swept.verdict == :clear and query.gap <= required.high {
+      every stretch in stretches {
+        if stretch.has(query, others) { query.is_kept(run, others) }
+      }
+    }
+  }
+
   claim are_joined(result.swept.spans, run.last_tick)
   claim every stretch in stretches { is_reported(stretch, required, result.swept.spans) }
   claim every stretch in stretches { not stretch.gap.low < result.swept.smallest_gap.low }

@@ -5,7 +5,7 @@ import ./gap { Approach, Gap, Leg, gap_between }
 import ./interval { Interval }
 import ./plane { Shape }
 import ./run { Pose, Run }
-import ./traffic { Meeting, Rival, Traffic, nearer }
+import ./traffic { Meeting, Query, Rival, Traffic, is_on, nearer }
 
 // These are in order, from best to worst.
 pub table Verdict | label: Str {

@@ -15,8 +15,55 @@ pub type Traffic {
   poses: Map<(Int, Int), Pose>,  // by wagon and tick, since neighboring stretches share them
   measured: Int,
 }
+  claim every key, pose in @poses { is_pose_of(@runs, key.0, key.1, pose) }
+
+spec fn is_pose_of(runs: [Run], wagon: Int, tick: Int, pose: Pose) -> Bool {
+  0 <= wagon < runs.size and pose.tick == tick and is_on(runs[wagon], pose)
+}
+
+// Asks whether two wagons keep a gap, while each is anywhere from a tick to the next.
+pub data Query { tick: Int, wagon: Int, other_tick: Int, gap: F64 }
+
+pub spec fn Rival.has(self, query: Query) -> Bool {
+  @wagon == query.wagon and @from <= query.other_tick < @to
+}
+
+pub spec fn Query.is_among(self, others: [Run]) -> Bool {
+  0 <= @wagon < others.size and 0 <= @other_tick < others[@wagon].last_tick
+}
+
+pub spec fn is_on(run: Run, pose: Pose) -> Bool {
+  run.pose(pose.tick) returns _ and identical(pose, run.pose(pose.tick))
+}
+
+// The gap is within the lower bound for some two legs that take in those positions.
+pub spec fn Query.is_kept(self, run: Run, others: [Run]) -> Bool {
+  opaque
+  any a: Pose, b: Pose, c: Pose, d: Pose { @is_kept_on(run, a, b, others, c, d) }
+}
+
+spec fn Query.is_kept_on(
+  self,
+  run: Run,
+  a: Pose,
+  b: Pose,
+  others: [Run],
+  c: Pose,
+  d: Pose,
+) -> Bool {
+  is_on(run, a)
+    and is_on(run, b)
+    and a.tick <= @tick < b.tick
+    and is_pose_of(others, @wagon, c.tick, c)
+    and is_pose_of(others, @wagon, d.tick, d)
+    and c.tick <= @other_tick < d.tick
+    and @gap
+      <= approach(Leg { run, start: a, end: b }, Leg { run: others[@wagon], start: c, end: d }).low
+}
 
 pub fn Traffic.new(runs: [Run], limit: Int) -> Traffic {
+  claim identical(result.runs[..], runs)
+
   Traffic { runs: copy runs, limit, poses: Map(), measured: 0 }
 }
 
@@ -28,6 +75,8 @@ pub fn Traffic.has_room(self) -> Bool {
 }
 
 fn Traffic.pose(edit self, wagon: Int, tick: Int) -> Pose {
+  claim is_pose_of(@runs, wagon, tick, result)
+
   if @poses.get((wagon, tick)) is some(known) { return known }
   pose = @runs[wagon].pose(tick)
   @poses[(wagon, tick)] = pose
@@ -35,13 +84,40 @@ fn Traffic.pose(edit self, wagon: Int, tick: Int) -> Pose {
 }
 
 pub fn Traffic.measure(edit self, ours: Leg, wagon: Int, from: Int, to: Int) -> Rival {
+  claim result.wagon == wagon and result.from == from and result.to == to
+  claim every query: Query {
+    if is_on(ours.run, ours.start)
+        and is_on(ours.run, ours.end)
+        and ours.start.tick <= query.tick < ours.end.tick
+        and result.has(query)
+        and query.gap <= result.near.low {
+      query.is_kept(ours.run, @runs)
+    }
+  }
+
   @measured += 1
   start = @pose(wagon, from)
   end = @pose(wagon, to)
-  Rival { wagon, from, to, near: approach(ours, Leg { run: @runs[wagon], start, end }) }
+  rival = Rival { wagon, from, to, near: approach(ours, Leg { run: @runs[wagon], start, end }) }
+  prove every query: Query {
+    if is_on(ours.run, ours.start)
+        and is_on(ours.run, ours.end)
+        and ours.start.tick <= query.tick < ours.end.tick
+        and rival.has(query)
+        and query.gap <= rival.near.low {
+      query.is_kept_on(ours.run, ours.start, ours.end, @runs, start, end)
+    }
+  }
+
+  rival
 }
 
 pub fn Traffic.measure_all(edit self, ours: Leg) -> List<Rival> {
+  claim result.size == @runs.size
+  claim every i, rival in result {
+    rival.wagon == i and rival.from == 0 and rival.to == @runs[i].last_tick
+  }
+
   var rivals = List<Rival>()
   for wagon in 0..@runs.size {
     rivals.push(@measure(ours, wagon, 0, @runs[wagon].last_tick))
@@ -54,6 +130,10 @@ fn Rival.middle(self) -> Int { @from + (@to - @from) / 2 }
 
 // Each half keeps the bounds of the whole, until it's measured.
 pub fn Rival.halves(self) -> [Rival; 2] {
+  claim every query: Query {
+    if @has(query) { result[0].has(query) or result[1].has(query) }
+  }
+
   [Rival { ..self, to: @middle() }, Rival { ..self, from: @middle() }]
 }
 
