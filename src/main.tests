@@ -570,3 +570,27 @@ test "the limit bounds a passing's work too, and the report says so" with scenar
     expect run_with(crossing, "--limit {Int.max_value()}") == run_with(crossing)
   })
 }
+
+test "extreme numbers in a passing give a report or a refusal" (changes: [(u8, u8); 3]) {
+  var numbers: List<Text> = [
+    "3", "0", "0", "200", "300", "90", "50", "600", "80", "120", "30", "10", "500", "20",
+  ]
+  for (at, choice) in changes {
+    numbers[Int(at) % numbers.size] = extremes[Int(choice) % extremes.size]
+  }
+
+  template = """
+    gap _ track main from _,0 heading _ straight _ arc left _ angle _
+    track side from 0,_ heading 0 straight _ wagon van pivots _ body _ _
+    passing pair main from _ to _ and side from _
+    """
+
+  var text = ""
+  for index, part in template.split('_').list() { text.add(part + (numbers.get(index) else "")) }
+  _ = tasks.isolated(limits: tasks.Limits { cpu: :total(5s), memory: 1 << 28 }, () => {
+    var layout = Layout {}
+    layout.add_file(text) catch _ { return }
+    printed = report.report(survey.survey(layout, 100) catch _ { return })
+    expect not printed.contains("NaN") and not printed.contains("Infinity")
+  })
+}
