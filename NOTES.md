@@ -38,6 +38,9 @@ None.
 - Detailed outlines are slow, since every corner is measured against every edge. One wagon of 40 corners
   in a round tunnel of 360 takes about 20 s, and a plain one that exactly touches a platform of 200
   corners about 30 s. A lower `--limit` helps.
+- A passing is slowest when every pair of wagons ties for closest. On two 20 m circles, five equal coaches
+  take about 20 s, and five that have eight corners and differ only at one end about 70 s. Curves that
+  are hundreds of meters apart can take minutes, and may reach the limit.
 - No number in a file may be beyond 1,000,000, and a length, radius or angle must be at least 0.001.
   That keeps rounding errors small. A gap, a diameter or a thickness may be 0.
 - One piece of track turns through at most a full circle. A transition that changes from left to right
