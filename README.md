@@ -206,7 +206,8 @@ bound keeps the gap and is above zero, and the smallest gap's range starts no hi
 A passing's verdict is the worst of its runs'. Up to 1,000 km, rounding to hundredths only widens a range.
 - By hand, and tested: the bounds between two moving wagons, and their numerical error.
 - Only tested: finding and pairing a passing's runs, where they start and end, which passings are
-  refused, a range's upper end and width, the rest of the limit, and that the scenery's report stays the same.
+  refused, a range's upper end and width, the rest of the limit, and that the scenery's report stays
+  the same.
 
 **Joints.** There's no verdict unless both ends of every open track were tried against every track, with
 the longest pivot spacing, and each was found to lead onto none or to overlap one that it leads onto.

@@ -209,6 +209,7 @@ fn Passer.halve_unsettled(edit self, encounters: [Encounter], limit: Limit) -> L
       are_chained(halved, encounters[index - 1].stretch.end.tick)
     }
 
+    // Each half inherits the rivals and the settled bound of the whole, so nothing is lost.
     invariant every done in halved { done.is_sound(@run, @traffic.runs) }
     invariant halved.size + encounters.size - index == count <= max(encounters.size, limit)
 
@@ -253,6 +254,7 @@ fn divide(run: Run, others: [Run], required: Interval, limit: Limit) -> Division
   ]
 
   loop {
+    // Every round works on the same runs, and still accounts for all of their positions.
     invariant identical(passer.run, run) and identical(passer.traffic.runs[..], others)
     invariant every encounter in encounters { encounter.is_sound(run, others) }
     invariant are_chained(encounters, run.last_tick) and encounters.size <= limit

@@ -200,10 +200,7 @@ fn rounded_outward(gap: Interval, to: Rounding) -> Interval {
 }
 
 fn rounded_down(x: F64, to: Rounding) -> F64 {
-  claim if 0.0 <= x <= 1e9 { x - to.widest <= result <= x } by {
-    cases to
-    cases x < 0.0005
-  }
+  claim if 0.0 <= x <= 1e9 { x - to.widest <= result <= x } by { cases x < 0.0005 }
 
   (x * (to.per_mm - 1e-12)).floor() / to.per_mm
 }
