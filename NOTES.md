@@ -1,12 +1,15 @@
 # Notes
 
 ## Open questions
-None.
+- Should a passing be refused if every wagon is kept off one of its tracks? It is for now, since it has no
+  gap to report, and "clear" would look like a check that was made. So is a layout in which every wagon is
+  kept off every track.
 
 ## Rules that must always hold
 1. If it says clear, my wagon keeps the gap everywhere on that stretch, and not just at the sampled
    positions. That goes for the thinnest post, and for a wagon that straddles two pieces.
-2. No part of the run is skipped, and no wagon, track or obstacle is left out.
+2. No part of the run is skipped, and no wagon, track or obstacle is left out, except that a wagon isn't
+   run on a track that I keep it off.
 3. What it couldn't settle is called uncertain, and is never passed as clear.
 4. The true smallest gap lies between the two numbers that it prints.
 5. If it says collision or too close, that really happens, at the place that it names.
@@ -17,12 +20,19 @@ None.
 9. If a passing calls a position clear, a wagon there keeps the gap from every wagon anywhere on the
    other track's part, between sampled positions too. Rules 2 to 5 hold for passings as well.
 10. A passing never changes what's reported about scenery.
+11. Keeping a wagon off one track changes nothing that's found about scenery for that wagon on another
+    track, or for another wagon.
+12. A layout without `keep` gets the report and drawing that it would if there were no such statement.
 
 ## Other rules
 - A gap of exactly the required size is uncertain, and never clear, since rounding error can't be
   bounded by zero.
 - On open track, a run goes from one pivot at the start to the other pivot at the end. On a loop it goes
   all the way round, over the joint.
+- A wagon may be kept off every track, and a track may have every wagon kept off it. Such a track still has
+  its line in the report and its centerline in the drawing, and its own ends need no overlap.
+- An end needs its whole overlap even if its longest wagon is kept off the track that it leads onto.
+- If a `keep` has an unknown wagon and an unknown track, the refusal names the wagon.
 - Wagons are only checked against each other where a passing asks for it.
 - A passing's distance that's up to 0.001 mm beyond the track's end means that end. A part that's exactly
   as long as a wagon's pivots need is too short, as a track is.
@@ -46,8 +56,9 @@ None.
 - One piece of track turns through at most a full circle. A transition that changes from left to right
   needs a length, and not an angle.
 - The whole command is refused if a wagon's pivots are as far apart as the diameter of a track's
-  tightest curve, or if a track is too short for them. It's also refused if there's no gap, track, wagon
-  or obstacle, if the gap is given twice, or if two tracks, wagons or obstacles share a name.
+  tightest curve, or if a track is too short for them, unless it's kept off that track. It's also refused
+  if there's no gap, track or wagon, if there's neither an obstacle nor a passing, if the gap is given
+  twice, or if two tracks, wagons or obstacles share a name.
 - A loop may miss its start by 0.01 mm and 0.001 degrees. Past its last joint, the front pivot follows
   the first pieces laid again from where the last one ends, so a gap there is only as exact as the loop
   closes. A track that misses by more is open.
