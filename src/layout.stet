@@ -13,12 +13,16 @@ pub data Part { track: Text, from: F64?, to: F64? }
 
 pub data Passing { name: Text, first: Part, second: Part, file: Text, line: Int }
 
+// Keeps a wagon off a track. Either may be in a later file, or in none.
+pub data Ban { wagon: Text, track: Text, file: Text, line: Int }
+
 pub data Layout {
   required_gap: F64? = none,
   tracks: List<Track> = [],
   wagons: List<Wagon> = [],
   obstacles: List<Obstacle> = [],
   passings: List<Passing> = [],
+  bans: List<Ban> = [],
 }
 
 // Adds what one file describes.
@@ -39,9 +43,11 @@ pub fn Layout.add_file(edit self, text: Str, file: Str = "") {
       @obstacles.push(Obstacle { name, shape: read_obstacle(edit words, name, kind) })
     } else if words.accept("passing") {
       @passings.push(read_passing(edit words, file))
+    } else if words.accept("keep") {
+      @bans.push(read_ban(edit words, file))
     } else {
       fail words.unexpected(
-        "gap, track, wagon, passing, post, wall or area, or after a track one of its pieces"
+        "gap, track, wagon, passing, keep, post, wall or area, or after a track one of its pieces"
       )
     }
   }
@@ -66,6 +72,13 @@ fn read_part(edit words: Words) -> Part {
   if words.accept("from") { part.from = words.number("a distance") }
   if words.accept("to") { part.to = words.number("a distance") }
   part
+}
+
+fn read_ban(edit words: Words, file: Str) -> Ban {
+  line = words.line()
+  wagon = words.name()
+  words.keyword("off")
+  Ban { wagon, track: words.name(), file, line }
 }
 
 type ObstacleKind = post | wall | area

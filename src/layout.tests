@@ -183,6 +183,13 @@ test "a mistake is refused with its line" {
     ("passing a b to 9 from 1 and c", 1, "expected 'and', but found 'from'"),
     ("passing a b and c to 9 from 1", 1, "found 'from'"),
     ("passing a b and c\nfrom nan", 2, "expected a distance"),
+    ("keep coach spur", 1, "expected 'off', but found 'spur'"),
+    ("keep coach\nvan off spur", 2, "expected 'off', but found 'van'"),
+    ("keep coach,van off spur", 1, "expected a name"),
+    ("keep coach off spur tram", 1, "found 'tram'"),
+    ("keep coach off spur#2", 1, "a name can't have a #"),
+    ("keep coach off", 1, "the file ends"),
+    (track + "straight 5 keep coach off a\nstraight 5", 3, "found 'straight'"),
     ("wall a 0,0", 1, "expected a point"),
     ("area a 0,0 1,1", 1, "expected a point"),
     ("post a 0,-1000001 diameter 1", 1, "found '0,-1000001'"),
@@ -217,4 +224,13 @@ test "a passing is read with its file and first line, whatever its tracks are ca
         line: 2,
       },
     ]
+}
+
+test "a keep is read with its file and first line, whatever it names" {
+  var layout = Layout {}
+  layout.add_file("passing off a and keep\nkeep\nkeep off off keep off off keep", "rules")
+  expect layout.bans == [
+    Ban { wagon: "keep", track: "off", file: "rules", line: 2 },
+    Ban { wagon: "off", track: "keep", file: "rules", line: 3 },
+  ]
 }

@@ -59,6 +59,7 @@ fn explain(refusal: Refusal) -> Text {
       "track {track} must be longer than the pivots of wagon {wagon} need to stand on it"
     :joint(joint) => explain_joint(joint)
     :passing(passing, problem) => "{passing.file}:{passing.line}: passing {passing.name}: {problem}"
+    :ban(ban, problem) => "{ban.file}:{ban.line}: keep {ban.wagon} off {ban.track}: {problem}"
   }
 }
 

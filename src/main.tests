@@ -594,3 +594,20 @@ test "extreme numbers in a passing give a report or a refusal" (changes: [(u8, u
     expect not printed.contains("NaN") and not printed.contains("Infinity")
   })
 }
+
+test "a keep with an unknown name is refused with its own file and first line" with scenarios {
+  (statement, message) = each(
+    ("couch off main", "couch off main: there's no wagon couch"),
+    ("\ncoach off\nsiding", "coach off siding: there's no track siding"),
+    ("main off coach", "main off coach: there's no wagon main"),
+  )
+
+  // The slip is what's reported, and not the misfit that the statement was meant to prevent.
+  with_tool(() => {
+    write_file("stub", "track stub from 0,99 heading 0 straight 9 passing a main and stub")
+    write_file("rules", "keep coach off main\nkeep {statement}")
+    expect run_command("track stub rules stock --svg plan.svg")
+      == refused("rules:2: keep {message}")
+    expect read_file("plan.svg") is none
+  })
+}

@@ -4,7 +4,7 @@ part neighbors
 import cores
 import ./interval { Interval, around, exactly }
 import ./joint { Joint }
-import ./layout { Layout, Obstacle, Part, Passing }
+import ./layout { Ban, Layout, Obstacle, Part, Passing }
 import ./plane { Shape }
 import ./run { Misfit, Run, Wagon }
 import ./sweep { Limit, Pass, Sweep, Verdict }
@@ -15,6 +15,7 @@ pub type Refusal =
   | misfit(wagon: Text, track: Text, Misfit)
   | joint(Joint)
   | passing(Passing, problem: Text)
+  | ban(Ban, problem: Text)
 
 // There's one sweep for each of the survey's runs, in the same order.
 pub data Finding { obstacle: Obstacle, sweeps: List<Sweep> }
@@ -58,7 +59,12 @@ pub fn survey(layout: Layout, limit: Limit) -> Survey {
   claim if layout.tracks.is_empty() or layout.wagons.is_empty() { fails }
   claim if layout.obstacles.is_empty() and layout.passings.is_empty() { fails }
 
+  claim if succeeds {
+    every ban in layout.bans { has_known_names(ban, layout) }
+  }
+
   required_gap = layout.required_gap else fail Refusal.missing("gap")
+  check_bans(layout)
   check_names(layout)
   neighbors = layout.passings.map(passing => neighbors_of(passing, layout))
   if layout.tracks.is_empty() { fail Refusal.missing("track") }
@@ -72,6 +78,25 @@ pub fn survey(layout: Layout, limit: Limit) -> Survey {
   findings = layout.obstacles.map(obstacle => examine(obstacle, runs, around(required_gap), limit))
   passings = neighbors.map(pair => pair.examine(around(required_gap), limit))
   Survey { required_gap, runs, findings, passings }
+}
+
+spec fn has_known_names(ban: Ban, layout: Layout) -> Bool {
+  (any wagon in layout.wagons { wagon.name == ban.wagon })
+    and any track in layout.tracks { track.name == ban.track }
+}
+
+fn check_bans(layout: Layout) {
+  claim succeeds == every ban in layout.bans { has_known_names(ban, layout) }
+
+  for ban in layout.bans {
+    if not layout.wagons.any(wagon => wagon.name == ban.wagon) {
+      fail Refusal.ban(ban, "there's no wagon {ban.wagon}")
+    }
+
+    if not layout.tracks.any(track => track.name == ban.track) {
+      fail Refusal.ban(ban, "there's no track {ban.track}")
+    }
+  }
 }
 
 spec fn has_run(runs: [Run], track: Track, wagon: Wagon, is_reversed: Bool) -> Bool {
