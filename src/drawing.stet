@@ -6,6 +6,7 @@ import ./report
 import ./run { Run, ticks_per_mm }
 import ./survey { Finding, PassingFinding, Survey }
 import ./sweep { Verdict }
+import ./track { Track }
 
 table color(verdict: Verdict) -> Str {
   :clear     => "#2e7d32"
@@ -23,6 +24,13 @@ pub fn draw(survey: Survey) -> Html {
 
   for finding in survey.findings { frame.include(finding.obstacle.shape) }
 
+  // A track that no wagon may use has no swept area to bring it into the picture.
+  for access in survey.tracks {
+    if not survey.runs.any(run => run.track.name == access.track.name) {
+      frame.include(centerline(access.track))
+    }
+  }
+
   // Lines and letters are sized in thousandths of the picture.
   size = frame.high - frame.low
   unit = max(max(size.x, size.y), 1.0) / 1000.0
@@ -31,10 +39,7 @@ pub fn draw(survey: Survey) -> Html {
     layers.push("<path d='{bodies.map(path).join("")}' fill='#c5d9ec'/>\n")
   }
 
-  for runs in survey.runs.chunks_by(run => run.track.name) {
-    layers.push(centerline(runs[0], unit))
-  }
-
+  for access in survey.tracks { layers.push(track_line(access.track, unit)) }
   for finding in survey.findings { layers.push(obstacle(finding, unit)) }
   for finding in survey.findings { layers.push(annotation(survey, finding, unit)) }
   for finding in survey.passings { layers.push(passing_annotation(finding, unit)) }
@@ -73,10 +78,14 @@ fn path(shape: Shape) -> Text {
   if shape.is_filled { "M{corners}Z" } else { "M{corners}" }
 }
 
-fn centerline(run: Run, unit: F64) -> Html {
-  step = run.track.length.middle() / 2000.0
-  points = List.filled_by(2001, i => run.track.place_at(exactly(F64(i) * step)).position.middle())
-  line = path(Shape { points, is_filled: false })
+fn centerline(track: Track) -> Shape {
+  step = track.length.middle() / 2000.0
+  points = List.filled_by(2001, i => track.place_at(exactly(F64(i) * step)).position.middle())
+  Shape { points, is_filled: false }
+}
+
+fn track_line(track: Track, unit: F64) -> Html {
+  line = path(centerline(track))
   "<path d='{line}' fill='none' stroke='#37474f' stroke-width='{fixed(unit, 3)}'/>\n"
 }
 

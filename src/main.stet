@@ -60,6 +60,7 @@ fn explain(refusal: Refusal) -> Text {
     :joint(joint) => explain_joint(joint)
     :passing(passing, problem) => "{passing.file}:{passing.line}: passing {passing.name}: {problem}"
     :ban(ban, problem) => "{ban.file}:{ban.line}: keep {ban.wagon} off {ban.track}: {problem}"
+    :nothing_to_run => "every wagon is kept off every track, so there's nothing to check"
   }
 }
 

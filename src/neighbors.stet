@@ -1,7 +1,7 @@
 // Finds the runs that a passing asks for, and sweeps each one past those of the other track.
 part of survey
 
-// Each list has every wagon, facing each way, on that part.
+// Each list has every wagon that may use the track, facing each way, on that part.
 pub data Neighbors { name: Text, first: List<Run>, second: List<Run> }
 
 // There's one pass for each of the first track's runs, and then one for each of the second's.
@@ -30,6 +30,17 @@ fn neighbors_of(passing: Passing, layout: Layout) -> Neighbors {
   Neighbors { name: passing.name, first, second }
 }
 
+spec fn Neighbors.has_wagons(self) -> Bool { @first.size > 0 and @second.size > 0 }
+
+fn Neighbors.check_wagons(self, passing: Passing) {
+  claim succeeds == @has_wagons()
+
+  if @first.is_empty() or @second.is_empty() {
+    unused = if @first.is_empty() { passing.first } else { passing.second }
+    fail Refusal.passing(passing, "every wagon is kept off track {unused.track}")
+  }
+}
+
 fn is_before(a: Part, b: Part) -> Bool { a.to is some(to) and b.from is some(from) and to <= from }
 
 fn runs_on(part: Part, passing: Passing, layout: Layout) -> List<Run> {
@@ -37,7 +48,7 @@ fn runs_on(part: Part, passing: Passing, layout: Layout) -> List<Run> {
     else fail Refusal.passing(passing, "there's no track {part.track}")
   if distance_problem(part, track) is some(problem) { fail Refusal.passing(passing, problem) }
 
-  (runs_of([track], layout.wagons).map(run => kept_to(part, run))) catch refusal {
+  (runs_of([track], layout.wagons, layout.bans).map(run => kept_to(part, run))) catch refusal {
     :misfit(wagon, _, :track_too_short) = refusal else fail refusal
     fail Refusal.passing(
       passing,

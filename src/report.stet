@@ -5,9 +5,8 @@ import unicode
 import ./interval { Interval }
 import ./plane { coordinates, fixed }
 import ./run { Run, ticks_per_mm }
-import ./survey { Finding, PassingFinding, Survey }
+import ./survey { Access, Finding, PassingFinding, Survey }
 import ./sweep { Span, Sweep, Verdict }
-import ./track { Track }
 
 pub fn report(survey: Survey) -> Text {
   claim result == paragraphs(survey).join("\n")
@@ -48,12 +47,14 @@ fn paragraphs(survey: Survey) -> List<Text> {
 
 fn introduction(survey: Survey) -> Text {
   var text = "Required gap: {survey.required_gap} mm\n"
-  for runs in survey.runs.chunks_by(run => run.track.name) { text.add(track_line(runs[0].track)) }
+  for access in survey.tracks { text.add(track_line(access)) }
   text
 }
 
-fn track_line(track: Track) -> Text {
-  ending: Text = if track.is_loop { "a loop" } else { "open, ends at {track.end}" }
+fn track_line(access: Access) -> Text {
+  track = access.track
+  var ending: Text = if track.is_loop { "a loop" } else { "open, ends at {track.end}" }
+  if not access.kept_off.is_empty() { ending.add("; not for {access.kept_off.join(", ")}") }
   "Track {track.name}: {fixed(track.length.middle(), 3)} mm, {ending}\n"
 }
 

@@ -16,12 +16,17 @@ pub type Refusal =
   | joint(Joint)
   | passing(Passing, problem: Text)
   | ban(Ban, problem: Text)
+  | nothing_to_run
 
 // There's one sweep for each of the survey's runs, in the same order.
 pub data Finding { obstacle: Obstacle, sweeps: List<Sweep> }
 
+// A track, and the names of the wagons that are kept off it.
+pub data Access { track: Track, kept_off: List<Text> }
+
 pub data Survey {
   required_gap: F64,
+  tracks: List<Access>,
   runs: List<Run>,
   findings: List<Finding>,
   passings: List<PassingFinding>,
@@ -30,6 +35,11 @@ pub data Survey {
 pub fn survey(layout: Layout, limit: Limit) -> Survey {
   claim if succeeds {
     layout.required_gap is some(gap) and identical(gap, result.required_gap)
+  }
+
+  claim if succeeds { result.tracks.size == layout.tracks.size }
+  claim if succeeds {
+    every i, access in result.tracks { is_access_to(access, layout.tracks[i], layout) }
   }
 
   claim if succeeds { result.findings.size == layout.obstacles.size }
@@ -41,12 +51,14 @@ pub fn survey(layout: Layout, limit: Limit) -> Survey {
 
   claim if succeeds {
     every track in layout.tracks {
-      every wagon in layout.wagons { has_both_ways(result.runs, track, wagon) }
+      every wagon in layout.wagons {
+        if may_use(wagon, track, layout.bans) { has_both_ways(result.runs, track, wagon) }
+      }
     }
   }
 
   claim if succeeds {
-    every run in result.runs { is_asked_for(run, layout.tracks, layout.wagons) }
+    every run in result.runs { is_asked_for(run, layout.tracks, layout.wagons, layout.bans) }
   }
 
   claim if succeeds { has_swept_joints(result.runs, layout.tracks) }
@@ -58,6 +70,12 @@ pub fn survey(layout: Layout, limit: Limit) -> Survey {
   // A file that was left off the command line mustn't look like a layout that's clear.
   claim if layout.tracks.is_empty() or layout.wagons.is_empty() { fails }
   claim if layout.obstacles.is_empty() and layout.passings.is_empty() { fails }
+
+  // Nor may scenery or a passing that no wagon was run past.
+  claim if succeeds { not result.runs.is_empty() }
+  claim if succeeds {
+    every finding in result.passings { finding.neighbors.has_wagons() }
+  }
 
   claim if succeeds {
     every ban in layout.bans { has_known_names(ban, layout) }
@@ -73,11 +91,14 @@ pub fn survey(layout: Layout, limit: Limit) -> Survey {
     fail Refusal.missing("post, wall or area")
   }
 
-  runs = runs_of(layout.tracks, layout.wagons)
+  runs = runs_of(layout.tracks, layout.wagons, layout.bans)
+  if runs.is_empty() { fail Refusal.nothing_to_run }
+  for index, pair in neighbors { pair.check_wagons(layout.passings[index]) }
   check_joints(runs, layout.tracks)
   findings = layout.obstacles.map(obstacle => examine(obstacle, runs, around(required_gap), limit))
   passings = neighbors.map(pair => pair.examine(around(required_gap), limit))
-  Survey { required_gap, runs, findings, passings }
+  tracks = layout.tracks.map(track => access_to(track, layout))
+  Survey { required_gap, tracks, runs, findings, passings }
 }
 
 spec fn has_known_names(ban: Ban, layout: Layout) -> Bool {
@@ -99,14 +120,38 @@ fn check_bans(layout: Layout) {
   }
 }
 
+spec fn may_use(wagon: Wagon, track: Track, bans: [Ban]) -> Bool {
+  every ban in bans { ban.wagon != wagon.name or ban.track != track.name }
+}
+
+fn is_kept_off(wagon: Wagon, track: Track, bans: [Ban]) -> Bool {
+  claim result != may_use(wagon, track, bans)
+
+  bans.any(ban => ban.wagon == wagon.name and ban.track == track.name)
+}
+
+spec fn is_access_to(access: Access, track: Track, layout: Layout) -> Bool {
+  identical(access.track, track) and every wagon in layout.wagons {
+    access.kept_off.has(wagon.name) != may_use(wagon, track, layout.bans)
+  }
+}
+
+fn access_to(track: Track, layout: Layout) -> Access {
+  claim is_access_to(result, track, layout)
+
+  kept_off = layout.wagons.filter(wagon => is_kept_off(wagon, track, layout.bans))
+  Access { track, kept_off: kept_off.map(wagon => wagon.name) }
+}
+
 spec fn has_run(runs: [Run], track: Track, wagon: Wagon, is_reversed: Bool) -> Bool {
   any run in runs { run.is_of(track, wagon, is_reversed) }
 }
 
-spec fn is_asked_for(run: Run, tracks: [Track], wagons: [Wagon]) -> Bool {
+spec fn is_asked_for(run: Run, tracks: [Track], wagons: [Wagon], bans: [Ban]) -> Bool {
   any track in tracks {
     any wagon in wagons {
-      run.is_of(track, wagon, false) or run.is_of(track, wagon, true)
+      may_use(wagon, track, bans)
+        and (run.is_of(track, wagon, false) or run.is_of(track, wagon, true))
     }
   }
 }
@@ -116,20 +161,23 @@ spec fn has_both_ways(runs: [Run], track: Track, wagon: Wagon) -> Bool {
     and (is_symmetric(wagon.outline) or has_run(runs, track, wagon, true))
 }
 
-fn runs_of(tracks: [Track], wagons: [Wagon]) -> List<Run> {
+fn runs_of(tracks: [Track], wagons: [Wagon], bans: [Ban]) -> List<Run> {
   claim if succeeds {
     every track in tracks {
-      every wagon in wagons { has_both_ways(result, track, wagon) }
+      every wagon in wagons {
+        if may_use(wagon, track, bans) { has_both_ways(result, track, wagon) }
+      }
     }
   }
 
   claim if succeeds {
-    every run in result { is_asked_for(run, tracks, wagons) }
+    every run in result { is_asked_for(run, tracks, wagons, bans) }
   }
 
   var runs = List<Run>()
   for track in tracks {
     for wagon in wagons {
+      if is_kept_off(wagon, track, bans) { continue }
       runs.push(start_run(track, wagon, false))
       if not is_same_reversed(wagon.outline) { runs.push(start_run(track, wagon, true)) }
     }
@@ -146,22 +194,32 @@ fn start_run(track: Track, wagon: Wagon, is_reversed: Bool) -> Run {
   }
 }
 
-// Both ends of a track are accepted in each run of a wagon that has the longest pivot spacing.
+// Both ends of a track are accepted in each run that has the longest pivot spacing on that track.
 spec fn has_swept_joints(runs: [Run], tracks: [Track]) -> Bool {
   opaque
   every run in runs {
-    if runs.all(other => other.spacing.high <= run.spacing.high) {
+    if is_longest_on_track(run, runs) {
       joint.is_accepted(run, :start, tracks) and joint.is_accepted(run, :end, tracks)
     }
+  }
+}
+
+spec fn is_longest_on_track(run: Run, runs: [Run]) -> Bool {
+  every other in runs {
+    if other.track.name == run.track.name { other.spacing.high <= run.spacing.high }
   }
 }
 
 fn check_joints(runs: [Run], tracks: [Track]) {
   claim if succeeds { has_swept_joints(runs, tracks) }
 
-  longest = runs.max_by(run => run.spacing.high) else panic("a survey has at least one run")
   for run in runs {
-    if run.spacing.high < longest.spacing.high { continue }
+    if runs.any(
+      other => other.spacing.high > run.spacing.high and other.track.name == run.track.name
+    ) {
+      continue
+    }
+
     if joint.unswept_joint(run, :start, tracks) is some(found) { fail Refusal.joint(found) }
     if joint.unswept_joint(run, :end, tracks) is some(found) { fail Refusal.joint(found) }
   }
