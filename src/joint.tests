@@ -1,7 +1,8 @@
 // Lays tracks that meet, and checks which layouts are refused.
 import random
-import ./layout { Layout, Obstacle }
+import ./layout { Ban, Layout, Obstacle }
 import ./model { Spot }
+import ./run { Wagon }
 import ./samples { Route, Site, between, part_of, random_rails, rectangle }
 import ./survey
 
@@ -13,9 +14,10 @@ fn layout_of(routes: [Route], spacing: F64, post: Spot) -> Layout {
       routes.size,
       i => samples.track_of(routes[i].rails, routes[i].site, "t{i}"),
     ),
-    wagons: [0.5, 1.0, 0.7].map(
-      part => samples.wagon_of(part * spacing, rectangle(part * spacing, 4))
-    ),
+    wagons: [0.5, 1.0, 0.7].map(part => Wagon {
+      ..samples.wagon_of(part * spacing, rectangle(part * spacing, 4)),
+      name: "w{part}",
+    }),
     obstacles: [Obstacle { name: "post", shape: samples.shape_of(samples.post(post.x, post.y)) }],
   }
 }
@@ -62,6 +64,14 @@ fn random_main(edit rng: random.Rng, spacing: F64) -> Route {
 }
 
 test "a layout is refused exactly when the model finds a joint with no overlap" (seed: u32) {
+  check_random_joints(seed, 0)
+}
+
+test "the model's joints are also refused when wagons are kept off tracks" (seed: u32) {
+  check_random_joints(seed, 0.5)
+}
+
+fn check_random_joints(seed: u32, ban_chance: F64) {
   var rng = random.new(seed)
   spacing = between(edit rng, 10, 150)
   var routes: List<Route> = [random_main(edit rng, spacing)]
@@ -75,12 +85,32 @@ test "a layout is refused exactly when the model finds a joint with no overlap" 
 
   rng.shuffle(edit routes)
   lines = routes.map(route => route.line())
-  _ = survey.survey(layout_of(routes, spacing, Spot { x: 0, y: 0 }), 1) catch _ {
-    expect model.has_unswept_joint(lines, spacing, doubt: 1)
+  var layout = layout_of(routes, spacing, Spot { x: 0, y: 0 })
+  var spacings = routes.map(_ => List<F64>())
+  for index, track in layout.tracks {
+    for wagon in layout.wagons {
+      if rng.chance(ban_chance) {
+        layout.bans.push(Ban { wagon: wagon.name, track: track.name, file: "", line: 1 })
+      } else {
+        spacings[index].push(wagon.spacing.middle())
+      }
+    }
+  }
+
+  if spacings.all(allowed => allowed.is_empty()) {
+    expect survey.survey(layout, 1) fails :nothing_to_run
     return
   }
 
-  expect not model.has_unswept_joint(lines, spacing, doubt: -1)
+  _ = survey.survey(layout, 1) catch refusal {
+    expect model.has_unswept_joint(lines, index => spacings[index], doubt: 1)
+    expect refusal is :joint(found)
+      and layout.tracks.find_where(track => track.name == found.track) is some(own)
+      and spacings[own].max() == found.spacing
+    return
+  }
+
+  expect not model.has_unswept_joint(lines, index => spacings[index], doubt: -1)
 }
 
 // This says what the rule is for, and uses none of its numbers.
@@ -210,4 +240,11 @@ test "a reversing loop overlaps its own stem in the opposite direction" {
     + "arc right 500 angle 60 arc left 500 angle 300 arc right 500 angle 60 "
   expect joint_in(balloon + "straight 280") is none
   expect joint_in(balloon + "straight 270") is some(found) and found.end == :end
+}
+
+test "keeping a wagon off the track that an end leads onto doesn't shorten that end's overlap" {
+  tracks = main_line + "track branch from 500,0 heading 0 straight 100 arc left 500 angle 60 "
+  rest =
+    tracks + "wagon van pivots 60 body 100 30 keep coach off main " + each("", "keep van off main")
+  expect joint_in(rest) is some(found) and found.track == "branch" and found.spacing == 280.0
 }

@@ -192,10 +192,12 @@ fn overlaps(inward: [Spot], other: read Line?, spacing: F64, doubt: F64) -> Bool
   }))
 }
 
-// Returns true if some end leads onto track, and overlaps no track that it leads onto.
-pub fn has_unswept_joint(lines: [Line], spacing: F64, doubt: F64) -> Bool {
+// Returns true if some end leads onto track, and overlaps no track that it leads onto. For
+// each line, `spacings` has those of the wagons that may use it.
+pub fn has_unswept_joint(lines: [Line], spacings: fn(Int) -> List<F64>, doubt: F64) -> Bool {
   for own, line in lines {
     if line.is_loop { continue }
+    spacing = spacings(own).max() else continue
     for inward in [line.spots, line.spots.reversed()] {
       is_joint = lines.any(other => leads_onto(inward, other, doubt))
       is_swept = any index, other in lines {

@@ -98,7 +98,7 @@ fn has_unswept_joint(passes: [Pass]) -> Bool {
     Route { rails: scene.rails, site: scene.site, is_loop: scene.is_loop }.line()
   })
 
-  model.has_unswept_joint(lines, passes[0].scene.spacing, doubt: 1)
+  model.has_unswept_joint(lines, _ => [passes[0].scene.spacing], doubt: 1)
 }
 
 // Of the random outlines, only a rectangle is the same when it's reversed.
@@ -346,7 +346,8 @@ test "a passing's report holds in the model, and the scenery's is unchanged" (se
     lines = [up, down].map(
       scene => Route { rails: scene.rails, site: scene.site, is_loop: scene.is_loop }.line()
     )
-    expect refusal is :joint(found) and model.has_unswept_joint(lines, found.spacing, doubt: 1)
+    expect refusal is :joint(found)
+      and model.has_unswept_joint(lines, _ => [found.spacing], doubt: 1)
     return
   }
 

@@ -1,3 +1,5 @@
+import ./drawing
+
 fn survey_of(text: Str) -> Survey {
   var layout = Layout {}
   layout.add_file(text) catch mistake { panic("{mistake.message}") }
@@ -82,4 +84,54 @@ test "a passing may reach just beyond the end, and two parts may share a distanc
   )
 
   expect survey_of(gap_line + track_line + ring_line + van_line + "passing a {parts}") succeeds
+}
+
+fn label(run: Run) -> Text {
+  "{run.wagon_name} {run.is_reversed} {run.track.name} {run.last_tick}"
+}
+
+fn swept_areas(surveyed: Survey) -> List<Text> {
+  svg = drawing.draw(surveyed).text()
+  svg.lines().filter(line => line.contains("#c5d9ec")).map(line => "{line}")
+}
+
+test "keeping wagons off tracks takes away their runs there, and changes no other" {
+  text = gap_line + track_line + van_line + post_line + """
+    wagon stepped pivots 70 outline -50,-15 0,-22 50,-15 50,15 0,15 -50,15
+    track spur from 100,45 heading 0 straight 150 arc left 300 angle 30
+    wall fence 100,68 200,69
+    """
+
+  keeps = ["van off main", "van off spur", "stepped off main", "stepped off spur"].filter(
+    _ => each(false, true)
+  )
+  rules = keeps.map(words => " keep {words} ").join("")
+  if keeps.size == 4 {
+    expect survey_of(text + rules) fails :nothing_to_run
+    return
+  }
+
+  passing = " passing a main to 400 and spur"
+  (all, fewer) = (survey_of(text + passing), survey_of(text + rules))
+  left =
+    List.filled_by(all.runs.size, index => index).filter(index => is_left(all.runs[index], keeps))
+  areas = swept_areas(all)
+  expect fewer.runs.map(label) == left.map(index => label(all.runs[index]))
+  expect swept_areas(fewer) == left.map(index => areas[index])
+  expect fewer.findings.map(finding => finding.sweeps)
+    == all.findings.map(finding => left.map(index => finding.sweeps[index]))
+
+  before = all.passings[0].neighbors
+  sides =
+    [before.first, before.second].map(runs => runs.filter(run => is_left(run, keeps)).map(label))
+  if sides.any(side => side.is_empty()) {
+    expect survey_of(text + rules + passing) fails :passing(_, _)
+  } else {
+    after = survey_of(text + rules + passing).passings[0].neighbors
+    expect sides == [after.first.map(label), after.second.map(label)]
+  }
+}
+
+fn is_left(run: Run, keeps: [Str]) -> Bool {
+  not keeps.has("{run.wagon_name} off {run.track.name}")
 }
