@@ -143,15 +143,23 @@ fn access_to(track: Track, layout: Layout) -> Access {
   Access { track, kept_off: kept_off.map(wagon => wagon.name) }
 }
 
+// The run was made from this track and this wagon alone. So no ban can change it, or its sweeps.
+spec fn is_made_of(run: Run, track: Track, wagon: Wagon, is_reversed: Bool) -> Bool {
+  opaque
+  run.is_of(track, wagon, is_reversed)
+    and Run.new(track, wagon, is_reversed) returns made
+    and identical(run, made)
+}
+
 spec fn has_run(runs: [Run], track: Track, wagon: Wagon, is_reversed: Bool) -> Bool {
-  any run in runs { run.is_of(track, wagon, is_reversed) }
+  any run in runs { is_made_of(run, track, wagon, is_reversed) }
 }
 
 spec fn is_asked_for(run: Run, tracks: [Track], wagons: [Wagon], bans: [Ban]) -> Bool {
   any track in tracks {
     any wagon in wagons {
       may_use(wagon, track, bans)
-        and (run.is_of(track, wagon, false) or run.is_of(track, wagon, true))
+        and (is_made_of(run, track, wagon, false) or is_made_of(run, track, wagon, true))
     }
   }
 }
@@ -187,7 +195,7 @@ fn runs_of(tracks: [Track], wagons: [Wagon], bans: [Ban]) -> List<Run> {
 }
 
 fn start_run(track: Track, wagon: Wagon, is_reversed: Bool) -> Run {
-  claim if succeeds { result.is_of(track, wagon, is_reversed) }
+  claim if succeeds { is_made_of(result, track, wagon, is_reversed) }
 
   Run.new(track, wagon, is_reversed) catch misfit {
     fail Refusal.misfit(wagon.name, track.name, misfit)
