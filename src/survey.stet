@@ -218,16 +218,29 @@ spec fn is_longest_on_track(run: Run, runs: [Run]) -> Bool {
   }
 }
 
+// Returns the longest pivot spacing on each track, by the track's name.
+fn longest_spacings(runs: [Run]) -> Map<Text, F64> {
+  claim every name, spacing in result {
+    any run in runs {
+      run.track.name == name and identical(run.spacing.high, spacing)
+    }
+  }
+
+  var longest = Map<Text, F64>()
+  for run in runs {
+    if longest.get(run.track.name) is some(spacing) and run.spacing.high <= spacing { continue }
+    longest[run.track.name] = run.spacing.high
+  }
+
+  longest
+}
+
 fn check_joints(runs: [Run], tracks: [Track]) {
   claim if succeeds { has_swept_joints(runs, tracks) }
 
+  longest = longest_spacings(runs)
   for run in runs {
-    if runs.any(
-      other => other.spacing.high > run.spacing.high and other.track.name == run.track.name
-    ) {
-      continue
-    }
-
+    if longest.get(run.track.name) is some(spacing) and run.spacing.high < spacing { continue }
     if joint.unswept_joint(run, :start, tracks) is some(found) { fail Refusal.joint(found) }
     if joint.unswept_joint(run, :end, tracks) is some(found) { fail Refusal.joint(found) }
   }
