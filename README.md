@@ -70,13 +70,41 @@ and names and points have no spaces in them.
     area platform 50,-21 400,-21 400,-80 50,-80    # a solid polygon
 
 A wagon's outline has its origin midway between the pivots, which are on its x axis. Every wagon is
-run on every track, facing both ways. List an outline's or an area's corners in order around it. It's
-refused if two edges that aren't neighbors cross or touch, ignoring a corner that repeats the one before
-it and a last one that repeats the first. A wall may cross itself.
+run on every track that it isn't kept off, facing both ways. List an outline's or an area's corners in
+order around it. It's refused if two edges that aren't neighbors cross or touch, ignoring a corner that
+repeats the one before it and a last one that repeats the first. A wall may cross itself.
 
 A track that ends where it starts, heading the same way, is a loop, and is swept over that joint too.
 One that misses by over 0.01 mm is open, and has two ends like any other. Write `loop` after a loop's
 last piece to have it refused if it doesn't close, however far it misses.
+
+## Keeping a wagon off a track
+    keep WAGON off TRACK
+
+That wagon isn't run on that track, facing either way. It isn't checked against scenery there, doesn't
+stand there in a passing, isn't in that track's swept area, and needn't fit its curves or its length.
+A statement names one wagon and one track. Write as many as you like, in any file, before or after what
+they name. An unknown name is refused.
+
+This coach would hit the crane, but it never goes into the spur:
+
+    gap 3
+    wagon coach pivots 210 body 303 36
+    wagon van pivots 60 body 115 35
+    track main from 0,0 heading 0 straight 1500
+    track spur from 300,0 heading 0 straight 300 arc left 250 angle 90 straight 300
+    keep coach off spur
+    post crane 753,97 diameter 4
+
+The track's line says so, and the row shows what the van has to spare:
+
+    Track spur: 992.699 mm, open, ends at 850.000,550.000 heading 90.000; not for coach
+
+    Obstacle  Verdict      Smallest gap  Wagon  Track  Position  Near
+    crane     clear    12.318 to 12.319  van    spur    466.121  753.0,97.0
+
+You may keep every wagon off a track, but a passing that names that track is then refused. So is a layout
+in which no wagon may use any track.
 
 ## Wagons that pass each other
     passing NAME TRACK [from A] [to B] and TRACK [from A] [to B]
@@ -132,7 +160,8 @@ the wagon to stand on both, and a layout is refused if they don't:
   direction or the opposite one.
 - Such an end has to overlap a track that it leads onto, and any one will do. It must stay within
   0.01 mm of that track, or of another part of itself as a helix does, from the end back to the first
-  point that's the longest pivot spacing away in a straight line.
+  point that's the longest pivot spacing away in a straight line. That's the longest among the wagons
+  that may use the end's own track.
 - Tracks that only cross, or only set off together from one point, need no overlap.
 
 This branch leaves the main line at 600,0. It starts 300 mm earlier, which covers the coach's 280:
@@ -154,6 +183,7 @@ a track of its own.
   pivot spacing further on. No one track has both of its pivots.
 - A wagon that changes tracks where neither of them ends, as at a slip.
 - A wagon that goes onto a second track which an end leads onto, if that end only overlaps the first.
+  That's so even if the first overlaps them both, when the wagon is kept off it.
 - A joint that's written too loosely to lead onto anything, such as one with a gap of over 7 mm or a
   kink of over 10 degrees.
 
@@ -192,10 +222,13 @@ at the least upper bound. Up to 1,000 km, rounding it to thousandths only widens
 - Only tested: telling whether a track is a loop, finding where a run ends, placing the wagon, and how
   narrow the smallest gap's range is.
 
-**The whole layout.** Every obstacle is swept with a run for every wagon on every track, which has that
-wagon's own pivots and outline. There's a second run with the outline turned round, unless that puts
-every edge onto an edge. There are no runs of anything else. An obstacle's verdict is the worst of its
-runs', and the result is the worst of the obstacles' and the passings'.
+**The whole layout.** Every obstacle is swept with a run for every wagon on every track that it isn't
+kept off, which has that wagon's own pivots and outline. There's a second run with the outline turned
+round, unless that puts every edge onto an edge. There are no runs of anything else. A run depends on its
+wagon and its track alone, so a `keep` changes nothing that another run finds about scenery. There's no
+verdict if a `keep` has an unknown name, or if the layout or one side of a passing has no run. An
+obstacle's verdict is the worst of its runs', and the result is the worst of the obstacles' and the
+passings'.
 - Only tested: reading the files, and which layouts are refused, such as for a shape that crosses
   itself. It's proved that a mistake, once it's found, stops the command.
 
@@ -209,8 +242,9 @@ A passing's verdict is the worst of its runs'. Up to 1,000 km, rounding to hundr
   refused, a range's upper end and width, the rest of the limit, and that the scenery's report stays
   the same.
 
-**Joints.** There's no verdict unless both ends of every open track were tried against every track, with
-the longest pivot spacing, and each was found to lead onto none or to overlap one that it leads onto.
+**Joints.** There's no verdict unless both ends of every open track that a wagon may use were tried
+against every track, with the longest pivot spacing among those wagons, and each was found to lead onto
+none or to overlap one that it leads onto.
 - By hand, and tested: finding whether an end leads onto a track, and whether it overlaps it.
 
 **The report.** Each obstacle and each passing has a row with its own verdict and smallest gap. Each part
@@ -218,7 +252,8 @@ of a run that isn't clear has a row with its verdict and both its ends, under th
 command gives a verdict's exit code only after it has printed that whole report, and that code is 0 only
 for clear.
 - Only tested: turning numbers into digits, lining rows up as a table, the words for headings and
-  verdicts, the wagons, tracks and position in a row, each "near" and "at" point, and the drawing.
+  verdicts, each track's line, the wagons, tracks and position in a row, each "near" and "at" point, and
+  the drawing.
 
 **Your files.** The command changes no file except by saving under a name that ends in `.svg`.
 - Only tested: refusing a link that leads to any other name, and never saving over an input.
@@ -229,5 +264,6 @@ position. Scenes in round numbers put corners exactly on edges. One test writes 
 files' format, and checks the report against the model, including the parts that it doesn't list. Others
 make the errors in a track or a pose large enough to see, and measure the wagon's acceleration in the
 hardest bends. Random polygons are refused exactly when a model in whole numbers crosses or touches
-itself. Random turnouts, near loops and helices are refused when the model says so, and only then.
-Random passings are checked against the model too, from a corner's bounds up to the printed report.
+itself. Random turnouts, near loops and helices are refused when the model says so, and only then,
+with wagons kept off tracks too. Random passings are checked against the model too, from a corner's
+bounds up to the printed report.
