@@ -4,6 +4,9 @@
 - Should a passing be refused if every wagon is kept off one of its tracks? It is for now, since it has no
   gap to report, and "clear" would look like a check that was made. So is a layout in which every wagon is
   kept off every track.
+- Should an overlap count for a wagon that's kept off the overlapped track? It does for now, since only the
+  end's own track decides the length. So if two tracks meet end to end, and a wagon may use both but not
+  the third that bridges them, it isn't run over that joint, and a hit there is missed.
 
 ## Rules that must always hold
 1. If it says clear, my wagon keeps the gap everywhere on that stretch, and not just at the sampled

@@ -183,7 +183,8 @@ a track of its own.
   pivot spacing further on. No one track has both of its pivots.
 - A wagon that changes tracks where neither of them ends, as at a slip.
 - A wagon that goes onto a second track which an end leads onto, if that end only overlaps the first.
-  That's so even if the first overlaps them both, when the wagon is kept off it.
+- A wagon that crosses between two tracks which meet end to end, if it's kept off the third track that
+  overlaps them both.
 - A joint that's written too loosely to lead onto anything, such as one with a gap of over 7 mm or a
   kink of over 10 degrees.
 
