@@ -190,11 +190,15 @@ a track of its own.
 
 ## What's proved, and what's only tested
 [METHOD.md](METHOD.md) has the argument that "clear" rests on. **The compiler proves its arithmetic and
-its bookkeeping, but not its calculus or its geometry.** Each proof covers the calls that don't panic.
+its bookkeeping, but not its calculus or its geometry.** It doesn't prove that the command never crashes.
 
-**Movement.** Given the equations of motion, the bounds on a wagon's turning hold, and the drift that's
-allowed between two positions covers the acceleration of every corner of the wagon and the obstacle, to
-within 1e-17 mm. That's proved for distances up to 100 km, and for pivots that span up to 0.999999 of a
+A *run* is one wagon, facing one way, along one track. It's divided into *stretches*, and each of those
+gets a lower and an upper bound on its gap. A corner's *drift* is how far it may stray from a straight
+path during a stretch.
+
+**Movement.** Given the equations of motion, a wagon turns no faster than is allowed for, and the drift
+covers every corner's acceleration, to within 1e-17 mm. That goes for an obstacle's corners too, as the
+wagon sees them. It's proved for distances up to 100 km, and for pivots that span up to 0.999999 of a
 curve's diameter.
 - By hand, and tested: the equations, the limit on a wagon's angle to the track, and the step from an
   acceleration to a drift.
@@ -210,54 +214,58 @@ a quotient by at least 1e-20.
 - Only tested: the stated errors themselves, and the rest of the interval arithmetic. The library's sine
   and cosine are trusted to be as accurate as it says.
 
-**A stretch.** A lower bound above zero counts every corner against every edge of the other shape, less
-the drift, four times the numerical error, and the obstacle's radius.
+**A stretch past scenery.** A lower bound above zero counts every corner against every edge of the other
+shape. It allows for the drift, four times the numerical error, and a post's or a wall's thickness.
 - Only tested: the distance between two segments, finding that shapes overlap, and the upper bound.
 
-**A run.** Its stretches cover it with no hole, each has the bounds for its own two ends, and there are
-at most `--limit` of them. It's clear exactly when every stretch's lower bound keeps the gap and is above
-zero. A stretch is called too close or a collision exactly when its bounds show that, and merging
-neighbors changes no verdict. Short of the limit, a stretch is only left uncertain if it's 0.001 mm long
-or its bounds have all but met. The smallest gap's range starts no higher than any lower bound, and ends
-at the least upper bound. Up to 1,000 km, rounding it to thousandths only widens it.
-- Only tested: telling whether a track is a loop, finding where a run ends, placing the wagon, and how
-  narrow the smallest gap's range is.
+**Any run.** Its stretches cover it with no hole, and their number is within the limit. It's clear exactly
+when every stretch's lower bound keeps the gap and is above zero. A stretch is called too close or a
+collision exactly when its bounds show that, and merging neighbors changes no verdict. The smallest gap's
+range starts no higher than any lower bound.
 
-**The whole layout.** Every obstacle is swept with a run for every wagon on every track that it isn't
-kept off, which has that wagon's own pivots and outline. There's a second run with the outline turned
-round, unless that puts every edge onto an edge. There are no runs of anything else. A run depends on its
-wagon and its track alone, so a `keep` changes nothing that another run finds about scenery. There's no
-verdict if a `keep` has an unknown name, or if the layout or one side of a passing has no run. An
-obstacle's verdict is the worst of its runs', and the result is the worst of the obstacles' and the
-passings'.
-- Only tested: reading the files, and which layouts are refused, such as for a shape that crosses
-  itself. It's proved that a mistake, once it's found, stops the command.
+Past scenery, more is proved. Each stretch's bounds were worked out for its own two ends, and the smallest
+gap's range ends at the least upper bound. Short of the limit, a stretch is only left uncertain if it's
+0.001 mm long or its bounds have all but met.
+- Only tested, for any run: telling whether a track is a loop, finding where a run ends, placing the wagon,
+  and how narrow the smallest gap's range is.
 
-**Passings.** None is left out. A run's stretches cover it with no hole, and there are at most `--limit`
-of them. A stretch's lower bound is no higher than one that was worked out for each position of each run
-on the other track, so none of those is skipped. The run is clear exactly when every stretch's lower
-bound keeps the gap and is above zero, and the smallest gap's range starts no higher than any of them.
-A passing's verdict is the worst of its runs'. Up to 1,000 km, rounding to hundredths only widens a range.
+**The whole layout.** Every wagon is run past every obstacle, with its own pivots and outline, on every
+track that it isn't kept off. It's also run facing the other way, unless its outline is exactly the same
+when it's turned round. There are no runs of anything else. A run depends on its wagon and its track
+alone, so a `keep` changes nothing that another run finds about scenery. There's no verdict if a `keep`
+has an unknown name, or if the layout or one side of a passing has no run. An obstacle's verdict is the
+worst of its runs', and the result is the worst of the obstacles' and the passings'.
+- Only tested: reading the files and the command line, handing on your `--limit`, and which layouts are
+  refused, such as for a shape that crosses itself. It's proved that a mistake in a file, once it's found,
+  stops the command.
+
+**Passings.** None is left out, and a passing's verdict is the worst of its runs'. A stretch's lower bound
+takes in every position of every wagon that its run is paired with on the other track.
 - By hand, and tested: the bounds between two moving wagons, and their numerical error.
-- Only tested: finding and pairing a passing's runs, where they start and end, which passings are
-  refused, a range's upper end and width, the rest of the limit, and that the scenery's report stays
-  the same.
+- Only tested: **that a passing is checked against your required gap, with the right wagons on the right
+  parts of track.** So are which passings are refused, a range's upper end and width, the limit on
+  positions and comparisons, and that the scenery's report stays the same.
 
 **Joints.** There's no verdict unless both ends of every open track that a wagon may use were tried
 against every track, with the longest pivot spacing among those wagons, and each was found to lead onto
 none or to overlap one that it leads onto.
 - By hand, and tested: finding whether an end leads onto a track, and whether it overlaps it.
+- Not checked at all: the missed cases under [Where tracks meet](#where-tracks-meet).
 
-**The report.** Each obstacle and each passing has a row with its own verdict and smallest gap. Each part
-of a run that isn't clear has a row with its verdict and both its ends, under that run's heading. The
-command gives a verdict's exit code only after it has printed that whole report, and that code is 0 only
-for clear.
-- Only tested: turning numbers into digits, lining rows up as a table, the words for headings and
-  verdicts, each track's line, the wagons, tracks and position in a row, each "near" and "at" point, and
-  the drawing.
+**The report.** Each obstacle and each passing has a row with its own verdict, and so does each part of a
+run that isn't clear. A check of a layout only gives a verdict's exit code after it has printed that whole
+report, and that code is 0 only for clear.
 
-**Your files.** The command changes no file except by saving under a name that ends in `.svg`.
-- Only tested: refusing a link that leads to any other name, and never saving over an input.
+A row also shows its own smallest gap, or its part's two ends. It's proved that the row is made from those
+values, and that rounding a gap of up to 1,000 km only widens its range.
+- Only tested: the numbers as they're printed, including counting a passing's positions from the track's
+  start. So are the tables' layout and wording, each run's heading, each track's line, the closest wagons
+  with their tracks and position, each "near" and "at" point, and the drawing.
+
+**Your files.** The command changes no file except by saving under a name that ends in `.svg`. It's proved
+that it only saves under a name that has passed its check for that ending.
+- Only tested: that check itself, refusing a link that leads to any other name, and never saving over an
+  input.
 
 The tests use known answers, and a separate model on random scenes. Those have loops, reversed wagons,
 origins up to 990 m away, pivots that span up to 0.999 of a curve's diameter, and each run's last
