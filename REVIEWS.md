@@ -1,5 +1,62 @@
 # Reviews
 
+## 2027-01-07, at 54dbc4f: one bug found
+
+### Bug: a passing takes minutes if a wagon's lookout exactly touches another's side
+This van is 36 mm wide, with a lookout that sticks out 4 mm on each side. The tracks are 40 mm apart.
+
+    gap 3
+    wagon brake pivots 60 outline -50,-18 -10,-18 -10,-22 10,-22 10,-18 50,-18
+      50,18 10,18 10,22 -10,22 -10,18 -50,18
+    track main from 0,0 heading 0 straight 1000
+    track siding from 200,40 heading 0 straight 800
+    passing p main and siding
+
+- **Right answer:** on main, too close from 137 and a collision from 180, within seconds. With the siding
+  at 40.01 or 39.99 the report takes 0.02 s. NOTES.md gives about 70 s for the slowest passing of
+  neighboring tracks, and that's five wagons on 20 m circles.
+- **What it did:** it printed nothing for **6 minutes**, and then a right but coarser report, with
+  "Subdividing stopped at the limit". A van with one lookout took 8 minutes. Other jobs were running for
+  part of that time.
+- **A user could have it,** by giving widths and track spacing in whole millimeters. Four of 300 random
+  layouts in such numbers had a passing that ran for over a minute, each with a stepped outline that
+  exactly touches. One, an oval with its keep taken out, was stopped after 10 minutes. Rectangles that
+  touch are quick.
+
+With a longer wagon, the same kind of touch costs the verdict:
+
+    gap 3
+    wagon brake pivots 350 outline -250,-32 -10,-32 -10,-38 10,-38 10,-32 250,-32
+      250,32 10,32 10,38 -10,38 -10,32 -250,32
+    track up from 0,0 heading 0 straight 2000
+    track down from 2030,70 heading 180 straight 2000
+    passing p up and down
+
+- **Right answer:** a collision from 10 to 1650 on each track, since the lookouts overlap by 6 mm. With
+  the tracks 70.01 apart, it says so in 0.03 s.
+- **What it did:** after 8 s it said TOO CLOSE from 0 to 1650, with no collision, and that `--limit`
+  raises the limit. README.md allows that answer, and it exits with 1. But with `--limit 1000000` there
+  was still no report after 4 minutes.
+
+### What else was tried
+- The places that the report names, in the other 296 random layouts, against a new model: each row's wagon,
+  position and "near", each "at", and a passing's closest pair. The wagons had steps, couplers and waists.
+  Ranges were narrow, and short of the limit, "uncertain" was only said near the required gap.
+- Those layouts' drawings, by their coordinates and not by eye: which runs are swept, where each starts
+  and ends, and the closest wagons' outlines. A name with markup in it is escaped.
+- The ticket's two rules, on about 70 of them. Without keeps, the report and drawing are byte for byte
+  those of b72aee8. With keeps, the other runs' scenery listings don't change.
+- 2,000 random joints: turnouts and end-to-end overlaps, written in either direction, on transitions and
+  over a loop's joint, with exactly the overlap, too little, or set sideways. Each was accepted or refused
+  as README.md says, and each refusal gave the right length.
+- Passings of 40-corner trams, a crossing, a figure of eight, a 79 m garden oval and tracks 3 m apart
+  (4 s at worst).
+- Latin-1 and UTF-16 files, a pipe that's removed while in use, standard input that is the drawing, dangling
+  links, a full output device and extreme limits. Each worked or was refused, and no file was harmed.
+
+Thirty lopsided wagons on eight ovals of about 13 m make a drawing of 191 MB, in 14 s. That isn't counted.
+The owner's five questions from the review below are still open.
+
 ## 2027-01-06, at 5fd3c17: no bug found
 
 ### What was tried
