@@ -819,3 +819,83 @@ test "scenery or a passing that's left with no wagon is refused" with scenarios 
       == refused("scenery:2: passing a: every wagon is kept off track old")
   })
 }
+
+// Tracks a and b meet end to end, where a coach would hit the signal. The bridge overlaps both.
+const bridged = coach_and_van + """
+  track a from 0,0 heading 0 straight 600 arc left 400 angle 10
+  track b from 669.459271,6.076899 heading 10 arc left 400 angle 10 straight 600
+  track bridge from 300,0 heading 0 straight 300 arc left 400 angle 20 straight 300
+  post signal 664.6,33.6 diameter 1
+  keep coach off bridge
+
+  """
+
+test "a track that a wagon is kept off doesn't carry it over a joint" with scenarios {
+  with_tool(() => {
+    write_file("layout.txt", bridged)
+    expect run_command("layout.txt --svg plan.svg") == refused(
+      "the end of track a, at 669.459,6.077, leads onto track b, and wagon coach wouldn't be run "
+        + "over that joint. Overlap the tracks by 210 mm, measured in a straight line from there"
+    )
+    expect read_file("plan.svg") is none
+  })
+}
+
+test "a wagon needs no overlap if it's kept off all that an end leads onto" with scenarios {
+  with_tool(() => {
+    write_file("layout.txt", bridged + "keep coach off b\n")
+    expect run_command("layout.txt") == CommandResult {
+      exit_code: 0,
+      stdout: """
+        Required gap: 3 mm
+        Track a: 669.813 mm, open, ends at 669.459,6.077 heading 10.000
+        Track b: 669.813 mm, open, ends at 1300.624,229.335 heading 20.000; not for coach
+        Track bridge: 739.626 mm, open, ends at 1018.716,126.729 heading 20.000; not for coach
+
+        Obstacle  Verdict    Smallest gap  Wagon  Track   Position  Near
+        signal    clear    8.822 to 8.823  van    bridge   339.481  664.6,33.6
+
+        Result: CLEAR (obstacles: 1 clear)
+
+        """,
+    }
+  })
+}
+
+test "a wagon's own tracks only overlap by its own pivot spacing" with scenarios {
+  with_tool(() => {
+    text = coach_and_van + """
+      track a from 0,0 heading 0 straight 600
+      track b from 535,0 heading 0 straight 65 arc left 400 angle 20 straight 600
+      track bridge from 300,0 heading 0 straight 300 arc left 400 angle 20 straight 300
+      keep van off bridge
+      post signal -80,30 diameter 1
+      """
+
+    write_file("layout.txt", text)
+    expect run_command("layout.txt") == CommandResult {
+      exit_code: 0,
+      stdout: """
+        Required gap: 3 mm
+        Track a: 600.000 mm, open, ends at 600.000,0.000 heading 0.000
+        Track b: 804.626 mm, open, ends at 1300.624,229.335 heading 20.000
+        Track bridge: 739.626 mm, open, ends at 1018.716,126.729 heading 20.000; not for van
+
+        Obstacle  Verdict      Smallest gap  Wagon  Track  Position  Near
+        signal    clear    35.084 to 35.086  coach  a         0.000  -80.0,30.0
+
+        Result: CLEAR (obstacles: 1 clear)
+
+        """,
+    }
+
+    write_file(
+      "layout.txt",
+      text.replace("535,0 heading 0 straight 65", "545,0 heading 0 straight 55"),
+    )
+    expect run_command("layout.txt") == refused(
+      "the end of track a, at 600.000,0.000, leads onto track b, and wagon van wouldn't be run over "
+        + "that joint. Overlap the tracks by 60 mm, measured in a straight line from there"
+    )
+  })
+}
