@@ -47,6 +47,16 @@ pub spec fn is_accepted(run: Run, end: End, tracks: [Track]) -> Bool {
     or any other in tracks { leads_onto(lead, other) and overlaps(run, end, other) }
 }
 
+// The end of the run's track leads onto the other track.
+pub spec fn meets(run: Run, end: End, other: Track) -> Bool {
+  not run.track.is_loop and leads_onto(lead_from(run.track, end), other)
+}
+
+// It also overlaps that track, by the pivot spacing of the run's own wagon.
+pub spec fn is_carried_onto(run: Run, end: End, other: Track) -> Bool {
+  meets(run, end, other) and overlaps(run, end, other)
+}
+
 fn place_of(track: Track, end: End) -> Place {
   match end {
     :start => track.place_at(exactly(0.0))

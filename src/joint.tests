@@ -79,6 +79,33 @@ fn check_random_joints(seed: u32, ban_chance: F64) {
     routes.push(random_branch(edit rng, routes[rng.below(routes.size)], spacing))
   }
 
+  check_joints(edit rng, routes, spacing, ban_chance)
+}
+
+// Returns two tracks that share a route, with an overlap of any length at `cut`. A third follows
+// the route over their joint, far enough for any wagon.
+fn random_bridged(edit rng: random.Rng, spacing: F64) -> (Route, F64, List<Route>) {
+  rails = random_rails(edit rng) + random_rails(edit rng) + random_rails(edit rng)
+  through = Route { rails, site: Site {} }
+  length = model.total_length(rails)
+  cut = between(edit rng, 4.0 * spacing, length - 2.0 * spacing)
+  from = cut - max(random_overlap(edit rng, spacing), 0.0)
+  parts = [(0.0, cut), (from, length), (from - 1.5 * spacing, cut + 1.5 * spacing)]
+  (
+    through,
+    cut,
+    parts.map(((a, b)) => Route { rails: part_of(rails, a, b), site: through.site_at(a) }),
+  )
+}
+
+test "so are those of a wagon that's kept off the track which bridges them" (seed: u32) {
+  var rng = random.new(seed)
+  spacing = between(edit rng, 40, 110)
+  (_, _, routes) = random_bridged(edit rng, spacing)
+  check_joints(edit rng, routes, spacing, 0.3)
+}
+
+fn check_joints(edit rng: random.Rng, take routes: List<Route>, spacing: F64, ban_chance: F64) {
   for edit route in routes {
     if rng.chance(0.5) { route = route.reversed() }
   }
@@ -111,6 +138,14 @@ fn check_random_joints(seed: u32, ban_chance: F64) {
   }
 
   expect not model.has_unswept_joint(lines, index => spacings[index], doubt: -1)
+  for wagon in layout.wagons {
+    expect not model.strands_wagon(
+      lines,
+      index => spacings[index],
+      wagon.spacing.middle(),
+      doubt: -1,
+    )
+  }
 }
 
 // This says what the rule is for, and uses none of its numbers.
@@ -129,6 +164,33 @@ test "a post that's hit by a wagon taking a turnout is never called clear" (seed
   post = pivots.place(Spot { x: 0, y: if rng.chance(0.5) { 1.95 } else { -1.95 } })
   surveyed = survey.survey(layout_of([main, branch], spacing, post), 1000) catch _ { return }
   expect surveyed.verdict() == :collision
+}
+
+test "nor is one that's hit over a joint, whatever else the wagon is kept off" (seed: u32) {
+  var rng = random.new(seed)
+  spacing = between(edit rng, 40, 110)
+  (through, cut, routes) = random_bridged(edit rng, spacing)
+  hitter = rng.below(3)
+  own = [0.5, 1.0, 0.7][hitter] * spacing
+  pivots = model.pivots(through.rails, own, cut - own * rng.float())
+  post = pivots.place(Spot { x: 0, y: if rng.chance(0.5) { 1.95 } else { -1.95 } })
+  var layout = layout_of(routes, spacing, post)
+
+  // A short body can't reach the post from either side of the joint.
+  layout.wagons[hitter].outline = samples.wagon_of(own, rectangle(4, 4)).outline
+  for index, wagon in layout.wagons {
+    for track in if index == hitter { layout.tracks[2..] } else { layout.tracks[..] } {
+      if rng.chance(0.5) {
+        layout.bans.push(Ban { wagon: wagon.name, track: track.name, file: "", line: 1 })
+      }
+    }
+  }
+
+  surveyed = survey.survey(layout, 1000) catch _ { return }
+  expect any index, run in surveyed.runs {
+    run.wagon_name == layout.wagons[hitter].name
+      and surveyed.findings[0].sweeps[index].verdict == :collision
+  }
 }
 
 fn joint_in(tracks: Str, pivots: Str = "280") -> Joint? {

@@ -212,6 +212,18 @@ pub fn has_unswept_joint(lines: [Line], spacings: fn(Int) -> List<F64>, doubt: F
   false
 }
 
+// Returns true if a wagon with this spacing has such a joint, on a layout of just the lines that it
+// may use.
+pub fn strands_wagon(
+  lines: [Line],
+  spacings: fn(Int) -> List<F64>,
+  spacing: F64,
+  doubt: F64,
+) -> Bool {
+  usable = List.filled_by(lines.size, index => index).filter(index => spacings(index).has(spacing))
+  has_unswept_joint(usable.map(index => lines[index]), _ => [spacing], doubt)
+}
+
 // Returns true if two sides that aren't neighbors share a point. This is exact for whole numbers.
 pub fn meets_itself(written: [Spot]) -> Bool {
   corners = sides(written, true).filter(((a, b)) => a != b).map(((a, _)) => a)

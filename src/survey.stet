@@ -3,7 +3,7 @@ part neighbors
 
 import cores
 import ./interval { Interval, around, exactly }
-import ./joint { Joint }
+import ./joint { End, Joint }
 import ./layout { Ban, Layout, Obstacle, Part, Passing }
 import ./plane { Shape }
 import ./run { Misfit, Run, Wagon }
@@ -52,7 +52,7 @@ pub fn survey(layout: Layout, limit: Limit) -> Survey {
   claim if succeeds {
     every track in layout.tracks {
       every wagon in layout.wagons {
-        if may_use(wagon, track, layout.bans) { has_both_ways(result.runs, track, wagon) }
+        if may_use(wagon.name, track, layout.bans) { has_both_ways(result.runs, track, wagon) }
       }
     }
   }
@@ -62,6 +62,12 @@ pub fn survey(layout: Layout, limit: Limit) -> Survey {
   }
 
   claim if succeeds { has_swept_joints(result.runs, layout.tracks) }
+  claim if succeeds {
+    every run in result.runs {
+      every end: End { is_run_over(run, end, layout.tracks, layout.bans) }
+    }
+  }
+
   claim if succeeds { result.passings.size == layout.passings.size }
   claim if succeeds {
     every i, finding in result.passings { finding.neighbors.name == layout.passings[i].name }
@@ -120,19 +126,19 @@ fn check_bans(layout: Layout) {
   }
 }
 
-spec fn may_use(wagon: Wagon, track: Track, bans: [Ban]) -> Bool {
-  every ban in bans { ban.wagon != wagon.name or ban.track != track.name }
+spec fn may_use(wagon: Str, track: Track, bans: [Ban]) -> Bool {
+  every ban in bans { ban.wagon != wagon or ban.track != track.name }
 }
 
 fn is_kept_off(wagon: Wagon, track: Track, bans: [Ban]) -> Bool {
-  claim result != may_use(wagon, track, bans)
+  claim result != may_use(wagon.name, track, bans)
 
   bans.any(ban => ban.wagon == wagon.name and ban.track == track.name)
 }
 
 spec fn is_access_to(access: Access, track: Track, layout: Layout) -> Bool {
   identical(access.track, track) and every wagon in layout.wagons {
-    access.kept_off.has(wagon.name) != may_use(wagon, track, layout.bans)
+    access.kept_off.has(wagon.name) != may_use(wagon.name, track, layout.bans)
   }
 }
 
@@ -158,7 +164,7 @@ spec fn has_run(runs: [Run], track: Track, wagon: Wagon, is_reversed: Bool) -> B
 spec fn is_asked_for(run: Run, tracks: [Track], wagons: [Wagon], bans: [Ban]) -> Bool {
   any track in tracks {
     any wagon in wagons {
-      may_use(wagon, track, bans)
+      may_use(wagon.name, track, bans)
         and (is_made_of(run, track, wagon, false) or is_made_of(run, track, wagon, true))
     }
   }
@@ -173,7 +179,7 @@ fn runs_of(tracks: [Track], wagons: [Wagon], bans: [Ban]) -> List<Run> {
   claim if succeeds {
     every track in tracks {
       every wagon in wagons {
-        if may_use(wagon, track, bans) { has_both_ways(result, track, wagon) }
+        if may_use(wagon.name, track, bans) { has_both_ways(result, track, wagon) }
       }
     }
   }
@@ -244,6 +250,17 @@ fn check_joints(runs: [Run], tracks: [Track]) {
     if joint.unswept_joint(run, :start, tracks) is some(found) { fail Refusal.joint(found) }
     if joint.unswept_joint(run, :end, tracks) is some(found) { fail Refusal.joint(found) }
   }
+}
+
+// If the wagon may go on from this end onto some track, the end overlaps one that it may go onto.
+spec fn is_run_over(run: Run, end: End, tracks: [Track], bans: [Ban]) -> Bool {
+  opaque
+  (every other in tracks {
+    if may_use(run.wagon_name, other, bans) { not joint.meets(run, end, other) }
+  })
+    or any other in tracks {
+      may_use(run.wagon_name, other, bans) and joint.is_carried_onto(run, end, other)
+    }
 }
 
 // Half a turn takes every edge of the outline onto one of its edges.
