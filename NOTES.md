@@ -1,12 +1,7 @@
 # Notes
 
 ## Open questions
-- Should a passing be refused if every wagon is kept off one of its tracks? It is for now, since it has no
-  gap to report, and "clear" would look like a check that was made. So is a layout in which every wagon is
-  kept off every track.
-- Should an overlap count for a wagon that's kept off the overlapped track? It does for now, since only the
-  end's own track decides the length. So if two tracks meet end to end, and a wagon may use both but not
-  the third that bridges them, it isn't run over that joint, and a hit there is missed.
+None.
 
 ## Rules that must always hold
 1. If it says clear, my wagon keeps the gap everywhere on that stretch, and not just at the sampled
@@ -18,7 +13,8 @@
 5. If it says collision or too close, that really happens, at the place that it names.
 6. A mistake in my files is refused, saying where it is, and is never read as something else.
 7. If a track's end leads onto track without overlapping it, or a solid shape crosses itself, I get a
-   refusal and never a verdict.
+   refusal and never a verdict. If a wagon may use both an end's track and one that it leads onto, I get a
+   verdict only if that end overlaps a track that the wagon may use.
 8. The command never writes to a file whose name doesn't end in `.svg`, and never saves over an input.
 9. If a passing calls a position clear, a wagon there keeps the gap from every wagon anywhere on the
    other track's part, between sampled positions too. Rules 2 to 5 hold for passings as well.
@@ -67,7 +63,8 @@
   closes. A track that misses by more is open.
 - Exactly 2 mm or 10 degrees leads onto a track, and exactly 0.01 mm overlaps it. To allow for rounding,
   so may a few millionths of a millimeter or a radian more.
-- A refusal names one joint: the first such end, and the first track that it leads onto.
+- A refusal names one joint: the first such end, and the first track that it leads onto. It only names a
+  wagon if every end overlaps some track, and then names the first track there that the wagon may use.
 - A wall's thickness is centered on its line, and its ends and corners are round.
 - In checking whether a shape crosses itself, points within rounding error of each other are the same.
   That's under 1e-14 of its farthest corner's distance from the origin.

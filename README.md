@@ -162,6 +162,8 @@ the wagon to stand on both, and a layout is refused if they don't:
   0.01 mm of that track, or of another part of itself as a helix does, from the end back to the first
   point that's the longest pivot spacing away in a straight line. That's the longest among the wagons
   that may use the end's own track.
+- An end that passes is then tried for each of those wagons. If it leads onto any track that the wagon
+  may use, it has to overlap one of those, by that wagon's own pivot spacing. The refusal names the wagon.
 - Tracks that only cross, or only set off together from one point, need no overlap.
 
 This branch leaves the main line at 600,0. It starts 300 mm earlier, which covers the coach's 280:
@@ -183,8 +185,6 @@ a track of its own.
   pivot spacing further on. No one track has both of its pivots.
 - A wagon that changes tracks where neither of them ends, as at a slip.
 - A wagon that goes onto a second track which an end leads onto, if that end only overlaps the first.
-- A wagon that crosses between two tracks which meet end to end, if it's kept off the third track that
-  overlaps them both.
 - A joint that's written too loosely to lead onto anything, such as one with a gap of over 7 mm or a
   kink of over 10 degrees.
 
@@ -248,7 +248,8 @@ takes in every position of every wagon that its run is paired with on the other 
 
 **Joints.** There's no verdict unless both ends of every open track that a wagon may use were tried
 against every track, with the longest pivot spacing among those wagons, and each was found to lead onto
-none or to overlap one that it leads onto.
+none or to overlap one that it leads onto. The same goes for each wagon on its own, with its own spacing
+and just the tracks that it may use.
 - By hand, and tested: finding whether an end leads onto a track, and whether it overlaps it.
 - Not checked at all: the missed cases under [Where tracks meet](#where-tracks-meet).
 

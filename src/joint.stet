@@ -8,8 +8,9 @@ import ./track { Place, Track }
 
 pub type End = start | end
 
-// An end that leads onto a track, and would have to overlap it by `spacing`.
-pub data Joint { track: Text, end: End, at: Point, onto: Text, spacing: F64 }
+// An end that leads onto a track, and would have to overlap it by `spacing`. It names a wagon if
+// the end does overlap a track, but none that this wagon may use.
+pub data Joint { track: Text, end: End, at: Point, onto: Text, spacing: F64, wagon: Text? = none }
 
 const look_ahead = 5.0
 const lead_reach = 2.0
@@ -47,14 +48,14 @@ pub spec fn is_accepted(run: Run, end: End, tracks: [Track]) -> Bool {
     or any other in tracks { leads_onto(lead, other) and overlaps(run, end, other) }
 }
 
-// The end of the run's track leads onto the other track.
-pub spec fn meets(run: Run, end: End, other: Track) -> Bool {
-  not run.track.is_loop and leads_onto(lead_from(run.track, end), other)
+// Returns true if this end of the track leads onto the other track.
+pub fn meets(track: Track, end: End, other: Track) -> Bool {
+  not track.is_loop and leads_onto(lead_from(track, end), other)
 }
 
 // It also overlaps that track, by the pivot spacing of the run's own wagon.
 pub spec fn is_carried_onto(run: Run, end: End, other: Track) -> Bool {
-  meets(run, end, other) and overlaps(run, end, other)
+  meets(run.track, end, other) and overlaps(run, end, other)
 }
 
 fn place_of(track: Track, end: End) -> Place {

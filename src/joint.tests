@@ -130,10 +130,18 @@ fn check_joints(edit rng: random.Rng, take routes: List<Route>, spacing: F64, ba
   }
 
   _ = survey.survey(layout, 1) catch refusal {
-    expect model.has_unswept_joint(lines, index => spacings[index], doubt: 1)
-    expect refusal is :joint(found)
-      and layout.tracks.find_where(track => track.name == found.track) is some(own)
-      and spacings[own].max() == found.spacing
+    :joint(found) = refusal else panic("it was refused for another reason")
+    (own, onto) = (index_of(found.track, layout), index_of(found.onto, layout))
+    if found.wagon is some(name) {
+      expect not model.has_unswept_joint(lines, index => spacings[index], doubt: -1)
+      expect model.strands_wagon(lines, index => spacings[index], found.spacing, doubt: 1)
+      expect spacings[own].has(found.spacing) and spacings[onto].has(found.spacing)
+      expect layout.wagons.any(wagon => wagon.name == name and wagon.spacing.has(found.spacing))
+    } else {
+      expect model.has_unswept_joint(lines, index => spacings[index], doubt: 1)
+      expect spacings[own].max() == found.spacing
+    }
+
     return
   }
 
@@ -146,6 +154,10 @@ fn check_joints(edit rng: random.Rng, take routes: List<Route>, spacing: F64, ba
       doubt: -1,
     )
   }
+}
+
+fn index_of(name: Str, layout: Layout) -> Int {
+  layout.tracks.find_where(track => track.name == name) else panic("there's no such track")
 }
 
 // This says what the rule is for, and uses none of its numbers.

@@ -71,8 +71,9 @@ fn explain_joint(joint: Joint) -> Text {
     "Overlap the tracks"
   }
 
+  who = if joint.wagon is some(name) { "wagon {name} wouldn't" } else { "no wagon would" }
   "the {joint.end.name} of track {joint.track}, at {coordinates(joint.at, 3)}, leads onto track "
-    + "{joint.onto}, and no wagon would be run over that joint. {remedy} by "
+    + "{joint.onto}, and {who} be run over that joint. {remedy} by "
     + "{joint.spacing.round_to(3)} mm, measured in a straight line from there"
 }
 

@@ -101,6 +101,7 @@ pub fn survey(layout: Layout, limit: Limit) -> Survey {
   if runs.is_empty() { fail Refusal.nothing_to_run }
   for index, pair in neighbors { pair.check_wagons(layout.passings[index]) }
   check_joints(runs, layout.tracks)
+  check_joints_by_wagon(runs, layout.tracks, layout.bans)
   findings = layout.obstacles.map(obstacle => examine(obstacle, runs, around(required_gap), limit))
   passings = neighbors.map(pair => pair.examine(around(required_gap), limit))
   tracks = layout.tracks.map(track => access_to(track, layout))
@@ -130,10 +131,10 @@ spec fn may_use(wagon: Str, track: Track, bans: [Ban]) -> Bool {
   every ban in bans { ban.wagon != wagon or ban.track != track.name }
 }
 
-fn is_kept_off(wagon: Wagon, track: Track, bans: [Ban]) -> Bool {
-  claim result != may_use(wagon.name, track, bans)
+fn is_kept_off(wagon: Str, track: Track, bans: [Ban]) -> Bool {
+  claim result != may_use(wagon, track, bans)
 
-  bans.any(ban => ban.wagon == wagon.name and ban.track == track.name)
+  bans.any(ban => ban.wagon == wagon and ban.track == track.name)
 }
 
 spec fn is_access_to(access: Access, track: Track, layout: Layout) -> Bool {
@@ -145,7 +146,7 @@ spec fn is_access_to(access: Access, track: Track, layout: Layout) -> Bool {
 fn access_to(track: Track, layout: Layout) -> Access {
   claim is_access_to(result, track, layout)
 
-  kept_off = layout.wagons.filter(wagon => is_kept_off(wagon, track, layout.bans))
+  kept_off = layout.wagons.filter(wagon => is_kept_off(wagon.name, track, layout.bans))
   Access { track, kept_off: kept_off.map(wagon => wagon.name) }
 }
 
@@ -191,7 +192,7 @@ fn runs_of(tracks: [Track], wagons: [Wagon], bans: [Ban]) -> List<Run> {
   var runs = List<Run>()
   for track in tracks {
     for wagon in wagons {
-      if is_kept_off(wagon, track, bans) { continue }
+      if is_kept_off(wagon.name, track, bans) { continue }
       runs.push(start_run(track, wagon, false))
       if not is_same_reversed(wagon.outline) { runs.push(start_run(track, wagon, true)) }
     }
@@ -256,11 +257,43 @@ fn check_joints(runs: [Run], tracks: [Track]) {
 spec fn is_run_over(run: Run, end: End, tracks: [Track], bans: [Ban]) -> Bool {
   opaque
   (every other in tracks {
-    if may_use(run.wagon_name, other, bans) { not joint.meets(run, end, other) }
+    if may_use(run.wagon_name, other, bans) { not joint.meets(run.track, end, other) }
   })
     or any other in tracks {
       may_use(run.wagon_name, other, bans) and joint.is_carried_onto(run, end, other)
     }
+}
+
+fn check_joints_by_wagon(runs: [Run], tracks: [Track], bans: [Ban]) {
+  claim if succeeds {
+    every track in tracks {
+      every end: End { are_run_over(runs, track, end, tracks, bans) }
+    }
+  }
+
+  for track in tracks {
+    check_end(runs, track, :start, tracks, bans)
+    check_end(runs, track, :end, tracks, bans)
+  }
+}
+
+spec fn are_run_over(runs: [Run], track: Track, end: End, tracks: [Track], bans: [Ban]) -> Bool {
+  every run in runs {
+    if identical(run.track, track) { is_run_over(run, end, tracks, bans) }
+  }
+}
+
+fn check_end(runs: [Run], track: Track, end: End, tracks: [Track], bans: [Ban]) {
+  claim if succeeds { are_run_over(runs, track, end, tracks, bans) }
+
+  beyond = tracks.filter(other => joint.meets(track, end, other))
+  for run in runs {
+    if run.track.name != track.name { continue }
+    usable = beyond.filter(other => not is_kept_off(run.wagon_name, other, bans))
+    if joint.unswept_joint(run, end, usable) is some(found) {
+      fail Refusal.joint(Joint { ..found, wagon: run.wagon_name })
+    }
+  }
 }
 
 // Half a turn takes every edge of the outline onto one of its edges.
