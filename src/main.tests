@@ -899,3 +899,66 @@ test "a wagon's own tracks only overlap by its own pivot spacing" with scenarios
     )
   })
 }
+
+const ring_and_spur = """
+  gap 3
+  wagon coach pivots 280 body 400 30
+  track ring from 0,0 heading 0 arc left 500 angle 360
+  track spur from 0,500 heading -90 straight 380
+
+  """
+
+test "a part that covers a whole loop has wagons that stand over its joint" with scenarios {
+  with_tool(() => {
+    text = ring_and_spur + """
+      passing p ring from 0 and spur
+      passing q spur and ring to 3141.593
+      passing r ring from 0 to 3141.593 and spur
+      """
+
+    write_file("layout.txt", text)
+    expect run_command("layout.txt") == CommandResult {
+      exit_code: 0,
+      stdout: """
+        Required gap: 3 mm
+        Track ring: 3141.593 mm, a loop
+        Track spur: 380.000 mm, open, ends at 0.000,120.000 heading 270.000
+
+        Passing  Verdict    Smallest gap  Wagon  Track  Wagon  Track
+        p        clear    24.74 to 24.75  coach  ring   coach  spur
+        q        clear    24.74 to 24.75  coach  spur   coach  ring
+        r        clear    24.74 to 24.75  coach  ring   coach  spur
+
+        Result: CLEAR (obstacles: none; passings: 3 clear)
+
+        """,
+    }
+
+    write_file("layout.txt", text.replace("straight 380", "straight 410"))
+    expect run_command("layout.txt").stdout.contains("passings: 3 collision")
+  })
+}
+
+test "any other part of a loop stops at its joint" with scenarios {
+  with_tool(() => {
+    write_file(
+      "layout.txt",
+      ring_and_spur + "passing p ring from 20 and spur\npassing q ring from 0 to 3000 and spur\n",
+    )
+    expect run_command("layout.txt") == CommandResult {
+      exit_code: 0,
+      stdout: """
+        Required gap: 3 mm
+        Track ring: 3141.593 mm, a loop
+        Track spur: 380.000 mm, open, ends at 0.000,120.000 heading 270.000
+
+        Passing  Verdict    Smallest gap  Wagon  Track  Wagon  Track
+        p        clear    38.39 to 38.41  coach  ring   coach  spur
+        q        clear    38.39 to 38.41  coach  ring   coach  spur
+
+        Result: CLEAR (obstacles: none; passings: 2 clear)
+
+        """,
+    }
+  })
+}
