@@ -1,5 +1,6 @@
 // Writes random layouts as a user would, and checks what the report says against the model.
 import random
+import ./drawing
 import ./layout { Layout }
 import ./model { Rail, Scenery, Spot }
 import ./samples { Route, Scene, Site, between }
@@ -373,4 +374,27 @@ test "a passing's report holds in the model, and the scenery's is unchanged" (se
 
   overall = worst_of(verdicts + [verdict_of(cells(written[1].lines()[1])[1])])
   expect printed.contains("\nResult: {overall.name.replace("_", " ").upper_ascii()} (")
+}
+
+test "a whole loop gets the same report and drawing, however its part is written" (seed: u32) {
+  var rng = random.new(seed)
+  ring = Scene { ..small_scene(edit rng), rails: samples.closed(samples.random_rails(edit rng)) }
+  other = ring.beside(edit rng, 0, small_scene(edit rng), 120)
+  text = "gap 3 wagon van pivots {ring.spacing} outline {spots_text(ring.outline)}\n"
+    + track_text("ring", ring)
+    + track_text("other", other)
+
+  length = model.total_length(ring.rails) + between(edit rng, -0.00099, 0.00099)
+  part = ["ring from 0", "ring to {length}", "ring from 0 to {length}"][rng.below(3)]
+  statement = if rng.chance(0.5) { "passing pair _ and other" } else { "passing pair other and _" }
+  expect outcome(text + statement.replace("_", part))
+    == outcome(text + statement.replace("_", "ring"))
+}
+
+// Returns the report and the drawing, or none if the layout is refused.
+fn outcome(text: Str) -> Text? {
+  var layout = Layout {}
+  layout.add_file(text) catch mistake { panic("{mistake.message}") }
+  surveyed = survey.survey(layout, 50) catch _ { return none }
+  report(surveyed) + drawing.draw(surveyed).text()
 }

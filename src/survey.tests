@@ -65,14 +65,28 @@ test "a wagon that runs into something exactly as wide as itself collides" {
 
 const ring_line = "track ring from 0,40 heading 0 arc left 500 angle 360\n"
 
-test "a loop is only passed over its joint if it has neither a from nor a to" {
-  (part, is_over_joint) = each(("", true), ("from 0", false), ("to 3141.593", false))
+test "a loop is only passed over its joint if the part covers all of it" {
+  // This loop is 3141.59 mm long, which closes it to within 0.003 mm.
+  ring = "track ring from 0,40 heading 0 arc left 500 length 3141.59\n"
+  (from, is_at_start) =
+    each(("", true), ("from 0", true), ("from -0", true), ("from 0.0001", false))
+  (to, end, is_at_end) = each(
+    ("", 3141.59, true),
+    ("to 3141.591", 3141.59, true),
+    ("to 3141.59", 3141.59, true),
+    ("to 3141.589", 3141.589, true),
+    ("to 3141.5889", 3141.5889, false),
+  )
+
   surveyed =
-    survey_of(gap_line + track_line + ring_line + van_line + "passing a main and ring {part}")
+    survey_of(gap_line + track_line + ring + van_line + "passing a main and ring {from} {to}")
   run = surveyed.passings[0].neighbors.second[0]
   last = run.pose(run.last_tick)
-  reached = if is_over_joint { last.rear_distance } else { last.front_distance }
-  expect reached.middle().is_near(run.track.length.middle(), 1e-6)
+  if is_at_start and is_at_end {
+    expect last.rear_distance.middle().is_near(3141.59, 1e-6)
+  } else {
+    expect last.front_distance.middle().is_near(end, 1e-6)
+  }
 }
 
 test "a passing may reach just beyond the end, and two parts may share a distance" {
