@@ -35,8 +35,7 @@ None.
 - Wagons are only checked against each other where a passing asks for it.
 - A passing's distance that's up to 0.001 mm beyond the track's end means that end. A part that's exactly
   as long as a wagon's pivots need is too short, as a track is.
-- On a loop, a part with a `from` or a `to` stops at the joint, even with `from 0`. The loop's start and
-  end count as different distances, so `ring to 900 and ring from 900` is accepted.
+- A loop's start and end count as different distances, so `ring to 900 and ring from 900` is accepted.
 - A refused passing is located by the line of the word `passing`, even if the obstacle that has its name
   comes later. A word that can't be read is located by its own line.
 - A passing's run that's clear is still listed, with the note, if the limit left its smallest gap vague.

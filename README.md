@@ -114,6 +114,10 @@ Each faces either way and stands anywhere, and they need the same gap as scenery
 keep both pivots between those distances along the track. A track may pass itself if the two parts share
 at most one distance. The statement goes in any file, and a layout that has one needs no scenery.
 
+A part that covers a whole loop is the same as the loop's name alone, so wagons stand over its joint too.
+That's when `from` is 0 or left out, and `to` is left out or within 0.001 mm of the loop's length. Any
+other part of a loop stops at the joint, and leaves out a wagon that has a pivot on each side of it.
+
 Two coaches can't pass on this double track:
 
     gap 3

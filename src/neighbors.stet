@@ -57,7 +57,7 @@ fn runs_on(part: Part, passing: Passing, layout: Layout) -> List<Run> {
   }
 }
 
-// A track's length is printed to thousandths, so a distance that's copied from there may be over.
+// A track's length is printed to thousandths, so a distance that's copied from there may be off.
 const end_tolerance = 0.001
 
 fn distance_problem(part: Part, track: Track) -> Text? {
@@ -74,8 +74,15 @@ fn distance_problem(part: Part, track: Track) -> Text? {
   "on track {track.name}, 'from' must be below 'to', which is the track's end if it's left out"
 }
 
+// A part that covers a whole loop takes in the wagons that stand over its joint.
+fn is_whole(part: Part, track: Track) -> Bool {
+  if not track.is_loop { return part.from is none and part.to is none }
+  (part.from else 0.0) == 0.0
+    and (part.to else track.length.middle()) >= track.length.minus(around(end_tolerance)).low
+}
+
 fn kept_to(part: Part, run: Run) -> Run {
-  if part.from is none and part.to is none { return run }
+  if is_whole(part, run.track) { return run }
   var end = run.track.length
   if part.to is some(to) {
     end = Interval { low: min(around(to).low, end.low), high: min(around(to).high, end.high) }
