@@ -962,3 +962,61 @@ test "any other part of a loop stops at its joint" with scenarios {
     }
   })
 }
+
+const lookouts = """
+  gap 3
+  wagon brake pivots 60 outline -50,-18 -10,-18 -10,-22 10,-22 10,-18 50,-18
+    50,18 10,18 10,22 -10,22 -10,18 -50,18
+  track main from 0,0 heading 0 straight 1000
+  track siding from 200,40 heading 0 straight 800
+
+  """
+
+// These use a low limit, so that they fail quickly. test/touching.sh uses the default one.
+test "a lookout that only touches another wagon's side is too close" with scenarios {
+  with_tool(() => {
+    write_file("layout.txt", lookouts + "passing p main from 145 to 235 and siding to 80\n")
+    expect run_command("layout.txt --limit 500") == CommandResult {
+      exit_code: 1,
+      stdout: """
+        Required gap: 3 mm
+        Track main: 1000.000 mm, open, ends at 1000.000,0.000 heading 0.000
+        Track siding: 800.000 mm, open, ends at 1000.000,40.000 heading 0.000
+
+        Passing  Verdict    Smallest gap  Wagon  Track  Wagon  Track
+        p        too close  0.00 to 0.01  brake  main   brake  siding
+
+        p, brake on main passing siding: smallest gap 0.00 to 0.01
+          too close  145.000  to  175.000  at 145.0,0.0
+
+        p, brake on siding passing main: smallest gap 0.00 to 0.01
+          too close  0.000  to  20.000  at 200.0,40.0
+
+        Result: TOO CLOSE (obstacles: none; passings: 1 too close)
+
+        """,
+    }
+  })
+}
+
+test "such a lookout collides from where it reaches the other's lookout" with scenarios {
+  with_tool(() => {
+    write_file("layout.txt", lookouts + "passing p main and siding\n")
+    whole = run_command("layout.txt --limit 500").stdout
+    expect whole.contains("collision  180.001  to  940.000") and not whole.contains("limit")
+
+    write_file(
+      "layout.txt",
+      """
+        gap 3
+        wagon brake pivots 350 outline -250,-32 -10,-32 -10,-38 10,-38 10,-32 250,-32
+          250,32 10,32 10,38 -10,38 -10,32 -250,32
+        track up from 0,0 heading 0 straight 2000
+        track down from 2030,70 heading 180 straight 2000
+        passing p up and down
+        """,
+    )
+    long = run_command("layout.txt --limit 500").stdout
+    expect long.count("collision  10.001  to  1650.000") == 2 and not long.contains("limit")
+  })
+}
