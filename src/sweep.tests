@@ -196,3 +196,68 @@ fn is_true(verdict: Verdict, actual: F64, required: F64) -> Bool {
     :uncertain => true
   }
 }
+
+// A part of a stepped outline, in whole millimeters. It reaches out this far on each side.
+data Step { from: Int, to: Int, left: Int, right: Int }
+
+fn random_steps(edit rng: random.Rng) -> List<Step> {
+  var steps = List<Step>(), from = -rng.between(30, 60)
+  for _ in 0..rng.between(1, 5) {
+    to = from + rng.between(1, 40)
+    steps.push(Step { from, to, left: rng.between(15, 19), right: rng.between(15, 19) })
+    from = to
+  }
+
+  steps
+}
+
+fn stepped(steps: [Step], length: Int) -> Scene {
+  right =
+    steps.flat_map(step => [step.from, step.to].map(x => Spot { x: F64(x), y: F64(-step.right) }))
+  left =
+    steps.flat_map(step => [step.from, step.to].map(x => Spot { x: F64(x), y: F64(step.left) }))
+  rails: List<Rail> = [Rail { ..straight, length: F64(length) }]
+  Scene { rails, spacing: 60, outline: right + left.reversed(), scenery: post(0, 0) }
+}
+
+// The other track runs the opposite way, on the left, so the two wagons' left sides face each
+// other.
+test "stepped wagons that exactly touch soon settle, and collide just where their steps overlap" (
+  seed: u32,
+) {
+  var rng = random.new(seed)
+  (ours, theirs) = (random_steps(edit rng), random_steps(edit rng))
+  apart = ours[rng.below(ours.size)].left + theirs[rng.below(theirs.size)].left
+  (start, length) = (rng.between(50, 600), rng.between(70, 300))
+  site = samples.random_site(edit rng)
+  scene = Scene { ..stepped(ours, 500), site }
+  origin = site.place(Spot { x: F64(start), y: F64(apart) })
+  other = moved(stepped(theirs, length), origin.x, origin.y, site.heading + math.pi)
+  swept = pass_scenes(scene, [other], if rng.chance(0.3) { 0.0 } else { 3.0 }, limit: 1000).swept
+  expect not swept.reached_limit
+
+  // Our wagon is tried half a millimeter past each whole one. Their middle is anywhere in a range.
+  (lowest, highest) = (start - length + 30, start - 30)
+  for rear in 0..440 {
+    middle = rear + 30
+    overlaps = ours.any(a => theirs.any(b => {
+      a.left + b.left > apart
+        and middle + a.to >= lowest - b.to
+        and middle + a.from < highest - b.from
+    }))
+
+    expect overlaps == swept.spans.any(span => {
+      span.verdict == :collision and span.from <= 1000 * rear + 500 <= span.to
+    })
+  }
+}
+
+test "lookouts that slope or come to a point settle too, and collide where their slopes meet" {
+  (foot, top, reach) = each((14.0, 10.0, 24_000), (10.0, 0.0, 10_000))
+  side = [(-50.0, 18.0), (-foot, 18.0), (-top, 22.0), (top, 22.0), (foot, 18.0), (50.0, 18.0)]
+  outline = side.map(((x, y)) => Spot { x, y }) + side.map(((x, y)) => Spot { x: -x, y: -y })
+  scene = Scene { rails: [straight], spacing: 60, outline, scenery: post(0, 0) }
+  swept = pass_scenes(scene, [moved(scene, 200, each(40.0, -40.0))], 3, limit: 1000).swept
+  expect verdicts(swept) == [:clear, :uncertain, :too_close, :collision] and not swept.reached_limit
+  expect swept.spans[3].from == 200_001 - reach
+}
