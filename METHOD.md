@@ -72,7 +72,14 @@ drifts of the bilinear mean of its four sampled places a, b, c and d. That mean 
 The lower bound is the least distance from a patch to an edge, less those terms, taken both ways round.
 As with scenery, it only counts if it's positive and the wagons start apart. Two cruder bounds also hold,
 and the best is used: every patch may be to one side of a box around the other wagon, or circles around
-the two stretches may be apart. The box also tells wagons that at most touch from those that may overlap.
+the two stretches may be apart.
+
+Wagons that touch have a lower bound of 0, however finely they're divided, so the search for a collision
+needs another reason to stop. They at most touch if every patch stays to one side of the box. A lookout
+can slide along a side that's inside the box, so unless both outlines are convex, each is also cut across
+at its corners into trapezoids. The wagons at most touch if each pair of those stays apart along the
+normal of one of their sides, or of a track. On straights that's exact, since those are all the sides of
+the convex shape that one sweeps around the other. None of this is used to call a stretch clear.
 
 If both wagons cover their stretches in the same time, a corner follows a diagonal of its patch. That's
 a chord with a drift, so the upper bound and the proofs of a collision are those for scenery. E is twice

@@ -40,7 +40,8 @@ None.
   comes later. A word that can't be read is located by its own line.
 - A passing's run that's clear is still listed, with the note, if the limit left its smallest gap vague.
 - Wagons that touch exactly are too close, or uncertain if the required gap is 0. Near a curve, so may be
-  two that overlap by under 0.0002 mm.
+  two that overlap by under 0.0002 mm. A touch settles within 10 s and short of the default limit, even
+  between stepped outlines of a dozen corners.
 - A verdict needs a stretch of at least 0.001 mm. If wagons are only too close or colliding for less than
   that, the run has the milder verdict, and its smallest gap's range takes in that whole stretch.
 - Detailed outlines are slow, since every corner is measured against every edge. One wagon of 40 corners

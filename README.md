@@ -245,7 +245,8 @@ worst of its runs', and the result is the worst of the obstacles' and the passin
 
 **Passings.** None is left out, and a passing's verdict is the worst of its runs'. A stretch's lower bound
 takes in every position of every wagon that its run is paired with on the other track.
-- By hand, and tested: the bounds between two moving wagons, and their numerical error.
+- By hand, and tested: the bounds between two moving wagons, and their numerical error. So is telling
+  wagons that only touch from those that overlap.
 - Only tested: **that a passing is checked against your required gap, with the right wagons on the right
   parts of track.** So are which passings are refused, a range's upper end and width, the limit on
   positions and comparisons, and that the scenery's report stays the same.
@@ -280,4 +281,5 @@ make the errors in a track or a pose large enough to see, and measure the wagon'
 hardest bends. Random polygons are refused exactly when a model in whole numbers crosses or touches
 itself. Random turnouts, near loops and helices are refused when the model says so, and only then,
 with wagons kept off tracks too. Random passings are checked against the model too, from a corner's
-bounds up to the printed report.
+bounds up to the printed report. Random stepped wagons that exactly touch must settle short of the limit,
+and collide just where a model in whole numbers does.

@@ -36,7 +36,11 @@ pub fn approach(a: Leg, b: Leg) -> Approach {
   is_apart = apart > 0.0 or (nearest > 0.0 and not pair.starts_overlapped())
   low = if is_apart { max(apart, nearest) } else { 0.0 }
   touching = 4.0 * slack + 2.0 * min(blur, finest_blur)
-  Approach { low, slack, blur, may_hit: not is_apart and apart < -touching }
+
+  // Slices take longer than boxes, and can't show a touch while there's still blur.
+  may_hit =
+    not is_apart and apart < -touching and (blur > finest_blur or pair.slices_may_hit(touching))
+  Approach { low, slack, blur, may_hit }
 }
 
 // Bounds the gap from above, while both wagons move steadily from one end of their legs to the
@@ -215,6 +219,37 @@ fn beyond(patches: [Patch], box: Segment) -> F64 {
   }
 
   max(max(above.x, above.y), max(below.x, below.y))
+}
+
+// A convex part of a wagon, and its corners as they're seen from the other wagon.
+type Slice { shape: Shape, box: Segment, patches: List<Patch> }
+
+fn Pair.slices(self) -> List<Slice> {
+  @seen.run.body.slices()
+    .map(shape => Slice { shape, box: box_of(shape), patches: shape.points.map(p => @patch(p)) })
+}
+
+// Returns false if no slice of one wagon ever reaches more than `depth` into a slice of the other.
+fn Pair.slices_may_hit(self, depth: F64) -> Bool {
+  // Convex wagons can only slide along each other at the side of a box, which was already tried.
+  if @seen.run.body.is_convex() and @viewer.run.body.is_convex() { return true }
+
+  (ours, theirs) = (@slices(), @swapped().slices())
+  ours.any(a => theirs.any(b => not a.keeps_out_of(b, depth) and not b.keeps_out_of(a, depth)))
+}
+
+// Looks for a side of the other slice, or of its box, that no corner gets more than `depth` past.
+fn Slice.keeps_out_of(self, other: Slice, depth: F64) -> Bool {
+  beyond(@patches, other.box) >= -depth or any index in 0..other.shape.edge_count() {
+    edge = other.shape.edge(index)
+    (edge.from - edge.to).perpendicular().normalize() is some(outward) and @patches.all(patch => {
+      other.shape.points.all(p => patch.least_along(outward) - p.dot(outward) >= -depth)
+    })
+  }
+}
+
+fn Patch.least_along(self, axis: Point) -> F64 {
+  @center.dot(axis) - @own.dot(axis).abs() - @viewed.dot(axis).abs() - @drift
 }
 
 // This is only right if no corner is within the slack of an edge.

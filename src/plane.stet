@@ -119,6 +119,49 @@ pub fn Shape.encloses(self, p: Point) -> Bool {
   windings != 0
 }
 
+pub fn Shape.is_convex(self) -> Bool {
+  plain = Shape { ..self, points: without_repeats(@points, 0.0) }
+  turns = List.filled_by(plain.edge_count(), index => {
+    plain.edge(index).side_of(plain.edge(plain.corner_after(index)).to)
+  })
+
+  turns.all(turn => turn >= 0.0) or turns.all(turn => turn <= 0.0)
+}
+
+// Cuts a polygon along the y direction at each corner. That leaves trapezoids, whose corners go
+// counterclockwise.
+pub fn Shape.slices(self) -> List<Shape> {
+  var cuts = @points.map(p => p.x)
+  cuts.sort_by(x => x)
+  cuts.dedup()
+  if cuts.size == 1 { return [self] }  // It's a line, with no length to cut.
+
+  var slices = List<Shape>()
+  for next in 1..cuts.size {
+    (left, right) = (cuts[next - 1], cuts[next])
+    var sides = List<Segment>()
+    for index in 0..@edge_count() {
+      edge = @edge(index)
+      if min(edge.from.x, edge.to.x) <= left and right <= max(edge.from.x, edge.to.x) {
+        sides.push(Segment { from: edge.point_at_x(left), to: edge.point_at_x(right) })
+      }
+    }
+
+    // Going up, the sides lead into the polygon and out of it by turns.
+    sides.sort_by(side => side.from.y + side.to.y)
+    for index in 0..sides.size by 2 {
+      (lower, upper) = (sides[index], sides[index + 1])
+      slices.push(Shape { points: [lower.from, lower.to, upper.to, upper.from], is_filled: true })
+    }
+  }
+
+  slices
+}
+
+fn Segment.point_at_x(self, x: F64) -> Point {
+  point(x, @from.y + (@to.y - @from.y) * ((x - @from.x) / (@to.x - @from.x)))
+}
+
 // Returns two edges of a polygon that cross or touch, and aren't neighbors. Floats can't hold most
 // decimals, so points count as the same if they're within rounding error.
 pub fn meeting_edges(corners: Points) -> (Segment, Segment)? {

@@ -1,3 +1,5 @@
+import random
+
 fn segment(x1: F64, y1: F64, x2: F64, y2: F64) -> Segment {
   Segment { from: point(x1, y1), to: point(x2, y2) }
 }
@@ -57,3 +59,31 @@ test "the nearest point is a corner, a point on an edge, or in the overlap" {
 }
 
 expect coordinates(point(-1e-9, 2.26), 1) == "0.0,2.3"
+
+// The corners are on a small grid, so that they often repeat or line up, or the polygon is a line.
+test "a polygon's slices cover just what it does, and it's convex if no edge has corners on both sides" (
+  seed: u32,
+) {
+  var rng = random.new(seed)
+  for _ in 0..40 {
+    points = List.filled_by(rng.between(3, 7), _ => point(F64(rng.below(4)), F64(rng.below(4))))
+    if meeting_edges(points) is not none { continue }
+    polygon = Shape { points, is_filled: true }
+    slices = polygon.slices()
+    for corner in points {
+      expect slices.any(slice => any i in 0..slice.edge_count() {
+        slice.edge(i).distance_to(corner) < 1e-12
+      })
+    }
+
+    for _ in 0..20 {
+      p = point(3.0 * rng.float(), 3.0 * rng.float())
+      expect slices.count(slice => slice.encloses(p)) == if polygon.encloses(p) { 1 } else { 0 }
+    }
+
+    expect polygon.is_convex() == every i in 0..points.size {
+      points.all(p => polygon.edge(i).side_of(p) >= 0.0)
+        or points.all(p => polygon.edge(i).side_of(p) <= 0.0)
+    }
+  }
+}
