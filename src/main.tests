@@ -213,6 +213,15 @@ test "the drawing is saved, but never over an input" with scenarios {
   })
 }
 
+test "a name that a drawing can't hold is refused" with scenarios {
+  name = each("a\u{ffff}b", "a\u{fffe}b")
+  with_tool(() => {
+    ran = run_with("\npost {name} -40,40 diameter 1", "--svg plan.svg")
+    expect ran == refused("scenery:2: expected a name, but found '{name}'")
+    expect read_file("plan.svg") is none
+  })
+}
+
 test "a forgotten drawing name doesn't cost a layout file" with scenarios {
   with_tool(() => {
     platform = "area platform 500,-20 900,-20 900,-20 900,-80 500,-80 500,-20\n"
