@@ -76,5 +76,7 @@ None.
   can't be saved, or its `.svg` file is an input, the report is printed first and the exit code is 2.
 - A line, and so a comment, ends at LF, CR LF, a lone CR, a vertical tab, a form feed, or one of
   Unicode's three other line breaks. Any kind of space separates words, even a no-break one.
+- A name can't have a comma, a control character, a mark that changes the direction of text, U+FFFE or
+  U+FFFF. It's refused with its file and line, so the drawing is always valid XML.
 - A comment straight after a name needs a space on each side of its `#`. So `tunnel#2` and `tunnel #2`
   are refused, since the rest of the line would be lost.

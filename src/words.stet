@@ -109,7 +109,12 @@ pub fn Words.points(edit self, fewest: Int) -> List<Point> {
 }
 
 fn parse_name(text: Str) -> Text? {
-  if text.has(',') or text.chars.any(c => c.is_unsafe_to_print()) { none } else { text }
+  if text.chars.all(c => is_name_char(c)) { text } else { none }
+}
+
+// A name is printed, and goes into the drawing, whose XML can't hold U+FFFE or U+FFFF.
+fn is_name_char(c: Char) -> Bool {
+  not c.is_unsafe_to_print() and c is not ',' | '\u{fffe}' | '\u{ffff}'
 }
 
 fn parse_number(text: Str, least: F64) -> F64? {
