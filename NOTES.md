@@ -40,8 +40,8 @@ None.
   comes later. A word that can't be read is located by its own line.
 - A passing's run that's clear is still listed, with the note, if the limit left its smallest gap vague.
 - Wagons that touch exactly are too close, or uncertain if the required gap is 0. Near a curve, so may be
-  two that overlap by under 0.0002 mm. A touch settles within 10 s and short of the default limit, even
-  between stepped outlines of a dozen corners.
+  two that overlap by under 0.0002 mm. Two stepped wagons of a dozen corners that touch are settled within
+  10 s, and short of the default limit.
 - A verdict needs a stretch of at least 0.001 mm. If wagons are only too close or colliding for less than
   that, the run has the milder verdict, and its smallest gap's range takes in that whole stretch.
 - Detailed outlines are slow, since every corner is measured against every edge. One wagon of 40 corners
@@ -63,8 +63,9 @@ None.
   closes. A track that misses by more is open.
 - Exactly 2 mm or 10 degrees leads onto a track, and exactly 0.01 mm overlaps it. To allow for rounding,
   so may a few millionths of a millimeter or a radian more.
-- A refusal names one joint: the first such end, and the first track that it leads onto. It only names a
-  wagon if every end overlaps some track, and then names the first track there that the wagon may use.
+- A refusal names one joint: the first such end, and the first track that it leads onto. Ends are only
+  tried wagon by wagon once all have passed for their longest wagon. Such a refusal names the first track
+  there that its wagon may use.
 - A wall's thickness is centered on its line, and its ends and corners are round.
 - In checking whether a shape crosses itself, points within rounding error of each other are the same.
   That's under 1e-14 of its farthest corner's distance from the origin.
