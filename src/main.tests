@@ -16,6 +16,17 @@ fn with_tool(scene: fn()) {
   scenarios.run(main, autostart: false, files: [("track", track), ("stock", stock)], scene)
 }
 
+// Runs the command on this text alone, which is in layout.txt.
+fn run_layout(text: Str, options: Str = "") -> CommandResult {
+  var ran = CommandResult {}
+  with_tool(() => {
+    write_file("layout.txt", text)
+    ran = run_command("layout.txt {options}")
+  })
+
+  ran
+}
+
 test "a collision is located, and the other obstacles are still bounded" with scenarios {
   with_tool(() => {
     expect run_with("post signal 500.0005,14 diameter 0\nwall fence 600,-19.2345 700,-40")
@@ -44,37 +55,33 @@ test "a collision is located, and the other obstacles are still bounded" with sc
 }
 
 test "a collision stops where a long jib swings clear" with scenarios {
-  with_tool(() => {
-    write_file(
-      "layout",
-      """
-        gap 0
-        track main from 0,0 heading 0 straight 51
-          arc left 300 length 100 arc right 300 length 200 arc left 300 length 100 straight 51
-        wagon crane pivots 100 outline 0,-5 1000,0 0,5
-        area shed 500,-68 994,-68 994,72 500,72
-        """,
-    )
-    expect run_command("layout") == CommandResult {
-      exit_code: 1,
-      stdout: """
-        Required gap: 0 mm
-        Track main: 502.000 mm, open, ends at 494.634,0.000 heading 0.000
+  text = """
+    gap 0
+    track main from 0,0 heading 0 straight 51
+      arc left 300 length 100 arc right 300 length 200 arc left 300 length 100 straight 51
+    wagon crane pivots 100 outline 0,-5 1000,0 0,5
+    area shed 500,-68 994,-68 994,72 500,72
+    """
 
-        Obstacle  Verdict    Smallest gap  Wagon  Track  Position  Near
-        shed      collision             0  crane  main      0.000  994.0,39.7
+  expect run_layout(text) == CommandResult {
+    exit_code: 1,
+    stdout: """
+      Required gap: 0 mm
+      Track main: 502.000 mm, open, ends at 494.634,0.000 heading 0.000
 
-        shed, passed by crane on main: smallest gap 0
-          collision    0.000  to   50.355  near 994.0,39.7
-          uncertain   50.355  to   50.356  near 500.0,72.0
-          uncertain  150.738  to  150.739  near 500.0,72.0
-          collision  150.739  to  401.861  near 500.0,72.0
+      Obstacle  Verdict    Smallest gap  Wagon  Track  Position  Near
+      shed      collision             0  crane  main      0.000  994.0,39.7
 
-        Result: COLLISION (obstacles: 1 collision)
+      shed, passed by crane on main: smallest gap 0
+        collision    0.000  to   50.355  near 994.0,39.7
+        uncertain   50.355  to   50.356  near 500.0,72.0
+        uncertain  150.738  to  150.739  near 500.0,72.0
+        collision  150.739  to  401.861  near 500.0,72.0
 
-        """,
-    }
-  })
+      Result: COLLISION (obstacles: 1 collision)
+
+      """,
+  }
 }
 
 test "each verdict has its exit code" with scenarios {
@@ -309,30 +316,42 @@ test "a wrong name after --svg isn't passed over because another --svg follows" 
 
 const extremes: List<Text> = ["0", "0.001", "0.0021", "1", "-1", "359.999", "1e6", "-1e6", "1e-300"]
 
+// The numbers between bars may be changed.
+const with_scenery = """
+  gap |3| track main from |0|,0 heading |0| straight |200| arc left |300| angle |90|
+  transition left |300| to right |400| length |100| wagon van pivots |80| body |120| |30|
+  post signal |250|,|40| diameter |2| area platform |0|,-20 200,-20 100,|50|
+  """
+
+const with_passing = """
+  gap |3| track main from |0|,0 heading |0| straight |200| arc left |300| angle |90|
+  track side from 0,|50| heading 0 straight |600| wagon van pivots |80| body |120| |30|
+  passing pair main from |10| to |500| and side from |20|
+  """
+
 test "extreme numbers give a report or a refusal" (changes: [(u8, u8); 3]) {
-  var numbers: List<Text> = [
-    "3", "0", "0", "200", "300", "90", "300", "400", "100", "80", "120", "30", "250", "40", "2",
-    "0", "50",
-  ]
+  for template in [with_scenery, with_passing] {
+    text = with_extremes(template, changes)
+    _ = tasks.isolated(limits: tasks.Limits { cpu: :total(5s), memory: 1 << 28 }, () => {
+      var layout = Layout {}
+      layout.add_file(text) catch _ { return }
+      printed = report.report(survey.survey(layout, 100) catch _ { return })
+      expect not printed.contains("NaN") and not printed.contains("Infinity")
+    })
+  }
+}
+
+// Each change chooses one of the template's numbers, and an extreme to put in its place.
+fn with_extremes(template: Str, changes: [(u8, u8)]) -> Text {
+  var parts = template.split('|').map(part => "{part}")
   for (at, choice) in changes {
-    numbers[Int(at) % numbers.size] = extremes[Int(choice) % extremes.size]
+    parts[2 * (Int(at) % (parts.size / 2)) + 1] = extremes[Int(choice) % extremes.size]
   }
 
-  template = """
-    gap _ track main from _,0 heading _ straight _ arc left _ angle _
-    transition left _ to right _ length _ wagon van pivots _ body _ _
-    post signal _,_ diameter _ area platform _,-20 200,-20 100,_
-    """
-
-  var text = ""
-  for index, part in template.split('_').list() { text.add(part + (numbers.get(index) else "")) }
-  _ = tasks.isolated(limits: tasks.Limits { cpu: :total(5s), memory: 1 << 28 }, () => {
-    var layout = Layout {}
-    layout.add_file(text) catch _ { return }
-    printed = report.report(survey.survey(layout, 100) catch _ { return })
-    expect not printed.contains("NaN") and not printed.contains("Infinity")
-  })
+  parts.join("")
 }
+
+expect with_extremes("gap |3| at |4|,5 |6|", [(1, 4)]) == "gap 3 at -1,5 6"
 
 test "a mistaken passing is refused with its own file and first line" with scenarios {
   beyond = "is beyond the end of track main, which is 1000.000 mm long"
@@ -383,38 +402,34 @@ test "of two passings with one name, the later is refused" with scenarios {
 }
 
 test "coaches that overlap on a double track collide all the way round" with scenarios {
-  with_tool(() => {
-    write_file(
-      "layout.txt",
-      """
-        gap 3
-        wagon coach pivots 210 body 303 36
-        track inner from 371,0 heading 90 arc left 371 angle 360
-        track outer from 421,0 heading 90 arc left 421 angle 360
-        passing double inner and outer
-        """,
-    )
-    expect run_command("layout.txt") == CommandResult {
-      exit_code: 1,
-      stdout: """
-        Required gap: 3 mm
-        Track inner: 2331.062 mm, a loop
-        Track outer: 2645.221 mm, a loop
+  text = """
+    gap 3
+    wagon coach pivots 210 body 303 36
+    track inner from 371,0 heading 90 arc left 371 angle 360
+    track outer from 421,0 heading 90 arc left 421 angle 360
+    passing double inner and outer
+    """
 
-        Passing  Verdict    Smallest gap  Wagon  Track  Wagon  Track
-        double   collision             0  coach  inner  coach  outer
+  expect run_layout(text) == CommandResult {
+    exit_code: 1,
+    stdout: """
+      Required gap: 3 mm
+      Track inner: 2331.062 mm, a loop
+      Track outer: 2645.221 mm, a loop
 
-        double, coach on inner passing outer: smallest gap 0
-          collision  0.000  to  2331.062  at 371.0,0.0
+      Passing  Verdict    Smallest gap  Wagon  Track  Wagon  Track
+      double   collision             0  coach  inner  coach  outer
 
-        double, coach on outer passing inner: smallest gap 0
-          collision  0.000  to  2645.221  at 421.0,0.0
+      double, coach on inner passing outer: smallest gap 0
+        collision  0.000  to  2331.062  at 371.0,0.0
 
-        Result: COLLISION (obstacles: none; passings: 1 collision)
+      double, coach on outer passing inner: smallest gap 0
+        collision  0.000  to  2645.221  at 421.0,0.0
 
-        """,
-    }
-  })
+      Result: COLLISION (obstacles: none; passings: 1 collision)
+
+      """,
+  }
 }
 
 test "a passing may come before its tracks, and pairs wagons of different kinds" with scenarios {
@@ -452,99 +467,87 @@ test "a passing may come before its tracks, and pairs wagons of different kinds"
 }
 
 test "a passing tries each wagon both ways, and can decide the result" with scenarios {
-  with_tool(() => {
-    write_file(
-      "layout.txt",
-      """
-        gap 3
-        wagon van pivots 90 body 140 32
-        wagon spreader pivots 100 outline -70,-16 70,-16 70,24 -70,24
-        track up from 0,0 heading 0 straight 1000
-        track down from 0,50 heading 0 straight 1000
-        passing station up and down
-        post lamp 500,-40 diameter 2
-        """,
-    )
-    expect run_command("layout.txt") == CommandResult {
-      exit_code: 1,
-      stdout: """
-        Required gap: 3 mm
-        Track up: 1000.000 mm, open, ends at 1000.000,0.000 heading 0.000
-        Track down: 1000.000 mm, open, ends at 1000.000,50.000 heading 0.000
+  text = """
+    gap 3
+    wagon van pivots 90 body 140 32
+    wagon spreader pivots 100 outline -70,-16 70,-16 70,24 -70,24
+    track up from 0,0 heading 0 straight 1000
+    track down from 0,50 heading 0 straight 1000
+    passing station up and down
+    post lamp 500,-40 diameter 2
+    """
 
-        Obstacle  Verdict      Smallest gap  Wagon                Track  Position  Near
-        lamp      clear    14.999 to 15.001  spreader (reversed)  up      450.000  500.0,-40.0
+  expect run_layout(text) == CommandResult {
+    exit_code: 1,
+    stdout: """
+      Required gap: 3 mm
+      Track up: 1000.000 mm, open, ends at 1000.000,0.000 heading 0.000
+      Track down: 1000.000 mm, open, ends at 1000.000,50.000 heading 0.000
 
-        Passing  Verdict    Smallest gap  Wagon     Track  Wagon                Track
-        station  too close  1.99 to 2.01  spreader  up     spreader (reversed)  down
+      Obstacle  Verdict      Smallest gap  Wagon                Track  Position  Near
+      lamp      clear    14.999 to 15.001  spreader (reversed)  up      450.000  500.0,-40.0
 
-        station, spreader on up passing down: smallest gap 1.99 to 2.01
-          too close  0.000  to  900.000  at 0.0,0.0
+      Passing  Verdict    Smallest gap  Wagon     Track  Wagon                Track
+      station  too close  1.99 to 2.01  spreader  up     spreader (reversed)  down
 
-        station, spreader (reversed) on down passing up: smallest gap 1.99 to 2.01
-          too close  0.000  to  900.000  at 0.0,50.0
+      station, spreader on up passing down: smallest gap 1.99 to 2.01
+        too close  0.000  to  900.000  at 0.0,0.0
 
-        Result: TOO CLOSE (obstacles: 1 clear; passings: 1 too close)
+      station, spreader (reversed) on down passing up: smallest gap 1.99 to 2.01
+        too close  0.000  to  900.000  at 0.0,50.0
 
-        """,
-    }
-  })
+      Result: TOO CLOSE (obstacles: 1 clear; passings: 1 too close)
+
+      """,
+  }
 }
 
 test "a wagon that's far enough into a siding is clear" with scenarios {
-  with_tool(() => {
-    write_file(
-      "layout.txt",
-      """
-        gap 3
-        wagon coach pivots 210 body 303 36
-        track main from 0,0 heading 0 straight 2000
-        track siding from 300,0 heading 0 straight 300 arc left 900 angle 14 arc right 900 angle 14 straight 700
-        passing parked main and siding from 630
-        """,
-    )
-    expect run_command("layout.txt") == CommandResult {
-      exit_code: 0,
-      stdout: """
-        Required gap: 3 mm
-        Track main: 2000.000 mm, open, ends at 2000.000,0.000 heading 0.000
-        Track siding: 1439.823 mm, open, ends at 1735.459,53.468 heading 0.000
+  text = """
+    gap 3
+    wagon coach pivots 210 body 303 36
+    track main from 0,0 heading 0 straight 2000
+    track siding from 300,0 heading 0 straight 300 arc left 900 angle 14 arc right 900 angle 14 straight 700
+    passing parked main and siding from 630
+    """
 
-        Passing  Verdict  Smallest gap  Wagon  Track  Wagon  Track
-        parked   clear    9.30 to 9.31  coach  main   coach  siding
+  expect run_layout(text) == CommandResult {
+    exit_code: 0,
+    stdout: """
+      Required gap: 3 mm
+      Track main: 2000.000 mm, open, ends at 2000.000,0.000 heading 0.000
+      Track siding: 1439.823 mm, open, ends at 1735.459,53.468 heading 0.000
 
-        Result: CLEAR (obstacles: none; passings: 1 clear)
+      Passing  Verdict  Smallest gap  Wagon  Track  Wagon  Track
+      parked   clear    9.30 to 9.31  coach  main   coach  siding
 
-        """,
-    }
-  })
+      Result: CLEAR (obstacles: none; passings: 1 clear)
+
+      """,
+  }
 }
 
 test "a dogbone passes itself" with scenarios {
-  with_tool(() => {
-    write_file(
-      "layout.txt",
-      """
-        gap 3
-        wagon coach pivots 210 body 300 36
-        track bone from 0,0 heading 0 straight 1000 arc right 500 angle 57 arc left 500 angle 294 arc right 500 angle 57 straight 1000
-        passing waist bone to 1600 and bone from 4000
-        """,
-    )
-    expect run_command("layout.txt") == CommandResult {
-      exit_code: 0,
-      stdout: """
-        Required gap: 3 mm
-        Track bone: 5560.472 mm, open, ends at 0.000,89.278 heading 180.000
+  text = """
+    gap 3
+    wagon coach pivots 210 body 300 36
+    track bone from 0,0 heading 0 straight 1000 arc right 500 angle 57 arc left 500 angle 294 arc right 500 angle 57 straight 1000
+    passing waist bone to 1600 and bone from 4000
+    """
 
-        Passing  Verdict    Smallest gap  Wagon  Track  Wagon  Track
-        waist    clear    32.11 to 32.12  coach  bone   coach  bone
+  expect run_layout(text) == CommandResult {
+    exit_code: 0,
+    stdout: """
+      Required gap: 3 mm
+      Track bone: 5560.472 mm, open, ends at 0.000,89.278 heading 180.000
 
-        Result: CLEAR (obstacles: none; passings: 1 clear)
+      Passing  Verdict    Smallest gap  Wagon  Track  Wagon  Track
+      waist    clear    32.11 to 32.12  coach  bone   coach  bone
 
-        """,
-    }
-  })
+      Result: CLEAR (obstacles: none; passings: 1 clear)
+
+      """,
+  }
 }
 
 const end_to_end = "track side from 1122,0 heading 0 straight 1000 passing <ends> side and main"
@@ -577,30 +580,6 @@ test "the limit bounds a passing's work too, and the report says so" with scenar
 
       """)
     expect run_with(crossing, "--limit {Int.max_value()}") == run_with(crossing)
-  })
-}
-
-test "extreme numbers in a passing give a report or a refusal" (changes: [(u8, u8); 3]) {
-  var numbers: List<Text> = [
-    "3", "0", "0", "200", "300", "90", "50", "600", "80", "120", "30", "10", "500", "20",
-  ]
-  for (at, choice) in changes {
-    numbers[Int(at) % numbers.size] = extremes[Int(choice) % extremes.size]
-  }
-
-  template = """
-    gap _ track main from _,0 heading _ straight _ arc left _ angle _
-    track side from 0,_ heading 0 straight _ wagon van pivots _ body _ _
-    passing pair main from _ to _ and side from _
-    """
-
-  var text = ""
-  for index, part in template.split('_').list() { text.add(part + (numbers.get(index) else "")) }
-  _ = tasks.isolated(limits: tasks.Limits { cpu: :total(5s), memory: 1 << 28 }, () => {
-    var layout = Layout {}
-    layout.add_file(text) catch _ { return }
-    printed = report.report(survey.survey(layout, 100) catch _ { return })
-    expect not printed.contains("NaN") and not printed.contains("Infinity")
   })
 }
 
@@ -640,32 +619,29 @@ test "a track's line names each wagon that's kept off it once, as they were defi
 const coach_and_van = "gap 3\nwagon coach pivots 210 body 303 36\nwagon van pivots 60 body 115 35\n"
 
 test "a wagon isn't checked against scenery on a track that it's kept off" with scenarios {
-  with_tool(() => {
-    text = coach_and_van + """
-      track main from 0,0 heading 0 straight 1500
-      track spur from 300,0 heading 0 straight 300 arc left 250 angle 90 straight 300
-      keep coach off spur
-      post signal -80,30 diameter 1
-      post crane 753,97 diameter 4
-      """
+  text = coach_and_van + """
+    track main from 0,0 heading 0 straight 1500
+    track spur from 300,0 heading 0 straight 300 arc left 250 angle 90 straight 300
+    keep coach off spur
+    post signal -80,30 diameter 1
+    post crane 753,97 diameter 4
+    """
 
-    write_file("layout.txt", text)
-    expect run_command("layout.txt") == CommandResult {
-      exit_code: 0,
-      stdout: """
-        Required gap: 3 mm
-        Track main: 1500.000 mm, open, ends at 1500.000,0.000 heading 0.000
-        Track spur: 992.699 mm, open, ends at 850.000,550.000 heading 90.000; not for coach
+  expect run_layout(text) == CommandResult {
+    exit_code: 0,
+    stdout: """
+      Required gap: 3 mm
+      Track main: 1500.000 mm, open, ends at 1500.000,0.000 heading 0.000
+      Track spur: 992.699 mm, open, ends at 850.000,550.000 heading 90.000; not for coach
 
-        Obstacle  Verdict      Smallest gap  Wagon  Track  Position  Near
-        signal    clear    35.084 to 35.086  coach  main      0.000  -80.0,30.0
-        crane     clear    12.318 to 12.319  van    spur    466.121  753.0,97.0
+      Obstacle  Verdict      Smallest gap  Wagon  Track  Position  Near
+      signal    clear    35.084 to 35.086  coach  main      0.000  -80.0,30.0
+      crane     clear    12.318 to 12.319  van    spur    466.121  753.0,97.0
 
-        Result: CLEAR (obstacles: 2 clear)
+      Result: CLEAR (obstacles: 2 clear)
 
-        """,
-    }
-  })
+      """,
+  }
 }
 
 test "a keep may come first and be repeated, and hides no other collision" with scenarios {
@@ -708,101 +684,90 @@ test "a keep may come first and be repeated, and hides no other collision" with 
 }
 
 test "a wagon needn't fit a track that it's kept off" with scenarios {
-  with_tool(() => {
-    text = coach_and_van + """
-      wagon loco pivots 120 outline -95,-17 90,-17 100,-10 100,10 90,17 -95,17
-      track main from 0,0 heading 0 straight 1500
-      track tram from 100,400 heading 90 arc left 100 angle 360
-      track stub from 0,-200 heading 0 straight 100
-      keep loco off tram
-      keep coach off tram
-      keep coach off stub
-      keep loco off stub
-      post clock 0,430 diameter 20
-      post buffer -50,-230 diameter 2
-      """
+  text = coach_and_van + """
+    wagon loco pivots 120 outline -95,-17 90,-17 100,-10 100,10 90,17 -95,17
+    track main from 0,0 heading 0 straight 1500
+    track tram from 100,400 heading 90 arc left 100 angle 360
+    track stub from 0,-200 heading 0 straight 100
+    keep loco off tram
+    keep coach off tram
+    keep coach off stub
+    keep loco off stub
+    post clock 0,430 diameter 20
+    post buffer -50,-230 diameter 2
+    """
 
-    write_file("layout.txt", text)
-    expect run_command("layout.txt") == CommandResult {
-      exit_code: 0,
-      stdout: """
-        Required gap: 3 mm
-        Track main: 1500.000 mm, open, ends at 1500.000,0.000 heading 0.000
-        Track tram: 628.319 mm, a loop; not for coach, loco
-        Track stub: 100.000 mm, open, ends at 100.000,-200.000 heading 0.000; not for coach, loco
+  expect run_layout(text) == CommandResult {
+    exit_code: 0,
+    stdout: """
+      Required gap: 3 mm
+      Track main: 1500.000 mm, open, ends at 1500.000,0.000 heading 0.000
+      Track tram: 628.319 mm, a loop; not for coach, loco
+      Track stub: 100.000 mm, open, ends at 100.000,-200.000 heading 0.000; not for coach, loco
 
-        Obstacle  Verdict      Smallest gap  Wagon  Track  Position  Near
-        clock     clear    37.893 to 37.895  van    tram    126.551  0.0,430.0
-        buffer    clear    24.739 to 24.740  van    stub      0.000  -50.0,-230.0
+      Obstacle  Verdict      Smallest gap  Wagon  Track  Position  Near
+      clock     clear    37.893 to 37.895  van    tram    126.551  0.0,430.0
+      buffer    clear    24.739 to 24.740  van    stub      0.000  -50.0,-230.0
 
-        Result: CLEAR (obstacles: 2 clear)
+      Result: CLEAR (obstacles: 2 clear)
 
-        """,
-    }
-  })
+      """,
+  }
 }
 
 test "a wagon doesn't stand in a passing on a track that it's kept off" with scenarios {
-  with_tool(() => {
-    text = coach_and_van + """
-      track inner from 371,0 heading 90 arc left 371 angle 360
-      track outer from 428,0 heading 90 arc left 428 angle 360
-      passing double inner and outer
-      keep coach off outer
-      """
+  text = coach_and_van + """
+    track inner from 371,0 heading 90 arc left 371 angle 360
+    track outer from 428,0 heading 90 arc left 428 angle 360
+    passing double inner and outer
+    keep coach off outer
+    """
 
-    write_file("layout.txt", text)
-    expect run_command("layout.txt") == CommandResult {
-      exit_code: 0,
-      stdout: """
-        Required gap: 3 mm
-        Track inner: 2331.062 mm, a loop
-        Track outer: 2689.203 mm, a loop; not for coach
+  expect run_layout(text) == CommandResult {
+    exit_code: 0,
+    stdout: """
+      Required gap: 3 mm
+      Track inner: 2331.062 mm, a loop
+      Track outer: 2689.203 mm, a loop; not for coach
 
-        Passing  Verdict  Smallest gap  Wagon  Track  Wagon  Track
-        double   clear    6.08 to 6.09  coach  inner  van    outer
+      Passing  Verdict  Smallest gap  Wagon  Track  Wagon  Track
+      double   clear    6.08 to 6.09  coach  inner  van    outer
 
-        Result: CLEAR (obstacles: none; passings: 1 clear)
+      Result: CLEAR (obstacles: none; passings: 1 clear)
 
-        """,
-    }
-  })
+      """,
+  }
 }
 
 test "an end only overlaps by the longest wagon that may use its own track" with scenarios {
-  with_tool(() => {
-    text = coach_and_van + """
-      track main from 0,0 heading 0 straight 1500
-      track spur from 500,0 heading 0 straight 100 arc left 250 angle 90 straight 300
-      keep coach off spur
-      post signal -80,30 diameter 1
-      """
+  text = coach_and_van + """
+    track main from 0,0 heading 0 straight 1500
+    track spur from 500,0 heading 0 straight 100 arc left 250 angle 90 straight 300
+    keep coach off spur
+    post signal -80,30 diameter 1
+    """
 
-    write_file("layout.txt", text)
-    expect run_command("layout.txt") == CommandResult {
-      exit_code: 0,
-      stdout: """
-        Required gap: 3 mm
-        Track main: 1500.000 mm, open, ends at 1500.000,0.000 heading 0.000
-        Track spur: 792.699 mm, open, ends at 850.000,550.000 heading 90.000; not for coach
+  expect run_layout(text) == CommandResult {
+    exit_code: 0,
+    stdout: """
+      Required gap: 3 mm
+      Track main: 1500.000 mm, open, ends at 1500.000,0.000 heading 0.000
+      Track spur: 792.699 mm, open, ends at 850.000,550.000 heading 90.000; not for coach
 
-        Obstacle  Verdict      Smallest gap  Wagon  Track  Position  Near
-        signal    clear    35.084 to 35.086  coach  main      0.000  -80.0,30.0
+      Obstacle  Verdict      Smallest gap  Wagon  Track  Position  Near
+      signal    clear    35.084 to 35.086  coach  main      0.000  -80.0,30.0
 
-        Result: CLEAR (obstacles: 1 clear)
+      Result: CLEAR (obstacles: 1 clear)
 
-        """,
-    }
+      """,
+  }
 
-    write_file(
-      "layout.txt",
-      text.replace("500,0 heading 0 straight 100", "555,0 heading 0 straight 45"),
-    )
-    expect run_command("layout.txt") == refused(
-      "the start of track spur, at 555.000,0.000, leads onto track main, and no wagon would be run "
-        + "over that joint. Overlap the tracks by 60 mm, measured in a straight line from there"
-    )
-  })
+  changed = text.replace("500,0 heading 0 straight 100", "555,0 heading 0 straight 45")
+
+  expect run_layout(changed) == refused(
+    "the start of track spur, at 555.000,0.000, leads onto track main, and no wagon would be run "
+      + "over that joint. Overlap the tracks by 60 mm, measured in a straight line from there"
+  )
 }
 
 const disused = "track old from 0,9000 heading 0 straight 9 keep coach off old "
@@ -851,62 +816,54 @@ test "a track that a wagon is kept off doesn't carry it over a joint" with scena
 }
 
 test "a wagon needs no overlap if it's kept off all that an end leads onto" with scenarios {
-  with_tool(() => {
-    write_file("layout.txt", bridged + "keep coach off b\n")
-    expect run_command("layout.txt") == CommandResult {
-      exit_code: 0,
-      stdout: """
-        Required gap: 3 mm
-        Track a: 669.813 mm, open, ends at 669.459,6.077 heading 10.000
-        Track b: 669.813 mm, open, ends at 1300.624,229.335 heading 20.000; not for coach
-        Track bridge: 739.626 mm, open, ends at 1018.716,126.729 heading 20.000; not for coach
+  expect run_layout(bridged + "keep coach off b\n") == CommandResult {
+    exit_code: 0,
+    stdout: """
+      Required gap: 3 mm
+      Track a: 669.813 mm, open, ends at 669.459,6.077 heading 10.000
+      Track b: 669.813 mm, open, ends at 1300.624,229.335 heading 20.000; not for coach
+      Track bridge: 739.626 mm, open, ends at 1018.716,126.729 heading 20.000; not for coach
 
-        Obstacle  Verdict    Smallest gap  Wagon  Track   Position  Near
-        signal    clear    8.822 to 8.823  van    bridge   339.481  664.6,33.6
+      Obstacle  Verdict    Smallest gap  Wagon  Track   Position  Near
+      signal    clear    8.822 to 8.823  van    bridge   339.481  664.6,33.6
 
-        Result: CLEAR (obstacles: 1 clear)
+      Result: CLEAR (obstacles: 1 clear)
 
-        """,
-    }
-  })
+      """,
+  }
 }
 
 test "a wagon's own tracks only overlap by its own pivot spacing" with scenarios {
-  with_tool(() => {
-    text = coach_and_van + """
-      track a from 0,0 heading 0 straight 600
-      track b from 535,0 heading 0 straight 65 arc left 400 angle 20 straight 600
-      track bridge from 300,0 heading 0 straight 300 arc left 400 angle 20 straight 300
-      keep van off bridge
-      post signal -80,30 diameter 1
-      """
+  text = coach_and_van + """
+    track a from 0,0 heading 0 straight 600
+    track b from 535,0 heading 0 straight 65 arc left 400 angle 20 straight 600
+    track bridge from 300,0 heading 0 straight 300 arc left 400 angle 20 straight 300
+    keep van off bridge
+    post signal -80,30 diameter 1
+    """
 
-    write_file("layout.txt", text)
-    expect run_command("layout.txt") == CommandResult {
-      exit_code: 0,
-      stdout: """
-        Required gap: 3 mm
-        Track a: 600.000 mm, open, ends at 600.000,0.000 heading 0.000
-        Track b: 804.626 mm, open, ends at 1300.624,229.335 heading 20.000
-        Track bridge: 739.626 mm, open, ends at 1018.716,126.729 heading 20.000; not for van
+  expect run_layout(text) == CommandResult {
+    exit_code: 0,
+    stdout: """
+      Required gap: 3 mm
+      Track a: 600.000 mm, open, ends at 600.000,0.000 heading 0.000
+      Track b: 804.626 mm, open, ends at 1300.624,229.335 heading 20.000
+      Track bridge: 739.626 mm, open, ends at 1018.716,126.729 heading 20.000; not for van
 
-        Obstacle  Verdict      Smallest gap  Wagon  Track  Position  Near
-        signal    clear    35.084 to 35.086  coach  a         0.000  -80.0,30.0
+      Obstacle  Verdict      Smallest gap  Wagon  Track  Position  Near
+      signal    clear    35.084 to 35.086  coach  a         0.000  -80.0,30.0
 
-        Result: CLEAR (obstacles: 1 clear)
+      Result: CLEAR (obstacles: 1 clear)
 
-        """,
-    }
+      """,
+  }
 
-    write_file(
-      "layout.txt",
-      text.replace("535,0 heading 0 straight 65", "545,0 heading 0 straight 55"),
-    )
-    expect run_command("layout.txt") == refused(
-      "the end of track a, at 600.000,0.000, leads onto track b, and wagon van wouldn't be run over "
-        + "that joint. Overlap the tracks by 60 mm, measured in a straight line from there"
-    )
-  })
+  changed = text.replace("535,0 heading 0 straight 65", "545,0 heading 0 straight 55")
+
+  expect run_layout(changed) == refused(
+    "the end of track a, at 600.000,0.000, leads onto track b, and wagon van wouldn't be run over "
+      + "that joint. Overlap the tracks by 60 mm, measured in a straight line from there"
+  )
 }
 
 const ring_and_spur = """
@@ -918,58 +875,52 @@ const ring_and_spur = """
   """
 
 test "a part that covers a whole loop has wagons that stand over its joint" with scenarios {
-  with_tool(() => {
-    text = ring_and_spur + """
-      passing p ring from 0 and spur
-      passing q spur and ring to 3141.593
-      passing r ring from 0 to 3141.593 and spur
-      """
+  text = ring_and_spur + """
+    passing p ring from 0 and spur
+    passing q spur and ring to 3141.593
+    passing r ring from 0 to 3141.593 and spur
+    """
 
-    write_file("layout.txt", text)
-    expect run_command("layout.txt") == CommandResult {
-      exit_code: 0,
-      stdout: """
-        Required gap: 3 mm
-        Track ring: 3141.593 mm, a loop
-        Track spur: 380.000 mm, open, ends at 0.000,120.000 heading 270.000
+  expect run_layout(text) == CommandResult {
+    exit_code: 0,
+    stdout: """
+      Required gap: 3 mm
+      Track ring: 3141.593 mm, a loop
+      Track spur: 380.000 mm, open, ends at 0.000,120.000 heading 270.000
 
-        Passing  Verdict    Smallest gap  Wagon  Track  Wagon  Track
-        p        clear    24.74 to 24.75  coach  ring   coach  spur
-        q        clear    24.74 to 24.75  coach  spur   coach  ring
-        r        clear    24.74 to 24.75  coach  ring   coach  spur
+      Passing  Verdict    Smallest gap  Wagon  Track  Wagon  Track
+      p        clear    24.74 to 24.75  coach  ring   coach  spur
+      q        clear    24.74 to 24.75  coach  spur   coach  ring
+      r        clear    24.74 to 24.75  coach  ring   coach  spur
 
-        Result: CLEAR (obstacles: none; passings: 3 clear)
+      Result: CLEAR (obstacles: none; passings: 3 clear)
 
-        """,
-    }
+      """,
+  }
 
-    write_file("layout.txt", text.replace("straight 380", "straight 410"))
-    expect run_command("layout.txt").stdout.contains("passings: 3 collision")
-  })
+  changed = text.replace("straight 380", "straight 410")
+
+  expect run_layout(changed).stdout.contains("passings: 3 collision")
 }
 
 test "any other part of a loop stops at its joint" with scenarios {
-  with_tool(() => {
-    write_file(
-      "layout.txt",
-      ring_and_spur + "passing p ring from 20 and spur\npassing q ring from 0 to 3000 and spur\n",
-    )
-    expect run_command("layout.txt") == CommandResult {
-      exit_code: 0,
-      stdout: """
-        Required gap: 3 mm
-        Track ring: 3141.593 mm, a loop
-        Track spur: 380.000 mm, open, ends at 0.000,120.000 heading 270.000
+  text = ring_and_spur + "passing p ring from 20 and spur\npassing q ring from 0 to 3000 and spur\n"
 
-        Passing  Verdict    Smallest gap  Wagon  Track  Wagon  Track
-        p        clear    38.39 to 38.41  coach  ring   coach  spur
-        q        clear    38.39 to 38.41  coach  ring   coach  spur
+  expect run_layout(text) == CommandResult {
+    exit_code: 0,
+    stdout: """
+      Required gap: 3 mm
+      Track ring: 3141.593 mm, a loop
+      Track spur: 380.000 mm, open, ends at 0.000,120.000 heading 270.000
 
-        Result: CLEAR (obstacles: none; passings: 2 clear)
+      Passing  Verdict    Smallest gap  Wagon  Track  Wagon  Track
+      p        clear    38.39 to 38.41  coach  ring   coach  spur
+      q        clear    38.39 to 38.41  coach  ring   coach  spur
 
-        """,
-    }
-  })
+      Result: CLEAR (obstacles: none; passings: 2 clear)
+
+      """,
+  }
 }
 
 const lookouts = """
@@ -983,9 +934,8 @@ const lookouts = """
 
 // These use a low limit, so that they fail quickly. test/touching.sh uses the default one.
 test "a lookout that only touches another wagon's side is too close" with scenarios {
-  with_tool(() => {
-    write_file("layout.txt", lookouts + "passing p main from 145 to 235 and siding to 80\n")
-    expect run_command("layout.txt --limit 500") == CommandResult {
+  expect run_layout(lookouts + "passing p main from 145 to 235 and siding to 80\n", "--limit 500")
+    == CommandResult {
       exit_code: 1,
       stdout: """
         Required gap: 3 mm
@@ -1005,27 +955,21 @@ test "a lookout that only touches another wagon's side is too close" with scenar
 
         """,
     }
-  })
 }
 
 test "such a lookout collides from where it reaches the other's lookout" with scenarios {
-  with_tool(() => {
-    write_file("layout.txt", lookouts + "passing p main and siding\n")
-    whole = run_command("layout.txt --limit 500").stdout
-    expect whole.contains("collision  180.001  to  940.000") and not whole.contains("limit")
+  whole = run_layout(lookouts + "passing p main and siding\n", "--limit 500").stdout
+  expect whole.contains("collision  180.001  to  940.000") and not whole.contains("limit")
 
-    write_file(
-      "layout.txt",
-      """
-        gap 3
-        wagon brake pivots 350 outline -250,-32 -10,-32 -10,-38 10,-38 10,-32 250,-32
-          250,32 10,32 10,38 -10,38 -10,32 -250,32
-        track up from 0,0 heading 0 straight 2000
-        track down from 2030,70 heading 180 straight 2000
-        passing p up and down
-        """,
-    )
-    long = run_command("layout.txt --limit 500").stdout
-    expect long.count("collision  10.001  to  1650.000") == 2 and not long.contains("limit")
-  })
+  text = """
+    gap 3
+    wagon brake pivots 350 outline -250,-32 -10,-32 -10,-38 10,-38 10,-32 250,-32
+      250,32 10,32 10,38 -10,38 -10,32 -250,32
+    track up from 0,0 heading 0 straight 2000
+    track down from 2030,70 heading 180 straight 2000
+    passing p up and down
+    """
+
+  long = run_layout(text, "--limit 500").stdout
+  expect long.count("collision  10.001  to  1650.000") == 2 and not long.contains("limit")
 }
