@@ -125,6 +125,11 @@ test "a track that a wagon is kept off doesn't carry it over a joint" with scena
   })
 }
 
+test "a later end that overlaps nothing is named before such a joint" with scenarios {
+  ran = run_layout(bridged + "track circle from 0,900 heading 0 arc left 500 angle 359.99")
+  expect ran.exit_code == 2 and ran.stderr.contains("the start of track circle")
+}
+
 test "a wagon needs no overlap if it's kept off all that an end leads onto" with scenarios {
   expect run_layout(bridged + "keep coach off b\n") == CommandResult {
     exit_code: 0,

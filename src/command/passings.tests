@@ -128,6 +128,43 @@ test "a wagon that's far enough into a siding is clear" with scenarios {
   }
 }
 
+test "positions on a part of a track are counted from the track's start" with scenarios {
+  text = """
+    gap 3
+    wagon coach pivots 280 body 400 30
+    track main from 0,0 heading 0 straight 1000
+    track cross from 500.0004,-500.0004 heading 90 straight 1000
+    passing diamond main to 800 and cross from 100
+    """
+
+  expect run_layout(text) == CommandResult {
+    exit_code: 1,
+    stdout: """
+      Required gap: 3 mm
+      Track main: 1000.000 mm, open, ends at 1000.000,0.000 heading 0.000
+      Track cross: 1000.000 mm, open, ends at 500.000,500.000 heading 90.000
+
+      Passing  Verdict    Smallest gap  Wagon  Track  Wagon  Track
+      diamond  collision             0  coach  main   coach  cross
+
+      diamond, coach on main passing cross: smallest gap 0
+        uncertain  142.000  to  142.002  at 142.0,0.0
+        too close  142.002  to  145.001  at 142.0,0.0
+        collision  145.001  to  520.000  at 145.0,0.0
+
+      diamond, coach on cross passing main: smallest gap 0
+        uncertain  142.000  to  142.001  at 500.0,-358.0
+        too close  142.001  to  145.001  at 500.0,-358.0
+        collision  145.001  to  575.000  at 500.0,-355.0
+        too close  575.000  to  578.000  at 500.0,75.0
+        uncertain  578.000  to  578.002  at 500.0,78.0
+
+      Result: COLLISION (obstacles: none; passings: 1 collision)
+
+      """,
+  }
+}
+
 test "a dogbone passes itself" with scenarios {
   text = """
     gap 3
@@ -273,6 +310,51 @@ test "the limit bounds a passing's work too, and the report says so" with scenar
       """)
     expect run_with(crossing, "--limit {Int.max_value()}") == run_with(crossing)
   })
+}
+
+test "runs that reach the limit are listed for scenery and then for passings" with scenarios {
+  text = """
+    gap 3
+    wagon coach pivots 280 body 400 30
+    track main from 0,0 heading 0 straight 1000
+    track cross from 500.0004,-500.0004 heading 90 straight 1000
+    post signal 500,0 diameter 0
+    passing diamond main and cross from 20
+    """
+
+  expect run_layout(text, "--limit 1") == CommandResult {
+    exit_code: 3,
+    stdout: """
+      Required gap: 3 mm
+      Track main: 1000.000 mm, open, ends at 1000.000,0.000 heading 0.000
+      Track cross: 1000.000 mm, open, ends at 500.000,500.000 heading 90.000
+
+      Obstacle  Verdict        Smallest gap  Wagon  Track  Position  Near
+      signal    uncertain  0.000 to 160.702  coach  main      0.000  500.0,0.0
+
+      Passing  Verdict      Smallest gap  Wagon  Track  Wagon  Track
+      diamond  uncertain  0.00 to 191.45  coach  main   coach  cross
+
+      signal, passed by coach on main: smallest gap 0.000 to 160.702
+        uncertain  0.000  to  720.000  near 500.0,0.0
+        Subdividing stopped at the limit, which --limit raises.
+
+      signal, passed by coach on cross: smallest gap 0.000 to 160.702
+        uncertain  0.000  to  720.000  near 500.0,0.0
+        Subdividing stopped at the limit, which --limit raises.
+
+      diamond, coach on main passing cross: smallest gap 0.00 to 191.45
+        uncertain  0.000  to  720.000  at 0.0,0.0
+        Subdividing stopped at the limit, which --limit raises.
+
+      diamond, coach on cross passing main: smallest gap 0.00 to 191.45
+        uncertain  20.000  to  720.000  at 500.0,-480.0
+        Subdividing stopped at the limit, which --limit raises.
+
+      Result: UNCERTAIN (obstacles: 1 uncertain; passings: 1 uncertain)
+
+      """,
+  }
 }
 
 const end_to_end = "track side from 1122,0 heading 0 straight 1000 passing <ends> side and main"

@@ -65,3 +65,67 @@ test "a clear run still says if the limit kept its smallest gap vague" with scen
     expect stopped.exit_code == 0 and stopped.stdout.contains("stopped at the limit")
   })
 }
+
+test "a wall at exactly the required gap is uncertain all along" with scenarios {
+  text = """
+    gap 3
+    wagon coach pivots 280 body 400 30
+    track main from 0,0 heading 0 straight 1000
+    wall fence thickness 4 -100,20 1100,20
+    """
+
+  expect run_layout(text) == CommandResult {
+    exit_code: 3,
+    stdout: """
+      Required gap: 3 mm
+      Track main: 1000.000 mm, open, ends at 1000.000,0.000 heading 0.000
+
+      Obstacle  Verdict      Smallest gap  Wagon  Track  Position  Near
+      fence     uncertain  2.999 to 3.001  coach  main      0.000  340.0,20.0
+
+      fence, passed by coach on main: smallest gap 2.999 to 3.001
+        uncertain  0.000  to  720.000  near 340.0,20.0
+
+      Result: UNCERTAIN (obstacles: 1 uncertain)
+
+      """,
+  }
+}
+
+test "a wagon that's only too close when it's reversed is named so" with scenarios {
+  text = """
+    gap 3  # millimeters
+    wagon spreader pivots 100 outline -70,-16 70,-16 70,24 -70,24
+    # An oval with eased curves.
+    track oval from 0,0 heading 0
+      straight 600
+      transition straight to left 450 angle 10
+      arc left 450 angle 160
+      transition left 450 to straight angle 10
+      straight 600
+      transition straight to left 450 angle 10
+      arc left 450 angle 160
+      transition left 450 to straight angle 10
+      loop
+    wall tunnel thickness 3 250.0005,-27 350.0005,-27
+    """
+
+  expect run_layout(text.replace("\n", "\r\n")) == CommandResult {
+    exit_code: 1,
+    stdout: """
+      Required gap: 3 mm
+      Track oval: 4341.593 mm, a loop
+
+      Obstacle  Verdict      Smallest gap  Wagon                Track  Position  Near
+      tunnel    too close  1.499 to 1.501  spreader (reversed)  oval    135.674  250.0,-27.0
+
+      tunnel, passed by spreader (reversed) on oval: smallest gap 1.499 to 1.501
+        uncertain  126.646  to  126.647  near 250.0,-27.0
+        too close  126.647  to  373.354  near 250.0,-27.0
+        uncertain  373.354  to  373.355  near 350.0,-27.0
+
+      Result: TOO CLOSE (obstacles: 1 too close)
+
+      """,
+  }
+}
