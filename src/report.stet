@@ -3,9 +3,10 @@ part passing_report
 
 import unicode
 import ./interval { Interval }
+import ./keep { Access }
 import ./plane { coordinates, fixed }
 import ./run { Run, ticks_per_mm }
-import ./survey { Access, Finding, PassingFinding, Survey }
+import ./survey { Finding, PassingFinding, Survey }
 import ./sweep { Span, Sweep, Verdict }
 
 pub fn report(survey: Survey) -> Text {

@@ -4,25 +4,17 @@ part neighbors
 import cores
 import ./interval { Interval, around, exactly }
 import ./joint { End, Joint }
+import ./keep { Access, access_to, check_bans, has_known_names, is_access_to, is_kept_off, may_use }
 import ./layout { Ban, Layout, Obstacle, Part, Passing }
-import ./plane { Shape }
-import ./run { Misfit, Run, Wagon }
+import ./plane
+import ./refusal { Refusal }
+import ./run { Run }
+import ./run_list { has_both_ways, is_asked_for, runs_of }
 import ./sweep { Limit, Pass, Sweep, Verdict }
 import ./track { Track }
 
-pub type Refusal =
-  | missing(Text)
-  | misfit(wagon: Text, track: Text, Misfit)
-  | joint(Joint)
-  | passing(Passing, problem: Text)
-  | ban(Ban, problem: Text)
-  | nothing_to_run
-
 // There's one sweep for each of the survey's runs, in the same order.
 pub data Finding { obstacle: Obstacle, sweeps: List<Sweep> }
-
-// A track, and the names of the wagons that are kept off it.
-pub data Access { track: Track, kept_off: List<Text> }
 
 pub data Survey {
   required_gap: F64,
@@ -106,107 +98,6 @@ pub fn survey(layout: Layout, limit: Limit) -> Survey {
   passings = neighbors.map(pair => pair.examine(around(required_gap), limit))
   tracks = layout.tracks.map(track => access_to(track, layout))
   Survey { required_gap, tracks, runs, findings, passings }
-}
-
-spec fn has_known_names(ban: Ban, layout: Layout) -> Bool {
-  (any wagon in layout.wagons { wagon.name == ban.wagon })
-    and any track in layout.tracks { track.name == ban.track }
-}
-
-fn check_bans(layout: Layout) {
-  claim succeeds == every ban in layout.bans { has_known_names(ban, layout) }
-
-  for ban in layout.bans {
-    if not layout.wagons.any(wagon => wagon.name == ban.wagon) {
-      fail Refusal.ban(ban, "there's no wagon {ban.wagon}")
-    }
-
-    if not layout.tracks.any(track => track.name == ban.track) {
-      fail Refusal.ban(ban, "there's no track {ban.track}")
-    }
-  }
-}
-
-spec fn may_use(wagon: Str, track: Track, bans: [Ban]) -> Bool {
-  every ban in bans { ban.wagon != wagon or ban.track != track.name }
-}
-
-fn is_kept_off(wagon: Str, track: Track, bans: [Ban]) -> Bool {
-  claim result != may_use(wagon, track, bans)
-
-  bans.any(ban => ban.wagon == wagon and ban.track == track.name)
-}
-
-spec fn is_access_to(access: Access, track: Track, layout: Layout) -> Bool {
-  identical(access.track, track) and every wagon in layout.wagons {
-    access.kept_off.has(wagon.name) != may_use(wagon.name, track, layout.bans)
-  }
-}
-
-fn access_to(track: Track, layout: Layout) -> Access {
-  claim is_access_to(result, track, layout)
-
-  kept_off = layout.wagons.filter(wagon => is_kept_off(wagon.name, track, layout.bans))
-  Access { track, kept_off: kept_off.map(wagon => wagon.name) }
-}
-
-// The run was made from this track and this wagon alone. So no ban can change it, or its sweeps.
-spec fn is_made_of(run: Run, track: Track, wagon: Wagon, is_reversed: Bool) -> Bool {
-  opaque
-  run.is_of(track, wagon, is_reversed)
-    and Run.new(track, wagon, is_reversed) returns made
-    and identical(run, made)
-}
-
-spec fn has_run(runs: [Run], track: Track, wagon: Wagon, is_reversed: Bool) -> Bool {
-  any run in runs { is_made_of(run, track, wagon, is_reversed) }
-}
-
-spec fn is_asked_for(run: Run, tracks: [Track], wagons: [Wagon], bans: [Ban]) -> Bool {
-  any track in tracks {
-    any wagon in wagons {
-      may_use(wagon.name, track, bans)
-        and (is_made_of(run, track, wagon, false) or is_made_of(run, track, wagon, true))
-    }
-  }
-}
-
-spec fn has_both_ways(runs: [Run], track: Track, wagon: Wagon) -> Bool {
-  has_run(runs, track, wagon, false)
-    and (is_symmetric(wagon.outline) or has_run(runs, track, wagon, true))
-}
-
-fn runs_of(tracks: [Track], wagons: [Wagon], bans: [Ban]) -> List<Run> {
-  claim if succeeds {
-    every track in tracks {
-      every wagon in wagons {
-        if may_use(wagon.name, track, bans) { has_both_ways(result, track, wagon) }
-      }
-    }
-  }
-
-  claim if succeeds {
-    every run in result { is_asked_for(run, tracks, wagons, bans) }
-  }
-
-  var runs = List<Run>()
-  for track in tracks {
-    for wagon in wagons {
-      if is_kept_off(wagon.name, track, bans) { continue }
-      runs.push(start_run(track, wagon, false))
-      if not is_same_reversed(wagon.outline) { runs.push(start_run(track, wagon, true)) }
-    }
-  }
-
-  runs
-}
-
-fn start_run(track: Track, wagon: Wagon, is_reversed: Bool) -> Run {
-  claim if succeeds { is_made_of(result, track, wagon, is_reversed) }
-
-  Run.new(track, wagon, is_reversed) catch misfit {
-    fail Refusal.misfit(wagon.name, track.name, misfit)
-  }
 }
 
 // Both ends of a track are accepted in each run that has the longest pivot spacing on that track.
@@ -294,35 +185,6 @@ fn check_end(runs: [Run], track: Track, end: End, tracks: [Track], bans: [Ban]) 
       fail Refusal.joint(Joint { ..found, wagon: run.wagon_name })
     }
   }
-}
-
-// Half a turn takes every edge of the outline onto one of its edges.
-spec fn is_symmetric(outline: Shape) -> Bool {
-  opaque
-  every i in 0..outline.points.size {
-    any j in 0..outline.points.size { are_opposite_edges(outline, i, j) }
-  }
-}
-
-spec fn are_opposite_edges(outline: Shape, i: Int, j: Int) -> Bool {
-  require 0 <= i < outline.points.size, 0 <= j < outline.points.size
-
-  outline.points[i] == -outline.points[j]
-    and outline.points[outline.corner_after(i)] == -outline.points[outline.corner_after(j)]
-}
-
-// Returns true if half a turn takes each corner to the one that's halfway round the outline.
-fn is_same_reversed(outline: Shape) -> Bool {
-  claim if result { is_symmetric(outline) } by {
-    half = outline.points.size / 2
-
-    // An edge's opposite is halfway round the outline, either ahead of it or behind it.
-    prove every i in 0..half { are_opposite_edges(outline, i, i + half) }
-    prove every i in half..2 * half { are_opposite_edges(outline, i, i - half) }
-  }
-
-  count = outline.points.size
-  count % 2 == 0 and every i in 0..count / 2 { outline.points[i] == -outline.points[i + count / 2] }
 }
 
 spec fn is_examined(

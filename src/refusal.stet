@@ -1,0 +1,39 @@
+// The reasons for refusing a layout that was read without a mistake, and how each is worded.
+import ./joint { Joint }
+import ./layout { Ban, Passing }
+import ./plane { coordinates }
+import ./run { Misfit }
+
+pub type Refusal =
+  | missing(Text)
+  | misfit(wagon: Text, track: Text, Misfit)
+  | joint(Joint)
+  | passing(Passing, problem: Text)
+  | ban(Ban, problem: Text)
+  | nothing_to_run
+
+pub fn explain(refusal: Refusal) -> Text {
+  match refusal {
+    :missing(what) => "the files have no {what}"
+    :misfit(wagon, track, :curve_too_tight) => "the pivots of wagon {wagon} must be nearer together than the diameter of the tightest curve on track {track}"
+    :misfit(wagon, track, :track_too_short) =>
+      "track {track} must be longer than the pivots of wagon {wagon} need to stand on it"
+    :joint(joint) => explain_joint(joint)
+    :passing(passing, problem) => "{passing.file}:{passing.line}: passing {passing.name}: {problem}"
+    :ban(ban, problem) => "{ban.file}:{ban.line}: keep {ban.wagon} off {ban.track}: {problem}"
+    :nothing_to_run => "every wagon is kept off every track, so there's nothing to check"
+  }
+}
+
+fn explain_joint(joint: Joint) -> Text {
+  remedy = if joint.onto == joint.track {
+    "Close the loop, or overlap the track with itself"
+  } else {
+    "Overlap the tracks"
+  }
+
+  who = if joint.wagon is some(name) { "wagon {name} wouldn't" } else { "no wagon would" }
+  "the {joint.end.name} of track {joint.track}, at {coordinates(joint.at, 3)}, leads onto track "
+    + "{joint.onto}, and {who} be run over that joint. {remedy} by "
+    + "{joint.spacing.round_to(3)} mm, measured in a straight line from there"
+}
