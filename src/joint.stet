@@ -1,16 +1,18 @@
-// Finds where a wagon could leave one track for another with no run to cover it. README.md has the
-// rule, and METHOD.md says why the searches miss nothing.
+// Refuses a layout in which a wagon could leave one track for another with no run to cover it.
+// README.md has the rule, and METHOD.md says why the searches miss nothing.
 import math { pi }
 import ./interval { exactly }
+import ./keep { is_kept_off, may_use }
+import ./layout { Ban }
 import ./plane { Point, point }
+import ./refusal { Refusal }
 import ./run { Run }
 import ./track { Place, Track }
 
 pub type End = start | end
 
-// An end that leads onto a track, and would have to overlap it by `spacing`. It names a wagon if
-// the end does overlap a track, but none that this wagon may use.
-pub data Joint { track: Text, end: End, at: Point, onto: Text, spacing: F64, wagon: Text? = none }
+// An end that leads onto a track, and would have to overlap it by this wagon's pivot spacing.
+pub data Joint { track: Text, end: End, at: Point, onto: Text, wagon: Text, spacing: F64 }
 
 const look_ahead = 5.0
 const lead_reach = 2.0
@@ -21,41 +23,137 @@ const overlap_reach = 0.01
 // one of the limits above is always within it.
 const slack = 1e-6
 
-// Returns the joint at this end of the run's track, unless there's none or it's overlapped.
-pub fn unswept_joint(run: Run, end: End, tracks: [Track]) -> Joint? {
-  claim (result is none) == is_accepted(run, end, tracks) by {
-    unfold is_accepted(run, end, tracks)
+// The one rule is applied twice. First each track's longest wagon is tried as if it could go onto
+// any track, and then every wagon is tried with just the tracks that it may use.
+pub fn check_joints(runs: [Run], tracks: [Track], bans: [Ban]) {
+  proved require are_on(runs, tracks)
+  claim if succeeds { has_swept_joints(runs, tracks) }
+  claim if succeeds { are_run_over(runs, tracks, bans) }
+
+  if first_unswept(longest_runs(runs), tracks, []) is some(found) { fail Refusal.joint(found) }
+  if first_unswept(runs, tracks, bans) is some(found) { fail Refusal.joint_for_wagon(found) }
+}
+
+spec fn are_on(runs: [Run], tracks: [Track]) -> Bool {
+  every run in runs {
+    any track in tracks { identical(run.track, track) }
+  }
+}
+
+// If the wagon may go on from this end onto some track, the end overlaps one that it may go onto.
+spec fn is_run_over(run: Run, end: End, tracks: [Track], bans: [Ban]) -> Bool {
+  opaque
+  lead = lead_from(run.track, end)
+  run.track.is_loop
+    or (every other in tracks {
+      if may_use(run.wagon_name, other, bans) { not leads_onto(lead, other) }
+    })
+    or any other in tracks {
+      may_use(run.wagon_name, other, bans) and leads_onto(lead, other) and overlaps(run, end, other)
+    }
+}
+
+pub spec fn are_run_over(runs: [Run], tracks: [Track], bans: [Ban]) -> Bool {
+  every run in runs {
+    every end: End { is_run_over(run, end, tracks, bans) }
+  }
+}
+
+// That holds without any bans, for each run that has the longest pivot spacing on its track.
+pub spec fn has_swept_joints(runs: [Run], tracks: [Track]) -> Bool {
+  opaque
+  every run in runs {
+    if is_longest_on_track(run, runs) {
+      every end: End { is_run_over(run, end, tracks, []) }
+    }
+  }
+}
+
+spec fn is_longest_on_track(run: Run, runs: [Run]) -> Bool {
+  every other in runs {
+    if other.track.name == run.track.name { other.spacing.high <= run.spacing.high }
+  }
+}
+
+fn longest_runs(runs: [Run]) -> List<Run> {
+  longest = longest_spacings(runs)
+  runs.filter(run => not (longest.get(run.track.name) is some(most) and run.spacing.high < most))
+}
+
+// Returns the longest pivot spacing on each track, by the track's name.
+fn longest_spacings(runs: [Run]) -> Map<Text, F64> {
+  claim every name, spacing in result {
+    any run in runs {
+      run.track.name == name and identical(run.spacing.high, spacing)
+    }
   }
 
-  if run.track.is_loop { return none }
-  lead = lead_from(run.track, end)
-  first = try tracks.first_where(other => leads_onto(lead, other))
-  if tracks.any(other => leads_onto(lead, other) and overlaps(run, end, other)) { return none }
+  var longest = Map<Text, F64>()
+  for run in runs {
+    if longest.get(run.track.name) is some(spacing) and run.spacing.high <= spacing { continue }
+    longest[run.track.name] = run.spacing.high
+  }
+
+  longest
+}
+
+// Goes through the tracks in order, and tries each one's start before its end.
+fn first_unswept(runs: [Run], tracks: [Track], bans: [Ban]) -> Joint? {
+  claim if result is none and are_on(runs, tracks) { are_run_over(runs, tracks, bans) }
+
+  for track in tracks {
+    if track.is_loop { continue }
+    if unswept_at(track, :start, runs, tracks, bans) is some(found) { return found }
+    if unswept_at(track, :end, runs, tracks, bans) is some(found) { return found }
+  }
+
+  none
+}
+
+// Returns the joint at this end of an open track, for the first wagon that isn't run over it.
+fn unswept_at(track: Track, end: End, runs: [Run], tracks: [Track], bans: [Ban]) -> Joint? {
+  claim if result is none {
+    every run in runs {
+      if identical(run.track, track) { is_run_over(run, end, tracks, bans) }
+    }
+  }
+
+  lead = lead_from(track, end)
+  beyond = tracks.filter(other => leads_onto(lead, other))
+  for run in runs {
+    if run.track.name != track.name { continue }
+    if unswept_by(run, end, beyond, bans) is some(found) { return found }
+    prove if identical(run.track, track) { is_run_over(run, end, tracks, bans) } by {
+      unfold is_run_over(run, end, tracks, bans)
+    }
+  }
+
+  none
+}
+
+// `beyond` has the tracks that this end leads onto. There's no joint if the wagon may use none of
+// them, or if the end overlaps one that it may use.
+fn unswept_by(run: Run, end: End, beyond: [Track], bans: [Ban]) -> Joint? {
+  claim (result is none)
+    == ((every other in beyond { not may_use(run.wagon_name, other, bans) })
+      or any other in beyond {
+        may_use(run.wagon_name, other, bans) and overlaps(run, end, other)
+      })
+
+  wagon = run.wagon_name
+  first = try beyond.first_where(other => not is_kept_off(wagon, other, bans))
+  if beyond.any(other => not is_kept_off(wagon, other, bans) and overlaps(run, end, other)) {
+    return none
+  }
+
   Joint {
     track: run.track.name,
     end,
     at: place_of(run.track, end).position.middle(),
     onto: first.name,
+    wagon,
     spacing: run.spacing.middle(),
   }
-}
-
-pub spec fn is_accepted(run: Run, end: End, tracks: [Track]) -> Bool {
-  opaque
-  lead = lead_from(run.track, end)
-  run.track.is_loop
-    or (every other in tracks { not leads_onto(lead, other) })
-    or any other in tracks { leads_onto(lead, other) and overlaps(run, end, other) }
-}
-
-// Returns true if this end of the track leads onto the other track.
-pub fn meets(track: Track, end: End, other: Track) -> Bool {
-  not track.is_loop and leads_onto(lead_from(track, end), other)
-}
-
-// It also overlaps that track, by the pivot spacing of the run's own wagon.
-pub spec fn is_carried_onto(run: Run, end: End, other: Track) -> Bool {
-  meets(run.track, end, other) and overlaps(run, end, other)
 }
 
 fn place_of(track: Track, end: End) -> Place {

@@ -1,6 +1,6 @@
 // Lays tracks that meet, and checks which layouts are refused.
 import random
-import ./layout { Ban, Layout, Obstacle }
+import ./layout { Layout, Obstacle }
 import ./model { Spot }
 import ./run { Wagon }
 import ./samples { Route, Site, between, part_of, random_rails, rectangle }
@@ -79,7 +79,7 @@ fn check_random_joints(seed: u32, ban_chance: F64) {
     routes.push(random_branch(edit rng, routes[rng.below(routes.size)], spacing))
   }
 
-  check_joints(edit rng, routes, spacing, ban_chance)
+  check_against_model(edit rng, routes, spacing, ban_chance)
 }
 
 // Returns two tracks that share a route, with an overlap of any length at `cut`. A third follows
@@ -102,10 +102,15 @@ test "so are those of a wagon that's kept off the track which bridges them" (see
   var rng = random.new(seed)
   spacing = between(edit rng, 40, 110)
   (_, _, routes) = random_bridged(edit rng, spacing)
-  check_joints(edit rng, routes, spacing, 0.3)
+  check_against_model(edit rng, routes, spacing, 0.3)
 }
 
-fn check_joints(edit rng: random.Rng, take routes: List<Route>, spacing: F64, ban_chance: F64) {
+fn check_against_model(
+  edit rng: random.Rng,
+  take routes: List<Route>,
+  spacing: F64,
+  ban_chance: F64,
+) {
   for edit route in routes {
     if rng.chance(0.5) { route = route.reversed() }
   }
@@ -130,13 +135,15 @@ fn check_joints(edit rng: random.Rng, take routes: List<Route>, spacing: F64, ba
   }
 
   _ = survey.survey(layout, 1) catch refusal {
-    :joint(found) = refusal else panic("it was refused for another reason")
+    found = joint_of(refusal)
     (own, onto) = (index_of(found.track, layout), index_of(found.onto, layout))
-    if found.wagon is some(name) {
+    expect layout.wagons.any(
+      wagon => wagon.name == found.wagon and wagon.spacing.has(found.spacing)
+    )
+    if refusal is :joint_for_wagon(_) {
       expect not model.has_unswept_joint(lines, index => spacings[index], doubt: -1)
       expect model.strands_wagon(lines, index => spacings[index], found.spacing, doubt: 1)
       expect spacings[own].has(found.spacing) and spacings[onto].has(found.spacing)
-      expect layout.wagons.any(wagon => wagon.name == name and wagon.spacing.has(found.spacing))
     } else {
       expect model.has_unswept_joint(lines, index => spacings[index], doubt: 1)
       expect spacings[own].max() == found.spacing
@@ -153,6 +160,13 @@ fn check_joints(edit rng: random.Rng, take routes: List<Route>, spacing: F64, ba
       wagon.spacing.middle(),
       doubt: -1,
     )
+  }
+}
+
+fn joint_of(refusal: Refusal) -> Joint {
+  match refusal {
+    :joint(found) | :joint_for_wagon(found) => found
+    else => panic("it was refused for another reason")
   }
 }
 
@@ -213,10 +227,7 @@ fn joint_in(tracks: Str, pivots: Str = "280") -> Joint? {
     panic("{mistake.message}")
   }
 
-  _ = survey.survey(layout, 1) catch refusal {
-    :joint(found) = refusal else panic("it was refused for another reason")
-    return found
-  }
+  _ = survey.survey(layout, 1) catch refusal { return joint_of(refusal) }
 
   none
 }

@@ -7,7 +7,8 @@ import ./run { Misfit }
 pub type Refusal =
   | missing(Text)
   | misfit(wagon: Text, track: Text, Misfit)
-  | joint(Joint)
+  | joint(Joint)            // The end overlaps no track that it leads onto.
+  | joint_for_wagon(Joint)  // It overlaps one, but none that this wagon may use.
   | passing(Passing, problem: Text)
   | ban(Ban, problem: Text)
   | nothing_to_run
@@ -18,21 +19,21 @@ pub fn explain(refusal: Refusal) -> Text {
     :misfit(wagon, track, :curve_too_tight) => "the pivots of wagon {wagon} must be nearer together than the diameter of the tightest curve on track {track}"
     :misfit(wagon, track, :track_too_short) =>
       "track {track} must be longer than the pivots of wagon {wagon} need to stand on it"
-    :joint(joint) => explain_joint(joint)
+    :joint(joint) => explain_joint(joint, "no wagon would")
+    :joint_for_wagon(joint) => explain_joint(joint, "wagon {joint.wagon} wouldn't")
     :passing(passing, problem) => "{passing.file}:{passing.line}: passing {passing.name}: {problem}"
     :ban(ban, problem) => "{ban.file}:{ban.line}: keep {ban.wagon} off {ban.track}: {problem}"
     :nothing_to_run => "every wagon is kept off every track, so there's nothing to check"
   }
 }
 
-fn explain_joint(joint: Joint) -> Text {
+fn explain_joint(joint: Joint, who: Str) -> Text {
   remedy = if joint.onto == joint.track {
     "Close the loop, or overlap the track with itself"
   } else {
     "Overlap the tracks"
   }
 
-  who = if joint.wagon is some(name) { "wagon {name} wouldn't" } else { "no wagon would" }
   "the {joint.end.name} of track {joint.track}, at {coordinates(joint.at, 3)}, leads onto track "
     + "{joint.onto}, and {who} be run over that joint. {remedy} by "
     + "{joint.spacing.round_to(3)} mm, measured in a straight line from there"

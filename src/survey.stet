@@ -3,8 +3,8 @@ part neighbors
 
 import cores
 import ./interval { Interval, around, exactly }
-import ./joint { End, Joint }
-import ./keep { Access, access_to, check_bans, has_known_names, is_access_to, is_kept_off, may_use }
+import ./joint { are_run_over, check_joints, has_swept_joints }
+import ./keep { Access, access_to, check_bans, has_known_names, is_access_to, may_use }
 import ./layout { Ban, Layout, Obstacle, Part, Passing }
 import ./plane
 import ./refusal { Refusal }
@@ -54,11 +54,7 @@ pub fn survey(layout: Layout, limit: Limit) -> Survey {
   }
 
   claim if succeeds { has_swept_joints(result.runs, layout.tracks) }
-  claim if succeeds {
-    every run in result.runs {
-      every end: End { is_run_over(run, end, layout.tracks, layout.bans) }
-    }
-  }
+  claim if succeeds { are_run_over(result.runs, layout.tracks, layout.bans) }
 
   claim if succeeds { result.passings.size == layout.passings.size }
   claim if succeeds {
@@ -92,99 +88,11 @@ pub fn survey(layout: Layout, limit: Limit) -> Survey {
   runs = runs_of(layout.tracks, layout.wagons, layout.bans)
   if runs.is_empty() { fail Refusal.nothing_to_run }
   for index, pair in neighbors { pair.check_wagons(layout.passings[index]) }
-  check_joints(runs, layout.tracks)
-  check_joints_by_wagon(runs, layout.tracks, layout.bans)
+  check_joints(runs, layout.tracks, layout.bans)
   findings = layout.obstacles.map(obstacle => examine(obstacle, runs, around(required_gap), limit))
   passings = neighbors.map(pair => pair.examine(around(required_gap), limit))
   tracks = layout.tracks.map(track => access_to(track, layout))
   Survey { required_gap, tracks, runs, findings, passings }
-}
-
-// Both ends of a track are accepted in each run that has the longest pivot spacing on that track.
-spec fn has_swept_joints(runs: [Run], tracks: [Track]) -> Bool {
-  opaque
-  every run in runs {
-    if is_longest_on_track(run, runs) {
-      joint.is_accepted(run, :start, tracks) and joint.is_accepted(run, :end, tracks)
-    }
-  }
-}
-
-spec fn is_longest_on_track(run: Run, runs: [Run]) -> Bool {
-  every other in runs {
-    if other.track.name == run.track.name { other.spacing.high <= run.spacing.high }
-  }
-}
-
-// Returns the longest pivot spacing on each track, by the track's name.
-fn longest_spacings(runs: [Run]) -> Map<Text, F64> {
-  claim every name, spacing in result {
-    any run in runs {
-      run.track.name == name and identical(run.spacing.high, spacing)
-    }
-  }
-
-  var longest = Map<Text, F64>()
-  for run in runs {
-    if longest.get(run.track.name) is some(spacing) and run.spacing.high <= spacing { continue }
-    longest[run.track.name] = run.spacing.high
-  }
-
-  longest
-}
-
-fn check_joints(runs: [Run], tracks: [Track]) {
-  claim if succeeds { has_swept_joints(runs, tracks) }
-
-  longest = longest_spacings(runs)
-  for run in runs {
-    if longest.get(run.track.name) is some(spacing) and run.spacing.high < spacing { continue }
-    if joint.unswept_joint(run, :start, tracks) is some(found) { fail Refusal.joint(found) }
-    if joint.unswept_joint(run, :end, tracks) is some(found) { fail Refusal.joint(found) }
-  }
-}
-
-// If the wagon may go on from this end onto some track, the end overlaps one that it may go onto.
-spec fn is_run_over(run: Run, end: End, tracks: [Track], bans: [Ban]) -> Bool {
-  opaque
-  (every other in tracks {
-    if may_use(run.wagon_name, other, bans) { not joint.meets(run.track, end, other) }
-  })
-    or any other in tracks {
-      may_use(run.wagon_name, other, bans) and joint.is_carried_onto(run, end, other)
-    }
-}
-
-fn check_joints_by_wagon(runs: [Run], tracks: [Track], bans: [Ban]) {
-  claim if succeeds {
-    every track in tracks {
-      every end: End { are_run_over(runs, track, end, tracks, bans) }
-    }
-  }
-
-  for track in tracks {
-    check_end(runs, track, :start, tracks, bans)
-    check_end(runs, track, :end, tracks, bans)
-  }
-}
-
-spec fn are_run_over(runs: [Run], track: Track, end: End, tracks: [Track], bans: [Ban]) -> Bool {
-  every run in runs {
-    if identical(run.track, track) { is_run_over(run, end, tracks, bans) }
-  }
-}
-
-fn check_end(runs: [Run], track: Track, end: End, tracks: [Track], bans: [Ban]) {
-  claim if succeeds { are_run_over(runs, track, end, tracks, bans) }
-
-  beyond = tracks.filter(other => joint.meets(track, end, other))
-  for run in runs {
-    if run.track.name != track.name { continue }
-    usable = beyond.filter(other => not is_kept_off(run.wagon_name, other, bans))
-    if joint.unswept_joint(run, end, usable) is some(found) {
-      fail Refusal.joint(Joint { ..found, wagon: run.wagon_name })
-    }
-  }
 }
 
 spec fn is_examined(
