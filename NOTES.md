@@ -71,6 +71,10 @@ These hold for scenery and for passings alike.
   tightest curve, or if a track is too short for them, unless it's kept off that track. It's also refused
   if there's no gap, track or wagon, if there's neither an obstacle nor a passing, if the gap is given
   twice, or if two tracks, wagons or obstacles share a name.
+- Only one mistake is named. Those found in reading the files come first. Then come a missing gap, an
+  unknown name in a `keep`, a mistaken passing or a wagon that doesn't fit its tracks, a missing track,
+  wagon or obstacle, a wagon that doesn't fit another track, a layout and then a passing that's left with
+  no wagon, and last a joint.
 - If a `keep` has an unknown wagon and an unknown track, the refusal names the wagon.
 - A refused passing is located by the line of the word `passing`, even if the obstacle that has its name
   comes later. A word that can't be read is located by its own line.

@@ -75,20 +75,34 @@ pub fn survey(layout: Layout, limit: Limit) -> Survey {
     every ban in layout.bans { has_known_names(ban, layout) }
   }
 
+  // Only the first refusal is reported, so the order of these checks is part of what a user sees.
+  // After the gap, it goes from causes to their effects. command/refusals.tests holds it still.
   required_gap = layout.required_gap else fail Refusal.missing("gap")
+
+  // A misspelled keep leaves its wagon on the track, which could trip any of the later checks.
   check_bans(layout)
+
+  // A passing's mistakes come with a file and a line, which says more than that there's no track,
+  // or that some track is too short.
   check_names(layout)
   neighbors = layout.passings.map(passing => neighbors_of(passing, layout))
+
   if layout.tracks.is_empty() { fail Refusal.missing("track") }
   if layout.wagons.is_empty() { fail Refusal.missing("wagon") }
   if layout.obstacles.is_empty() and layout.passings.is_empty() {
     fail Refusal.missing("post, wall or area")
   }
 
+  // Keeps are only blamed once there are known to be wagons and tracks, and one passing is only
+  // blamed if the layout has some run.
   runs = runs_of(layout.tracks, layout.wagons, layout.bans)
   if runs.is_empty() { fail Refusal.nothing_to_run }
   for index, pair in neighbors { pair.check_wagons(layout.passings[index]) }
+
+  // An overlap is measured with the wagon standing at the track's end, so it has to fit first.
   check_joints(runs, layout.tracks, layout.bans)
+
+  // Nothing is refused from here on, so a mistake never has to wait for the slow part.
   findings = layout.obstacles.map(obstacle => examine(obstacle, runs, around(required_gap), limit))
   passings = neighbors.map(pair => pair.examine(around(required_gap), limit))
   tracks = layout.tracks.map(track => access_to(track, layout))
