@@ -1,10 +1,11 @@
 // Draws a survey as SVG. The swept area is drawn from sampled positions, so it proves nothing.
 import markup
+import ./finding { Finding }
 import ./interval { exactly }
 import ./plane { Point, Shape, coordinates, fixed, point }
 import ./report
 import ./run { Run, ticks_per_mm }
-import ./survey { Finding, PassingFinding, Survey }
+import ./survey { PassingFinding, Survey }
 import ./sweep { Verdict }
 import ./track { Track }
 
@@ -92,7 +93,7 @@ fn track_line(track: Track, unit: F64) -> Html {
 // A thin obstacle is drawn thick enough to see.
 fn obstacle(finding: Finding, unit: F64) -> Html {
   shape = finding.obstacle.shape
-  paint = color(finding.verdict())
+  paint = color(finding.sweeps.verdict())
   if shape.is_filled {
     return "<path d='{path(shape)}' fill='{paint}' fill-opacity='0.5'/>\n"
   }
@@ -112,13 +113,20 @@ fn obstacle(finding: Finding, unit: F64) -> Html {
 
 // Outlines the wagon where it comes closest, and labels the obstacle on the side away from it.
 fn annotation(survey: Survey, finding: Finding, unit: F64) -> Html {
-  index = finding.closest_run()
-  body = survey.runs[index].body_at(finding.sweeps[index].closest_tick)
+  index = finding.sweeps.closest_run()
+  body = survey.runs[index].body_at(finding.sweeps.by_run[index].closest_tick)
   near = finding.obstacle.shape.point_nearest(body)
   away = (near - body.point_nearest(finding.obstacle.shape)).normalize() else point(0.0, 1.0)
-  title = "{finding.obstacle.name}: {finding.verdict().label}"
-  words = caption(title, "gap {report.bounds(finding.smallest_gap())}", "#212121", near, away, unit)
-  "{outline(body, finding.verdict(), unit)}{words}"
+  title = "{finding.obstacle.name}: {finding.sweeps.verdict().label}"
+  words = caption(
+    title,
+    "gap {report.bounds(finding.sweeps.smallest_gap())}",
+    "#212121",
+    near,
+    away,
+    unit,
+  )
+  "{outline(body, finding.sweeps.verdict(), unit)}{words}"
 }
 
 // Outlines both wagons where they come closest, and labels each on the side away from the other.
@@ -127,7 +135,8 @@ fn passing_annotation(finding: PassingFinding, unit: F64) -> Html {
   bodies = [first.run.body_at(first.tick), second.run.body_at(second.tick)]
   left = first.run.pose(first.tick).direction.perpendicular()
   outward = if left.dot(middle(bodies[0]) - middle(bodies[1])) < 0.0 { -left } else { left }
-  (verdict, gap) = (finding.verdict(), report.bounds(finding.smallest_gap(), :hundredths))
+  (verdict, gap) =
+    (finding.sweeps.verdict(), report.bounds(finding.sweeps.smallest_gap(), :hundredths))
   var marks = List<Html>()
   for index, stand in [first, second] {
     (body, away) = (bodies[index], if index == 0 { outward } else { -outward })

@@ -215,7 +215,7 @@ test "nor is one that's hit over a joint, whatever else the wagon is kept off" (
   surveyed = survey.survey(layout, 1000) catch _ { return }
   expect any index, run in surveyed.runs {
     run.wagon_name == layout.wagons[hitter].name
-      and surveyed.findings[0].sweeps[index].verdict == :collision
+      and surveyed.findings[0].sweeps.by_run[index].verdict == :collision
   }
 }
 

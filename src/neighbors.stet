@@ -4,8 +4,8 @@ part of survey
 // Each list has every wagon that may use the track, facing each way, on that part.
 pub data Neighbors { name: Text, first: List<Run>, second: List<Run> }
 
-// There's one pass for each of the first track's runs, and then one for each of the second's.
-pub data PassingFinding { neighbors: Neighbors, passes: List<Pass> }
+// There's a sweep and a closest meeting for each of the first track's runs, and then the second's.
+pub data PassingFinding { neighbors: Neighbors, sweeps: Sweeps, meetings: List<Meeting> }
 
 fn check_names(layout: Layout) {
   for index, passing in layout.passings {
@@ -103,32 +103,13 @@ pub fn Neighbors.others(self, index: Int) -> [Run] {
 }
 
 fn Neighbors.examine(self, required: Interval, limit: Limit) -> PassingFinding {
-  claim identical(result.neighbors, self) and result.passes.size == @first.size + @second.size
+  claim identical(result.neighbors, self)
+    and result.sweeps.by_run.size == @first.size + @second.size
 
   indexes = List.filled_by(@first.size + @second.size, index => index)
   passes = cores.map(indexes, index => sweep.pass(@run(index), @others(index), required, limit))
-  PassingFinding { neighbors: self, passes }
-}
-
-pub fn PassingFinding.verdict(self) -> Verdict {
-  claim (result == :clear) == every passed in @passes { passed.swept.verdict == :clear }
-  claim every passed in @passes { Int(passed.swept.verdict) <= Int(result) }
-  claim result == :clear or any passed in @passes { passed.swept.verdict == result }
-
-  sweep.worst(@passes.map(passed => passed.swept.verdict))
-}
-
-pub fn PassingFinding.smallest_gap(self) -> Interval {
-  claim every passed in @passes { not passed.swept.smallest_gap.low < result.low }
-  claim any passed in @passes { identical(passed.swept.smallest_gap.high, result.high) }
-  claim every passed in @passes { not passed.swept.smallest_gap.high < result.high }
-
-  low = @passes.map(passed => passed.swept.smallest_gap.low).min() else panic("a passing has runs")
-  Interval { low, high: @passes[@closest_pass()].swept.smallest_gap.high }
-}
-
-fn PassingFinding.closest_pass(self) -> Int {
-  @passes.find_min_by(passed => passed.swept.smallest_gap.high) else panic("a passing has runs")
+  sweeps = Sweeps { by_run: passes.map(passed => passed.swept) }
+  PassingFinding { neighbors: self, sweeps, meetings: passes.map(passed => passed.closest) }
 }
 
 // A wagon at one tick of its run.
@@ -136,8 +117,8 @@ pub data Stand { run: read Run, tick: Int }
 
 // Returns the first track's wagon and then the second's, where they're known to come closest.
 pub fn PassingFinding.closest_pair(self) -> (Stand, Stand) {
-  index = @closest_pass()
-  meeting = @passes[index].closest
+  index = @sweeps.closest_run()
+  meeting = @meetings[index]
   own = Stand { run: @neighbors.run(index), tick: meeting.tick }
   other = Stand { run: @neighbors.others(index)[meeting.wagon], tick: meeting.other_tick }
   if index < @neighbors.first.size { (own, other) } else { (other, own) }

@@ -18,8 +18,8 @@ fn with_passing_headings(rows: [List<Text>]) -> Text {
 spec fn sums_up_passing(row: [Text], finding: PassingFinding) -> Bool {
   row.size == 7
     and row[0] == finding.neighbors.name
-    and row[1] == finding.verdict().label
-    and row[2] == bounds(finding.smallest_gap(), :hundredths)
+    and row[1] == finding.sweeps.verdict().label
+    and row[2] == bounds(finding.sweeps.smallest_gap(), :hundredths)
 }
 
 fn passing_rows(survey: Survey) -> List<List<Text>> {
@@ -35,8 +35,8 @@ fn passing_row(finding: PassingFinding) -> List<Text> {
   (first, second) = finding.closest_pair()
   [
     finding.neighbors.name,
-    finding.verdict().label,
-    bounds(finding.smallest_gap(), :hundredths),
+    finding.sweeps.verdict().label,
+    bounds(finding.sweeps.smallest_gap(), :hundredths),
     wagon(first.run),
     first.run.track.name,
     wagon(second.run),
@@ -47,18 +47,18 @@ fn passing_row(finding: PassingFinding) -> List<Text> {
 fn passing_listings(passings: [PassingFinding]) -> List<Text> {
   // A run is only left out if all of it is clear.
   claim every finding in passings {
-    every index, passed in finding.passes {
-      if passed.swept.spans.any(span => span.verdict != :clear) {
-        result.has(passing_details(finding, index, passed.swept))
+    every index, swept in finding.sweeps.by_run {
+      if swept.spans.any(span => span.verdict != :clear) {
+        result.has(passing_details(finding, index, swept))
       }
     }
   }
 
   var written = List<Text>()
   for finding in passings {
-    for index, passed in finding.passes {
-      if passed.swept.verdict != :clear or passed.swept.reached_limit {
-        written.push(passing_details(finding, index, passed.swept))
+    for index, swept in finding.sweeps.by_run {
+      if swept.verdict != :clear or swept.reached_limit {
+        written.push(passing_details(finding, index, swept))
       }
     }
   }

@@ -2,11 +2,12 @@
 part passing_report
 
 import unicode
+import ./finding { Finding }
 import ./interval { Interval }
 import ./keep { Access }
 import ./plane { coordinates, fixed }
 import ./run { Run, ticks_per_mm }
-import ./survey { Finding, PassingFinding, Survey }
+import ./survey { PassingFinding, Survey }
 import ./sweep { Span, Sweep, Verdict }
 
 pub fn report(survey: Survey) -> Text {
@@ -23,7 +24,7 @@ fn paragraphs(survey: Survey) -> List<Text> {
 
   // A run is only left out if all of it is clear.
   claim every finding in survey.findings {
-    every index, swept in finding.sweeps {
+    every index, swept in finding.sweeps.by_run {
       if swept.spans.any(span => span.verdict != :clear) {
         index < survey.runs.size and result.has(details(finding, survey.runs[index], swept))
       }
@@ -34,7 +35,7 @@ fn paragraphs(survey: Survey) -> List<Text> {
   if not survey.findings.is_empty() { written.push(summary(survey)) }
   if not survey.passings.is_empty() { written.push(passing_summary(survey)) }
   for finding in survey.findings {
-    for index, swept in finding.sweeps {
+    for index, swept in finding.sweeps.by_run {
       if swept.verdict != :clear or swept.reached_limit {
         written.push(details(finding, survey.runs[index], swept))
       }
@@ -76,8 +77,8 @@ fn with_headings(rows: [List<Text>]) -> Text {
 spec fn sums_up(row: [Text], finding: Finding) -> Bool {
   row.size == 7
     and row[0] == finding.obstacle.name
-    and row[1] == finding.verdict().label
-    and row[2] == bounds(finding.smallest_gap())
+    and row[1] == finding.sweeps.verdict().label
+    and row[2] == bounds(finding.sweeps.smallest_gap())
 }
 
 fn summary_rows(survey: Survey) -> List<List<Text>> {
@@ -90,12 +91,12 @@ fn summary_rows(survey: Survey) -> List<List<Text>> {
 fn summary_row(finding: Finding, runs: [Run]) -> List<Text> {
   claim sums_up(result, finding)
 
-  run = runs[finding.closest_run()]
-  tick = finding.sweeps[finding.closest_run()].closest_tick
+  run = runs[finding.sweeps.closest_run()]
+  tick = finding.sweeps.by_run[finding.sweeps.closest_run()].closest_tick
   [
     finding.obstacle.name,
-    finding.verdict().label,
-    bounds(finding.smallest_gap()),
+    finding.sweeps.verdict().label,
+    bounds(finding.sweeps.smallest_gap()),
     wagon(run),
     run.track.name,
     position(tick),
@@ -156,9 +157,9 @@ fn span_row(finding: Finding, run: Run, span: Span) -> List<Text> {
 fn conclusion(survey: Survey) -> Text {
   claim result.starts_with("Result: {survey.verdict().label.upper_ascii()}")
 
-  var totals = "obstacles: {tally(survey.findings.map(finding => finding.verdict()))}"
+  var totals = "obstacles: {tally(survey.findings.map(finding => finding.sweeps.verdict()))}"
   if not survey.passings.is_empty() {
-    totals.add("; passings: {tally(survey.passings.map(finding => finding.verdict()))}")
+    totals.add("; passings: {tally(survey.passings.map(finding => finding.sweeps.verdict()))}")
   }
 
   "Result: {survey.verdict().label.upper_ascii()} ({totals})\n"

@@ -2,6 +2,7 @@
 part neighbors
 
 import cores
+import ./finding { Finding, Sweeps, examine, is_examined }
 import ./interval { Interval, around, exactly }
 import ./joint { are_run_over, check_joints, has_swept_joints }
 import ./keep { Access, access_to, check_bans, has_known_names, is_access_to, may_use }
@@ -10,11 +11,9 @@ import ./plane
 import ./refusal { Refusal }
 import ./run { Run }
 import ./run_list { has_both_ways, is_asked_for, runs_of }
-import ./sweep { Limit, Pass, Sweep, Verdict }
+import ./sweep { Limit, Verdict }
 import ./track { Track }
-
-// There's one sweep for each of the survey's runs, in the same order.
-pub data Finding { obstacle: Obstacle, sweeps: List<Sweep> }
+import ./traffic { Meeting }
 
 pub data Survey {
   required_gap: F64,
@@ -109,70 +108,21 @@ pub fn survey(layout: Layout, limit: Limit) -> Survey {
   Survey { required_gap, tracks, runs, findings, passings }
 }
 
-spec fn is_examined(
-  finding: Finding,
-  obstacle: Obstacle,
-  runs: [Run],
-  required: Interval,
-  limit: Limit,
-) -> Bool {
-  identical(finding.obstacle, obstacle)
-    and finding.sweeps.size == runs.size
-    and every i, run in runs {
-      identical(finding.sweeps[i], sweep.sweep(run, obstacle.shape, required, limit))
-    }
-}
-
-fn examine(obstacle: Obstacle, runs: [Run], required: Interval, limit: Limit) -> Finding {
-  claim is_examined(result, obstacle, runs, required, limit)
-
-  sweeps = cores.map(runs, run => sweep.sweep(run, obstacle.shape, required, limit))
-  Finding { obstacle, sweeps }
-}
-
-pub fn Finding.verdict(self) -> Verdict {
-  claim (result == :clear) == every swept in @sweeps { swept.verdict == :clear }
-  claim every swept in @sweeps { Int(swept.verdict) <= Int(result) }
-  claim result == :clear or any swept in @sweeps { swept.verdict == result }
-
-  sweep.worst(@sweeps.map(swept => swept.verdict))
-}
-
 pub fn Survey.verdict(self) -> Verdict {
   claim (result == :clear)
     == ((every finding in @findings {
-      every swept in finding.sweeps { swept.verdict == :clear }
+      every swept in finding.sweeps.by_run { swept.verdict == :clear }
     })
       and every finding in @passings {
-        every passed in finding.passes { passed.swept.verdict == :clear }
+        every swept in finding.sweeps.by_run { swept.verdict == :clear }
       })
 
-  claim every finding in @findings { Int(finding.verdict()) <= Int(result) }
-  claim every finding in @passings { Int(finding.verdict()) <= Int(result) }
+  claim every finding in @findings { Int(finding.sweeps.verdict()) <= Int(result) }
+  claim every finding in @passings { Int(finding.sweeps.verdict()) <= Int(result) }
   claim result == :clear
-    or (any finding in @findings { finding.verdict() == result })
-    or any finding in @passings { finding.verdict() == result }
+    or (any finding in @findings { finding.sweeps.verdict() == result })
+    or any finding in @passings { finding.sweeps.verdict() == result }
 
-  scenery = sweep.worst(@findings.map(finding => finding.verdict()))
-  sweep.worst([scenery, sweep.worst(@passings.map(finding => finding.verdict()))])
-}
-
-// Returns the index of the run that's known to come closest.
-pub fn Finding.closest_run(self) -> Int {
-  claim 0 <= result < @sweeps.size
-  claim every swept in @sweeps {
-    @sweeps[result].smallest_gap.high <= swept.smallest_gap.high or swept.smallest_gap.high.is_nan()
-  }
-
-  @sweeps.find_min_by(swept => swept.smallest_gap.high) else panic("a survey has at least one run")
-}
-
-pub fn Finding.smallest_gap(self) -> Interval {
-  claim every swept in @sweeps { not swept.smallest_gap.low < result.low }
-  claim any swept in @sweeps { identical(swept.smallest_gap.high, result.high) }
-  claim every swept in @sweeps { not swept.smallest_gap.high < result.high }
-
-  low = @sweeps.map(swept => swept.smallest_gap.low).min()
-    else panic("a survey has at least one run")
-  Interval { low, high: @sweeps[@closest_run()].smallest_gap.high }
+  scenery = sweep.worst(@findings.map(finding => finding.sweeps.verdict()))
+  sweep.worst([scenery, sweep.worst(@passings.map(finding => finding.sweeps.verdict()))])
 }

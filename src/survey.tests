@@ -18,15 +18,15 @@ test "a step on one side is tried on both sides of the track" {
     == ["van false", "stepped false", "stepped true"]
 
   finding = surveyed.findings[0]
-  expect finding.sweeps.map(swept => swept.verdict) == [:clear, :clear, :collision]
-  expect finding.closest_run() == 2 and surveyed.verdict() == :collision
+  expect finding.sweeps.by_run.map(swept => swept.verdict) == [:clear, :clear, :collision]
+  expect finding.sweeps.closest_run() == 2 and surveyed.verdict() == :collision
 }
 
 test "an obstacle's smallest gap is the least on any track" {
   siding = "track siding from 500,39 heading 180 straight 500\n"
   finding = survey_of(gap_line + track_line + siding + van_line + post_line).findings[0]
-  expect finding.verdict() == :clear and finding.closest_run() == 1
-  expect finding.smallest_gap().has(4) and finding.smallest_gap().radius() < 0.001
+  expect finding.sweeps.verdict() == :clear and finding.sweeps.closest_run() == 1
+  expect finding.sweeps.smallest_gap().has(4) and finding.sweeps.smallest_gap().radius() < 0.001
 }
 
 test "a layout with something missing isn't called clear" {
@@ -132,8 +132,8 @@ test "keeping wagons off tracks takes away their runs there, and changes no othe
   areas = swept_areas(all)
   expect fewer.runs.map(label) == left.map(index => label(all.runs[index]))
   expect swept_areas(fewer) == left.map(index => areas[index])
-  expect fewer.findings.map(finding => finding.sweeps)
-    == all.findings.map(finding => left.map(index => finding.sweeps[index]))
+  expect fewer.findings.map(finding => finding.sweeps.by_run)
+    == all.findings.map(finding => left.map(index => finding.sweeps.by_run[index]))
 
   before = all.passings[0].neighbors
   sides =
