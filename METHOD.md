@@ -62,7 +62,7 @@ The whole run starts as one stretch. A stretch is halved if it may hide a collis
 if it's uncertain and its bounds are over 0.0005 mm apart, or if it may be more than 0.0005 mm nearer
 than the smallest gap so far. Halving stops at a length of 0.001 mm, or at `--limit` stretches.
 
-## Two moving wagons (src/pair.stet)
+## Two moving wagons (src/wagon_gap.stet)
 Let each wagon be anywhere on a stretch of its own. A corner of the first is within its drift of a point
 on its chord. The second sees that point as a weighted mean of the chord's two ends, which stand still on
 the layout, and so drift as scenery does. So as the second sees it, the corner is within the sum of both
@@ -85,7 +85,7 @@ If both wagons cover their stretches in the same time, a corner follows a diagon
 a chord with a drift, so the upper bound and the proofs of a collision are those for scenery. E is twice
 the sum of both wagons' errors, since one pose places a corner and the other turns it.
 
-## A passing (src/passing.stet, src/traffic.stet)
+## A passing (src/passing_sweep.stet, src/other_track.stet)
 Each stretch of a run has rivals, which begin as the whole of every run on the other track. A rival is
 set aside once its lower bound can't change the stretch's verdict, or undercut the smallest gap so far by
 0.002 mm. The rest are halved along with the stretch. A bound holds for any part of what it was found

@@ -1,9 +1,10 @@
-// Bounds the gap between a wagon and an obstacle at every position between two poses.
+// Bounds the gap at every position between two poses. This file does that for a wagon and an
+// obstacle, and wagon_gap.stet for two wagons. They share the trails and the tests for overlap.
 //
 // Two shapes are nearest at a corner of one and an edge of the other, and can only begin or cease
-// to overlap by such a pair touching. So this follows each wagon corner past the obstacle's edges,
-// and each obstacle corner past the wagon's edges, as it's seen from the wagon.
-part pair, rounding
+// to overlap by such a pair touching. So this follows each wagon corner past the other shape's
+// edges, and each of that shape's corners past the wagon's edges, as it's seen from the wagon.
+part wagon_gap, rounding
 
 import ./plane { Point, Segment, Shape, is_in_range, is_in_square }
 import ./run { Motion, Pose, Run }
@@ -15,11 +16,13 @@ pub data Gap { low: F64, high: F64, slack: F64 }
 // A corner is always within `drift` of a point that moves steadily along the chord.
 type Trail { chord: Segment, drift: F64 }
 
-type Passage {
+// A wagon's body and another shape, which is an obstacle or a second wagon. Each one's corners have
+// their trails as they're seen from the other.
+type MovingShapes {
   body: read Shape,
-  obstacle: read Shape,
-  body_trails: List<Trail>,      // on the layout
-  obstacle_trails: List<Trail>,  // as seen from the wagon
+  other: read Shape,
+  body_trails: List<Trail>,
+  other_trails: List<Trail>,
   error: F64,
 }
 
@@ -107,8 +110,15 @@ pub fn gap_between(run: Run, obstacle: Shape, start: Pose, end: Pose) -> Gap {
     trail_clears(trail, run.body, error, obstacle.radius, low)
   }
 
-  passage = Passage { body: run.body, obstacle, body_trails, obstacle_trails, error }
-  if passage.always_overlaps() or (low <= 0.0 and passage.has_edge_inside()) {
+  shapes = MovingShapes {
+    body: run.body,
+    other: obstacle,
+    body_trails,
+    other_trails: obstacle_trails,
+    error,
+  }
+
+  if shapes.always_overlaps() or (low <= 0.0 and shapes.has_edge_inside()) {
     return Gap { low: 0.0, high: 0.0, slack }
   }
 
@@ -211,37 +221,34 @@ fn Trail.stays_inside(self, shape: Shape, error: F64) -> Bool {
 
 // Looks for a corner that stays inside the other shape, or two edges that stay crossed. If no
 // corner can touch an edge, and the shapes overlap at all, then one of those is found.
-fn Passage.always_overlaps(self) -> Bool {
-  if @body_trails.any(trail => trail.stays_inside(@obstacle, @error)) { return true }
-  if @obstacle_trails.any(trail => trail.stays_inside(@body, @error)) { return true }
+fn MovingShapes.always_overlaps(self) -> Bool {
+  if @body_trails.any(trail => trail.stays_inside(@other, @error)) { return true }
+  if @other_trails.any(trail => trail.stays_inside(@body, @error)) { return true }
   for body_edge in 0..@body.edge_count() {
-    for obstacle_edge in 0..@obstacle.edge_count() {
-      if @stay_crossed(body_edge, obstacle_edge) { return true }
+    for other_edge in 0..@other.edge_count() {
+      if @stay_crossed(body_edge, other_edge) { return true }
     }
   }
 
   false
 }
 
-fn Passage.stay_crossed(self, body_edge: Int, obstacle_edge: Int) -> Bool {
+fn MovingShapes.stay_crossed(self, body_edge: Int, other_edge: Int) -> Bool {
   body_ends = [@body_trails[body_edge], @body_trails[@body.corner_after(body_edge)]]
-  fixed = @obstacle.edge(obstacle_edge)
+  fixed = @other.edge(other_edge)
   moving = Segment { from: body_ends[0].chord.from, to: body_ends[1].chord.from }
   if not moving.crosses(fixed, @error) { return false }
 
-  obstacle_ends = [
-    @obstacle_trails[obstacle_edge],
-    @obstacle_trails[@obstacle.corner_after(obstacle_edge)],
-  ]
+  other_ends = [@other_trails[other_edge], @other_trails[@other.corner_after(other_edge)]]
   body_ends.all(trail => trail.nearest_to_edge(fixed, @error) > 0.0)
-    and obstacle_ends.all(trail => trail.nearest_to_edge(@body.edge(body_edge), @error) > 0.0)
+    and other_ends.all(trail => trail.nearest_to_edge(@body.edge(body_edge), @error) > 0.0)
 }
 
 // Shapes can also overlap with no corner inside and no edges crossed, if corners lie on edges, as
 // when a wagon runs into another of the same width. Then a part of some edge is inside.
-fn Passage.has_edge_inside(self) -> Bool {
-  reaches_into(@body, @body_trails, @obstacle, @error)
-    or reaches_into(@obstacle, @obstacle_trails, @body, @error)
+fn MovingShapes.has_edge_inside(self) -> Bool {
+  reaches_into(@body, @body_trails, @other, @error)
+    or reaches_into(@other, @other_trails, @body, @error)
 }
 
 // Cuts each edge where the other shape's corners touch it, and looks for a part whose middle stays

@@ -107,7 +107,8 @@ fn Neighbors.examine(self, required: Interval, limit: Limit) -> PassingFinding {
     and result.sweeps.by_run.size == @first.size + @second.size
 
   indexes = List.filled_by(@first.size + @second.size, index => index)
-  passes = cores.map(indexes, index => sweep.pass(@run(index), @others(index), required, limit))
+  passes =
+    cores.map(indexes, index => sweep.sweep_passing(@run(index), @others(index), required, limit))
   sweeps = Sweeps { by_run: passes.map(passed => passed.swept) }
   PassingFinding { neighbors: self, sweeps, meetings: passes.map(passed => passed.closest) }
 }

@@ -41,10 +41,10 @@ fn scenery_text(name: Str, scenery: Scenery, site: Site) -> Text {
   "wall {name} thickness {2.0 * scenery.radius} {spots}\n"
 }
 
-// One wagon passing one obstacle on one track, with the names that the report uses.
-data Pass { obstacle: Text, wagon: Text, track: Text, scene: Scene }
+// One wagon that's run past one obstacle on one track, with the names that the report uses.
+data Case { obstacle: Text, wagon: Text, track: Text, scene: Scene }
 
-data Sample { text: Text, required: F64, passes: List<Pass> }
+data Sample { text: Text, required: F64, cases: List<Case> }
 
 // Returns a random scene, with a second track, wagon or obstacle so that a mix-up would show.
 fn random_sample(edit rng: random.Rng) -> Sample {
@@ -54,7 +54,7 @@ fn random_sample(edit rng: random.Rng) -> Sample {
     "gap {required}\n" + track_text("main", scene) + scenery_text("hut", scene.scenery, scene.site)
   text.add("wagon van pivots {scene.spacing} outline {spots_text(scene.outline)}\n")
 
-  first = Pass { obstacle: "hut", wagon: "van", track: "main", scene }
+  first = Case { obstacle: "hut", wagon: "van", track: "main", scene }
   var second = copy first
   match rng.below(3) {
     0 => {
@@ -82,7 +82,7 @@ fn random_sample(edit rng: random.Rng) -> Sample {
     }
   }
 
-  Sample { text, required, passes: both_ways(first) + both_ways(second) }
+  Sample { text, required, cases: both_ways(first) + both_ways(second) }
 }
 
 // Turns the track about its start, and leaves the scenery where it is on the layout.
@@ -93,24 +93,24 @@ fn turned(scene: Scene, angle: F64) -> Scene {
 }
 
 // Now and then a random track happens to end on another, or on itself.
-fn has_unswept_joint(passes: [Pass]) -> Bool {
-  lines = passes.chunks_by(pass => pass.track).map(same => {
+fn has_unswept_joint(cases: [Case]) -> Bool {
+  lines = cases.chunks_by(case => case.track).map(same => {
     scene = same[0].scene
     Route { rails: scene.rails, site: scene.site, is_loop: scene.is_loop }.line()
   })
 
-  model.has_unswept_joint(lines, _ => [passes[0].scene.spacing], doubt: 1)
+  model.has_unswept_joint(lines, _ => [cases[0].scene.spacing], doubt: 1)
 }
 
 // Of the random outlines, only a rectangle is the same when it's reversed.
-fn both_ways(pass: Pass) -> List<Pass> {
-  if pass.scene.outline[0].x == -pass.scene.outline[1].x { return [pass] }
+fn both_ways(case: Case) -> List<Case> {
+  if case.scene.outline[0].x == -case.scene.outline[1].x { return [case] }
   [
-    pass,
-    Pass {
-      ..pass,
-      wagon: "{pass.wagon} (reversed)",
-      scene: Scene { ..pass.scene, is_reversed: true },
+    case,
+    Case {
+      ..case,
+      wagon: "{case.wagon} (reversed)",
+      scene: Scene { ..case.scene, is_reversed: true },
     },
   ]
 }
@@ -152,8 +152,8 @@ fn expect_nearest(scene: Scene, tick: Int, text: Str) {
 }
 
 // Checks the whole of a run, taking each part that isn't listed as clear. Returns its verdicts.
-fn check_pass(pass: Pass, required: F64, printed: Str, least: F64) -> List<Verdict> {
-  heading = "{pass.obstacle}, passed by {pass.wagon} on {pass.track}: smallest gap "
+fn check_case(case: Case, required: F64, printed: Str, least: F64) -> List<Verdict> {
+  heading = "{case.obstacle}, passed by {case.wagon} on {case.track}: smallest gap "
   var spans = List<Span>(), reached = 0, low = least
   if printed.split_text("\n\n").first_where(part => part.starts_with(heading)) is some(listing) {
     lines = listing.lines()
@@ -166,16 +166,16 @@ fn check_pass(pass: Pass, required: F64, printed: Str, least: F64) -> List<Verdi
 
       spans.push(span)
       reached = span.to
-      expect_nearest(pass.scene, span.from, row[4].trim_prefix("near "))
+      expect_nearest(case.scene, span.from, row[4].trim_prefix("near "))
     }
   }
 
-  end = (pass.scene.true_end() * 1000.0).round().to_int_clamped()
+  end = (case.scene.true_end() * 1000.0).round().to_int_clamped()
   expect reached <= end and least <= low
   if reached < end { spans.push(Span { from: reached, to: end, verdict: :clear }) }
   for span in spans {
-    for distance in pass.scene.distances(span.from, span.to, 2 + (span.to - span.from) / 20_000) {
-      actual = pass.scene.true_gap(distance)
+    for distance in case.scene.distances(span.from, span.to, 2 + (span.to - span.from) / 20_000) {
+      actual = case.scene.true_gap(distance)
       expect actual >= low
       expect_verdict(span.verdict, actual, required)
     }
@@ -198,19 +198,19 @@ fn check_sample(seed: u32) {
   layout.add_file(sample.text)
   limit = if rng.chance(0.3) { rng.between(1, 40) } else { 200_000 }
   printed = report(survey.survey(layout, limit)) catch refusal {
-    expect refusal is :joint(_) and has_unswept_joint(sample.passes)
+    expect refusal is :joint(_) and has_unswept_joint(sample.cases)
     return
   }
 
   rows = printed.split_text("\n\n").list()[1].lines()[1..].map(cells)
-  expect sample.passes.all(pass => rows.count(row => row[0] == pass.obstacle) == 1)
+  expect sample.cases.all(case => rows.count(row => row[0] == case.obstacle) == 1)
   for row in rows {
-    passes = sample.passes.filter(pass => pass.obstacle == row[0])
+    cases = sample.cases.filter(case => case.obstacle == row[0])
     (verdict, gap) = (verdict_of(row[1]), range_of(row[2]))
-    verdicts = passes.flat_map(pass => check_pass(pass, sample.required, printed, gap.low))
+    verdicts = cases.flat_map(case => check_case(case, sample.required, printed, gap.low))
     expect verdict == worst_of(verdicts)
 
-    named = passes.first_where(pass => pass.wagon == row[3] and pass.track == row[4])
+    named = cases.first_where(case => case.wagon == row[3] and case.track == row[4])
       else panic("there's no such run")
     actual = named.scene.true_gap(named.scene.distance_at(tick_of(row[5])))
     expect actual <= gap.high
@@ -251,7 +251,7 @@ fn random_part(
       model.last_rear_distance(samples.part_of(laid.rails, 0, to else length), scene.spacing)
     }
 
-    for way in both_ways(Pass { obstacle: "", wagon: "w{index}", track, scene }) {
+    for way in both_ways(Case { obstacle: "", wagon: "w{index}", track, scene }) {
       sides.push(Side { wagon: way.wagon, track, scene: way.scene, from: from else 0.0, to: end })
     }
   }

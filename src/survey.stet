@@ -1,4 +1,5 @@
-// Sweeps every wagon, facing each way, along every track and past every obstacle.
+// Checks a whole layout. It's either refused, or every run is swept past every obstacle, and the
+// runs of each passing are swept past each other.
 part neighbors
 
 import cores
@@ -13,7 +14,7 @@ import ./run { Run }
 import ./run_list { has_both_ways, is_asked_for, runs_of }
 import ./sweep { Limit, Verdict }
 import ./track { Track }
-import ./traffic { Meeting }
+import ./other_track { Meeting }
 
 pub data Survey {
   required_gap: F64,

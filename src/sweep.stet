@@ -1,11 +1,12 @@
-// Sweeps one wagon past one obstacle, halving each stretch of the run until it's settled.
-part passing
+// Sweeps one run, halving each stretch of it until it's settled. This file has the verdicts and the
+// sweep past an obstacle. passing_sweep.stet has the sweep past the wagons of another track.
+part passing_sweep
 
 import ./gap { Approach, Gap, Leg, gap_between }
 import ./interval { Interval }
 import ./plane { Shape }
 import ./run { Pose, Run }
-import ./traffic { Meeting, Query, Rival, Traffic, is_on, nearer }
+import ./other_track { Meeting, Query, Rival, OtherTrack, is_on, nearer }
 
 // These are in order, from best to worst.
 pub table Verdict | label: Str {

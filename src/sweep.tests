@@ -95,8 +95,13 @@ test "every verdict and bound holds in the model, whatever the limit" (seed: u32
   }
 }
 
-fn pass_scenes(scene: Scene, others: [Scene], required: F64, limit: Limit = 200_000) -> Pass {
-  pass(scene.run(), others.map(other => other.run()), exactly(required), limit)
+fn pass_scenes(
+  scene: Scene,
+  others: [Scene],
+  required: F64,
+  limit: Limit = 200_000,
+) -> PassingSweep {
+  sweep_passing(scene.run(), others.map(other => other.run()), exactly(required), limit)
 }
 
 fn moved(scene: Scene, x: F64, y: F64, heading: F64 = 0.0) -> Scene {
@@ -167,7 +172,7 @@ test "every verdict and bound of a passing holds in the model, whatever the limi
   end = unplaced.true_end()
   other = scene.beside(edit rng, rng.float() * scene.true_end(), unplaced, rng.float() * end)
   required = if rng.chance(0.2) { 0.0 } else { between(edit rng, 0, 30) }
-  Pass { swept, closest: met } =
+  PassingSweep { swept, closest: met } =
     pass_scenes(scene, [other], required, if limit is some(few) { Int(few) + 1 } else { 200_000 })
 
   for span in swept.spans {

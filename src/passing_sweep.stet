@@ -60,9 +60,15 @@ fn may_undercut(near: Approach, gap: F64) -> Bool {
 
 // Measures the rivals of a longer stretch against this one. It sets aside those that no longer
 // matter, and halves the rest until they're as fine as the stretch.
-fn Encounter.sift(edit self, edit traffic: Traffic, run: Run, required: Interval, smallest: F64) {
-  proved require @loses_none(run, traffic.runs)
-  claim @is_sound(run, traffic.runs)
+fn Encounter.sift(
+  edit self,
+  edit other_track: OtherTrack,
+  run: Run,
+  required: Interval,
+  smallest: F64,
+) {
+  proved require @loses_none(run, other_track.runs)
+  claim @is_sound(run, other_track.runs)
   claim @stretch.start.tick == old @stretch.start.tick
     and @stretch.end.tick == old @stretch.end.tick
 
@@ -75,7 +81,7 @@ fn Encounter.sift(edit self, edit traffic: Traffic, run: Run, required: Interval
       }
     }
 
-    if @stretch.is_finer_than(rival) and traffic.has_room() {
+    if @stretch.is_finer_than(rival) and other_track.has_room() {
       waiting.extend(rival.halves())
     } else {
       waiting.push(rival)
@@ -86,18 +92,18 @@ fn Encounter.sift(edit self, edit traffic: Traffic, run: Run, required: Interval
   @stretch.gap.low = @settled_low
   while waiting.pop() is some(next) {
     invariant every query: Query {
-      if @stretch.has(query, traffic.runs)
-          and not query.is_kept(run, traffic.runs)
+      if @stretch.has(query, other_track.runs)
+          and not query.is_kept(run, other_track.runs)
           and not (any later in waiting { later.has(query) }) {
         not query.gap <= @stretch.gap.low
           and (not query.gap <= @settled_low or any kept in @rivals { kept.has(query) })
       }
     }
 
-    rival = traffic.measure(ours, next.wagon, next.from, next.to)
+    rival = other_track.measure(ours, next.wagon, next.from, next.to)
     matters =
       leaves_doubt(rival.near, @stretch.gap.high, required) or may_undercut(rival.near, smallest)
-    if matters and @stretch.is_finer_than(rival) and traffic.has_room() {
+    if matters and @stretch.is_finer_than(rival) and other_track.has_room() {
       waiting.extend(rival.halves())
       continue
     }
@@ -108,38 +114,39 @@ fn Encounter.sift(edit self, edit traffic: Traffic, run: Run, required: Interval
 }
 
 // Lowers the upper bound, by following the wagons that were met at the stretch's ends.
-fn Encounter.follow(edit self, edit traffic: Traffic, run: Run) {
+fn Encounter.follow(edit self, edit other_track: OtherTrack, run: Run) {
   for found in [@at_start, @at_end] {
     if @stretch.gap.high > 0.0 and found is some(meeting) {
-      @stretch.gap.high = min(@stretch.gap.high, traffic.follow(@stretch.leg(run), meeting))
+      @stretch.gap.high = min(@stretch.gap.high, other_track.follow(@stretch.leg(run), meeting))
     }
   }
 }
 
-type Passer { run: read Run, required: Interval, traffic: Traffic, closest: Meeting }
+// Divides one run into encounters, and remembers the closest meeting that it has found so far.
+type Divider { run: read Run, required: Interval, other_track: OtherTrack, closest: Meeting }
 
-fn Passer.search(edit self, pose: Pose, rivals: [Rival]) -> Meeting {
-  meeting = @traffic.search(@run, pose, rivals)
+fn Divider.search(edit self, pose: Pose, rivals: [Rival]) -> Meeting {
+  meeting = @other_track.search(@run, pose, rivals)
   @closest = nearer(@closest, meeting)
   meeting
 }
 
-fn Passer.narrow(edit self, take encounter: Encounter) -> Encounter {
-  proved require encounter.loses_none(@run, @traffic.runs)
-  claim result.is_sound(@run, @traffic.runs)
+fn Divider.narrow(edit self, take encounter: Encounter) -> Encounter {
+  proved require encounter.loses_none(@run, @other_track.runs)
+  claim result.is_sound(@run, @other_track.runs)
   claim result.stretch.start.tick == old encounter.stretch.start.tick
   claim result.stretch.end.tick == old encounter.stretch.end.tick
 
-  encounter.follow(edit @traffic, @run)
-  encounter.sift(edit @traffic, @run, @required, min(@closest.gap, encounter.stretch.gap.high))
+  encounter.follow(edit @other_track, @run)
+  encounter.sift(edit @other_track, @run, @required, min(@closest.gap, encounter.stretch.gap.high))
   encounter
 }
 
-fn Passer.halve(edit self, whole: Encounter) -> (Encounter, Encounter) {
+fn Divider.halve(edit self, whole: Encounter) -> (Encounter, Encounter) {
   spec from = whole.stretch.start.tick
   spec to = whole.stretch.end.tick
-  proved require whole.loses_none(@run, @traffic.runs), from <= to
-  claim result.0.is_sound(@run, @traffic.runs) and result.1.is_sound(@run, @traffic.runs)
+  proved require whole.loses_none(@run, @other_track.runs), from <= to
+  claim result.0.is_sound(@run, @other_track.runs) and result.1.is_sound(@run, @other_track.runs)
   claim result.0.stretch.start.tick == from and result.1.stretch.end.tick == to
   claim result.0.stretch.end.tick == result.1.stretch.start.tick
   claim if to - from >= 2 { from < result.0.stretch.end.tick < to }
@@ -161,19 +168,19 @@ fn Passer.halve(edit self, whole: Encounter) -> (Encounter, Encounter) {
   (@narrow(first), @narrow(second))
 }
 
-fn Passer.is_unsettled(self, encounter: Encounter) -> Bool {
+fn Divider.is_unsettled(self, encounter: Encounter) -> Bool {
   high = encounter.stretch.gap.high
   encounter.rivals.any(rival => {
     leaves_doubt(rival.near, high, @required) or may_undercut(rival.near, min(@closest.gap, high))
   })
 }
 
-fn Passer.needs_halving(self, encounter: Encounter) -> Bool {
+fn Divider.needs_halving(self, encounter: Encounter) -> Bool {
   encounter.stretch.end.tick - encounter.stretch.start.tick >= 2 and @is_unsettled(encounter)
 }
 
 // Tries for a closer meeting, at both ends of the stretch that may come closest.
-fn Passer.probe(edit self, encounters: [Encounter]) {
+fn Divider.probe(edit self, encounters: [Encounter]) {
   lowest = encounters.min_by(encounter => encounter.stretch.gap.low)
     else panic("a run has at least one stretch")
 
@@ -193,11 +200,11 @@ spec fn are_chained(encounters: [Encounter], end_tick: Int) -> Bool {
     and every encounter in encounters { encounter.stretch.start.tick < encounter.stretch.end.tick }
 }
 
-fn Passer.halve_unsettled(edit self, encounters: [Encounter], limit: Limit) -> List<Encounter> {
+fn Divider.halve_unsettled(edit self, encounters: [Encounter], limit: Limit) -> List<Encounter> {
   proved require encounters.size > 0
     and are_chained(encounters, encounters[encounters.size - 1].stretch.end.tick)
-  proved require every encounter in encounters { encounter.is_sound(@run, @traffic.runs) }
-  claim every encounter in result { encounter.is_sound(@run, @traffic.runs) }
+  proved require every encounter in encounters { encounter.is_sound(@run, @other_track.runs) }
+  claim every encounter in result { encounter.is_sound(@run, @other_track.runs) }
   claim are_chained(result, encounters[encounters.size - 1].stretch.end.tick)
   claim result.size <= max(encounters.size, limit)
 
@@ -210,10 +217,10 @@ fn Passer.halve_unsettled(edit self, encounters: [Encounter], limit: Limit) -> L
     }
 
     // Each half inherits the rivals and the settled bound of the whole, so nothing is lost.
-    invariant every done in halved { done.is_sound(@run, @traffic.runs) }
+    invariant every done in halved { done.is_sound(@run, @other_track.runs) }
     invariant halved.size + encounters.size - index == count <= max(encounters.size, limit)
 
-    if count < limit and @traffic.has_room() and @needs_halving(encounter) {
+    if count < limit and @other_track.has_room() and @needs_halving(encounter) {
       (first, second) = @halve(encounter)
       halved.push(first)
       halved.push(second)
@@ -238,13 +245,13 @@ fn divide(run: Run, others: [Run], required: Interval, limit: Limit) -> Division
     gap: Gap { low: 0.0, high: F64.infinity(), slack: 0.0 },
   }
 
-  var traffic = Traffic.new(others, limit)
-  rivals = traffic.measure_all(whole.leg(run))
-  at_start = traffic.search(run, whole.start, rivals)
-  at_end = traffic.search(run, whole.end, rivals)
-  var passer = Passer { run, required, traffic, closest: nearer(at_start, at_end) }
+  var other_track = OtherTrack.new(others, limit)
+  rivals = other_track.measure_all(whole.leg(run))
+  at_start = other_track.search(run, whole.start, rivals)
+  at_end = other_track.search(run, whole.end, rivals)
+  var divider = Divider { run, required, other_track, closest: nearer(at_start, at_end) }
   var encounters: List<Encounter> = [
-    passer.narrow(Encounter {
+    divider.narrow(Encounter {
       stretch: whole,
       rivals,
       settled_low: F64.infinity(),
@@ -255,32 +262,33 @@ fn divide(run: Run, others: [Run], required: Interval, limit: Limit) -> Division
 
   loop {
     // Every round works on the same runs, and still accounts for all of their positions.
-    invariant identical(passer.run, run) and identical(passer.traffic.runs[..], others)
+    invariant identical(divider.run, run) and identical(divider.other_track.runs[..], others)
     invariant every encounter in encounters { encounter.is_sound(run, others) }
     invariant are_chained(encounters, run.last_tick) and encounters.size <= limit
 
-    passer.probe(encounters)
-    halved = passer.halve_unsettled(encounters, limit)
+    divider.probe(encounters)
+    halved = divider.halve_unsettled(encounters, limit)
     if halved.size == encounters.size { break }
     encounters = halved
   }
 
   Division {
     stretches: encounters.map(encounter => encounter.stretch),
-    closest: passer.closest,
+    closest: divider.closest,
     reached_limit: encounters.any(encounter => {
-      if passer.traffic.has_room() {
-        passer.needs_halving(encounter)
+      if divider.other_track.has_room() {
+        divider.needs_halving(encounter)
       } else {
-        passer.is_unsettled(encounter)
+        divider.is_unsettled(encounter)
       }
     }),
   }
 }
 
-pub data Pass { swept: Sweep, closest: Meeting }
+// One run's sweep past the other track, and the wagon there that comes closest to it.
+pub data PassingSweep { swept: Sweep, closest: Meeting }
 
-pub fn pass(run: Run, others: [Run], required: Interval, limit: Limit) -> Pass {
+pub fn sweep_passing(run: Run, others: [Run], required: Interval, limit: Limit) -> PassingSweep {
   spec stretches = divide(run, others, required, limit).stretches
   claim (result.swept.verdict == :clear)
     == every stretch in stretches { keeps_gap(stretch.gap, required) }
@@ -316,5 +324,5 @@ pub fn pass(run: Run, others: [Run], required: Interval, limit: Limit) -> Pass {
     reached_limit: divided.reached_limit,
   }
 
-  Pass { swept, closest: divided.closest }
+  PassingSweep { swept, closest: divided.closest }
 }

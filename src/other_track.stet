@@ -1,4 +1,5 @@
-// The wagons on the other track of a passing, and the work that's been spent on them.
+// The wagons on the other track of a passing, as one run sees them. This measures them, searches
+// them for the one that comes closest, and counts that work against the limit.
 import ./gap { Approach, Leg, approach, gap_in_step }
 import ./plane { point }
 import ./run { Pose, Run, ticks_per_mm }
@@ -9,7 +10,7 @@ pub data Rival { wagon: Int, from: Int, to: Int, near: Approach }
 // The gap is at most this with our wagon at `tick`, and that one of theirs at `other_tick`.
 pub data Meeting { tick: Int, wagon: Int, other_tick: Int, gap: F64 }
 
-pub type Traffic {
+pub type OtherTrack {
   pub readonly runs: List<Run>,
   limit: Int,
   poses: Map<(Int, Int), Pose>,  // by wagon and tick, since neighboring stretches share them
@@ -61,20 +62,20 @@ spec fn Query.is_kept_on(
       <= approach(Leg { run, start: a, end: b }, Leg { run: others[@wagon], start: c, end: d }).low
 }
 
-pub fn Traffic.new(runs: [Run], limit: Int) -> Traffic {
+pub fn OtherTrack.new(runs: [Run], limit: Int) -> OtherTrack {
   claim identical(result.runs[..], runs)
 
-  Traffic { runs: copy runs, limit, poses: Map(), measured: 0 }
+  OtherTrack { runs: copy runs, limit, poses: Map(), measured: 0 }
 }
 
 // README.md says how the limit is counted.
 const pairs_per_stretch = 50
 
-pub fn Traffic.has_room(self) -> Bool {
+pub fn OtherTrack.has_room(self) -> Bool {
   @poses.size / @runs.size <= @limit and @measured / @runs.size / pairs_per_stretch < @limit
 }
 
-fn Traffic.pose(edit self, wagon: Int, tick: Int) -> Pose {
+fn OtherTrack.pose(edit self, wagon: Int, tick: Int) -> Pose {
   claim is_pose_of(@runs, wagon, tick, result)
 
   if @poses.get((wagon, tick)) is some(known) { return known }
@@ -83,7 +84,7 @@ fn Traffic.pose(edit self, wagon: Int, tick: Int) -> Pose {
   pose
 }
 
-pub fn Traffic.measure(edit self, ours: Leg, wagon: Int, from: Int, to: Int) -> Rival {
+pub fn OtherTrack.measure(edit self, ours: Leg, wagon: Int, from: Int, to: Int) -> Rival {
   claim result.wagon == wagon and result.from == from and result.to == to
   claim every query: Query {
     if is_on(ours.run, ours.start)
@@ -112,7 +113,7 @@ pub fn Traffic.measure(edit self, ours: Leg, wagon: Int, from: Int, to: Int) -> 
   rival
 }
 
-pub fn Traffic.measure_all(edit self, ours: Leg) -> List<Rival> {
+pub fn OtherTrack.measure_all(edit self, ours: Leg) -> List<Rival> {
   claim result.size == @runs.size
   claim every i, rival in result {
     rival.wagon == i and rival.from == 0 and rival.to == @runs[i].last_tick
@@ -137,7 +138,7 @@ pub fn Rival.halves(self) -> [Rival; 2] {
   [Rival { ..self, to: @middle() }, Rival { ..self, from: @middle() }]
 }
 
-fn Traffic.meet(edit self, standing: Leg, wagon: Int, other_tick: Int) -> Meeting {
+fn OtherTrack.meet(edit self, standing: Leg, wagon: Int, other_tick: Int) -> Meeting {
   pose = @pose(wagon, other_tick)
   gap = gap_in_step(standing, Leg { run: @runs[wagon], start: pose, end: pose }, false)
   Meeting { tick: standing.start.tick, wagon, other_tick, gap }
@@ -147,7 +148,7 @@ const search_precision = 0.0005
 
 // Looks among the rivals for the worst that can happen to a wagon that stands at this pose. No
 // verdict depends on its finding the very worst.
-pub fn Traffic.search(edit self, run: Run, pose: Pose, rivals: [Rival]) -> Meeting {
+pub fn OtherTrack.search(edit self, run: Run, pose: Pose, rivals: [Rival]) -> Meeting {
   standing = Leg { run, start: pose, end: pose }
   likeliest = rivals.min_by(rival => rival.near.low) else panic("there's a rival to search")
   var best = @meet(standing, likeliest.wagon, likeliest.from)
@@ -178,7 +179,7 @@ pub fn nearer(a: Meeting, b: Meeting) -> Meeting {
 
 // Takes a meeting at one end of our leg, and has the other wagon keep pace along the rest of it.
 // Returns a gap that this brings every position on the leg down to.
-pub fn Traffic.follow(edit self, ours: Leg, meeting: Meeting) -> F64 {
+pub fn OtherTrack.follow(edit self, ours: Leg, meeting: Meeting) -> F64 {
   is_at_start = meeting.tick == ours.start.tick
   (here, there) = if is_at_start { (ours.start, ours.end) } else { (ours.end, ours.start) }
   met = @pose(meeting.wagon, meeting.other_tick)

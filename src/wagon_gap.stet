@@ -49,24 +49,24 @@ pub fn gap_in_step(a: Leg, b: Leg, is_opposed: Bool) -> F64 {
   pair = Pair.new(a, b)
   (ours, theirs) = (pair.patches(), pair.swapped().patches())
   body_trails = ours.map(patch => patch.diagonal(false, is_opposed))
-  obstacle_trails = theirs.map(patch => patch.diagonal(is_opposed, false))
+  other_trails = theirs.map(patch => patch.diagonal(is_opposed, false))
   var high = F64.infinity()
   for trail in body_trails { high = min(high, trail.farthest(b.run.body)) }
-  for trail in obstacle_trails { high = min(high, trail.farthest(a.run.body)) }
+  for trail in other_trails { high = min(high, trail.farthest(a.run.body)) }
 
   // The tests for overlap are slow, and can't succeed if the wagons at most touch.
   apart = max(beyond(ours, box_of(b.run.body)), beyond(theirs, box_of(a.run.body)))
   if apart > -8.0 * pair.error { return high }
 
-  passage = Passage {
+  shapes = MovingShapes {
     body: a.run.body,
-    obstacle: b.run.body,
+    other: b.run.body,
     body_trails,
-    obstacle_trails,
+    other_trails,
     error: pair.error,
   }
 
-  if passage.always_overlaps() or passage.has_edge_inside() { 0.0 } else { high }
+  if shapes.always_overlaps() or shapes.has_edge_inside() { 0.0 } else { high }
 }
 
 // The whole wagon stays in this circle. On a long leg, that says more than a drift does.
