@@ -2,10 +2,11 @@
 import markup
 import ./finding { Finding }
 import ./interval { exactly }
+import ./passing { PassingFinding }
 import ./plane { Point, Shape, coordinates, fixed, point }
 import ./report
 import ./run { Run, ticks_per_mm }
-import ./survey { PassingFinding, Survey }
+import ./survey { Survey }
 import ./sweep { Verdict }
 import ./track { Track }
 
@@ -141,7 +142,7 @@ fn passing_annotation(finding: PassingFinding, unit: F64) -> Html {
   for index, stand in [first, second] {
     (body, away) = (bodies[index], if index == 0 { outward } else { -outward })
     side = body.points.map(p => away.dot(p - middle(body))).max() else panic("a wagon has corners")
-    title = "{finding.neighbors.name}: {verdict.label}"
+    title = "{finding.sides.name}: {verdict.label}"
     detail = "{report.wagon(stand.run)}, gap {gap}"
     marks.push(outline(body, verdict, unit))
     marks.push(caption(title, detail, color(verdict), middle(body) + away * side, away, unit))

@@ -17,7 +17,7 @@ fn with_passing_headings(rows: [List<Text>]) -> Text {
 // The row gives the passing's own verdict and smallest gap.
 spec fn sums_up_passing(row: [Text], finding: PassingFinding) -> Bool {
   row.size == 7
-    and row[0] == finding.neighbors.name
+    and row[0] == finding.sides.name
     and row[1] == finding.sweeps.verdict().label
     and row[2] == bounds(finding.sweeps.smallest_gap(), :hundredths)
 }
@@ -34,7 +34,7 @@ fn passing_row(finding: PassingFinding) -> List<Text> {
 
   (first, second) = finding.closest_pair()
   [
-    finding.neighbors.name,
+    finding.sides.name,
     finding.sweeps.verdict().label,
     bounds(finding.sweeps.smallest_gap(), :hundredths),
     wagon(first.run),
@@ -67,18 +67,18 @@ fn passing_listings(passings: [PassingFinding]) -> List<Text> {
 }
 
 fn passing_details(finding: PassingFinding, index: Int, swept: Sweep) -> Text {
-  spec rows = passing_span_rows(finding.neighbors.run(index), swept)
+  spec rows = passing_span_rows(finding.sides.pairings()[index].run, swept)
   claim result.starts_with(passing_title(finding, index, swept) + lined_up(rows))
 
   passing_title(finding, index, swept)
-    + lined_up(passing_span_rows(finding.neighbors.run(index), swept))
+    + lined_up(passing_span_rows(finding.sides.pairings()[index].run, swept))
     + limit_note(swept)
 }
 
 fn passing_title(finding: PassingFinding, index: Int, swept: Sweep) -> Text {
-  run = finding.neighbors.run(index)
-  other = finding.neighbors.others(index)[0].track
-  "{finding.neighbors.name}, {wagon(run)} on {run.track.name} passing {other.name}: "
+  run = finding.sides.pairings()[index].run
+  other = finding.sides.pairings()[index].others[0].track
+  "{finding.sides.name}, {wagon(run)} on {run.track.name} passing {other.name}: "
     + "smallest gap {bounds(swept.smallest_gap, :hundredths)}\n"
 }
 

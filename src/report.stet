@@ -5,9 +5,10 @@ import unicode
 import ./finding { Finding }
 import ./interval { Interval }
 import ./keep { Access }
+import ./passing { PassingFinding }
 import ./plane { coordinates, fixed }
 import ./run { Run, ticks_per_mm }
-import ./survey { PassingFinding, Survey }
+import ./survey { Survey }
 import ./sweep { Span, Sweep, Verdict }
 
 pub fn report(survey: Survey) -> Text {

@@ -1,20 +1,15 @@
 // Checks a whole layout. It's either refused, or every run is swept past every obstacle, and the
 // runs of each passing are swept past each other.
-part neighbors
-
-import cores
-import ./finding { Finding, Sweeps, examine, is_examined }
-import ./interval { Interval, around, exactly }
+import ./finding { Finding, examine, is_examined }
+import ./interval { around }
 import ./joint { are_run_over, check_joints, has_swept_joints }
 import ./keep { Access, access_to, check_bans, has_known_names, is_access_to, may_use }
-import ./layout { Ban, Layout, Obstacle, Part, Passing }
-import ./plane
+import ./layout { Layout }
+import ./passing { PassingFinding, check_names, sides_of }
 import ./refusal { Refusal }
 import ./run { Run }
 import ./run_list { has_both_ways, is_asked_for, runs_of }
 import ./sweep { Limit, Verdict }
-import ./track { Track }
-import ./other_track { Meeting }
 
 pub data Survey {
   required_gap: F64,
@@ -58,7 +53,7 @@ pub fn survey(layout: Layout, limit: Limit) -> Survey {
 
   claim if succeeds { result.passings.size == layout.passings.size }
   claim if succeeds {
-    every i, finding in result.passings { finding.neighbors.name == layout.passings[i].name }
+    every i, finding in result.passings { finding.sides.name == layout.passings[i].name }
   }
 
   // A file that was left off the command line mustn't look like a layout that's clear.
@@ -68,7 +63,7 @@ pub fn survey(layout: Layout, limit: Limit) -> Survey {
   // Nor may scenery or a passing that no wagon was run past.
   claim if succeeds { not result.runs.is_empty() }
   claim if succeeds {
-    every finding in result.passings { finding.neighbors.has_wagons() }
+    every finding in result.passings { finding.sides.has_wagons() }
   }
 
   claim if succeeds {
@@ -85,7 +80,7 @@ pub fn survey(layout: Layout, limit: Limit) -> Survey {
   // A passing's mistakes come with a file and a line, which says more than that there's no track,
   // or that some track is too short.
   check_names(layout)
-  neighbors = layout.passings.map(passing => neighbors_of(passing, layout))
+  passing_sides = layout.passings.map(passing => sides_of(passing, layout))
 
   if layout.tracks.is_empty() { fail Refusal.missing("track") }
   if layout.wagons.is_empty() { fail Refusal.missing("wagon") }
@@ -97,14 +92,14 @@ pub fn survey(layout: Layout, limit: Limit) -> Survey {
   // blamed if the layout has some run.
   runs = runs_of(layout.tracks, layout.wagons, layout.bans)
   if runs.is_empty() { fail Refusal.nothing_to_run }
-  for index, pair in neighbors { pair.check_wagons(layout.passings[index]) }
+  for index, sides in passing_sides { sides.check_wagons(layout.passings[index]) }
 
   // An overlap is measured with the wagon standing at the track's end, so it has to fit first.
   check_joints(runs, layout.tracks, layout.bans)
 
   // Nothing is refused from here on, so a mistake never has to wait for the slow part.
   findings = layout.obstacles.map(obstacle => examine(obstacle, runs, around(required_gap), limit))
-  passings = neighbors.map(pair => pair.examine(around(required_gap), limit))
+  passings = passing_sides.map(sides => sides.examine(around(required_gap), limit))
   tracks = layout.tracks.map(track => access_to(track, layout))
   Survey { required_gap, tracks, runs, findings, passings }
 }

@@ -80,7 +80,7 @@ test "a loop is only passed over its joint if the part covers all of it" {
 
   surveyed =
     survey_of(gap_line + track_line + ring + van_line + "passing a main and ring {from} {to}")
-  run = surveyed.passings[0].neighbors.second[0]
+  run = surveyed.passings[0].sides.second[0]
   last = run.pose(run.last_tick)
   if is_at_start and is_at_end {
     expect last.rear_distance.middle().is_near(3141.59, 1e-6)
@@ -135,13 +135,13 @@ test "keeping wagons off tracks takes away their runs there, and changes no othe
   expect fewer.findings.map(finding => finding.sweeps.by_run)
     == all.findings.map(finding => left.map(index => finding.sweeps.by_run[index]))
 
-  before = all.passings[0].neighbors
+  before = all.passings[0].sides
   sides =
     [before.first, before.second].map(runs => runs.filter(run => is_left(run, keeps)).map(label))
   if sides.any(side => side.is_empty()) {
     expect survey_of(text + rules + passing) fails :passing(_, _)
   } else {
-    after = survey_of(text + rules + passing).passings[0].neighbors
+    after = survey_of(text + rules + passing).passings[0].sides
     expect sides == [after.first.map(label), after.second.map(label)]
   }
 }

@@ -1,13 +1,24 @@
-// Finds the runs that a passing asks for, and sweeps each one past those of the other track.
-part of survey
+// Carries out a `passing` statement: finds the runs on its two sides, or refuses it, and sweeps
+// each run past those of the other side. The rest of the work is in three layers:
+// - passing_sweep.stet divides one run into stretches, until each has a verdict.
+// - other_track.stet measures and searches the other side's wagons for it.
+// - wagon_gap.stet bounds the gap between two wagons that are both moving.
+import cores
+import ./finding { Sweeps }
+import ./interval { Interval, around }
+import ./layout { Layout, Part, Passing }
+import ./other_track { Meeting }
+import ./plane
+import ./refusal { Refusal }
+import ./run { Run }
+import ./run_list { runs_of }
+import ./sweep { Limit, sweep_passing }
+import ./track { Track }
 
 // Each list has every wagon that may use the track, facing each way, on that part.
-pub data Neighbors { name: Text, first: List<Run>, second: List<Run> }
+pub data Sides { name: Text, first: List<Run>, second: List<Run> }
 
-// There's a sweep and a closest meeting for each of the first track's runs, and then the second's.
-pub data PassingFinding { neighbors: Neighbors, sweeps: Sweeps, meetings: List<Meeting> }
-
-fn check_names(layout: Layout) {
+pub fn check_names(layout: Layout) {
   for index, passing in layout.passings {
     if layout.passings[..index].any(other => other.name == passing.name)
         or layout.obstacles.any(other => other.name == passing.name) {
@@ -16,7 +27,7 @@ fn check_names(layout: Layout) {
   }
 }
 
-fn neighbors_of(passing: Passing, layout: Layout) -> Neighbors {
+pub fn sides_of(passing: Passing, layout: Layout) -> Sides {
   claim if succeeds { result.name == passing.name }
 
   first = runs_on(passing.first, passing, layout)
@@ -27,12 +38,12 @@ fn neighbors_of(passing: Passing, layout: Layout) -> Neighbors {
     fail Refusal.passing(passing, "the two parts of track {passing.first.track} overlap")
   }
 
-  Neighbors { name: passing.name, first, second }
+  Sides { name: passing.name, first, second }
 }
 
-spec fn Neighbors.has_wagons(self) -> Bool { @first.size > 0 and @second.size > 0 }
+pub spec fn Sides.has_wagons(self) -> Bool { @first.size > 0 and @second.size > 0 }
 
-fn Neighbors.check_wagons(self, passing: Passing) {
+pub fn Sides.check_wagons(self, passing: Passing) {
   claim succeeds == @has_wagons()
 
   if @first.is_empty() or @second.is_empty() {
@@ -93,24 +104,26 @@ fn kept_to(part: Part, run: Run) -> Run {
   }
 }
 
-// These take the index of a pass.
-pub fn Neighbors.run(self, index: Int) -> read Run {
-  if index < @first.size { @first[index] } else { @second[index - @first.size] }
+// One run of a passing, and the other side's runs that it's swept past.
+pub data Pairing { run: read Run, others: [Run], is_on_first: Bool }
+
+pub fn Sides.pairings(self) -> List<Pairing> {
+  claim result.size == @first.size + @second.size
+
+  @first.map(run => Pairing { run, others: @second, is_on_first: true })
+    + @second.map(run => Pairing { run, others: @first, is_on_first: false })
 }
 
-pub fn Neighbors.others(self, index: Int) -> [Run] {
-  if index < @first.size { @second } else { @first }
-}
+// There's a sweep and a closest meeting for each of the sides' pairings, in the same order.
+pub data PassingFinding { sides: Sides, sweeps: Sweeps, meetings: List<Meeting> }
 
-fn Neighbors.examine(self, required: Interval, limit: Limit) -> PassingFinding {
-  claim identical(result.neighbors, self)
-    and result.sweeps.by_run.size == @first.size + @second.size
+pub fn Sides.examine(self, required: Interval, limit: Limit) -> PassingFinding {
+  claim identical(result.sides, self) and result.sweeps.by_run.size == @first.size + @second.size
 
-  indexes = List.filled_by(@first.size + @second.size, index => index)
-  passes =
-    cores.map(indexes, index => sweep.sweep_passing(@run(index), @others(index), required, limit))
-  sweeps = Sweeps { by_run: passes.map(passed => passed.swept) }
-  PassingFinding { neighbors: self, sweeps, meetings: passes.map(passed => passed.closest) }
+  found =
+    cores.map(@pairings(), pairing => sweep_passing(pairing.run, pairing.others, required, limit))
+  sweeps = Sweeps { by_run: found.map(one => one.swept) }
+  PassingFinding { sides: self, sweeps, meetings: found.map(one => one.closest) }
 }
 
 // A wagon at one tick of its run.
@@ -119,8 +132,9 @@ pub data Stand { run: read Run, tick: Int }
 // Returns the first track's wagon and then the second's, where they're known to come closest.
 pub fn PassingFinding.closest_pair(self) -> (Stand, Stand) {
   index = @sweeps.closest_run()
+  pairing = @sides.pairings()[index]
   meeting = @meetings[index]
-  own = Stand { run: @neighbors.run(index), tick: meeting.tick }
-  other = Stand { run: @neighbors.others(index)[meeting.wagon], tick: meeting.other_tick }
-  if index < @neighbors.first.size { (own, other) } else { (other, own) }
+  own = Stand { run: pairing.run, tick: meeting.tick }
+  other = Stand { run: pairing.others[meeting.wagon], tick: meeting.other_tick }
+  if pairing.is_on_first { (own, other) } else { (other, own) }
 }
