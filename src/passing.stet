@@ -59,13 +59,23 @@ fn runs_on(part: Part, passing: Passing, layout: Layout) -> List<Run> {
     else fail Refusal.passing(passing, "there's no track {part.track}")
   if distance_problem(part, track) is some(problem) { fail Refusal.passing(passing, problem) }
 
-  (runs_of([track], layout.wagons, layout.bans).map(run => kept_to(part, run))) catch refusal {
-    :misfit(wagon, _, :track_too_short) = refusal else fail refusal
-    fail Refusal.passing(
-      passing,
-      "its part of track {track.name} must be longer than the pivots of wagon {wagon} need to stand on it",
-    )
+  whole = runs_of([track], layout.wagons, layout.bans) catch bad {
+    match bad.misfit {
+      :curve_too_tight => fail Refusal.misfit(bad)
+      :track_too_short => fail too_short(passing, part, bad.wagon)
+    }
   }
+
+  if is_whole(part, track) { return whole }
+  (from, to) = ends_of(part, track)
+  whole.map(run => run.between(from, to) catch _ { fail too_short(passing, part, run.wagon_name) })
+}
+
+fn too_short(passing: Passing, part: Part, wagon: Str) -> Refusal {
+  Refusal.passing(
+    passing,
+    "its part of track {part.track} must be longer than the pivots of wagon {wagon} need to stand on it",
+  )
 }
 
 // A track's length is printed to thousandths, so a distance that's copied from there may be off.
@@ -92,16 +102,14 @@ fn is_whole(part: Part, track: Track) -> Bool {
     and (part.to else track.length.middle()) >= track.length.minus(around(end_tolerance)).low
 }
 
-fn kept_to(part: Part, run: Run) -> Run {
-  if is_whole(part, run.track) { return run }
-  var end = run.track.length
+// Returns the part's two distances. One that's just beyond the track's end means that end.
+fn ends_of(part: Part, track: Track) -> (Interval, Interval) {
+  var end = track.length
   if part.to is some(to) {
     end = Interval { low: min(around(to).low, end.low), high: min(around(to).high, end.high) }
   }
 
-  run.between(around(part.from else 0.0), end) catch misfit {
-    fail Refusal.misfit(run.wagon_name, run.track.name, misfit)
-  }
+  (around(part.from else 0.0), end)
 }
 
 // One run of a passing, and the other side's runs that it's swept past.

@@ -2,11 +2,11 @@
 import ./joint { Joint }
 import ./layout { Ban, Passing }
 import ./plane { coordinates }
-import ./run { Misfit }
+import ./run_list { BadFit }
 
 pub type Refusal =
   | missing(Text)
-  | misfit(wagon: Text, track: Text, Misfit)
+  | misfit(BadFit)
   | joint(Joint)            // The end overlaps no track that it leads onto.
   | joint_for_wagon(Joint)  // It overlaps one, but none that this wagon may use.
   | passing(Passing, problem: Text)
@@ -16,14 +16,21 @@ pub type Refusal =
 pub fn explain(refusal: Refusal) -> Text {
   match refusal {
     :missing(what) => "the files have no {what}"
-    :misfit(wagon, track, :curve_too_tight) => "the pivots of wagon {wagon} must be nearer together than the diameter of the tightest curve on track {track}"
-    :misfit(wagon, track, :track_too_short) =>
-      "track {track} must be longer than the pivots of wagon {wagon} need to stand on it"
+    :misfit(bad) => explain_misfit(bad)
     :joint(joint) => explain_joint(joint, "no wagon would")
     :joint_for_wagon(joint) => explain_joint(joint, "wagon {joint.wagon} wouldn't")
     :passing(passing, problem) => "{passing.file}:{passing.line}: passing {passing.name}: {problem}"
     :ban(ban, problem) => "{ban.file}:{ban.line}: keep {ban.wagon} off {ban.track}: {problem}"
     :nothing_to_run => "every wagon is kept off every track, so there's nothing to check"
+  }
+}
+
+fn explain_misfit(bad: BadFit) -> Text {
+  match bad.misfit {
+    :curve_too_tight => "the pivots of wagon {bad.wagon} must be nearer together than the diameter "
+      + "of the tightest curve on track {bad.track}"
+    :track_too_short => "track {bad.track} must be longer than the pivots of wagon {bad.wagon} "
+      + "need to stand on it"
   }
 }
 

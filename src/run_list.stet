@@ -1,10 +1,12 @@
 // Lists the runs on some tracks: every wagon that may use each one, facing each way.
 import ./keep { is_kept_off, may_use }
 import ./layout { Ban }
-import ./refusal { Refusal }
-import ./run { Run, Wagon }
+import ./run { Misfit, Run, Wagon }
 import ./symmetry { is_same_reversed, is_symmetric }
 import ./track { Track }
+
+// A wagon that can't stand on a track that it may use.
+pub data BadFit { wagon: Text, track: Text, misfit: Misfit }
 
 // The run was made from this track and this wagon alone. So no ban can change it, or its sweeps.
 spec fn is_made_of(run: Run, track: Track, wagon: Wagon, is_reversed: Bool) -> Bool {
@@ -61,6 +63,6 @@ fn start_run(track: Track, wagon: Wagon, is_reversed: Bool) -> Run {
   claim if succeeds { is_made_of(result, track, wagon, is_reversed) }
 
   Run.new(track, wagon, is_reversed) catch misfit {
-    fail Refusal.misfit(wagon.name, track.name, misfit)
+    fail BadFit { wagon: wagon.name, track: track.name, misfit }
   }
 }

@@ -90,7 +90,7 @@ pub fn survey(layout: Layout, limit: Limit) -> Survey {
 
   // Keeps are only blamed once there are known to be wagons and tracks, and one passing is only
   // blamed if the layout has some run.
-  runs = runs_of(layout.tracks, layout.wagons, layout.bans)
+  runs = runs_of(layout.tracks, layout.wagons, layout.bans) catch bad { fail Refusal.misfit(bad) }
   if runs.is_empty() { fail Refusal.nothing_to_run }
   for index, sides in passing_sides { sides.check_wagons(layout.passings[index]) }
 

@@ -39,9 +39,7 @@ test "a layout with something missing isn't called clear" {
 test "a wagon that doesn't fit a track is refused, and not skipped" {
   long = "wagon long pivots 600 body 700 30\n"
   expect survey_of(gap_line + track_line + van_line + long + post_line) fails :misfit(
-    "long",
-    "main",
-    :track_too_short,
+    run_list.BadFit { wagon: "long", track: "main", misfit: :track_too_short }
   )
 }
 
