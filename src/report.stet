@@ -1,10 +1,11 @@
-// Writes a survey as text.
-part passing_report
+// Writes a survey as text: a table of obstacles and one of passings, then the listings of runs.
+part listing
 
 import unicode
-import ./finding { Finding }
+import ./finding { Finding, Sweeps }
 import ./interval { Interval }
 import ./keep { Access }
+import ./layout { Obstacle }
 import ./passing { PassingFinding }
 import ./plane { coordinates, fixed }
 import ./run { Run, ticks_per_mm }
@@ -18,32 +19,15 @@ pub fn report(survey: Survey) -> Text {
 }
 
 fn paragraphs(survey: Survey) -> List<Text> {
-  claim survey.findings.is_empty() or result.has(summary(survey))
-  claim survey.passings.is_empty() or result.has(passing_summary(survey))
+  claim survey.findings.is_empty() or result.has(obstacle_table(survey))
+  claim survey.passings.is_empty() or result.has(passing_table(survey))
   claim result.has(conclusion(survey))
-  claim every text in passing_listings(survey.passings) { result.has(text) }
-
-  // A run is only left out if all of it is clear.
-  claim every finding in survey.findings {
-    every index, swept in finding.sweeps.by_run {
-      if swept.spans.any(span => span.verdict != :clear) {
-        index < survey.runs.size and result.has(details(finding, survey.runs[index], swept))
-      }
-    }
-  }
+  claim every listing in listings_of(survey) { listing.is_in(result) }
 
   var written: List<Text> = [introduction(survey)]
-  if not survey.findings.is_empty() { written.push(summary(survey)) }
-  if not survey.passings.is_empty() { written.push(passing_summary(survey)) }
-  for finding in survey.findings {
-    for index, swept in finding.sweeps.by_run {
-      if swept.verdict != :clear or swept.reached_limit {
-        written.push(details(finding, survey.runs[index], swept))
-      }
-    }
-  }
-
-  written.append(passing_listings(survey.passings))
+  if not survey.findings.is_empty() { written.push(obstacle_table(survey)) }
+  if not survey.passings.is_empty() { written.push(passing_table(survey)) }
+  written.append(worth_showing(listings_of(survey)))
   written.push(conclusion(survey))
   written
 }
@@ -61,98 +45,85 @@ fn track_line(access: Access) -> Text {
   "Track {track.name}: {fixed(track.length.middle(), 3)} mm, {ending}\n"
 }
 
-fn summary(survey: Survey) -> Text {
-  claim result == with_headings(summary_rows(survey))
-
-  with_headings(summary_rows(survey))
+// The row gives the obstacle's or the passing's own verdict and smallest gap.
+spec fn sums_up(row: [Text], name: Str, sweeps: Sweeps, to: Rounding) -> Bool {
+  row.size == 7
+    and row[0] == name
+    and row[1] == sweeps.verdict().label
+    and row[2] == bounds(sweeps.smallest_gap(), to)
 }
 
-fn with_headings(rows: [List<Text>]) -> Text {
+// The last four columns say where the gap is smallest.
+fn summary_row(name: Str, sweeps: Sweeps, to: Rounding, closest: [Text; 4]) -> List<Text> {
+  claim sums_up(result, name, sweeps, to)
+
+  summary: List<Text> = [name, sweeps.verdict().label, bounds(sweeps.smallest_gap(), to)]
+  summary + closest
+}
+
+fn obstacle_table(survey: Survey) -> Text {
+  claim result == with_obstacle_headings(obstacle_rows(survey))
+
+  with_obstacle_headings(obstacle_rows(survey))
+}
+
+fn with_obstacle_headings(rows: [List<Text>]) -> Text {
   headings: List<List<Text>> = [
     ["Obstacle", "Verdict", "Smallest gap", "Wagon", "Track", "Position", "Near"],
   ]
   unicode.format_table(headings + rows, [:left, :left, :right, :left, :left, :right, :left])
 }
 
-// The row gives the obstacle's own verdict and smallest gap.
-spec fn sums_up(row: [Text], finding: Finding) -> Bool {
-  row.size == 7
-    and row[0] == finding.obstacle.name
-    and row[1] == finding.sweeps.verdict().label
-    and row[2] == bounds(finding.sweeps.smallest_gap())
-}
-
-fn summary_rows(survey: Survey) -> List<List<Text>> {
+fn obstacle_rows(survey: Survey) -> List<List<Text>> {
   claim result.size == survey.findings.size
-  claim every i, finding in survey.findings { sums_up(result[i], finding) }
+  claim every i, finding in survey.findings {
+    sums_up(result[i], finding.obstacle.name, finding.sweeps, :thousandths)
+  }
 
-  survey.findings.map(finding => summary_row(finding, survey.runs))
+  survey.findings.map(finding => {
+    summary_row(
+      finding.obstacle.name,
+      finding.sweeps,
+      :thousandths,
+      closest_wagon(finding, survey.runs),
+    )
+  })
 }
 
-fn summary_row(finding: Finding, runs: [Run]) -> List<Text> {
-  claim sums_up(result, finding)
+fn closest_wagon(finding: Finding, runs: [Run]) -> [Text; 4] {
+  index = finding.sweeps.closest_run()
+  run = runs[index]
+  tick = finding.sweeps.by_run[index].closest_tick
+  [wagon(run), run.track.name, position(run, tick), nearest_point(finding.obstacle, run, tick)]
+}
 
-  run = runs[finding.sweeps.closest_run()]
-  tick = finding.sweeps.by_run[finding.sweeps.closest_run()].closest_tick
-  [
-    finding.obstacle.name,
-    finding.sweeps.verdict().label,
-    bounds(finding.sweeps.smallest_gap()),
-    wagon(run),
-    run.track.name,
-    position(tick),
-    place(finding, run, tick),
+fn passing_table(survey: Survey) -> Text {
+  claim result == with_passing_headings(passing_rows(survey))
+
+  with_passing_headings(passing_rows(survey))
+}
+
+fn with_passing_headings(rows: [List<Text>]) -> Text {
+  headings: List<List<Text>> = [
+    ["Passing", "Verdict", "Smallest gap", "Wagon", "Track", "Wagon", "Track"],
   ]
+  unicode.format_table(headings + rows, [:left, :left, :right, :left, :left, :left, :left])
 }
 
-fn details(finding: Finding, run: Run, swept: Sweep) -> Text {
-  claim result.starts_with(title(finding, run, swept) + lined_up(span_rows(finding, run, swept)))
-
-  title(finding, run, swept) + lined_up(span_rows(finding, run, swept)) + limit_note(swept)
-}
-
-fn limit_note(swept: Sweep) -> Text {
-  if swept.reached_limit {
-    "  Subdividing stopped at the limit, which --limit raises.\n"
-  } else {
-    ""
-  }
-}
-
-fn title(finding: Finding, run: Run, swept: Sweep) -> Text {
-  "{finding.obstacle.name}, passed by {wagon(run)} on {run.track.name}: "
-    + "smallest gap {bounds(swept.smallest_gap)}\n"
-}
-
-fn lined_up(rows: [List<Text>]) -> Text {
-  unicode.format_table(rows, [:left, :right, :left, :right, :left])
-}
-
-// The row gives the span's verdict, and both of its ends.
-spec fn shows(row: [Text], span: Span) -> Bool {
-  row.size == 5
-    and row[0] == "  {span.verdict.label}"
-    and row[1] == position(span.from)
-    and row[3] == position(span.to)
-}
-
-fn span_rows(finding: Finding, run: Run, swept: Sweep) -> List<List<Text>> {
-  claim every span in swept.spans {
-    span.verdict == :clear or any row in result { shows(row, span) }
+fn passing_rows(survey: Survey) -> List<List<Text>> {
+  claim result.size == survey.passings.size
+  claim every i, finding in survey.passings {
+    sums_up(result[i], finding.sides.name, finding.sweeps, :hundredths)
   }
 
-  claim every row in result {
-    any span in swept.spans { shows(row, span) }
-  }
-
-  swept.spans.filter(span => span.verdict != :clear).map(span => span_row(finding, run, span))
+  survey.passings.map(finding => {
+    summary_row(finding.sides.name, finding.sweeps, :hundredths, closest_wagons(finding))
+  })
 }
 
-fn span_row(finding: Finding, run: Run, span: Span) -> List<Text> {
-  claim shows(result, span)
-
-  near = "near {place(finding, run, span.from)}"
-  ["  {span.verdict.label}", position(span.from), "to", position(span.to), near]
+fn closest_wagons(finding: PassingFinding) -> [Text; 4] {
+  (first, second) = finding.closest_pair()
+  [wagon(first.run), first.run.track.name, wagon(second.run), second.run.track.name]
 }
 
 fn conclusion(survey: Survey) -> Text {
@@ -179,10 +150,13 @@ pub fn wagon(run: Run) -> Text {
   if run.is_reversed { "{run.wagon_name} (reversed)" } else { run.wagon_name }
 }
 
-fn position(tick: Int) -> Text { fixed(F64(tick) / F64(ticks_per_mm), 3) }
+// A position is counted from the track's start, even if the run is on a later part of it.
+fn position(run: Run, tick: Int) -> Text {
+  fixed(F64(run.skipped_ticks + tick) / F64(ticks_per_mm), 3)
+}
 
-fn place(finding: Finding, run: Run, tick: Int) -> Text {
-  coordinates(finding.obstacle.shape.point_nearest(run.body_at(tick)), 1)
+fn nearest_point(obstacle: Obstacle, run: Run, tick: Int) -> Text {
+  coordinates(obstacle.shape.point_nearest(run.body_at(tick)), 1)
 }
 
 pub table Rounding | places: Int | per_mm: F64 | widest: F64 {
