@@ -262,6 +262,33 @@ test "a corner stays in its patch, wherever the two wagons are" (seed: u32) {
   }
 }
 
+// A short wagon's rate of turning changes fastest while it straddles a reverse curve. A point
+// that's far from it then strays by nearly all of its drift, so too small an allowance shows. That
+// point is the other wagon's corner when this one is the viewer, and the end of its own jib when
+// it's seen.
+test "a patch allows for all of either wagon's swing through a reverse curve" {
+  reverse_curve =
+    [-0.002, 0.002].map(curvature => Rail { length: 100, from: curvature, to: curvature })
+  crane = run_of(reverse_curve, 20, rectangle(2000, 4))
+  siding = samples.track_of([Rail { length: 100, from: 0, to: 0 }], samples.Site {
+    origin: Spot { x: 0, y: 1000 },
+  })
+
+  van = Run.new(siding, samples.wagon_of(20, rectangle(30, 10)), false)
+  swinging = Leg { run: crane, start: crane.pose(80_000), end: crane.pose(100_000) }
+  standing = Leg { run: van, start: van.pose(0), end: van.pose(0) }
+  (seen, viewer) = if each(false, true) { (swinging, standing) } else { (standing, swinging) }
+
+  // Halfway along both legs, a corner that moved steadily would be at its patch's center.
+  (pose, view) = (halfway(seen), halfway(viewer))
+  for index, patch in Pair.new(seen, viewer).patches() {
+    placed = view.to_wagon(pose.to_layout(seen.run.body.points[index]))
+    expect 0.9 * patch.drift <= plane.distance(placed, patch.center) <= patch.drift
+  }
+}
+
+fn halfway(leg: Leg) -> Pose { leg.run.pose((leg.start.tick + leg.end.tick) / 2) }
+
 // Returns how far along the leg a pose is, from -1 to 1.
 fn progress(leg: Leg, pose: Pose) -> F64 {
   (from, to) = (leg.start.rear_distance.middle(), leg.end.rear_distance.middle())
