@@ -19,22 +19,22 @@ table color(verdict: Verdict) -> Str {
 
 pub fn draw(survey: Survey) -> Html {
   swept = survey.runs.map(run => sampled_ticks(run).map(tick => run.body_at(tick)))
-  var frame = Frame { low: swept[0][0].points[0], high: swept[0][0].points[0] }
+  var frame = swept[0][0].box()
   for bodies in swept {
-    for body in bodies { frame.include(body) }
+    for body in bodies { frame = frame.union(body.box()) }
   }
 
-  for finding in survey.findings { frame.include(finding.obstacle.shape) }
+  for finding in survey.findings { frame = frame.union(finding.obstacle.shape.box()) }
 
   // A track that no wagon may use has no swept area to bring it into the picture.
   for access in survey.tracks {
     if not survey.runs.any(run => run.track.name == access.track.name) {
-      frame.include(centerline(access.track))
+      frame = frame.union(centerline(access.track).box())
     }
   }
 
   // Lines and letters are sized in thousandths of the picture.
-  size = frame.high - frame.low
+  size = frame.size()
   unit = max(max(size.x, size.y), 1.0) / 1000.0
   var layers = List<Html>()
   for bodies in swept {
@@ -55,15 +55,6 @@ pub fn draw(survey: Survey) -> Html {
     {layers}</svg>
 
     """
-}
-
-type Frame { low: Point, high: Point }
-
-fn Frame.include(edit self, shape: Shape) {
-  for p in shape.points {
-    @low = @low.min(p - point(shape.radius, shape.radius))
-    @high = @high.max(p + point(shape.radius, shape.radius))
-  }
 }
 
 // Samples every 2 mm, or less often on a long run, to keep the file small.

@@ -6,7 +6,7 @@
 // edges, and each of that shape's corners past the wagon's edges, as it's seen from the wagon.
 part wagon_gap, rounding
 
-import ./plane { Point, Segment, Shape, is_in_range, is_in_square }
+import ./plane { BoundingBox, Point, Segment, Shape, is_in_range, is_in_square }
 import ./run { Motion, Pose, Run }
 
 // At every position, the gap is from `low` to `high`. Shapes that touch or overlap have a gap of 0.

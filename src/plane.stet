@@ -105,6 +105,26 @@ pub proof fn no_edge_is_missing(shape: Shape) {
   claim if shape.is_filled or last == 0 { shape.has_edge(shape.points[last], shape.points[0]) }
 }
 
+// A rectangle whose sides run along the axes.
+pub data BoundingBox { low: Point, high: Point }
+
+pub fn BoundingBox.size(self) -> Point { @high - @low }
+pub fn BoundingBox.middle(self) -> Point { (@low + @high) * 0.5 }
+
+pub fn BoundingBox.union(self, other: BoundingBox) -> BoundingBox {
+  BoundingBox { low: @low.min(other.low), high: @high.max(other.high) }
+}
+
+pub fn Segment.box(self) -> BoundingBox {
+  BoundingBox { low: @from.min(@to), high: @from.max(@to) }
+}
+
+pub fn Shape.box(self) -> BoundingBox {
+  var low = @points[0], high = @points[0]
+  for p in @points { (low, high) = (low.min(p), high.max(p)) }
+  BoundingBox { low: low - point(@radius, @radius), high: high + point(@radius, @radius) }
+}
+
 // Returns true if the polygon winds around the point, so one that crosses itself has no holes by
 // accident. Rounding can only change the answer for a point that's on an edge, or very nearly.
 pub fn Shape.encloses(self, p: Point) -> Bool {

@@ -44,6 +44,12 @@ test "a notch is outside a polygon, and the middle of a star is inside" {
   expect polygon([(0, 10), (6, -8), (-10, 3), (10, 3), (-6, -8)]).encloses(point(0, 0))
 }
 
+test "a shape's box takes in its corners and its radius" {
+  wall = Shape { points: [point(5, -1), point(-2, 3), point(0, 7)], is_filled: false, radius: 0.5 }
+  expect wall.box() == BoundingBox { low: point(-2.5, -1.5), high: point(5.5, 7.5) }
+  expect wall.edge(0).box().union(wall.edge(1).box()).size() == point(7, 8)
+}
+
 test "turning back undoes turning" {
   expect turned(point(2, 1), point(0, 1)) == point(-1, 2)
   expect turned_back(point(-1, 2), point(0, 1)) == point(2, 1)

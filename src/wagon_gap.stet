@@ -24,7 +24,7 @@ pub fn approach(a: Leg, b: Leg) -> Approach {
   for patch in ours { blur = max(blur, patch.drift - slack) }
   for patch in theirs { blur = max(blur, patch.drift - slack) }
 
-  (our_box, their_box) = (box_of(a.run.body), box_of(b.run.body))
+  (our_box, their_box) = (a.run.body.box(), b.run.body.box())
   apart = max(
     max(beyond(ours, their_box), beyond(theirs, our_box)),
     plane.distance(a.center(), b.center()) - a.radius() - b.radius() - slack,
@@ -55,7 +55,7 @@ pub fn gap_in_step(a: Leg, b: Leg, is_opposed: Bool) -> F64 {
   for trail in other_trails { high = min(high, trail.farthest(a.run.body)) }
 
   // The tests for overlap are slow, and can't succeed if the wagons at most touch.
-  apart = max(beyond(ours, box_of(b.run.body)), beyond(theirs, box_of(a.run.body)))
+  apart = max(beyond(ours, b.run.body.box()), beyond(theirs, a.run.body.box()))
   if apart > -8.0 * pair.error { return high }
 
   shapes = MovingShapes {
@@ -168,22 +168,15 @@ fn shorter(a: Point, b: Point) -> Point {
   if b.length_squared() < a.length_squared() { b } else { a }
 }
 
-// Returns how far the corner stays outside the box that has this diagonal, along x or along y.
-fn Patch.outside(self, box: Segment) -> F64 {
-  reach = @own.abs() + @viewed.abs() + (box.to - box.from).abs() * 0.5
-  apart = (@center - (box.from + box.to) * 0.5).abs() - reach
+// Returns how far the corner stays outside the box, along x or along y.
+fn Patch.outside(self, box: BoundingBox) -> F64 {
+  reach = @own.abs() + @viewed.abs() + box.size() * 0.5
+  apart = (@center - box.middle()).abs() - reach
   max(apart.x, apart.y) - @drift
 }
 
-// Returns the diagonal of a box around the shape.
-fn box_of(shape: Shape) -> Segment {
-  var from = shape.points[0], to = shape.points[0]
-  for p in shape.points { (from, to) = (from.min(p), to.max(p)) }
-  Segment { from, to }
-}
-
 // Measures just the corner that looks nearest, so that most others can be ruled out by a box.
-fn likely_gap(patches: [Patch], shape: Shape, box: Segment) -> F64 {
+fn likely_gap(patches: [Patch], shape: Shape, box: BoundingBox) -> F64 {
   patch = patches.min_by(patch => patch.outside(box)) else panic("a wagon has corners")
   var way = shape.points[0] - patch.center
   for index in 0..shape.edge_count() {
@@ -194,13 +187,13 @@ fn likely_gap(patches: [Patch], shape: Shape, box: Segment) -> F64 {
 }
 
 // No corner comes nearer to the shape's edges than this, which is at most `ceiling`.
-fn nearest_of(patches: [Patch], shape: Shape, box: Segment, ceiling: F64) -> F64 {
+fn nearest_of(patches: [Patch], shape: Shape, box: BoundingBox, ceiling: F64) -> F64 {
   var nearest = ceiling
   for patch in patches {
     if patch.outside(box) >= nearest { continue }
     for index in 0..shape.edge_count() {
       edge = shape.edge(index)
-      if patch.outside(edge) >= nearest { continue }
+      if patch.outside(edge.box()) >= nearest { continue }
       nearest = min(nearest, patch.nearest_to_edge(edge))
     }
   }
@@ -210,23 +203,23 @@ fn nearest_of(patches: [Patch], shape: Shape, box: Segment, ceiling: F64) -> F64
 
 // Returns how far all of the corners stay to one side of the box, or beyond one of its ends. If
 // that's negative, it bounds how deeply the wagons overlap.
-fn beyond(patches: [Patch], box: Segment) -> F64 {
+fn beyond(patches: [Patch], box: BoundingBox) -> F64 {
   var above = plane.point(F64.infinity(), F64.infinity()), below = above
   for patch in patches {
     reach = patch.own.abs() + patch.viewed.abs() + plane.point(patch.drift, patch.drift)
-    above = above.min(patch.center - reach - box.to)
-    below = below.min(box.from - (patch.center + reach))
+    above = above.min(patch.center - reach - box.high)
+    below = below.min(box.low - (patch.center + reach))
   }
 
   max(max(above.x, above.y), max(below.x, below.y))
 }
 
 // A convex part of a wagon, and its corners as they're seen from the other wagon.
-type Slice { shape: Shape, box: Segment, patches: List<Patch> }
+type Slice { shape: Shape, box: BoundingBox, patches: List<Patch> }
 
 fn Pair.slices(self) -> List<Slice> {
   @seen.run.body.slices()
-    .map(shape => Slice { shape, box: box_of(shape), patches: shape.points.map(p => @patch(p)) })
+    .map(shape => Slice { shape, box: shape.box(), patches: shape.points.map(p => @patch(p)) })
 }
 
 // Returns false if no slice of one wagon ever reaches more than `depth` into a slice of the other.
