@@ -62,7 +62,7 @@ The whole run starts as one stretch. A stretch is halved if it may hide a collis
 if it's uncertain and its bounds are over 0.0005 mm apart, or if it may be more than 0.0005 mm nearer
 than the smallest gap so far. Halving stops at a length of 0.001 mm, or at `--limit` stretches.
 
-## Two moving wagons (src/wagon_gap.stet)
+## Two moving wagons (src/wagon_gap.stet, src/slices.stet)
 Let each wagon be anywhere on a stretch of its own. A corner of the first is within its drift of a point
 on its chord. The second sees that point as a weighted mean of the chord's two ends, which stand still on
 the layout, and so drift as scenery does. So as the second sees it, the corner is within the sum of both

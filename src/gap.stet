@@ -4,7 +4,7 @@
 // Two shapes are nearest at a corner of one and an edge of the other, and can only begin or cease
 // to overlap by such a pair touching. So this follows each wagon corner past the other shape's
 // edges, and each of that shape's corners past the wagon's edges, as it's seen from the wagon.
-part wagon_gap, rounding
+part wagon_gap, slices, rounding
 
 import ./plane { BoundingBox, Point, Segment, Shape, is_in_range, is_in_square }
 import ./run { Motion, Pose, Run }

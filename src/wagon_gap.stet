@@ -16,47 +16,64 @@ pub data Approach {
 // otherwise be searched at every tick near a curve.
 pub const finest_blur = 0.0001
 
+// Takes the best of three lower bounds. Those by boxes and by circles hold in any case, but the one
+// by edges only holds if the wagons start apart, since one could be wholly inside the other.
 pub fn approach(a: Leg, b: Leg) -> Approach {
   pair = Pair.new(a, b)
-  slack = 4.0 * pair.error
-  (ours, theirs) = (pair.patches(), pair.swapped().patches())
-  var blur = 0.0
-  for patch in ours { blur = max(blur, patch.drift - slack) }
-  for patch in theirs { blur = max(blur, patch.drift - slack) }
+  (ours, theirs) = (pair.view(), pair.swapped().view())
+  slack = pair.slack()
+  blur = max(ours.blur(slack), theirs.blur(slack))
+  apart = max(gap_by_boxes(ours, theirs), gap_by_circles(a, b) - slack)
+  nearest = gap_by_edges(ours, theirs)
+  if apart > 0.0 or (nearest > 0.0 and not pair.starts_overlapped()) {
+    return Approach { low: max(apart, nearest), slack, blur, may_hit: false }
+  }
 
-  (our_box, their_box) = (a.run.body.box(), b.run.body.box())
-  apart = max(
-    max(beyond(ours, their_box), beyond(theirs, our_box)),
-    plane.distance(a.center(), b.center()) - a.radius() - b.radius() - slack,
-  )
+  Approach { low: 0.0, slack, blur, may_hit: pair.may_overlap(apart, blur) }
+}
 
-  ceiling = min(likely_gap(ours, b.run.body, their_box), likely_gap(theirs, a.run.body, our_box))
-  nearest =
-    nearest_of(theirs, a.run.body, our_box, nearest_of(ours, b.run.body, their_box, ceiling))
-  is_apart = apart > 0.0 or (nearest > 0.0 and not pair.starts_overlapped())
-  low = if is_apart { max(apart, nearest) } else { 0.0 }
-  touching = 4.0 * slack + 2.0 * min(blur, finest_blur)
+// If this is negative, it bounds how deeply the wagons overlap.
+fn gap_by_boxes(ours: View, theirs: View) -> F64 {
+  max(beyond(ours.patches, ours.box), beyond(theirs.patches, theirs.box))
+}
+
+fn gap_by_circles(a: Leg, b: Leg) -> F64 {
+  plane.distance(a.center(), b.center()) - a.radius() - b.radius()
+}
+
+// No corner of either wagon comes nearer than this to an edge of the other.
+fn gap_by_edges(ours: View, theirs: View) -> F64 {
+  ceiling = min(ours.likely_gap(), theirs.likely_gap())
+  theirs.nearest(ours.nearest(ceiling))
+}
+
+// Returns false if wagons whose lower bound is 0 can at most touch. `apart` is the better of the
+// bounds by boxes and by circles.
+fn Pair.may_overlap(self, apart: F64, blur: F64) -> Bool {
+  // Wagons that only touch can seem to overlap by twice a drift, since a patch may reach that far
+  // past the true corner, and the bound then takes the drift off again. A drift is the slack plus
+  // the blur. The slack is doubled once more as a margin for rounding, and only the finest blur is
+  // let off, since shorter legs would remove the rest.
+  touching = 4.0 * @slack() + 2.0 * min(blur, finest_blur)
 
   // Slices take longer than boxes, and can't show a touch while there's still blur.
-  may_hit =
-    not is_apart and apart < -touching and (blur > finest_blur or pair.slices_may_hit(touching))
-  Approach { low, slack, blur, may_hit }
+  apart < -touching and (blur > finest_blur or @slices_may_hit(touching))
 }
 
 // Bounds the gap from above, while both wagons move steadily from one end of their legs to the
 // other. If they're opposed, the second goes from its end to its start.
 pub fn gap_in_step(a: Leg, b: Leg, is_opposed: Bool) -> F64 {
   pair = Pair.new(a, b)
-  (ours, theirs) = (pair.patches(), pair.swapped().patches())
-  body_trails = ours.map(patch => patch.diagonal(false, is_opposed))
-  other_trails = theirs.map(patch => patch.diagonal(is_opposed, false))
+  (ours, theirs) = (pair.view(), pair.swapped().view())
+  body_trails = ours.patches.map(patch => patch.diagonal(false, is_opposed))
+  other_trails = theirs.patches.map(patch => patch.diagonal(is_opposed, false))
   var high = F64.infinity()
   for trail in body_trails { high = min(high, trail.farthest(b.run.body)) }
   for trail in other_trails { high = min(high, trail.farthest(a.run.body)) }
 
-  // The tests for overlap are slow, and can't succeed if the wagons at most touch.
-  apart = max(beyond(ours, b.run.body.box()), beyond(theirs, a.run.body.box()))
-  if apart > -8.0 * pair.error { return high }
+  // The tests for overlap are slow, and can only show one that's deeper than the slack. The bound
+  // by boxes takes the slack off too, so they can't succeed unless it's below twice that.
+  if gap_by_boxes(ours, theirs) > -2.0 * pair.slack() { return high }
 
   shapes = MovingShapes {
     body: a.run.body,
@@ -94,6 +111,9 @@ fn Pair.new(seen: Leg, viewer: Leg) -> Pair {
   Pair { seen, viewer, seen_motion, viewer_motion, error }
 }
 
+// What each bound allows for numerical error. METHOD.md says why it's four times the error.
+fn Pair.slack(self) -> F64 { 4.0 * @error }
+
 fn Pair.swapped(self) -> Pair {
   Pair {
     seen: @viewer,
@@ -123,7 +143,7 @@ fn Pair.patch(self, p: Point) -> Patch {
     drift: @seen_motion.body_drift(p.length() + @error)
       + @viewer_motion.scenery_drift(reach + @error)
       + twist
-      + 4.0 * @error,
+      + @slack(),
   }
 }
 
@@ -175,24 +195,38 @@ fn Patch.outside(self, box: BoundingBox) -> F64 {
   max(apart.x, apart.y) - @drift
 }
 
+// One wagon's corners as they're seen from the other, and that other wagon's own body and box.
+type View { patches: List<Patch>, body: read Shape, box: BoundingBox }
+
+fn Pair.view(self) -> View {
+  View { patches: @patches(), body: @viewer.run.body, box: @viewer.run.body.box() }
+}
+
+// Returns the most that any corner's drift allows for curved movement.
+fn View.blur(self, slack: F64) -> F64 {
+  var blur = 0.0
+  for patch in @patches { blur = max(blur, patch.drift - slack) }
+  blur
+}
+
 // Measures just the corner that looks nearest, so that most others can be ruled out by a box.
-fn likely_gap(patches: [Patch], shape: Shape, box: BoundingBox) -> F64 {
-  patch = patches.min_by(patch => patch.outside(box)) else panic("a wagon has corners")
-  var way = shape.points[0] - patch.center
-  for index in 0..shape.edge_count() {
-    way = shorter(way, shape.edge(index).nearest_to(patch.center) - patch.center)
+fn View.likely_gap(self) -> F64 {
+  patch = @patches.min_by(patch => patch.outside(@box)) else panic("a wagon has corners")
+  var way = @body.points[0] - patch.center
+  for index in 0..@body.edge_count() {
+    way = shorter(way, @body.edge(index).nearest_to(patch.center) - patch.center)
   }
 
   way.length() - patch.drift
 }
 
-// No corner comes nearer to the shape's edges than this, which is at most `ceiling`.
-fn nearest_of(patches: [Patch], shape: Shape, box: BoundingBox, ceiling: F64) -> F64 {
+// No corner comes nearer to the body's edges than this, which is at most `ceiling`.
+fn View.nearest(self, ceiling: F64) -> F64 {
   var nearest = ceiling
-  for patch in patches {
-    if patch.outside(box) >= nearest { continue }
-    for index in 0..shape.edge_count() {
-      edge = shape.edge(index)
+  for patch in @patches {
+    if patch.outside(@box) >= nearest { continue }
+    for index in 0..@body.edge_count() {
+      edge = @body.edge(index)
       if patch.outside(edge.box()) >= nearest { continue }
       nearest = min(nearest, patch.nearest_to_edge(edge))
     }
@@ -212,37 +246,6 @@ fn beyond(patches: [Patch], box: BoundingBox) -> F64 {
   }
 
   max(max(above.x, above.y), max(below.x, below.y))
-}
-
-// A convex part of a wagon, and its corners as they're seen from the other wagon.
-type Slice { shape: Shape, box: BoundingBox, patches: List<Patch> }
-
-fn Pair.slices(self) -> List<Slice> {
-  @seen.run.body.slices()
-    .map(shape => Slice { shape, box: shape.box(), patches: shape.points.map(p => @patch(p)) })
-}
-
-// Returns false if no slice of one wagon ever reaches more than `depth` into a slice of the other.
-fn Pair.slices_may_hit(self, depth: F64) -> Bool {
-  // Convex wagons can only slide along each other at the side of a box, which was already tried.
-  if @seen.run.body.is_convex() and @viewer.run.body.is_convex() { return true }
-
-  (ours, theirs) = (@slices(), @swapped().slices())
-  ours.any(a => theirs.any(b => not a.keeps_out_of(b, depth) and not b.keeps_out_of(a, depth)))
-}
-
-// Looks for a side of the other slice, or of its box, that no corner gets more than `depth` past.
-fn Slice.keeps_out_of(self, other: Slice, depth: F64) -> Bool {
-  beyond(@patches, other.box) >= -depth or any index in 0..other.shape.edge_count() {
-    edge = other.shape.edge(index)
-    (edge.from - edge.to).perpendicular().normalize() is some(outward) and @patches.all(patch => {
-      other.shape.points.all(p => patch.least_along(outward) - p.dot(outward) >= -depth)
-    })
-  }
-}
-
-fn Patch.least_along(self, axis: Point) -> F64 {
-  @center.dot(axis) - @own.dot(axis).abs() - @viewed.dot(axis).abs() - @drift
 }
 
 // This is only right if no corner is within the slack of an edge.
