@@ -1,5 +1,6 @@
 // Lays tracks that meet, and checks which layouts are refused.
 import random
+import ./checks { survey_of }
 import ./layout { Layout, Obstacle }
 import ./model { Spot }
 import ./run { Wagon }
@@ -220,15 +221,8 @@ test "nor is one that's hit over a joint, whatever else the wagon is kept off" (
 }
 
 fn joint_in(tracks: Str, pivots: Str = "280") -> Joint? {
-  var layout = Layout {}
-  layout.add_file(
-    "gap 3 wagon coach pivots {pivots} body 400 30 post far 0,-9000 diameter 1 {tracks}"
-  ) catch mistake {
-    panic("{mistake.message}")
-  }
-
-  _ = survey.survey(layout, 1) catch refusal { return joint_of(refusal) }
-
+  text = "gap 3 wagon coach pivots {pivots} body 400 30 post far 0,-9000 diameter 1 {tracks}"
+  _ = survey_of(text, limit: 1) catch refusal { return joint_of(refusal) }
   none
 }
 

@@ -1,7 +1,7 @@
 // Writes random layouts as a user would, and checks what the report says against the model.
 import random
+import ./checks { is_true, survey_of }
 import ./drawing
-import ./layout { Layout }
 import ./model { Rail, Scenery, Spot }
 import ./samples { Route, Scene, Site, between }
 
@@ -131,19 +131,46 @@ fn verdict_of(text: Str) -> Verdict {
   Verdict.from_name(text.replace(" ", "_")) else panic("that isn't a verdict")
 }
 
-fn expect_verdict(verdict: Verdict, actual: F64, required: F64) {
-  match verdict {
-    :clear => expect actual >= required and actual > 0.0
-    :too_close => expect actual < required
-    :collision => expect actual == 0.0
-    :uncertain => {}
+fn spot_of(text: Str) -> Spot {
+  numbers = text.split(',').map(number)
+  Spot { x: numbers[0], y: numbers[1] }
+}
+
+// What the report says of one run. The spans cover all of it, taking each part that isn't listed as
+// clear. Each landmark is a listed row's first tick and its last column.
+data PrintedRun { spans: List<Span>, landmarks: List<(Int, Text)>, low: F64 }
+
+// Reads back the listing with this heading, if there is one, for a run between two ticks. `least`
+// is the low end of the smallest gap in the table's row.
+fn read_listing(printed: Str, heading: Str, start: Int, end: Int, least: F64) -> PrintedRun {
+  var found = PrintedRun { spans: [], landmarks: [], low: least }, reached = start
+  if printed.split_text("\n\n").first_where(part => part.starts_with(heading)) is some(listing) {
+    lines = listing.lines()
+    found.low = range_of(lines[0].trim_prefix(heading)).low
+    for row in lines[1..].map(cells).filter(row => not row[0].starts_with("Subdividing")) {
+      span = Span { from: tick_of(row[1]), to: tick_of(row[3]), verdict: verdict_of(row[0]) }
+      expect reached <= span.from < span.to
+      if reached < span.from {
+        found.spans.push(Span { from: reached, to: span.from, verdict: :clear })
+      }
+
+      found.spans.push(span)
+      found.landmarks.push((span.from, row[4]))
+      reached = span.to
+    }
   }
+
+  expect reached <= end and least <= found.low
+  if reached < end {
+    found.spans.push(Span { from: reached, to: end, verdict: :clear })
+  }
+
+  found
 }
 
 // The point is on the obstacle, and is as near as any. It's printed to a tenth each way.
 fn expect_nearest(scene: Scene, tick: Int, text: Str) {
-  numbers = text.split(',').map(number)
-  spot = scene.site.unplace(Spot { x: numbers[0], y: numbers[1] })
+  spot = scene.site.unplace(spot_of(text))
   expect scene.scenery.distance_to(spot) < 0.071
 
   alone = Scene { ..scene, scenery: samples.post(spot.x, spot.y, scene.scenery.radius) }
@@ -151,33 +178,17 @@ fn expect_nearest(scene: Scene, tick: Int, text: Str) {
   expect alone.true_gap(distance).is_near(scene.true_gap(distance), 0.071)
 }
 
-// Checks the whole of a run, taking each part that isn't listed as clear. Returns its verdicts.
+// Checks the whole of a run, and returns its verdicts.
 fn check_case(case: Case, required: F64, printed: Str, least: F64) -> List<Verdict> {
   heading = "{case.obstacle}, passed by {case.wagon} on {case.track}: smallest gap "
-  var spans = List<Span>(), reached = 0, low = least
-  if printed.split_text("\n\n").first_where(part => part.starts_with(heading)) is some(listing) {
-    lines = listing.lines()
-    low = range_of(lines[0].trim_prefix(heading)).low
-    for row in lines[1..].map(cells).filter(row => not row[0].starts_with("Subdividing")) {
-      span = Span { from: tick_of(row[1]), to: tick_of(row[3]), verdict: verdict_of(row[0]) }
-      if reached < span.from {
-        spans.push(Span { from: reached, to: span.from, verdict: :clear })
-      }
-
-      spans.push(span)
-      reached = span.to
-      expect_nearest(case.scene, span.from, row[4].trim_prefix("near "))
-    }
-  }
-
   end = (case.scene.true_end() * 1000.0).round().to_int_clamped()
-  expect reached <= end and least <= low
-  if reached < end { spans.push(Span { from: reached, to: end, verdict: :clear }) }
+  PrintedRun { spans, landmarks, low } = read_listing(printed, heading, 0, end, least)
+  for (tick, words) in landmarks { expect_nearest(case.scene, tick, words.trim_prefix("near ")) }
   for span in spans {
     for distance in case.scene.distances(span.from, span.to, 2 + (span.to - span.from) / 20_000) {
       actual = case.scene.true_gap(distance)
       expect actual >= low
-      expect_verdict(span.verdict, actual, required)
+      expect is_true(span.verdict, actual, required)
     }
   }
 
@@ -194,10 +205,8 @@ test "a random track that happens to end on another is refused" { check_sample(2
 fn check_sample(seed: u32) {
   var rng = random.new(seed)
   sample = random_sample(edit rng)
-  var layout = Layout {}
-  layout.add_file(sample.text)
   limit = if rng.chance(0.3) { rng.between(1, 40) } else { 200_000 }
-  printed = report(survey.survey(layout, limit)) catch refusal {
+  printed = report(survey_of(sample.text, limit)) catch refusal {
     expect refusal is :joint(_) and has_unswept_joint(sample.cases)
     return
   }
@@ -214,7 +223,7 @@ fn check_sample(seed: u32) {
       else panic("there's no such run")
     actual = named.scene.true_gap(named.scene.distance_at(tick_of(row[5])))
     expect actual <= gap.high
-    expect_verdict(verdict, actual, sample.required)
+    expect is_true(verdict, actual, sample.required)
     expect_nearest(named.scene, tick_of(row[5]), row[6])
   }
 
@@ -273,7 +282,7 @@ fn Side.least_gap(self, distance: F64, others: [Side], steps: Int) -> F64 {
     else panic("there's a wagon")
 }
 
-// Checks a position in each part of a run, taking those that aren't listed as clear.
+// Checks a position in each part of a run, and returns its verdicts.
 fn check_side(
   edit rng: random.Rng,
   side: Side,
@@ -284,28 +293,12 @@ fn check_side(
 ) -> List<Verdict> {
   heading = "pair, {side.wagon} on {side.track} passing {others[0].track}: smallest gap "
   (start, end) = (tick_of("{side.from}"), tick_of("{side.to}"))
-  var spans = List<Span>(), reached = start, low = least
-  if printed.split_text("\n\n").first_where(part => part.starts_with(heading)) is some(listing) {
-    lines = listing.lines()
-    low = range_of(lines[0].trim_prefix(heading)).low
-    for row in lines[1..].map(cells).filter(row => not row[0].starts_with("Subdividing")) {
-      span = Span { from: tick_of(row[1]), to: tick_of(row[3]), verdict: verdict_of(row[0]) }
-      expect reached <= span.from < span.to
-      if reached < span.from {
-        spans.push(Span { from: reached, to: span.from, verdict: :clear })
-      }
-
-      spans.push(span)
-      reached = span.to
-
-      at = row[4].trim_prefix("at ").split(',').map(number)
-      spot = side.scene.site.place(model.centerline(side.scene.rails, number(row[1])))
-      expect model.apart(spot, Spot { x: at[0], y: at[1] }) < 0.072
-    }
+  PrintedRun { spans, landmarks, low } = read_listing(printed, heading, start, end, least)
+  for (tick, words) in landmarks {
+    spot = side.scene.site.place(model.centerline(side.scene.rails, F64(tick) / 1000.0))
+    expect model.apart(spot, spot_of(words.trim_prefix("at "))) < 0.072
   }
 
-  expect reached <= end and least <= low
-  if reached < end { spans.push(Span { from: reached, to: end, verdict: :clear }) }
   for span in spans.filter(span => span.verdict != :uncertain) {
     from = if span.from == start { side.from } else { F64(span.from) / 1000.0 }
     to = if span.to == end { side.to } else { F64(span.to) / 1000.0 }
@@ -319,7 +312,7 @@ fn check_side(
     }
 
     expect actual >= low
-    expect_verdict(span.verdict, actual, required)
+    expect is_true(span.verdict, actual, required)
   }
 
   spans.map(span => span.verdict)
@@ -341,9 +334,7 @@ test "a passing's report holds in the model, and the scenery's is unchanged" (se
   (first_words, first) = random_part(edit rng, "up", up, wagons)
   (second_words, second) = random_part(edit rng, "down", down, wagons)
   limit = if rng.chance(0.3) { rng.between(1, 40) } else { 200_000 }
-  var layout = Layout {}
-  layout.add_file(text)
-  without = paragraphs(survey.survey(layout, limit)) catch refusal {
+  without = paragraphs(survey_of(text, limit)) catch refusal {
     lines = [up, down].map(
       scene => Route { rails: scene.rails, site: scene.site, is_loop: scene.is_loop }.line()
     )
@@ -352,8 +343,7 @@ test "a passing's report holds in the model, and the scenery's is unchanged" (se
     return
   }
 
-  layout.add_file("passing pair {first_words} and {second_words}")
-  written = paragraphs(survey.survey(layout, limit))
+  written = paragraphs(survey_of(text + "passing pair {first_words} and {second_words}", limit))
   expect written[..2] + written[3..without.size] == without[..without.size - 1]
 
   (printed, row) = (written.join("\n"), cells(written[2].lines()[1]))
@@ -393,8 +383,6 @@ test "a whole loop gets the same report and drawing, however its part is written
 
 // Returns the report and the drawing, or none if the layout is refused.
 fn outcome(text: Str) -> Text? {
-  var layout = Layout {}
-  layout.add_file(text) catch mistake { panic("{mistake.message}") }
-  surveyed = survey.survey(layout, 50) catch _ { return none }
+  surveyed = survey_of(text, limit: 50) catch _ { return none }
   report(surveyed) + drawing.draw(surveyed).text()
 }

@@ -1,10 +1,5 @@
+import ./checks { survey_of }
 import ./drawing
-
-fn survey_of(text: Str) -> Survey {
-  var layout = Layout {}
-  layout.add_file(text) catch mistake { panic("{mistake.message}") }
-  survey(layout, 1000)
-}
 
 const gap_line = "gap 3\n"
 const track_line = "track main from 0,0 heading 0 straight 500\n"

@@ -1,5 +1,6 @@
 import math
 import random
+import ./checks { is_true }
 import ./interval { around, exactly }
 import ./model { Rail, Scenery, Spot }
 import ./samples { Scene, between, post, random_scene, rectangle }
@@ -78,13 +79,7 @@ test "every verdict and bound holds in the model, whatever the limit" (seed: u32
   for span in swept.spans {
     for distance in scene.distances(span.from, span.to, 2 + (span.to - span.from) / 4000) {
       actual = scene.true_gap(distance)
-      expect actual >= swept.smallest_gap.low - 1e-8
-      match span.verdict {
-        :clear => expect actual >= required and actual > 0.0
-        :too_close => expect actual < required
-        :collision => expect actual == 0.0
-        :uncertain => {}
-      }
+      expect actual >= swept.smallest_gap.low - 1e-8 and is_true(span.verdict, actual, required)
     }
   }
 
@@ -191,15 +186,6 @@ test "every verdict and bound of a passing holds in the model, whatever the limi
     <= swept.smallest_gap.high + 1e-8
   if limit is none { expect not swept.reached_limit }
   if not swept.reached_limit { expect swept.smallest_gap.radius() < 0.0011 }
-}
-
-fn is_true(verdict: Verdict, actual: F64, required: F64) -> Bool {
-  match verdict {
-    :clear => actual >= required and actual > 0.0
-    :too_close => actual < required
-    :collision => actual == 0.0
-    :uncertain => true
-  }
 }
 
 // A part of a stepped outline, in whole millimeters. It reaches out this far on each side.
