@@ -1,7 +1,9 @@
 import math { tau }
 import random
 import ./model { Rail, Scenery, Spot }
-import ./samples { between, post, random_scene, random_tick, rectangle, run_of, shape_of }
+import ./samples {
+  between, post, random_scene, random_tick, random_trip, rectangle, run_of, shape_of,
+}
 
 // A wagon 100 by 30 starts with its middle at x = 40, and moves along the x axis.
 fn on_straight(scenery: Scenery, from_mm: Int, to_mm: Int) -> Gap {
@@ -29,11 +31,11 @@ test "a collision is proved, however the shapes overlap" {
 test "the model's gap is within the bounds all along a stretch" (seed: u32) {
   var rng = random.new(seed)
   scene = random_scene(edit rng)
-  run = scene.run()
+  run = scene.trip.run()
   length = rng.below(min(run.last_tick, 1 << rng.between(4, 20)))
   first = random_tick(edit rng, run.last_tick - length)
   gap = gap_between(run, scene.obstacle(), run.pose(first), run.pose(first + length))
-  for distance in scene.distances(first, first + length, 12) {
+  for distance in scene.trip.distances(first, first + length, 12) {
     expect gap.low - 1e-8 <= scene.true_gap(distance) <= gap.high + 1e-8
   }
 }
@@ -41,12 +43,12 @@ test "the model's gap is within the bounds all along a stretch" (seed: u32) {
 test "a deep overlap is proved to collide, even where corners lie on edges" (seed: u32) {
   var rng = random.new(seed)
   scene = samples.round_scene(edit rng)
-  (run, obstacle) = (scene.run(), scene.obstacle())
+  (run, obstacle) = (scene.trip.run(), scene.obstacle())
 
   // A corner only passes through an edge at a rounder position than these.
   for tick in 137..run.last_tick by 7000 {
-    pivots = scene.true_pivots(F64(tick) / 1000.0)
-    if model.overlaps_deeply(pivots, scene.outline, scene.scenery) {
+    pivots = scene.trip.true_pivots(F64(tick) / 1000.0)
+    if model.overlaps_deeply(pivots, scene.trip.outline, scene.scenery) {
       expect gap_between(run, obstacle, run.pose(tick), run.pose(tick + 1)).high == 0.0
     }
   }
@@ -55,11 +57,11 @@ test "a deep overlap is proved to collide, even where corners lie on edges" (see
 test "the model's gap is within the bounds, even where corners lie on edges" (seed: u32) {
   var rng = random.new(seed)
   scene = samples.round_scene(edit rng)
-  run = scene.run()
+  run = scene.trip.run()
   for first in 137..run.last_tick by 7000 {
     last = min(first + rng.below(40_000), run.last_tick)
     gap = gap_between(run, scene.obstacle(), run.pose(first), run.pose(last))
-    for distance in scene.distances(first, last, 6) {
+    for distance in scene.trip.distances(first, last, 6) {
       expect gap.low - 1e-8 <= scene.true_gap(distance) <= gap.high + 1e-8
     }
   }
@@ -122,7 +124,7 @@ fn random_error(edit rng: random.Rng, largest: F64) -> plane.Point {
 test "the bounds hold when the poses are as wrong as their errors allow" (seed: u32) {
   var rng = random.new(seed)
   scene = random_scene(edit rng)
-  run = scene.run()
+  run = scene.trip.run()
   length = rng.below(min(run.last_tick, 1 << rng.between(1, 12)))
   first = rng.below(run.last_tick - length)
   poses = [first, first + length].map(tick => {
@@ -130,7 +132,7 @@ test "the bounds hold when the poses are as wrong as their errors allow" (seed: 
   })
 
   gap = gap_between(run, scene.obstacle(), poses[0], poses[1])
-  for distance in scene.distances(first, first + length, 4) {
+  for distance in scene.trip.distances(first, first + length, 4) {
     expect gap.low - 1e-8 <= scene.true_gap(distance) <= gap.high + 1e-8
   }
 }
@@ -158,14 +160,14 @@ test "the bounds cover their own rounding, even for a pose that has no error" {
 fn check_single_pose(seed: u32) {
   var rng = random.new(seed)
   scene = random_scene(edit rng)
-  run = scene.run()
+  run = scene.trip.run()
   pose = run.pose(random_tick(edit rng, run.last_tick))
   gap = gap_between(run, scene.obstacle(), pose, pose)
-  actual = scene.true_gap(scene.distance_at(pose.tick))
+  actual = scene.true_gap(scene.trip.distance_at(pose.tick))
   expect gap.low - 1e-9 <= actual <= gap.high + 1e-9
 
   // Hundreds of meters out, floats are coarser, and the allowance for their error begins to show.
-  is_far = max(scene.site.origin.x.abs(), scene.site.origin.y.abs()) > 2000.0
+  is_far = max(scene.trip.site.origin.x.abs(), scene.trip.site.origin.y.abs()) > 2000.0
   allowed = if is_far { 1e-5 + gap.slack } else { 1e-5 }
   expect gap.low.is_near(actual, allowed) and gap.high.is_near(actual, allowed)
 }
@@ -209,11 +211,11 @@ test "two wagons are within their bounds anywhere on their legs, even if poses a
   seed: u32,
 ) {
   var rng = random.new(seed)
-  (scene, unplaced) = (random_scene(edit rng), random_scene(edit rng))
-  run = scene.run()
+  (trip, unplaced) = (random_trip(edit rng), random_trip(edit rng))
+  run = trip.run()
   (from, to) = random_leg(edit rng, run)
   (first, last) = random_leg(edit rng, unplaced.run())
-  other = scene.beside(edit rng, F64(from) / 1000.0, unplaced, F64(first) / 1000.0)
+  other = trip.beside(edit rng, F64(from) / 1000.0, unplaced, F64(first) / 1000.0)
   other_run = other.run()
   var poses = [run.pose(from), run.pose(to), other_run.pose(first), other_run.pose(last)]
   if rng.chance(0.3) {
@@ -224,11 +226,11 @@ test "two wagons are within their bounds anywhere on their legs, even if poses a
   a = Leg { run, start: poses[0], end: poses[1] }
   b = Leg { run: other_run, start: poses[2], end: poses[3] }
   (near, along, against) = (approach(a, b), gap_in_step(a, b, false), gap_in_step(a, b, true))
-  seen = other.distances(first, last, 6).map(distance => scene.sees(other, distance))
-  for i, distance in scene.distances(from, to, 6) {
-    pivots = scene.true_pivots(distance)
+  seen = other.distances(first, last, 6).map(distance => trip.sees(other, distance))
+  for i, distance in trip.distances(from, to, 6) {
+    pivots = trip.true_pivots(distance)
     for j, wagon in seen {
-      actual = model.gap(pivots, scene.outline, wagon)
+      actual = model.gap(pivots, trip.outline, wagon)
       expect near.low - 1e-8 <= actual
 
       // An overlap that's within the numerical error counts as touching.
@@ -242,9 +244,9 @@ test "two wagons are within their bounds anywhere on their legs, even if poses a
 // The other tests only see a corner that's nearest, and a drift has room to spare.
 test "a corner stays in its patch, wherever the two wagons are" (seed: u32) {
   var rng = random.new(seed)
-  var scenes = [random_scene(edit rng), random_scene(edit rng)]
-  if rng.chance(0.5) { scenes[rng.below(2)] = samples.round_scene(edit rng) }
-  (run, other) = (scenes[0].run(), scenes[0].beside(edit rng, 50, scenes[1], 50).run())
+  var trips = [random_trip(edit rng), random_trip(edit rng)]
+  if rng.chance(0.5) { trips[rng.below(2)] = samples.round_scene(edit rng).trip }
+  (run, other) = (trips[0].run(), trips[0].beside(edit rng, 50, trips[1], 50).run())
   (from, to) = random_leg(edit rng, run)
   (first, last) = random_leg(edit rng, other)
   seen = Leg { run, start: run.pose(from), end: run.pose(to) }

@@ -3,7 +3,7 @@ import random
 import ./checks { is_true, survey_of }
 import ./drawing
 import ./model { Rail, Scenery, Spot }
-import ./samples { Route, Scene, Site, between }
+import ./samples { Route, Scene, Site, Trip, between }
 
 fn spots_text(spots: [Spot]) -> Text { spots.map(spot => "{spot.x},{spot.y}").join(" ") }
 
@@ -24,10 +24,10 @@ fn rail_text(rail: Rail, prefers_angle: Bool) -> Text {
   "transition {bend_text(rail.from)} to {bend_text(rail.to)} {extent}"
 }
 
-fn track_text(name: Str, scene: Scene) -> Text {
-  var text = "track {name} from {spots_text([scene.site.origin])}"
-  text.add(" heading {scene.site.heading.to_degrees()}\n")
-  for index, rail in scene.rails { text.add(rail_text(rail, index % 2 == 0) + "\n") }
+fn track_text(name: Str, trip: Trip) -> Text {
+  var text = "track {name} from {spots_text([trip.site.origin])}"
+  text.add(" heading {trip.site.heading.to_degrees()}\n")
+  for index, rail in trip.rails { text.add(rail_text(rail, index % 2 == 0) + "\n") }
   text
 }
 
@@ -48,71 +48,74 @@ data Sample { text: Text, required: F64, cases: List<Case> }
 
 // Returns a random scene, with a second track, wagon or obstacle so that a mix-up would show.
 fn random_sample(edit rng: random.Rng) -> Sample {
-  scene = Scene { ..samples.random_scene(edit rng), is_reversed: false }
+  var scene = samples.random_scene(edit rng)
+  scene.trip.is_reversed = false
   required = if rng.chance(0.2) { 0.0 } else { between(edit rng, 0, 10) }
-  var text =
-    "gap {required}\n" + track_text("main", scene) + scenery_text("hut", scene.scenery, scene.site)
-  text.add("wagon van pivots {scene.spacing} outline {spots_text(scene.outline)}\n")
+  var text = "gap {required}\n"
+    + track_text("main", scene.trip)
+    + scenery_text("hut", scene.scenery, scene.trip.site)
+  text.add("wagon van pivots {scene.trip.spacing} outline {spots_text(scene.trip.outline)}\n")
 
   first = Case { obstacle: "hut", wagon: "van", track: "main", scene }
   var second = copy first
   match rng.below(3) {
     0 => {
       second.track = "spur"
-      second.scene.rails = samples.random_rails(edit rng) + [Rail { length: 150, from: 0, to: 0 }]
-      second.scene.is_loop = false
+      second.scene.trip.rails =
+        samples.random_rails(edit rng) + [Rail { length: 150, from: 0, to: 0 }]
+      second.scene.trip.is_loop = false
 
       // Setting off along a loop would lead onto it.
-      if scene.is_loop {
+      if scene.trip.is_loop {
         second.scene = turned(second.scene, between(edit rng, 0.2, 2.9))
       }
 
-      text.add(track_text("spur", second.scene))
+      text.add(track_text("spur", second.scene.trip))
     }
     1 => {
       second.wagon = "tub"
-      second.scene.spacing *= between(edit rng, 0.5, 1)
-      second.scene.outline = samples.random_outline(edit rng, second.scene.spacing)
-      text.add("wagon tub pivots {second.scene.spacing} outline {spots_text(second.scene.outline)}")
+      edit tub = second.scene.trip
+      tub.spacing *= between(edit rng, 0.5, 1)
+      tub.outline = samples.random_outline(edit rng, tub.spacing)
+      text.add("wagon tub pivots {tub.spacing} outline {spots_text(tub.outline)}")
     }
     else => {
       second.obstacle = "rock"
-      second.scene.scenery = samples.random_scenery(edit rng, scene.rails)
-      text.add(scenery_text("rock", second.scene.scenery, scene.site))
+      second.scene.scenery = samples.random_scenery(edit rng, scene.trip.rails)
+      text.add(scenery_text("rock", second.scene.scenery, scene.trip.site))
     }
   }
 
-  Sample { text, required, cases: both_ways(first) + both_ways(second) }
+  Sample { text, required, cases: first.both_ways() + second.both_ways() }
 }
 
 // Turns the track about its start, and leaves the scenery where it is on the layout.
 fn turned(scene: Scene, angle: F64) -> Scene {
   spots = scene.scenery.spots.map(spot => Site { heading: -angle }.place(spot))
-  site = Site { ..scene.site, heading: scene.site.heading + angle }
-  Scene { ..scene, site, scenery: Scenery { ..scene.scenery, spots } }
+  site = Site { ..scene.trip.site, heading: scene.trip.site.heading + angle }
+  Scene { trip: Trip { ..scene.trip, site }, scenery: Scenery { ..scene.scenery, spots } }
+}
+
+fn line_of(trip: Trip) -> model.Line {
+  Route { rails: trip.rails, site: trip.site, is_loop: trip.is_loop }.line()
 }
 
 // Now and then a random track happens to end on another, or on itself.
 fn has_unswept_joint(cases: [Case]) -> Bool {
-  lines = cases.chunks_by(case => case.track).map(same => {
-    scene = same[0].scene
-    Route { rails: scene.rails, site: scene.site, is_loop: scene.is_loop }.line()
-  })
-
-  model.has_unswept_joint(lines, _ => [cases[0].scene.spacing], doubt: 1)
+  lines = cases.chunks_by(case => case.track).map(same => line_of(same[0].scene.trip))
+  model.has_unswept_joint(lines, _ => [cases[0].scene.trip.spacing], doubt: 1)
 }
 
-// Of the random outlines, only a rectangle is the same when it's reversed.
-fn both_ways(case: Case) -> List<Case> {
-  if case.scene.outline[0].x == -case.scene.outline[1].x { return [case] }
-  [
-    case,
-    Case {
-      ..case,
-      wagon: "{case.wagon} (reversed)",
-      scene: Scene { ..case.scene, is_reversed: true },
-    },
-  ]
+// Returns the wagon's trips, with its name in the report for each. Of the random outlines, only a
+// rectangle is the same when it's reversed.
+fn both_ways(wagon: Text, trip: Trip) -> List<(Text, Trip)> {
+  if trip.outline[0].x == -trip.outline[1].x { return [(wagon, trip)] }
+  [(wagon, trip), ("{wagon} (reversed)", Trip { ..trip, is_reversed: true })]
+}
+
+fn Case.both_ways(self) -> List<Case> {
+  both_ways(@wagon, @scene.trip)
+    .map(((wagon, trip)) => Case { ..self, wagon, scene: Scene { ..@scene, trip } })
 }
 
 fn cells(line: Str) -> List<Text> {
@@ -170,22 +173,23 @@ fn read_listing(printed: Str, heading: Str, start: Int, end: Int, least: F64) ->
 
 // The point is on the obstacle, and is as near as any. It's printed to a tenth each way.
 fn expect_nearest(scene: Scene, tick: Int, text: Str) {
-  spot = scene.site.unplace(spot_of(text))
+  spot = scene.trip.site.unplace(spot_of(text))
   expect scene.scenery.distance_to(spot) < 0.071
 
   alone = Scene { ..scene, scenery: samples.post(spot.x, spot.y, scene.scenery.radius) }
-  distance = scene.distance_at(tick)
+  distance = scene.trip.distance_at(tick)
   expect alone.true_gap(distance).is_near(scene.true_gap(distance), 0.071)
 }
 
 // Checks the whole of a run, and returns its verdicts.
 fn check_case(case: Case, required: F64, printed: Str, least: F64) -> List<Verdict> {
   heading = "{case.obstacle}, passed by {case.wagon} on {case.track}: smallest gap "
-  end = (case.scene.true_end() * 1000.0).round().to_int_clamped()
+  end = (case.scene.trip.true_end() * 1000.0).round().to_int_clamped()
   PrintedRun { spans, landmarks, low } = read_listing(printed, heading, 0, end, least)
   for (tick, words) in landmarks { expect_nearest(case.scene, tick, words.trim_prefix("near ")) }
   for span in spans {
-    for distance in case.scene.distances(span.from, span.to, 2 + (span.to - span.from) / 20_000) {
+    steps = 2 + (span.to - span.from) / 20_000
+    for distance in case.scene.trip.distances(span.from, span.to, steps) {
       actual = case.scene.true_gap(distance)
       expect actual >= low
       expect is_true(span.verdict, actual, required)
@@ -221,7 +225,7 @@ fn check_sample(seed: u32) {
 
     named = cases.first_where(case => case.wagon == row[3] and case.track == row[4])
       else panic("there's no such run")
-    actual = named.scene.true_gap(named.scene.distance_at(tick_of(row[5])))
+    actual = named.scene.true_gap(named.scene.trip.distance_at(tick_of(row[5])))
     expect actual <= gap.high
     expect is_true(verdict, actual, sample.required)
     expect_nearest(named.scene, tick_of(row[5]), row[6])
@@ -237,15 +241,10 @@ fn worst_of(verdicts: [Verdict]) -> Verdict {
 }
 
 // One wagon on one part of a passing, whose rear pivot goes from one distance to another.
-data Side { wagon: Text, track: Text, scene: Scene, from: F64, to: F64 }
+data Side { wagon: Text, track: Text, trip: Trip, from: F64, to: F64 }
 
 // Returns the words for a random part of the track, and each wagon's runs on it.
-fn random_part(
-  edit rng: random.Rng,
-  track: Str,
-  laid: Scene,
-  wagons: [Scene],
-) -> (Text, List<Side>) {
+fn random_part(edit rng: random.Rng, track: Str, laid: Trip, wagons: [Trip]) -> (Text, List<Side>) {
   length = model.total_length(laid.rails)
   from: F64? = if rng.chance(0.5) { none } else { between(edit rng, 0, length / 5.0) }
   to: F64? = if rng.chance(0.5) { none } else { between(edit rng, length * 0.8, length) }
@@ -253,32 +252,31 @@ fn random_part(
   if from is some(distance) { words.add(" from {distance}") }
   if to is some(distance) { words.add(" to {distance}") }
   for index, stock in wagons {
-    scene = Scene { ..laid, spacing: stock.spacing, outline: stock.outline }
+    trip = Trip { ..laid, spacing: stock.spacing, outline: stock.outline }
     end = if from is none and to is none {
-      scene.true_end()
+      trip.true_end()
     } else {
-      model.last_rear_distance(samples.part_of(laid.rails, 0, to else length), scene.spacing)
+      model.last_rear_distance(samples.part_of(laid.rails, 0, to else length), trip.spacing)
     }
 
-    for way in both_ways(Case { obstacle: "", wagon: "w{index}", track, scene }) {
-      sides.push(Side { wagon: way.wagon, track, scene: way.scene, from: from else 0.0, to: end })
+    for (wagon, facing) in both_ways("w{index}", trip) {
+      sides.push(Side { wagon, track, trip: facing, from: from else 0.0, to: end })
     }
   }
 
   (words, sides)
 }
 
-fn small_scene(edit rng: random.Rng) -> Scene {
+fn small_trip(edit rng: random.Rng) -> Trip {
   (open, is_loop, spacing) =
     (samples.random_rails(edit rng), rng.chance(0.2), between(edit rng, 20, 110))
   rails = if is_loop { samples.closed(open) } else { open }
   outline = samples.random_outline(edit rng, spacing)
-  scenery = samples.random_scenery(edit rng, rails)
-  Scene { rails, spacing, outline, scenery, site: samples.random_site(edit rng), is_loop }
+  Trip { rails, spacing, outline, site: samples.random_site(edit rng), is_loop }
 }
 
 fn Side.least_gap(self, distance: F64, others: [Side], steps: Int) -> F64 {
-  others.map(other => @scene.least_gap_to(distance, other.scene, other.from, other.to, steps)).min()
+  others.map(other => @trip.least_gap_to(distance, other.trip, other.from, other.to, steps)).min()
     else panic("there's a wagon")
 }
 
@@ -295,7 +293,7 @@ fn check_side(
   (start, end) = (tick_of("{side.from}"), tick_of("{side.to}"))
   PrintedRun { spans, landmarks, low } = read_listing(printed, heading, start, end, least)
   for (tick, words) in landmarks {
-    spot = side.scene.site.place(model.centerline(side.scene.rails, F64(tick) / 1000.0))
+    spot = side.trip.site.place(model.centerline(side.trip.rails, F64(tick) / 1000.0))
     expect model.apart(spot, spot_of(words.trim_prefix("at "))) < 0.072
   }
 
@@ -321,11 +319,11 @@ fn check_side(
 test "a passing's report holds in the model, and the scenery's is unchanged" (seed: u32) {
   set_time_limit(120s)
   var rng = random.new(seed)
-  (up, unplaced) = (small_scene(edit rng), small_scene(edit rng))
+  (up, unplaced) = (small_trip(edit rng), small_trip(edit rng))
   down = up.beside(edit rng, 120, unplaced, 120)
   required = if rng.chance(0.2) { 0.0 } else { between(edit rng, 0, 30) }
   var text = "gap {required}\n" + track_text("up", up) + track_text("down", down)
-  text.add(scenery_text("hut", up.scenery, up.site))
+  text.add(scenery_text("hut", samples.random_scenery(edit rng, up.rails), up.site))
   wagons = [up, unplaced][..rng.between(1, 2)]
   for index, stock in wagons {
     text.add("wagon w{index} pivots {stock.spacing} outline {spots_text(stock.outline)}\n")
@@ -335,9 +333,7 @@ test "a passing's report holds in the model, and the scenery's is unchanged" (se
   (second_words, second) = random_part(edit rng, "down", down, wagons)
   limit = if rng.chance(0.3) { rng.between(1, 40) } else { 200_000 }
   without = paragraphs(survey_of(text, limit)) catch refusal {
-    lines = [up, down].map(
-      scene => Route { rails: scene.rails, site: scene.site, is_loop: scene.is_loop }.line()
-    )
+    lines = [line_of(up), line_of(down)]
     expect refusal is :joint(found)
       and model.has_unswept_joint(lines, _ => [found.spacing], doubt: 1)
     return
@@ -368,8 +364,8 @@ test "a passing's report holds in the model, and the scenery's is unchanged" (se
 
 test "a whole loop gets the same report and drawing, however its part is written" (seed: u32) {
   var rng = random.new(seed)
-  ring = Scene { ..small_scene(edit rng), rails: samples.closed(samples.random_rails(edit rng)) }
-  other = ring.beside(edit rng, 0, small_scene(edit rng), 120)
+  ring = Trip { ..small_trip(edit rng), rails: samples.closed(samples.random_rails(edit rng)) }
+  other = ring.beside(edit rng, 0, small_trip(edit rng), 120)
   text = "gap 3 wagon van pivots {ring.spacing} outline {spots_text(ring.outline)}\n"
     + track_text("ring", ring)
     + track_text("other", other)

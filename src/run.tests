@@ -1,7 +1,7 @@
 import random
 import ./model { Rail, Spot }
 import ./samples {
-  Scene, between, point_of, random_rails, random_scene, random_tick, rectangle, run_of,
+  Trip, between, point_of, random_rails, random_trip, random_tick, rectangle, run_of,
 }
 
 fn arc(radius: F64, length: F64) -> Rail { Rail { length, from: 1.0 / radius, to: 1.0 / radius } }
@@ -34,41 +34,41 @@ test "a run ends with the front pivot at the end of the track" (seed: u16) {
   expect plane.distance(front, run.track.end.position.middle()) < 1e-8
 }
 
-fn expect_within_errors(scene: Scene, run: Run, tick: Int, distance: F64) {
+fn expect_within_errors(trip: Trip, run: Run, tick: Int, distance: F64) {
   pose = run.pose(tick)
   expect pose.rear_distance.widened(1e-9).has(distance)
 
-  pivots = scene.true_pivots(distance)
+  pivots = trip.true_pivots(distance)
   for index, corner in run.body_at(tick).points {
-    actual = point_of(scene.site.place(pivots.place(scene.outline[index])))
+    actual = point_of(trip.site.place(pivots.place(trip.outline[index])))
     allowed = pose.rear_error + pose.direction_error * run.body.points[index].length()
     expect plane.distance(corner, actual) <= allowed + 1e-9
   }
 
-  rear = scene.site.place(if scene.is_reversed { pivots.front } else { pivots.rear })
+  rear = trip.site.place(if trip.is_reversed { pivots.front } else { pivots.rear })
   expect plane.distance(pose.rear, point_of(rear)) <= pose.rear_error + 1e-9
 }
 
 test "any run starts, goes and ends where the model's does" (seed: u32) {
   var rng = random.new(seed)
-  scene = random_scene(edit rng)
-  run = scene.run()
-  expect run.track.is_loop == scene.is_loop
-  expect F64(run.last_tick) == (scene.true_end() * 1000.0).round()
+  trip = random_trip(edit rng)
+  run = trip.run()
+  expect run.track.is_loop == trip.is_loop
+  expect F64(run.last_tick) == (trip.true_end() * 1000.0).round()
   for tick in [0, rng.below(run.last_tick), run.last_tick - 1, run.last_tick] {
-    expect_within_errors(scene, run, tick, scene.distance_at(tick))
+    expect_within_errors(trip, run, tick, trip.distance_at(tick))
   }
 }
 
 test "a pose's errors cover every error in the track" (seed: u32) {
   var rng = random.new(seed)
-  var scene = random_scene(edit rng)
-  run = scene.blurred_run(edit rng)
-  scene.is_loop = run.track.is_loop  // A blurred loop may not close.
-  end = scene.true_end()
-  expect_within_errors(scene, run, run.last_tick, end)
+  var trip = random_trip(edit rng)
+  run = trip.blurred_run(edit rng)
+  trip.is_loop = run.track.is_loop  // A blurred loop may not close.
+  end = trip.true_end()
+  expect_within_errors(trip, run, run.last_tick, end)
   for tick in [0, rng.below(run.last_tick), rng.below(run.last_tick), run.last_tick - 1] {
-    expect_within_errors(scene, run, tick, min(F64(tick) / 1000.0, end))
+    expect_within_errors(trip, run, tick, min(F64(tick) / 1000.0, end))
   }
 }
 
@@ -203,25 +203,25 @@ test "the front pivot's bound holds when the rear one is known less well than th
 
 test "a part of a run keeps both pivots between its distances" (seed: u32) {
   var rng = random.new(seed)
-  scene = random_scene(edit rng)
-  length = model.total_length(scene.rails)
+  trip = random_trip(edit rng)
+  length = model.total_length(trip.rails)
   from = between(edit rng, 0, length / 2.0)
   to = if rng.chance(0.3) { length } else { between(edit rng, from, length) }
-  fits = model.front_distance(scene.rails, scene.spacing, from) < to
-  whole = scene.run()
+  fits = model.front_distance(trip.rails, trip.spacing, from) < to
+  whole = trip.run()
   run = whole.between(exactly(from), exactly(to)) catch misfit {
     expect misfit == :track_too_short and not fits
     return
   }
 
-  end = model.last_rear_distance(samples.part_of(scene.rails, 0, to), scene.spacing)
+  end = model.last_rear_distance(samples.part_of(trip.rails, 0, to), trip.spacing)
   expect fits and F64(run.skipped_ticks) == (from * 1000.0).round()
-  expect_within_errors(scene, run, 0, from)
-  expect_within_errors(scene, run, run.last_tick, end)
+  expect_within_errors(trip, run, 0, from)
+  expect_within_errors(trip, run, run.last_tick, end)
   for tick in [1, run.last_tick / 2, run.last_tick - 1].filter(tick => 0 < tick < run.last_tick) {
     distance = F64(run.skipped_ticks + tick) / 1000.0
     expect from < distance < end
-    expect_within_errors(scene, run, tick, distance)
+    expect_within_errors(trip, run, tick, distance)
   }
 }
 

@@ -98,15 +98,18 @@ fn random_spots(edit rng: random.Rng, count: Int, center: Spot, size: Spot) -> L
   })
 }
 
-pub data Scene {
+// One wagon on one track, which is the model's form of a run.
+pub data Trip {
   rails: List<Rail>,
   spacing: F64,
   outline: List<Spot>,
-  scenery: Scenery,
   site: Site = Site {},
   is_loop: Bool = false,
   is_reversed: Bool = false,
 }
+
+// A trip past one obstacle, whose spots are given from the trip's site.
+pub data Scene { trip: Trip, scenery: Scenery }
 
 // Adds an arc that completes half a turn. Laying all that twice comes back to the start.
 pub fn closed(rails: [Rail]) -> List<Rail> {
@@ -154,7 +157,8 @@ pub fn random_scenery(edit rng: random.Rng, rails: [Rail]) -> Scenery {
   Scenery { spots, is_filled, radius }
 }
 
-pub fn random_scene(edit rng: random.Rng) -> Scene {
+// Returns a trip that starts at the origin, with its wagon facing forward.
+fn random_unplaced(edit rng: random.Rng) -> Trip {
   (open, spacing) = if rng.chance(0.3) {
     random_tight_fit(edit rng)
   } else {
@@ -163,10 +167,24 @@ pub fn random_scene(edit rng: random.Rng) -> Scene {
 
   is_loop = rng.chance(0.25)
   rails = if is_loop { closed(open) } else { open }
-  outline = random_outline(edit rng, spacing)
-  scenery = random_scenery(edit rng, rails)
+  Trip { rails, spacing, outline: random_outline(edit rng, spacing), is_loop }
+}
+
+fn placed_at_random(edit rng: random.Rng, trip: Trip) -> Trip {
   site = random_site(edit rng)
-  Scene { rails, spacing, outline, scenery, site, is_loop, is_reversed: rng.chance(0.5) }
+  Trip { ..trip, site, is_reversed: rng.chance(0.5) }
+}
+
+pub fn random_trip(edit rng: random.Rng) -> Trip {
+  trip = random_unplaced(edit rng)
+  placed_at_random(edit rng, trip)
+}
+
+// Some tests keep a seed that once failed, so the order of these draws mustn't change.
+pub fn random_scene(edit rng: random.Rng) -> Scene {
+  trip = random_unplaced(edit rng)
+  scenery = random_scenery(edit rng, trip.rails)
+  Scene { trip: placed_at_random(edit rng, trip), scenery }
 }
 
 fn grid_spots(edit rng: random.Rng, count: Int, center: F64, half_length: Int) -> List<Spot> {
@@ -188,17 +206,24 @@ pub fn round_scene(edit rng: random.Rng) -> Scene {
   spots = grid_spots(edit rng, rng.between(1, 6), 100, 8)
   scenery = Scenery { spots, is_filled: spots.size >= 3 and rng.chance(0.5), radius: 0 }
   rails: List<Rail> = [Rail { length: 200, from: 0, to: 0 }]
-  site = random_site(edit rng)
-  Scene { rails, spacing: 40, outline, scenery, site, is_reversed: rng.chance(0.5) }
+  Scene { trip: placed_at_random(edit rng, Trip { rails, spacing: 40, outline }), scenery }
 }
 
-pub fn Scene.run(self) -> Run {
+pub fn Scene.obstacle(self) -> Shape {
+  shape_of(Scenery { ..@scenery, spots: @scenery.spots.map(spot => @trip.site.place(spot)) })
+}
+
+pub fn Scene.true_gap(self, distance: F64) -> F64 {
+  model.gap(@trip.true_pivots(distance), @trip.outline, @scenery)
+}
+
+pub fn Trip.run(self) -> Run {
   Run.new(track_of(@rails, @site), wagon_of(@spacing, @outline), @is_reversed)
 }
 
 // Returns the run on a track whose numbers are only roughly known. That makes the errors large
 // enough to see, which rounding alone doesn't. Each true number is at one end of its interval.
-pub fn Scene.blurred_run(self, edit rng: random.Rng) -> Run {
+pub fn Trip.blurred_run(self, edit rng: random.Rng) -> Run {
   blur = 1e-4 / 1000.0.pow(rng.float())
   position = Position {
     x: blurred(edit rng, @site.origin.x, 1000.0 * blur),
@@ -224,39 +249,31 @@ fn blurred(edit rng: random.Rng, x: F64, width: F64) -> Interval {
   }
 }
 
-pub fn Scene.obstacle(self) -> Shape {
-  shape_of(Scenery { ..@scenery, spots: @scenery.spots.map(spot => @site.place(spot)) })
-}
-
 // Returns the rear pivot's last distance in the model.
-pub fn Scene.true_end(self) -> F64 {
+pub fn Trip.true_end(self) -> F64 {
   if @is_loop { model.total_length(@rails) } else { model.last_rear_distance(@rails, @spacing) }
 }
 
 // Returns the distances of evenly spaced positions from one tick to another, including both.
-pub fn Scene.distances(self, from: Int, to: Int, steps: Int) -> List<F64> {
+pub fn Trip.distances(self, from: Int, to: Int, steps: Int) -> List<F64> {
   (first, last) = (@distance_at(from), @distance_at(to))
   List.filled_by(steps + 1, step => first + (last - first) * F64(step) / F64(steps))
 }
 
 // The tick that's nearest to the end of the run stands for that end.
-pub fn Scene.distance_at(self, tick: Int) -> F64 {
+pub fn Trip.distance_at(self, tick: Int) -> F64 {
   end = @true_end()
   if F64(tick) == (end * 1000.0).round() { end } else { F64(tick) / 1000.0 }
 }
 
 // A reversed wagon has its own front on the pivot that's nearer the track's start.
-pub fn Scene.true_pivots(self, distance: F64) -> model.Pivots {
+pub fn Trip.true_pivots(self, distance: F64) -> model.Pivots {
   pivots = model.pivots(if @is_loop { @rails + @rails } else { @rails }, @spacing, distance)
   if @is_reversed { model.Pivots { rear: pivots.front, front: pivots.rear } } else { pivots }
 }
 
-pub fn Scene.true_gap(self, distance: F64) -> F64 {
-  model.gap(@true_pivots(distance), @outline, @scenery)
-}
-
-// Returns the other scene's wagon as it stands at a distance, as scenery for this scene.
-pub fn Scene.sees(self, other: Scene, distance: F64) -> Scenery {
+// Returns the other trip's wagon as it stands at a distance, as scenery for this trip.
+pub fn Trip.sees(self, other: Trip, distance: F64) -> Scenery {
   pivots = other.true_pivots(distance)
   seen = Site {
     origin: @site.unplace(other.site.origin),
@@ -267,20 +284,13 @@ pub fn Scene.sees(self, other: Scene, distance: F64) -> Scenery {
   Scenery { spots, is_filled: true, radius: 0 }
 }
 
-pub fn Scene.gap_to(self, distance: F64, other: Scene, other_distance: F64) -> F64 {
+pub fn Trip.gap_to(self, distance: F64, other: Trip, other_distance: F64) -> F64 {
   model.gap(@true_pivots(distance), @outline, @sees(other, other_distance))
 }
 
 // Returns the smallest gap that's found with the other wagon anywhere between two distances. It
 // tries evenly spaced places, and then closes in on each one that's no worse than its neighbors.
-pub fn Scene.least_gap_to(
-  self,
-  distance: F64,
-  other: Scene,
-  from: F64,
-  to: F64,
-  steps: Int,
-) -> F64 {
+pub fn Trip.least_gap_to(self, distance: F64, other: Trip, from: F64, to: F64, steps: Int) -> F64 {
   pivots = @true_pivots(distance)
   places = List.filled_by(steps + 1, step => from + (to - from) * F64(step) / F64(steps))
   gaps = places.map(place => model.gap(pivots, @outline, @sees(other, place)))
@@ -297,15 +307,15 @@ pub fn Scene.least_gap_to(
   least
 }
 
-// Returns the other scene, moved so that its track passes near this one's at these two distances.
+// Returns the other trip, moved so that its track passes near this one's at these two distances.
 // Most run roughly alongside, one way or the other, and some cross.
-pub fn Scene.beside(
+pub fn Trip.beside(
   self,
   edit rng: random.Rng,
   distance: F64,
-  other: Scene,
+  other: Trip,
   other_distance: F64,
-) -> Scene {
+) -> Trip {
   here = Route { rails: @rails, site: @site }.site_at(distance)
   there = Route { rails: other.rails, site: Site {} }.site_at(other_distance)
   skew = if rng.chance(0.7) { between(edit rng, -0.1, 0.1) } else { between(edit rng, -pi, pi) }
@@ -315,7 +325,7 @@ pub fn Scene.beside(
   }
 
   origin = meeting.place(Spot { x: -there.origin.x, y: -there.origin.y })
-  Scene { ..other, site: Site { ..meeting, origin } }
+  Trip { ..other, site: Site { ..meeting, origin } }
 }
 
 // Returns a tick up to `last`, and often that one.

@@ -3,16 +3,16 @@ import random
 import ./checks { is_true }
 import ./interval { around, exactly }
 import ./model { Rail, Scenery, Spot }
-import ./samples { Scene, between, post, random_scene, rectangle }
+import ./samples { Scene, Trip, between, post, random_scene, random_trip, rectangle }
 
 fn sweep_scene(scene: Scene, required: F64, limit: Limit = 200_000) -> Sweep {
-  sweep(scene.run(), scene.obstacle(), exactly(required), limit)
+  sweep(scene.trip.run(), scene.obstacle(), exactly(required), limit)
 }
 
 // A coach 400 by 30, on pivots 280 apart.
-fn coach(rails: List<Rail>, scenery: Scenery) -> Scene {
-  Scene { rails, spacing: 280, outline: rectangle(400, 30), scenery }
-}
+fn coach_on(rails: List<Rail>) -> Trip { Trip { rails, spacing: 280, outline: rectangle(400, 30) } }
+
+fn coach(rails: List<Rail>, scenery: Scenery) -> Scene { Scene { trip: coach_on(rails), scenery } }
 
 const straight = Rail { length: 1000, from: 0, to: 0 }
 const curve = Rail { length: 1500, from: 0.002, to: 0.002 }  // Its center is at 0,500.
@@ -77,40 +77,35 @@ test "every verdict and bound holds in the model, whatever the limit" (seed: u32
   required = if rng.chance(0.2) { 0.0 } else { between(edit rng, 0, 10) }
   swept = sweep_scene(scene, required, if limit is some(few) { Int(few) + 1 } else { 200_000 })
   for span in swept.spans {
-    for distance in scene.distances(span.from, span.to, 2 + (span.to - span.from) / 4000) {
+    for distance in scene.trip.distances(span.from, span.to, 2 + (span.to - span.from) / 4000) {
       actual = scene.true_gap(distance)
       expect actual >= swept.smallest_gap.low - 1e-8 and is_true(span.verdict, actual, required)
     }
   }
 
-  expect scene.true_gap(scene.distance_at(swept.closest_tick)) <= swept.smallest_gap.high + 1e-8
+  expect scene.true_gap(scene.trip.distance_at(swept.closest_tick))
+    <= swept.smallest_gap.high + 1e-8
   if limit is none {
     expect swept.verdict != :uncertain and not swept.reached_limit
     expect swept.smallest_gap.radius() < 0.002
   }
 }
 
-fn pass_scenes(
-  scene: Scene,
-  others: [Scene],
-  required: F64,
-  limit: Limit = 200_000,
-) -> PassingSweep {
-  sweep_passing(scene.run(), others.map(other => other.run()), exactly(required), limit)
+fn pass_trips(trip: Trip, others: [Trip], required: F64, limit: Limit = 200_000) -> PassingSweep {
+  sweep_passing(trip.run(), others.map(other => other.run()), exactly(required), limit)
 }
 
-fn moved(scene: Scene, x: F64, y: F64, heading: F64 = 0.0) -> Scene {
-  Scene { ..scene, site: samples.Site { origin: Spot { x, y }, heading } }
+fn moved(trip: Trip, x: F64, y: F64, heading: F64 = 0.0) -> Trip {
+  Trip { ..trip, site: samples.Site { origin: Spot { x, y }, heading } }
 }
 
 test "the gap between coaches on two arcs matches the textbook's overhangs" {
-  inner = coach([curve], post(0, 0))
-  outer =
-    moved(coach([Rail { length: 1500, from: 1.0 / 580.0, to: 1.0 / 580.0 }], post(0, 0)), 0, -80)
+  inner = coach_on([curve])
+  outer = moved(coach_on([Rail { length: 1500, from: 1.0 / 580.0, to: 1.0 / 580.0 }]), 0, -80)
   actual = (580.0 * 580.0 - 140.0 * 140.0).sqrt() - 15.0 - 495.0.hypot(200)
   (excess, verdict) =
     each((-0.003, Verdict.clear), (0.0, Verdict.uncertain), (0.003, Verdict.too_close))
-  swept = pass_scenes(inner, [outer], actual + excess).swept
+  swept = pass_trips(inner, [outer], actual + excess).swept
   expect swept.verdict == verdict and not swept.reached_limit
   expect swept.smallest_gap.has(actual) and swept.smallest_gap.radius() < 0.001001
 }
@@ -118,8 +113,8 @@ test "the gap between coaches on two arcs matches the textbook's overhangs" {
 test "wagons that barely meet on long straights settle in a few stretches, even tip to tip" {
   diamond: List<Spot> =
     [(-200.0, 0.0), (0.0, -15.0), (200.0, 0.0), (0.0, 15.0)].map(((x, y)) => Spot { x, y })
-  long = coach([Rail { ..straight, length: 20_000 }], post(0, 0))
-  scene = Scene { ..long, outline: each(diamond, long.outline) }
+  long = coach_on([Rail { ..straight, length: 20_000 }])
+  trip = Trip { ..long, outline: each(diamond, long.outline) }
   (y, verdict) = each(
     (29.99, Verdict.collision),
     (30.0, Verdict.too_close),
@@ -128,15 +123,15 @@ test "wagons that barely meet on long straights settle in a few stretches, even 
     (33.001, Verdict.clear),
   )
 
-  other = Scene { ..scene, rails: [Rail { ..straight, length: 21_000 }] }
+  other = Trip { ..trip, rails: [Rail { ..straight, length: 21_000 }] }
   placed = if each(false, true) { moved(other, -123, y) } else { moved(other, 20_123, y, math.pi) }
-  swept = pass_scenes(scene, [placed], 3, limit: 500).swept
+  swept = pass_trips(trip, [placed], 3, limit: 500).swept
   expect verdicts(swept) == [verdict] and not swept.reached_limit
 }
 
 test "a crossing is fouled from when the front reaches the other's side until the back leaves it" {
-  scene = coach([straight], post(0, 0))
-  swept = pass_scenes(scene, [moved(scene, 500.0005, -500, math.pi / 2.0)], 3).swept
+  trip = coach_on([straight])
+  swept = pass_trips(trip, [moved(trip, 500.0005, -500, math.pi / 2.0)], 3).swept
   expect verdicts(swept)
     == [:clear, :uncertain, :too_close, :collision, :too_close, :uncertain, :clear]
   expect swept.spans[3] == Span { from: 145_001, to: 575_000, verdict: :collision }
@@ -144,8 +139,8 @@ test "a crossing is fouled from when the front reaches the other's side until th
 }
 
 test "what a passing leaves unsettled at the limit is uncertain" {
-  scene = coach([curve], post(0, 0))
-  swept = pass_scenes(scene, [moved(scene, 100, -100)], 3, limit: each(1, 2, 4)).swept
+  trip = coach_on([curve])
+  swept = pass_trips(trip, [moved(trip, 100, -100)], 3, limit: each(1, 2, 4)).swept
   expect swept.verdict == :uncertain and swept.reached_limit and swept.smallest_gap.high >= 3.0
 }
 
@@ -155,34 +150,29 @@ test "every verdict and bound of a passing holds in the model, whatever the limi
 ) {
   set_time_limit(120s)
   var rng = random.new(seed)
-  scene = random_scene(edit rng)
+  trip = random_trip(edit rng)
   (rails, spacing) = samples.random_easy_fit(edit rng)
-  unplaced = Scene {
-    rails,
-    spacing,
-    outline: samples.random_outline(edit rng, spacing),
-    scenery: post(0, 0),
-  }
+  unplaced = Trip { rails, spacing, outline: samples.random_outline(edit rng, spacing) }
 
   end = unplaced.true_end()
-  other = scene.beside(edit rng, rng.float() * scene.true_end(), unplaced, rng.float() * end)
+  other = trip.beside(edit rng, rng.float() * trip.true_end(), unplaced, rng.float() * end)
   required = if rng.chance(0.2) { 0.0 } else { between(edit rng, 0, 30) }
   PassingSweep { swept, closest: met } =
-    pass_scenes(scene, [other], required, if limit is some(few) { Int(few) + 1 } else { 200_000 })
+    pass_trips(trip, [other], required, if limit is some(few) { Int(few) + 1 } else { 200_000 })
 
   for span in swept.spans {
-    for distance in scene.distances(span.from, span.to, 2) {
-      var actual = scene.least_gap_to(distance, other, 0, end, 30)
+    for distance in trip.distances(span.from, span.to, 2) {
+      var actual = trip.least_gap_to(distance, other, 0, end, 30)
       if not is_true(span.verdict, actual, required) {
         // The model's search can miss a narrow dip.
-        actual = min(actual, scene.least_gap_to(distance, other, 0, end, 3000))
+        actual = min(actual, trip.least_gap_to(distance, other, 0, end, 3000))
       }
 
       expect actual >= swept.smallest_gap.low - 1e-8 and is_true(span.verdict, actual, required)
     }
   }
 
-  expect scene.gap_to(scene.distance_at(met.tick), other, other.distance_at(met.other_tick))
+  expect trip.gap_to(trip.distance_at(met.tick), other, other.distance_at(met.other_tick))
     <= swept.smallest_gap.high + 1e-8
   if limit is none { expect not swept.reached_limit }
   if not swept.reached_limit { expect swept.smallest_gap.radius() < 0.0011 }
@@ -202,13 +192,13 @@ fn random_steps(edit rng: random.Rng) -> List<Step> {
   steps
 }
 
-fn stepped(steps: [Step], length: Int) -> Scene {
+fn stepped(steps: [Step], length: Int) -> Trip {
   right =
     steps.flat_map(step => [step.from, step.to].map(x => Spot { x: F64(x), y: F64(-step.right) }))
   left =
     steps.flat_map(step => [step.from, step.to].map(x => Spot { x: F64(x), y: F64(step.left) }))
   rails: List<Rail> = [Rail { ..straight, length: F64(length) }]
-  Scene { rails, spacing: 60, outline: right + left.reversed(), scenery: post(0, 0) }
+  Trip { rails, spacing: 60, outline: right + left.reversed() }
 }
 
 // The other track runs the opposite way, on the left, so the two wagons' left sides face each
@@ -221,10 +211,10 @@ test "stepped wagons that exactly touch soon settle, and collide just where thei
   apart = ours[rng.below(ours.size)].left + theirs[rng.below(theirs.size)].left
   (start, length) = (rng.between(50, 600), rng.between(70, 300))
   site = samples.random_site(edit rng)
-  scene = Scene { ..stepped(ours, 500), site }
+  trip = Trip { ..stepped(ours, 500), site }
   origin = site.place(Spot { x: F64(start), y: F64(apart) })
   other = moved(stepped(theirs, length), origin.x, origin.y, site.heading + math.pi)
-  swept = pass_scenes(scene, [other], if rng.chance(0.3) { 0.0 } else { 3.0 }, limit: 1000).swept
+  swept = pass_trips(trip, [other], if rng.chance(0.3) { 0.0 } else { 3.0 }, limit: 1000).swept
   expect not swept.reached_limit
 
   // Our wagon is tried half a millimeter past each whole one. Their middle is anywhere in a range.
@@ -247,8 +237,8 @@ test "lookouts that slope or come to a point settle too, and collide where their
   (foot, top, reach) = each((14.0, 10.0, 24_000), (10.0, 0.0, 10_000))
   side = [(-50.0, 18.0), (-foot, 18.0), (-top, 22.0), (top, 22.0), (foot, 18.0), (50.0, 18.0)]
   outline = side.map(((x, y)) => Spot { x, y }) + side.map(((x, y)) => Spot { x: -x, y: -y })
-  scene = Scene { rails: [straight], spacing: 60, outline, scenery: post(0, 0) }
-  swept = pass_scenes(scene, [moved(scene, 200, each(40.0, -40.0))], 3, limit: 1000).swept
+  trip = Trip { rails: [straight], spacing: 60, outline }
+  swept = pass_trips(trip, [moved(trip, 200, each(40.0, -40.0))], 3, limit: 1000).swept
   expect verdicts(swept) == [:clear, :uncertain, :too_close, :collision] and not swept.reached_limit
   expect swept.spans[3].from == 200_001 - reach
 }
