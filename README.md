@@ -1,43 +1,59 @@
 # clearance
 
-Sweeps model railroad wagons along track, seen from above, and either finds where they hit the scenery
-or proves that they keep a required gap over the whole run, between sampled positions too. It does the
-same for wagons that pass each other on neighboring tracks.
+Before you glue down a platform or a tunnel wall, this command tells you whether every wagon will get
+past it. You describe your track, wagons and scenery as they're seen from above, and say what gap you want.
+It runs each wagon along each track, and either finds where one comes too close or shows that the gap is
+kept all the way, and not just at sampled positions. It can also check wagons that pass each other.
+
+## A first layout
+Save this as layout.txt. It has one coach, a straight that leads into a curve, a platform and a signal.
+All lengths are in millimeters.
+
+    gap 3
+    wagon coach pivots 190 body 280 34
+    track main from 0,0 heading 0 straight 600 arc left 450 angle 90
+    area platform 50,-22 300,-22 300,-80 50,-80
+    post signal 700,24 diameter 1.5
+
+Build the command, and run it on that file:
 
     stet build
-    tmp/main examples/track.txt examples/wagons.txt examples/scenery.txt --svg tmp/plan.svg
+    tmp/main layout.txt
 
-`--svg` draws the swept area, and the wagon that comes closest to each obstacle. The name after it must
-end in `.svg`, in capitals or not, or the command is refused. The command prints:
+It prints this report, and exits with 1:
 
     Required gap: 3 mm
-    Track main: 4341.593 mm, a loop
-    Track siding: 836.332 mm, open, ends at 755.193,273.783 heading 0.000
+    Track main: 1306.858 mm, open, ends at 1050.000,450.000 heading 90.000
 
-    Obstacle    Verdict      Smallest gap  Wagon  Track   Position  Near
-    platform    too close  0.593 to 0.594  coach  main    4157.506  50.0,-21.0
-    goods-shed  clear      6.318 to 6.319  coach  siding   160.976  160.0,136.0
-    tunnel      clear      5.074 to 5.076  coach  main    3523.303  -517.8,247.1
-    signal      collision               0  coach  main     564.590  700.0,24.0
-    mast        too close  0.712 to 0.713  coach  main    1423.192  1158.0,452.0
-
-    ...
+    Obstacle  Verdict      Smallest gap  Wagon  Track  Position  Near
+    platform  clear      4.999 to 5.001  coach  main    139.427  300.0,-22.0
+    signal    collision               0  coach  main    479.423  700.0,24.0
 
     signal, passed by coach on main: smallest gap 0
-      uncertain  524.094  to  524.098  near 700.0,24.0
-      too close  524.098  to  564.590  near 700.0,24.0
-      collision  564.590  to  679.265  near 700.0,24.0
-      too close  679.265  to  699.222  near 700.0,24.0
-      uncertain  699.222  to  699.224  near 700.0,24.0
+      uncertain  463.207  to  463.208  near 700.0,24.0
+      too close  463.208  to  479.423  near 700.0,24.0
+      collision  479.423  to  728.055  near 700.0,24.0
+      too close  728.055  to  739.252  near 700.0,24.0
+      uncertain  739.252  to  739.253  near 700.0,24.0
 
-    ...
+    Result: COLLISION (obstacles: 1 collision, 1 clear)
 
-    Result: COLLISION (obstacles: 1 collision, 2 too close, 2 clear)
+The coach clears the platform by 5 mm, but its side cuts inside the curve and hits the signal.
+
+Add `--svg plan.svg` to draw the swept area too, with the wagon that comes closest to each obstacle. The
+name must end in `.svg`, in capitals or not, or the command is refused. There's a larger layout in
+examples/, which is divided among three files:
+
+    tmp/main examples/track.txt examples/wagons.txt examples/scenery.txt --svg tmp/plan.svg
 
 ## Reading the report
+A *run* is one wagon, facing one way, along one track. The table has a row for each obstacle, which names
+the run that comes closest to it. Below that are the parts of each run that aren't clear, so any part that
+isn't listed is clear.
+
 The true smallest gap is between the two numbers shown. A position is the distance from the track's
 start to the wagon's nearer pivot, and "near" is the point of the obstacle that's nearest there,
-taking a post's center and a wall's center line. Each part of a run that isn't listed is clear.
+taking a post's center and a wall's center line.
 
 | Verdict | At every position in that part of the run | Exit code |
 |-|-|-|
@@ -48,12 +64,12 @@ taking a post's center and a wall's center line. Each part of a run that isn't l
 
 The worst verdict decides the exit code, and an error exits with 2. A sliver is always uncertain where
 the gap passes through the required size, and a gap within about 0.0005 mm of that size may be too. So
-is whatever is unsettled once a run is in 200,000 stretches, which `--limit N` changes.
+is whatever is still unsettled at [the limit](#limiting-the-work).
 
 ## The files
-Divide these among files as you like. Lengths are in millimeters. Angles are in degrees, and a heading
-is counterclockwise from the x axis, with y up. A line break counts as a space, `#` starts a comment,
-and names and points have no spaces in them.
+You can divide a layout among files as you like. Lengths are in millimeters. Angles are in degrees, and a
+heading is counterclockwise from the x axis, with y up. A line break counts as a space, `#` starts a
+comment, and names and points have no spaces in them.
 
     gap 3
 
@@ -133,13 +149,15 @@ The row names the two wagons that come closest, and `--svg` draws them there:
 
 Tracks that join or cross get no exemption, so a passing also finds where a wagon may stand in a siding:
 
+    gap 3
+    wagon coach pivots 210 body 303 36
     track main from 0,0 heading 0 straight 2000
     track siding from 300,0 heading 0
       straight 300 arc left 900 angle 14 arc right 900 angle 14 straight 700
     passing parked main and siding
 
 A position's verdict is the worst that any wagon on the other track can do to one that stands there, and
-"at" is the track's point at the line's first position. The same coach is clear from 593.508 on, so
+"at" is the track's point at the line's first position. The coach is clear from 593.508 on, so
 `passing parked main and siding from 594` is clear:
 
     parked, coach on siding passing main: smallest gap 0
@@ -149,11 +167,6 @@ A position's verdict is the worst that any wagon on the other track can do to on
 
 A passing's gaps are found to 0.002 mm and rounded outward to hundredths, and one that's within 0.002 mm
 of the required size may be uncertain.
-
-`--limit N` is counted for each run of each passing, which is one wagon facing one way on one part.
-Dividing stops once that run is in N stretches. It also stops once it has used, on average for each run
-on the other track, N positions of that wagon or 50 N comparisons with it. Two 20 m loops with five
-wagons take 3 to 8 s on four cores.
 
 ## Where tracks meet
 A wagon is never run from one track onto another. So tracks that join have to overlap, far enough for
@@ -192,94 +205,58 @@ a track of its own.
 - A joint that's written too loosely to lead onto anything, such as one with a gap of over 7 mm or a
   kink of over 10 degrees.
 
+## Limiting the work
+The command divides a run into shorter and shorter stretches, until it has a verdict for each. It stops
+at 200,000 stretches, or at N if you give `--limit N`. The report then says so, and whatever is unsettled
+is called uncertain. A lower limit gives a quicker and vaguer answer.
+
+Past scenery, the limit is counted for each run and each obstacle. In a passing it's counted for each run
+on each of the two parts. There, dividing also stops once a run has used, on average for each run on the
+other track, N positions of that wagon or 50 N comparisons with it. Two 20 m loops with five wagons take
+3 to 8 s on four cores.
+
 ## What's proved, and what's only tested
-[METHOD.md](METHOD.md) has the argument that "clear" rests on. **The compiler proves its arithmetic and
-its bookkeeping, but not its calculus or its geometry.** It doesn't prove that the command never crashes.
+For each stretch of a run, the command works out a figure that the gap never falls below. **The compiler
+proves the bookkeeping around that figure and parts of its arithmetic, but not its geometry.** That's
+argued by hand, and tested. [METHOD.md](METHOD.md) has the argument, and says exactly
+[how far each proof goes](METHOD.md#how-far-the-proofs-go).
 
-A *run* is one wagon, facing one way, along one track. It's divided into *stretches*, and each of those
-gets a lower and an upper bound on its gap. A corner's *drift* is how far it may stray from a straight
-path during a stretch.
+These are proved:
+- Every wagon is run past every obstacle, on every track that it isn't kept off. It faces both ways,
+  unless it's exactly the same when it's turned round. No passing is left out, and a run's stretches
+  cover it with no hole.
+- A run past scenery is only called clear if every stretch's figure keeps your gap. That figure counts
+  every corner against every edge, and allows for a post's or a wall's thickness, for the wagon's swing
+  between sampled positions, and for rounding error.
+- In a passing, the figure takes in every position of every wagon that the run is checked against.
+- The worst verdict decides the result. Each obstacle and each passing has a row in the report, and so
+  does each part of a run that isn't clear. A check only exits with 0 if its result is clear and the
+  whole report was printed.
+- There's no verdict until both ends of every open track that a wagon may use have passed the check for
+  an overlap.
+- No file is changed, except by saving under a name that has passed the check for `.svg`.
 
-**Movement.** Given the equations of motion, a wagon turns no faster than is allowed for, and the drift
-covers every corner's acceleration, to within 1e-17 mm. That goes for an obstacle's corners too, as the
-wagon sees them. It's proved for distances up to 100 km, and for pivots that span up to 0.999999 of a
-curve's diameter.
-- By hand, and tested: the equations, the limit on a wagon's angle to the track, and the step from an
-  acceleration to a drift.
-- Only tested: finding the sharpest curve under the wagon.
+These are only tested, mostly against known answers and a separate, slow model on random layouts:
+- The geometry: where a wagon stands, where its run ends, how far apart two shapes are, and whether they
+  overlap. So a collision, a "too close" and the high end of a smallest gap all rest on tests.
+- That the allowances for swing and for rounding error are large enough. Some steps of that are proved for
+  scenery, up to 100 km and for pivots that span up to 0.999999 of a curve's diameter. The rest is argued
+  by hand, and so is the figure for two moving wagons.
+- **That a passing is checked against your required gap, with the right wagons on the right parts of
+  track.**
+- Finding whether an end leads onto a track, and whether it overlaps it.
+- Reading your files and the command line, and most of the reasons for refusing a layout.
+- The numbers and places as they're printed, and the drawing.
+- The check for `.svg` itself, including links, and never saving over an input.
 
-**Numerical error.** If the rear pivot and the wagon's direction are within their stated errors, then
-each coordinate of every corner is within the error that's allowed for. That's proved up to 100 km from
-the origin, for errors of up to a hundredth of the pivots' spacing, and 0.01 in direction. For numbers up
-to 1e20, an interval's sum, difference, product, widening and radius cover the exact answer, and so does
-a quotient by at least 1e-20.
-- By hand, and tested: that four times that error is enough for a distance, and the remainder of a
-  transition's series.
-- Only tested: the stated errors themselves, and the rest of the interval arithmetic. The library's sine
-  and cosine are trusted to be as accurate as it says.
+Nothing checks the missed joints under [Where tracks meet](#where-tracks-meet). It isn't proved that the
+command never crashes, and the library's sine and cosine are trusted to be as accurate as it says.
 
-**A stretch past scenery.** A lower bound above zero counts every corner against every edge of the other
-shape. It allows for the drift, four times the numerical error, and a post's or a wall's thickness.
-- Only tested: the distance between two segments, finding that shapes overlap, and the upper bound.
+## Working on the code
+`stet test` runs the tests, and `stet prove` proves the claims. Before a change lands, it has to pass
+`stet prove --thorough` and `stet test --thorough --scripts`. [NOTES.md](NOTES.md) has the rules that it
+must keep.
 
-**Any run.** Its stretches cover it with no hole, and their number is within the limit. It's clear exactly
-when every stretch's lower bound keeps the gap and is above zero. A stretch is called too close or a
-collision exactly when its bounds show that, and merging neighbors changes no verdict. The smallest gap's
-range starts no higher than any lower bound.
-
-Past scenery, more is proved. Each stretch's bounds were worked out for its own two ends, and the smallest
-gap's range ends at the least upper bound. Short of the limit, a stretch is only left uncertain if it's
-0.001 mm long or its bounds have all but met.
-- Only tested, for any run: telling whether a track is a loop, finding where a run ends, placing the wagon,
-  and how narrow the smallest gap's range is.
-
-**The whole layout.** Every wagon is run past every obstacle, with its own pivots and outline, on every
-track that it isn't kept off. It's also run facing the other way, unless its outline is exactly the same
-when it's turned round. There are no runs of anything else. A run depends on its wagon and its track
-alone, so a `keep` changes nothing that another run finds about scenery. There's no verdict if a `keep`
-has an unknown name, or if the layout or one side of a passing has no run. An obstacle's verdict is the
-worst of its runs', and the result is the worst of the obstacles' and the passings'.
-- Only tested: reading the files and the command line, handing on your `--limit`, and which layouts are
-  refused, such as for a shape that crosses itself. It's proved that a mistake in a file, once it's found,
-  stops the command.
-
-**Passings.** None is left out, and a passing's verdict is the worst of its runs'. A stretch's lower bound
-takes in every position of every wagon that its run is paired with on the other track.
-- By hand, and tested: the bounds between two moving wagons, and their numerical error. So is telling
-  wagons that only touch from those that overlap.
-- Only tested: **that a passing is checked against your required gap, with the right wagons on the right
-  parts of track.** So are which passings are refused, a range's upper end and width, the limit on
-  positions and comparisons, and that the scenery's report stays the same.
-
-**Joints.** There's no verdict unless both ends of every open track that a wagon may use were tried
-against every track, with the longest pivot spacing among those wagons, and each was found to lead onto
-none or to overlap one that it leads onto. The same goes for each wagon on its own, with its own spacing
-and just the tracks that it may use.
-- By hand, and tested: finding whether an end leads onto a track, and whether it overlaps it.
-- Not checked at all: the missed cases under [Where tracks meet](#where-tracks-meet).
-
-**The report.** Each obstacle and each passing has a row with its own verdict, and so does each part of a
-run that isn't clear. A check of a layout only gives a verdict's exit code after it has printed that whole
-report, and that code is 0 only for clear.
-
-A row also shows its own smallest gap, or its part's two ends. It's proved that the row is made from those
-values, and that rounding a gap of up to 1,000 km only widens its range.
-- Only tested: the numbers as they're printed, including counting a passing's positions from the track's
-  start. So are the tables' layout and wording, each run's heading, each track's line, the closest wagons
-  with their tracks and position, each "near" and "at" point, and the drawing.
-
-**Your files.** The command changes no file except by saving under a name that ends in `.svg`. It's proved
-that it only saves under a name that has passed its check for that ending.
-- Only tested: that check itself, refusing a link that leads to any other name, and never saving over an
-  input.
-
-The tests use known answers, and a separate model on random scenes. Those have loops, reversed wagons,
-origins up to 990 m away, pivots that span up to 0.999 of a curve's diameter, and each run's last
-position. Scenes in round numbers put corners exactly on edges. One test writes random scenes in the
-files' format, and checks the report against the model, including the parts that it doesn't list. Others
-make the errors in a track or a pose large enough to see, and measure the wagon's acceleration in the
-hardest bends. Random polygons are refused exactly when a model in whole numbers crosses or touches
-itself. Random turnouts, near loops and helices are refused when the model says so, and only then,
-with wagons kept off tracks too. Random passings are checked against the model too, from a corner's
-bounds up to the printed report. Random stepped wagons that exactly touch must settle short of the limit,
-and collide just where a model in whole numbers does.
+Start reading at src/survey.stet, which takes a layout through its checks and then sweeps it. Passings
+begin in src/passing.stet, and joints in src/joint.stet. The tests of the whole command are in
+src/command/, with a file for each subject, and the slow model is src/model.tests.

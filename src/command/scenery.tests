@@ -2,6 +2,38 @@
 import server/scenarios { CommandResult }
 import ../main { run_layout, run_with, with_tool }
 
+test "the first layout in README.md gives the report that's shown there" with scenarios {
+  text = """
+    gap 3
+    wagon coach pivots 190 body 280 34
+    track main from 0,0 heading 0 straight 600 arc left 450 angle 90
+    area platform 50,-22 300,-22 300,-80 50,-80
+    post signal 700,24 diameter 1.5
+    """
+
+  expect run_layout(text) == CommandResult {
+    exit_code: 1,
+    stdout: """
+      Required gap: 3 mm
+      Track main: 1306.858 mm, open, ends at 1050.000,450.000 heading 90.000
+
+      Obstacle  Verdict      Smallest gap  Wagon  Track  Position  Near
+      platform  clear      4.999 to 5.001  coach  main    139.427  300.0,-22.0
+      signal    collision               0  coach  main    479.423  700.0,24.0
+
+      signal, passed by coach on main: smallest gap 0
+        uncertain  463.207  to  463.208  near 700.0,24.0
+        too close  463.208  to  479.423  near 700.0,24.0
+        collision  479.423  to  728.055  near 700.0,24.0
+        too close  728.055  to  739.252  near 700.0,24.0
+        uncertain  739.252  to  739.253  near 700.0,24.0
+
+      Result: COLLISION (obstacles: 1 collision, 1 clear)
+
+      """,
+  }
+}
+
 test "a collision is located, and the other obstacles are still bounded" with scenarios {
   with_tool(() => {
     expect run_with("post signal 500.0005,14 diameter 0\nwall fence 600,-19.2345 700,-40")
